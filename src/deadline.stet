@@ -19,6 +19,14 @@ pub spec fn is_in_time(time: Int, deadline: Deadline) -> Bool {
   }
 }
 
+pub spec fn is_no_later(a: Deadline, b: Deadline) -> Bool {
+  match a {
+    :impossible => true
+    :at(last) => is_in_time(last, b)
+    :unlimited => b is :unlimited
+  }
+}
+
 pub fn Deadline.is_before(self, other: Deadline) -> Bool {
   match (self, other) {
     (:unlimited, _) | (_, :impossible) => false
