@@ -1,0 +1,56 @@
+const start = "village Ash\nshelter Hall\ngauge Weir, stale after 45 min, assume 0.2 m/h\n"
+
+fn refusal(line: Str) -> Text {
+  _ = Valley.parse(start + line) catch BadLine(bad) { return "{bad.line_number}: {bad.reason}" }
+  "accepted"
+}
+
+test "a map is read in any order, with comments, capitals and Windows line endings" {
+  road = "road Mill Lane, from ash, to HALL, 12 min, under at 2.4 m, on weir, delay -30 min"
+  valley = Valley.parse("\u{feff}# The valley\r\n\r\n{road}\r\n{start}junction  The Cross ")
+  expect valley.places == [
+    Place { name: "Ash", kind: :village },
+    Place { name: "Hall", kind: :shelter },
+    Place { name: "The Cross", kind: :junction },
+  ]
+  expect valley.gauges == [Gauge { name: "Weir", stale_after: 2700, assumed_rise: 200 }]
+  low_point = LowPoint { gauge: 0, height: 2400, delay: -1800 }
+  expect valley.roads == [Road { name: "Mill Lane", from: 0, to: 1, seconds: 720, low_point }]
+  expect valley.road_names.find("mill lane") == 0
+}
+
+test "a mistake in a place or a gauge is refused with its line" {
+  expect refusal("town Elm") == "4: a line begins with village, shelter, junction, gauge or road"
+  expect refusal("village") == "4: a name is missing"
+  expect refusal("village Elm, Upper") == "4: a name can't have a comma in it"
+  expect refusal("junction ASH") == "4: the name 'ASH' is used twice"
+  expect refusal("gauge Top") == "4: expected 'gauge NAME, stale after N min, assume N m/h'"
+  expect refusal("gauge Top, stale after 5 min, assume -1 m/h")
+    == "4: the assumed rise can't be negative"
+}
+
+test "a mistake in a road is refused with its line" {
+  expect refusal("road A, from Ash") == "4: expected 'road NAME, from PLACE, to PLACE, N min'"
+  expect refusal("road A, Ash, to Hall, 5 min") == "4: expected 'from NAME', not 'Ash'"
+  expect refusal("road A, from Elm, to Hall, 5 min") == "4: there's no place called 'Elm'"
+  expect refusal("road A, from Ash, to Ash, 5 min") == "4: a road has to join two different places"
+  expect refusal("road A, from Ash, to Hall, 0 min")
+    == "4: '0 min' has to be from 1 to 1,000,000 min"
+  expect refusal("road A, from Ash, to Hall, 2 h")
+    == "4: expected something like '15 min', not '2 h'"
+}
+
+test "a low road that's only partly described is never taken for a high one" {
+  road = "road A, from Ash, to Hall, 5 min, under at"
+  expect refusal("{road} 2 m") == "4: a low road ends with 'under at N m, on GAUGE, delay N min'"
+  expect refusal("{road} 2 m, on Top, delay 0 min") == "4: there's no gauge called 'Top'"
+  expect refusal("{road} 6 ft, on Weir, delay 0 min")
+    == "4: expected something like 'under at 1.25 m', not 'under at 6 ft'"
+  expect refusal("{road} 2 m, on Weir, delay 1000001 min")
+    == "4: a delay can't be over 1,000,000 min"
+}
+
+test "a map needs a village and a shelter" {
+  expect Valley.parse("") fails NoPlaces { kind: :village }
+  expect Valley.parse("village Ash") fails NoPlaces { kind: :shelter }
+}
