@@ -1,0 +1,59 @@
+const map = """
+  village Ash
+  shelter Hall
+  gauge Weir, stale after 45 min, assume 0.2 m/h
+  road Ford, from Ash, to Hall, 5 min
+  """
+
+fn read(text: Str) -> Reports { Reports.parse(text, Valley.parse(map), Zone.new_utc()) }
+
+test "readings are put in order, and the higher of two at one time is kept" {
+  reports = read("""
+    1970-01-01 00:02, Weir, 1.5
+    1970-01-01T00:01:30Z,weir,1
+    1970-01-01 01:02+01:00, Weir, 1.75
+    1970-01-01 00:02, Weir, 1.6
+
+    """)
+  expect reports.readings == [[Reading { at: 90, level: 1000 }, Reading { at: 120, level: 1750 }]]
+  expect reports.bad_lines.is_empty()
+}
+
+test "a closure counts whatever its time, with or without a newline" {
+  time = each("2027-01-07 14:05", "9999-01-01 00:00", "just now", "")
+  expect read("{time}, ford, {each("closed", "CLOSED\n", "closed, tree down")}").closed_roads.has(0)
+}
+
+test "a reading waits until its line is finished" {
+  reports = read("1970-01-01 00:02, Weir, 1")
+  expect reports.readings[0].is_empty()
+  expect reports.bad_lines
+    == [BadLine { line_number: 1, reason: "waiting for the newline that ends it" }]
+}
+
+test "bad lines are listed, and the others still count" {
+  reports = read("""
+    1970-01-01 00:01, Weir, 2,35
+    1970-01-01 00:01, Wier, 2.35
+    1970-01-01, Weir, 2.35
+    1970-01-01 00:01, Weir, high
+    1970-01-01 00:01, Fjord, closed
+    1970-01-01 00:01, Weir, 2.35
+
+    """)
+  expect reports.readings == [[Reading { at: 60, level: 2350 }]] and reports.closed_roads.is_empty()
+  expect reports.bad_lines.map(bad => "{bad.line_number}: {bad.reason}") == [
+    "1: expected 'TIME, GAUGE, METRES' or 'TIME, ROAD, closed'",
+    "2: there's no gauge called 'Wier'",
+    "3: expected a time like '2027-01-07 14:05', not '1970-01-01'",
+    "4: expected a height like '2.35', not 'high'",
+    "5: there's no road called 'Fjord'",
+  ]
+}
+
+test "a time with no offset is local, and the earlier one when the clocks go back" {
+  london = zone.parse_posix("GMT0BST,M3.5.0/1,M10.5.0") else panic("that's a zone")
+  expect parse_time("2027-07-01 12:00", london) == parse_time("2027-07-01 11:00Z", london)
+  expect parse_time("2027-10-31 01:30", london) == parse_time("2027-10-31 00:30Z", london)
+  expect parse_time("2027-10-31 01:30", london) is not none
+}
