@@ -1,0 +1,81 @@
+// Projects a gauge's readings, and finds when the water reaches a low road.
+import ./deadline { Deadline }
+import ./reports { Reading }
+import ./valley { Gauge, LowPoint }
+
+const hour = 3600
+
+// What a gauge says at one moment. `rise` is the millimetres per hour that are expected after the
+// newest reading.
+pub data Outlook { newest: Reading, is_stale: Bool, rise: Int, is_rise_assumed: Bool }
+
+// A reading that's dated in the future waits for its time.
+pub fn taken_by(readings: [Reading], now: Int) -> [Reading] {
+  readings[..readings.partition_point(reading => reading.at <= now)]
+}
+
+// `readings` are those taken by now. Returns none if there aren't any.
+pub fn outlook(gauge: Gauge, readings: [Reading], now: Int) -> Outlook? {
+  newest = try readings.last()
+  is_stale = now - newest.at > gauge.stale_after
+
+  // The steepest recent rise is used, so that one flat reading doesn't hide a surge.
+  var measured = 0, has_trend = false
+  for index, reading in reverse readings[..readings.size - 1] {
+    is_recent = newest.at - reading.at <= gauge.stale_after
+    if not is_recent and index < readings.size - 2 { break }
+    rise = ((newest.level - reading.level) * hour).ceil_div(newest.at - reading.at)
+    measured = max(measured, rise)
+    has_trend = has_trend or is_recent
+  }
+
+  is_rise_assumed = (is_stale or not has_trend) and gauge.assumed_rise > measured
+  rise = if is_rise_assumed { gauge.assumed_rise } else { measured }
+  Outlook { newest, is_stale, rise, is_rise_assumed }
+}
+
+// Water that passes through `start`, and rises by `rise` millimetres every `run` seconds.
+data Line { start: Reading, rise: Int, run: Int } where run > 0
+
+spec fn reaches(line: Line, height: Int, time: Int) -> Bool {
+  line.start.level * line.run + line.rise * (time - line.start.at) >= height * line.run
+}
+
+// Returns the first second, from `since` on, at which the water is at least this high.
+fn Line.first_reaching(self, height: Int, since: Int) -> Int? {
+  claim if result is some(first) { first >= since and reaches(self, height, first) }
+  claim every time: Int {
+    if time >= since and reaches(self, height, time) { result is some(first) and first <= time }
+  }
+
+  needed = (height - @start.level) * @run
+  if @rise * (since - @start.at) >= needed { return since }
+  if @rise <= 0 { return none }
+  @start.at + needed.ceil_div(@rise)
+}
+
+// Returns the last second before the road goes under. It isn't expected to come back up.
+pub fn dry_until(low_point: LowPoint, readings: [Reading], rise: Int) -> Deadline {
+  require not readings.is_empty()
+
+  // The water that was still on its way to the road at the newest reading counts too.
+  since = readings[readings.size - 1].at - max(low_point.delay, 0)
+  reached = first_reaching(readings, rise, low_point.height, since) else return :unlimited
+  :at(reached + low_point.delay - 1)
+}
+
+// The gauge is taken to be level before its first reading, and to move evenly between two.
+fn first_reaching(readings: [Reading], rise: Int, height: Int, since: Int) -> Int? {
+  if since <= readings[0].at and readings[0].level >= height { return since }
+
+  for index in max(readings.partition_point(reading => reading.at < since), 1)..readings.size {
+    (start, end) = (readings[index - 1], readings[index])
+    line = Line { start, rise: end.level - start.level, run: end.at - start.at }
+    if line.first_reaching(height, max(start.at, since)) is some(time) and time <= end.at {
+      return time
+    }
+  }
+
+  newest = readings[readings.size - 1]
+  Line { start: newest, rise, run: hour }.first_reaching(height, newest.at)
+}
