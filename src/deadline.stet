@@ -35,6 +35,15 @@ pub fn Deadline.is_before(self, other: Deadline) -> Bool {
   }
 }
 
+// A key that sorts deadlines from the earliest to the latest.
+pub fn Deadline.rank(self) -> (Int, Int) {
+  match self {
+    :impossible => (0, 0)
+    :at(last) => (1, last)
+    :unlimited => (2, 0)
+  }
+}
+
 pub fn earlier(a: Deadline, b: Deadline) -> Deadline {
   if b.is_before(a) { b } else { a }
 }

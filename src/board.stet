@@ -1,0 +1,86 @@
+// Puts the forecast and the volunteers' marks together, and keeps the plan up to date with both.
+import ./deadline { Deadline }
+import ./flood { Estimate, Flood }
+import ./reports { Reports }
+import ./routes { Link, Network, Plan }
+import ./valley { Valley }
+
+// A road that's `reported` is closed in the reports file. If that line goes, the road stays `lost`.
+pub type RoadMark = unmarked | lost | reported
+
+pub type Board {
+  pub readonly valley: Frozen<Valley>,
+  pub readonly flood: Flood,
+  pub readonly road_marks: List<RoadMark>,
+  pub readonly cleared: Set<Size>,
+  pub readonly plan: Frozen<Plan>,
+}
+
+// `estimates` are the ones to revise, which an earlier run may have left.
+pub fn Board.new(take valley: Valley, reports: Reports, estimates: [Estimate], now: Int) -> Board {
+  flood = Flood.at(now, valley, reports, estimates)
+  road_marks = with_closures(List.filled(valley.roads.size, RoadMark.unmarked), reports)
+  plan = Plan.new(network_of(valley, flood.estimates, road_marks))
+  Board { valley: Frozen.of(valley), flood, road_marks, cleared: Set(), plan: Frozen.of(plan) }
+}
+
+pub fn Board.update(edit self, reports: Reports, now: Int) {
+  @flood = Flood.at(now, @valley, reports, @flood.estimates)
+  @road_marks = with_closures(@road_marks, reports)
+  replan(edit @plan, network_of(@valley, @flood.estimates, @road_marks))
+}
+
+// A reported closure can't be taken back here, since it would return at the next update.
+pub fn Board.set_lost(edit self, road: Size, is_lost: Bool) {
+  require road < @valley.roads.size
+
+  if @road_marks[road] is :reported { return }
+  @road_marks[road] = if is_lost { :lost } else { :unmarked }
+  replan(edit @plan, network_of(@valley, @flood.estimates, @road_marks))
+}
+
+pub fn Board.set_cleared(edit self, village: Size, is_cleared: Bool) {
+  if is_cleared { @cleared.add(village) } else { @cleared.swap_remove(village) }
+}
+
+// Cleared villages come last. Ties keep the map's order.
+pub fn Board.villages_by_urgency(self) -> List<Size> {
+  var villages = List<Size>()
+  for index, place in @valley.places {
+    if place.kind is :village { villages.push(index) }
+  }
+
+  villages.sorted_by(village => (@cleared.has(village), @plan.leave_by(village).rank()))
+}
+
+pub fn Board.has_stale_gauge(self, road: Size) -> Bool {
+  low_point = @valley.roads[road].low_point else return false
+  @flood.outlooks[low_point.gauge] is some(outlook) and outlook.is_stale
+}
+
+fn with_closures(marks: [RoadMark], reports: Reports) -> List<RoadMark> {
+  List.filled_by(marks.size, road => {
+    if reports.closed_roads.has(road) { return RoadMark.reported }
+    if marks[road] is :unmarked { :unmarked } else { :lost }
+  })
+}
+
+fn network_of(valley: Valley, estimates: [Estimate], marks: [RoadMark]) -> Network {
+  var links = List<Link>()
+  for index, road in valley.roads {
+    open_until: Deadline = if marks[index] is :unmarked {
+      estimates[index].dry_until
+    } else {
+      :impossible
+    }
+
+    links.push(Link { from: road.from, to: road.to, seconds: road.seconds, open_until })
+  }
+
+  Network { is_shelter: valley.places.map(place => place.kind is :shelter), links }
+}
+
+// Most updates are only a tick of the clock, and change no road.
+fn replan(edit plan: Frozen<Plan>, take network: Network) {
+  if network != plan.network { plan = Frozen.of(Plan.new(network)) }
+}

@@ -1,0 +1,36 @@
+// A small valley that several modules' tests share. Its flood is on 1 January 1970, in UTC.
+import zone { Zone }
+import ./board { Board }
+import ./flood { Estimate }
+import ./reports { Reports }
+import ./valley { Valley }
+
+pub const map = """
+  village Crag
+  village Ash
+  village Birch
+  shelter Hall
+  gauge Weir, stale after 30 min, assume 0.1 m/h
+  road Ford, from Ash, to Hall, 10 min, under at 3 m, on Weir, delay 0 min
+  road Mill Lane, from Birch, to Ash, 5 min, under at 2 m, on Weir, delay 20 min
+  road Causeway, from Birch, to Hall, 25 min, under at 2.5 m, on Weir, delay 0 min
+  road Ridge, from Crag, to Hall, 50 min
+  """
+
+pub const crag = 0
+pub const ash = 1
+pub const birch = 2
+
+pub const ford = 0
+pub const mill_lane = 1
+pub const causeway = 2
+pub const ridge = 3
+
+// A metre an hour. Mill Lane goes under at 01:20, the Causeway at 01:30 and the Ford at 02:00.
+pub const rising = "1970-01-01 00:00, Weir, 1\n1970-01-01 00:30, Weir, 1.5\n"
+
+pub fn read(text: Str) -> Reports { Reports.parse(text, Valley.parse(map), Zone.new_utc()) }
+
+pub fn board_at(minute: Int, text: Str = rising) -> Board {
+  Board.new(Valley.parse(map), read(text), List.filled(4, Estimate {}), minute * 60)
+}
