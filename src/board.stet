@@ -2,7 +2,7 @@
 import ./deadline { Deadline }
 import ./flood { Estimate, Flood }
 import ./reports { Reports }
-import ./routes { Link, Network, Plan }
+import ./routes { Leg, Link, Network, Plan }
 import ./valley { Valley }
 
 // A road that's `reported` is closed in the reports file. If that line goes, the road stays `lost`.
@@ -52,6 +52,21 @@ pub fn Board.villages_by_urgency(self) -> List<Size> {
 
   villages.sorted_by(village => (@cleared.has(village), @plan.leave_by(village).rank()))
 }
+
+// The route to suggest to someone who leaves now. There's none once the deadline has passed.
+pub fn Board.route_at(self, now: Int, village: Size) -> List<Leg> {
+  require village < @valley.places.size
+
+  if @plan.leave_by(village).allows(now) { @plan.route(village) } else { [] }
+}
+
+// Returns the leg whose closing sets the village's deadline.
+pub fn Board.tightest_leg(self, village: Size, route: [Leg]) -> Leg? {
+  :at(last) = @plan.leave_by(village) else return none
+  route.first_where(leg => @open_until(leg.road) == :at(last + leg.seconds_so_far))
+}
+
+pub fn Board.open_until(self, road: Size) -> Deadline { @plan.network.links[road].open_until }
 
 pub fn Board.has_stale_gauge(self, road: Size) -> Bool {
   low_point = @valley.roads[road].low_point else return false
