@@ -4,6 +4,12 @@ import zone { Zone }
 import ./board { Board }
 import ./reports { Reports }
 
+// What the lower half of the screen shows.
+pub table Pane | key: Char | help: Str  | control: Str {
+  route        | 'v'       | "villages" | "villages"
+  roads        | 'r'       | "roads"    | "roads"
+}
+
 pub data App {
   board: Board,
   reports: Frozen<Reports>,
@@ -11,6 +17,9 @@ pub data App {
   now: Int,
   // The selection is a village and not a row, so that a key can't land on one that has just risen.
   village: Size,
+  road: Size = 0,
+  pane: Pane = :route,
+  detail_row: Size = 0,  // The cursor in a pane that is only there to be read.
   notice: Text = "",
 }
 
@@ -29,4 +38,14 @@ pub fn App.village_name(self) -> Str { @board.valley.places[@village].name }
 pub fn App.mark_village(edit self, is_cleared: Bool) {
   @board.set_cleared(@village, is_cleared)
   @notice = "{@village_name()} is {if is_cleared { "cleared" } else { "not cleared" }}."
+}
+
+pub fn App.mark_road(edit self, is_lost: Bool) {
+  road = @board.valley.roads.get(@road) else return
+  @board.set_lost(@road, is_lost)
+  @notice = match @board.road_marks[@road] {
+    :unmarked => "{road.name} follows the forecast."
+    :lost => "{road.name} is lost."
+    :reported => "{road.name} is closed by a line in the reports file."
+  }
 }

@@ -73,6 +73,11 @@ pub fn Board.has_stale_gauge(self, road: Size) -> Bool {
   @flood.outlooks[low_point.gauge] is some(outlook) and outlook.is_stale
 }
 
+// This looks at the village's last route, even if it's now too late to take it.
+pub fn Board.rests_on_stale_gauge(self, village: Size) -> Bool {
+  @plan.route(village).any(leg => @has_stale_gauge(leg.road))
+}
+
 fn with_closures(marks: [RoadMark], reports: Reports) -> List<RoadMark> {
   List.filled_by(marks.size, road => {
     if reports.closed_roads.has(road) { return RoadMark.reported }

@@ -34,8 +34,28 @@ pub fn outlook(gauge: Gauge, readings: [Reading], now: Int) -> Outlook? {
   Outlook { newest, is_stale, rise, is_rise_assumed }
 }
 
+// Returns the water at the road now, on its gauge's scale.
+pub fn local_level(low_point: LowPoint, readings: [Reading], rise: Int, now: Int) -> Int {
+  require not readings.is_empty()
+
+  time = now - low_point.delay
+  count = taken_by(readings, time).size
+  if count == 0 { return readings[0].level }
+  line = line_from(count - 1, readings, rise)
+  change =
+    line.rise.mul_div(time - line.start.at, line.run, :floor) else panic("times have a range")
+  line.start.level + change
+}
+
 // Water that passes through `start`, and rises by `rise` millimetres every `run` seconds.
 data Line { start: Reading, rise: Int, run: Int } where run > 0
+
+// The water moves evenly to the next reading, and after the newest one by `rise` an hour.
+fn line_from(index: Size, readings: [Reading], rise: Int) -> Line {
+  start = readings[index]
+  end = readings.get(index + 1) else return Line { start, rise, run: hour }
+  Line { start, rise: end.level - start.level, run: end.at - start.at }
+}
 
 spec fn reaches(line: Line, height: Int, time: Int) -> Bool {
   line.start.level * line.run + line.rise * (time - line.start.at) >= height * line.run
@@ -64,18 +84,15 @@ pub fn dry_until(low_point: LowPoint, readings: [Reading], rise: Int) -> Deadlin
   :at(reached + low_point.delay - 1)
 }
 
-// The gauge is taken to be level before its first reading, and to move evenly between two.
+// The gauge is taken to be level before its first reading.
 fn first_reaching(readings: [Reading], rise: Int, height: Int, since: Int) -> Int? {
   if since <= readings[0].at and readings[0].level >= height { return since }
 
-  for index in max(readings.partition_point(reading => reading.at < since), 1)..readings.size {
-    (start, end) = (readings[index - 1], readings[index])
-    line = Line { start, rise: end.level - start.level, run: end.at - start.at }
-    if line.first_reaching(height, max(start.at, since)) is some(time) and time <= end.at {
-      return time
-    }
+  for index in max(taken_by(readings, since).size - 1, 0)..readings.size {
+    line = line_from(index, readings, rise)
+    time = line.first_reaching(height, max(line.start.at, since)) else continue
+    if index == readings.size - 1 or time <= readings[index + 1].at { return time }
   }
 
-  newest = readings[readings.size - 1]
-  Line { start: newest, rise, run: hour }.first_reaching(height, newest.at)
+  none
 }

@@ -59,6 +59,7 @@ test "the widest times and heights don't overflow" {
   low_point = LowPoint { gauge: 0, height: each(low, high), delay: each(-60_000_000, 60_000_000) }
   found = outlook(weir, readings, 253_402_300_799) else panic("there are readings")
   expect dry_until(low_point, readings, found.rise) != :impossible
+  expect local_level(low_point, readings, found.rise, 253_402_300_799) >= low
 }
 
 type Small = Int where 0 <= it <= 12
@@ -91,5 +92,8 @@ test "the closing agrees with watching each second" (points: Points, height: Sma
     }
 
     expect dry_until(LowPoint { gauge: 0, height, delay }, readings, rise * 500) == expected
+    level = local_level(LowPoint { gauge: 0, height, delay }, readings, rise * 500, at)
+    expect is_at_least(readings, rise * 500, at - delay, level)
+    expect not is_at_least(readings, rise * 500, at - delay, level + 1)
   }
 }

@@ -1,7 +1,9 @@
 // The whole screen. This runs again after every key or timer.
 import extra/term_ui as ui
 import extra/tui { Run, Style }
-import ./app { App }
+import ./app { App, Pane }
+import ./roads_view
+import ./route_view
 import ./villages_view
 import ./wording
 
@@ -11,7 +13,20 @@ pub fn show(edit app: App) {
   villages = app.board.villages_by_urgency()
   header(app, villages)
   villages_view.show(edit app, villages)
+  ui.column(height: :percent(42), () => match app.pane {
+    :route => route_view.show(edit app)
+    :roads => roads_view.show(edit app)
+  })
+
   footer(edit app)
+
+  for pane in Pane.all {
+    if ui.is_pressed(:char(pane.key), help: pane.help) {
+      (app.pane, app.detail_row) = (pane, 0)
+      ui.focus(pane.control)
+    }
+  }
+
   if ui.is_pressed(:char('q'), help: "quit") { ui.quit() }
 }
 

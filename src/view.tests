@@ -41,7 +41,7 @@ test "a countdown that rests on a stale gauge is marked, and runs out into CUT O
   expect village_rows("", app)[0] == "Birch 0:00:00 STALE 01:14 Mill Lane Hall"
   app.advance(75 * 60)
   expect village_rows("", app)
-    == ["Birch CUT OFF", "Ash 0:34:59 STALE 01:49 Ford Hall", "Crag open Hall"]
+    == ["Birch CUT OFF STALE", "Ash 0:34:59 STALE 01:49 Ford Hall", "Crag open Hall"]
   expect rows_after("", app)[0].contains("1 cut off · 2 to leave")
 }
 
@@ -50,6 +50,55 @@ test "c clears one village however long it's held, and u brings it back" {
     == ["Ash 1:19:59 01:49 Ford Hall", "Crag open Hall", "Birch cleared"]
   expect rows_after("{down}c", app_at(30))[23] == "Ash is cleared."
   expect village_rows("cu", app_at(30)) == village_rows("", app_at(30))
+}
+
+fn lower_rows(keys: Str, take app: App) -> List<Text> {
+  rows = rows_after(keys, app)
+  top = rows.find_last_where(row => row.starts_with("╭") or row.starts_with("┌"))
+    else panic("there's a panel")
+  rows[top + 1..22].filter(row => not row.is_empty())
+}
+
+test "the selected village's route is listed road by road" {
+  expect lower_rows("", app_at(30)) == [
+    "Leave by 01:14 for Hall, 15 min away.",
+    "Take To So far Road",
+    "Mill Lane Ash 5 min under in 0:49:59",
+    "Ford Hall 15 min under in 1:29:59",
+  ]
+  expect lower_rows("{down}{down}", app_at(30))[0]
+    == "No closure is forecast on the way to Hall, 50 min away."
+}
+
+test "a village that's cut off is offered no route, and its own roads are listed" {
+  expect lower_rows("", app_at(85)) == [
+    "No route stays open. The last departure was 01:14.",
+    "Road Joins State Water / limit",
+    "Mill Lane Birch – Ash UNDER WATER STALE 2.08 / 2.00 m",
+    "Causeway Birch – Hall under in 0:04:59 STALE 2.41 / 2.50 m",
+  ]
+}
+
+test "each road has its state and its projected water" {
+  expect lower_rows("rl", app_at(30, rising + "00:20, Causeway, closed"))[1..] == [
+    "Ford Ash – Hall LOST 1.50 / 3.00 m",
+    "Mill Lane Birch – Ash under in 0:49:59 1.16 / 2.00 m",
+    "Causeway Birch – Hall REPORTED CLOSED 1.50 / 2.50 m",
+    "Ridge Crag – Hall never floods",
+  ]
+  expect lower_rows("r", app_at(30, ""))[1] == "Ford Ash – Hall NO READING"
+}
+
+test "l loses the selected road, which reorders the villages, and u brings it back" {
+  to_ridge = "r" + down.repeat(3)
+  expect village_rows("{to_ridge}l", app_at(30))[0] == "Crag CUT OFF"
+  expect village_rows("{to_ridge}lu", app_at(30)) == village_rows("", app_at(30))
+  expect village_rows("rcvl", app_at(30)) == village_rows("", app_at(30))
+}
+
+test "u doesn't reopen a road that's reported closed" {
+  rows = rows_after("ru", app_at(30, rising + "00:20, Ford, closed"))
+  expect rows[23] == "Ford is closed by a line in the reports file."
 }
 
 test "a screen of any size can be drawn" (columns: u8, rows: u8) {

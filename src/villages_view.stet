@@ -21,7 +21,7 @@ pub fn show(edit app: App, villages: [Size]) {
       ui.label(text, style: style, align: columns[column].align)
     })
 
-    app.village = villages[row]
+    if row != selected { (app.village, app.detail_row) = (villages[row], 0) }
 
     if ui.is_pressed(:char('c'), help: "cleared") { app.mark_village(true) }
     if ui.is_pressed(:char('u'), help: "unmark") { app.mark_village(false) }
@@ -39,8 +39,8 @@ fn cell(app: App, village: Size, column: Size) -> (Text, Style) {
       if is_cleared { wording.quiet } else { Style { bold: true } },
     )
     1 => time_left(app, village)
+    2 if not is_cleared and board.rests_on_stale_gauge(village) => ("STALE", wording.stale)
     _ if route.is_empty() => ("", wording.plain)
-    2 if route.any(leg => board.has_stale_gauge(leg.road)) => ("STALE", wording.stale)
     3 if leave_by is :at(last) => (wording.clock(last, app.now, app.local_zone), wording.plain)
     4 if board.tightest_leg(village, route) is some(leg) =>
       (board.valley.roads[leg.road].name, wording.plain)

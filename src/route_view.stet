@@ -1,0 +1,75 @@
+// The selected village's way out, road by road.
+import extra/term_ui as ui
+import extra/tui { Style }
+import ./app { App }
+import ./roads_view
+import ./routes { Leg }
+import ./wording
+
+const columns = [
+  ui.TableColumn { title: "Take" },
+  ui.TableColumn { title: "To" },
+  ui.TableColumn { title: "So far", width: :fixed(9), align: :right },
+  ui.TableColumn { title: "Road", width: :fixed(17) },
+  ui.TableColumn { title: "", width: :fixed(5) },
+]
+
+pub fn show(edit app: App) {
+  route = app.board.route_at(app.now, app.village)
+  ui.panel("Way out of {app.village_name()}", height: :fill, () => {
+    ui.label(
+      summary(app, route),
+      style: wording.urgency(app.board.plan.leave_by(app.village), app.now),
+    )
+    if route.is_empty() {
+      app.detail_row = roads_view.list("route", app, own_roads(app), app.detail_row)
+    } else {
+      app.detail_row = ui.table_list(
+        "route",
+        columns,
+        route.size,
+        app.detail_row,
+        (row, column) => {
+          (text, style) = cell(app, route[row], column)
+          ui.label(text, style: style, align: columns[column].align)
+        },
+      )
+    }
+  })
+}
+
+fn summary(app: App, route: [Leg]) -> Text {
+  time = if app.board.plan.leave_by(app.village) is :at(last) {
+    some(wording.clock(last, app.now, app.local_zone))
+  } else {
+    none
+  }
+
+  end = route.last() else {
+    departure = time else return "No open road leads to a shelter."
+    return "No route stays open. The last departure was {departure}."
+  }
+
+  shelter = "{app.board.valley.places[end.to].name}, {end.seconds_so_far / 60} min away"
+  departure = time else return "No closure is forecast on the way to {shelter}."
+  "Leave by {departure} for {shelter}."
+}
+
+fn cell(app: App, leg: Leg, column: Size) -> (Text, Style) {
+  match column {
+    0 => (app.board.valley.roads[leg.road].name, wording.plain)
+    1 => (app.board.valley.places[leg.to].name, wording.plain)
+    2 => ("{leg.seconds_so_far / 60} min", wording.plain)
+    3 => roads_view.state(app, leg.road)
+    else => roads_view.stale_mark(app, leg.road)
+  }
+}
+
+fn own_roads(app: App) -> List<Size> {
+  var roads = List<Size>()
+  for index, road in app.board.valley.roads {
+    if road.from == app.village or road.to == app.village { roads.push(index) }
+  }
+
+  roads
+}
