@@ -8,6 +8,8 @@ import ./reports { Reports }
 pub table Pane | key: Char | help: Str  | control: Str {
   route        | 'v'       | "villages" | "villages"
   roads        | 'r'       | "roads"    | "roads"
+  gauges       | 'g'       | "gauges"   | "gauges"
+  warnings     | 'w'       | "warnings" | "warnings"
 }
 
 pub data App {
@@ -15,6 +17,7 @@ pub data App {
   reports: Frozen<Reports>,
   local_zone: Frozen<Zone>,
   now: Int,
+  is_drill: Bool = false,
   // The selection is a village and not a row, so that a key can't land on one that has just risen.
   village: Size,
   road: Size = 0,

@@ -65,6 +65,7 @@ fn run(options: Options) -> ui.Ending {
   start = (Clock.now() + offset).seconds()
   board = Board.new(valley, reports, List.filled(valley.roads.size, Estimate {}), start)
   var app = App.new(board, reports, local_zone, start)
+  app.is_drill = options.at is not none
 
   (ending, received) = terminal.full_screen(time_to_stop, screen => with ScreenIo = screen.io() {
     ui.run(

@@ -2,9 +2,11 @@
 import extra/term_ui as ui
 import extra/tui { Run, Style }
 import ./app { App, Pane }
+import ./gauges_view
 import ./roads_view
 import ./route_view
 import ./villages_view
+import ./warnings_view
 import ./wording
 
 const notice_time = 5s
@@ -12,10 +14,13 @@ const notice_time = 5s
 pub fn show(edit app: App) {
   villages = app.board.villages_by_urgency()
   header(app, villages)
+  warnings_view.banners(app)
   villages_view.show(edit app, villages)
   ui.column(height: :percent(42), () => match app.pane {
     :route => route_view.show(edit app)
     :roads => roads_view.show(edit app)
+    :gauges => gauges_view.show(edit app)
+    :warnings => warnings_view.show(edit app)
   })
 
   footer(edit app)
@@ -48,6 +53,7 @@ fn header(app: App, villages: [Size]) {
       wraps: false,
       width: :fill,
     )
+    if app.is_drill { ui.label("DRILL", style: Style { color: :cyan, bold: true }) }
     ui.label(app.local_zone.format("%a %-d %b %H:%M:%S", Moment.from_seconds(app.now)))
   })
 }

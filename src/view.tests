@@ -101,7 +101,45 @@ test "u doesn't reopen a road that's reported closed" {
   expect rows[23] == "Ford is closed by a line in the reports file."
 }
 
+test "a gauge shows its age, and a stale one is named above the villages" {
+  expect lower_rows("g", app_at(40))[1] == "Weir ▁█ 1.50 m 10 min +1.00 m/h"
+  expect not rows_after("g", app_at(60)).any(row => row.contains("STALE"))
+
+  stale = app_at(61, "1970-01-01 00:00, Weir, 1\n")
+  expect lower_rows("g", stale)[1] == "Weir ▁ 1.00 m 61 min STALE +0.10 m/h assumed"
+  expect rows_after(each("v", "r", "g", "w"), stale)[1] == "STALE: Weir (61 min old)"
+}
+
+test "bad lines and missing or early readings are warned of" {
+  var app = app_at(30, "oops\n1970-01-01 01:00, Weir, 1\n01:00, Fjord, closed")
+  expect rows_after("", app)[1] == "4 WARNINGS: Weir has no reading, so its roads aren't used."
+  expect lower_rows("w", app)[1..] == [
+    "Weir has a reading dated ahead (01:00), which isn't used yet.",
+    "Report line 3: there's no road called 'Fjord'",
+    "Report line 1: expected 'TIME, GAUGE, METRES' or 'TIME, ROAD, closed'",
+  ]
+
+  app.is_drill = true
+  expect lower_rows("w", app).size == 3 and rows_after("", app)[0].contains("DRILL")
+  expect lower_rows("w", app_at(30)) == ["There's nothing to warn of."]
+}
+
+test "whatever keys are pressed, no closed road is suggested" (choices: List<u8>) {
+  var app = app_at(30, rising + "00:20, Causeway, closed"), session = ui.Session.new((80, 24))
+  _ = render(edit session, edit app)
+  for choice in choices.first_items(40) {
+    events = session.active_events()
+    session.send_event(events[choice % events.size])
+    app.advance(app.now + choice)
+    _ = render(edit session, edit app)
+    for leg in app.board.route_at(app.now, app.village) {
+      expect leg.road != sample.causeway and app.board.road_marks[leg.road] is :unmarked
+    }
+  }
+}
+
 test "a screen of any size can be drawn" (columns: u8, rows: u8) {
   var app = app_at(70), session = ui.Session.new((Int(columns), Int(rows)))
+  app.pane = each(Pane.all)
   expect render(edit session, edit app).text().lines().size <= max(Int(rows), 1)
 }

@@ -19,6 +19,10 @@ pub fn countdown(seconds: Int) -> Text {
   "{seconds / hour}:{(seconds % hour / minute).zero_pad(2)}:{(seconds % minute).zero_pad(2)}"
 }
 
+pub fn age(seconds: Int) -> Text {
+  if seconds < 2 * hour { "{seconds / minute} min" } else { "{seconds / hour} h" }
+}
+
 // Seconds are dropped, so a deadline is never shown later than it is.
 pub fn clock(time: Int, now: Int, local_zone: Zone) -> Text {
   if (time - now).abs() >= 365 * day {

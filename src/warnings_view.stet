@@ -1,0 +1,69 @@
+// Whatever the volunteers should know before they trust the countdowns.
+import extra/term_ui as ui
+import ./app { App }
+import ./forecast
+import ./wording
+
+// These stay above the villages, whichever pane is open.
+pub fn banners(app: App) {
+  var stale = List<Text>()
+  for index, outlook in app.board.flood.outlooks {
+    if outlook is some(found) and found.is_stale {
+      stale.push(
+        "{app.board.valley.gauges[index].name} ({wording.age(app.now - found.newest.at)} old)"
+      )
+    }
+  }
+
+  if not stale.is_empty() { ui.label(" STALE: {stale.join(", ")}", style: wording.stale) }
+
+  warnings = board_warnings(app)
+  count = warnings.size + app.reports.bad_lines.size
+  if count > 0 {
+    ui.label(
+      " {count.with_noun("WARNING", "WARNINGS")}: {warning(app, warnings, 0)}",
+      style: wording.danger,
+    )
+  }
+}
+
+pub fn show(edit app: App) {
+  warnings = board_warnings(app)
+  count = warnings.size + app.reports.bad_lines.size
+  ui.panel("Warnings", height: :fill, () => {
+    if count == 0 {
+      ui.label("There's nothing to warn of.", style: wording.quiet)
+    }
+
+    app.detail_row =
+      ui.list("warnings", count, app.detail_row, row => ui.text(warning(app, warnings, row)))
+  })
+}
+
+// The bad lines follow the other warnings, newest first. There may be very many, so each is only
+// worded when it's shown.
+fn warning(app: App, warnings: [Text], row: Size) -> Text {
+  if row < warnings.size { return warnings[row] }
+  bad_lines = app.reports.bad_lines
+  bad = bad_lines[bad_lines.size - 1 - (row - warnings.size)]
+  "Report line {bad.line_number}: {bad.reason}"
+}
+
+fn board_warnings(app: App) -> List<Text> {
+  var warnings = List<Text>()
+  for index, gauge in app.board.valley.gauges {
+    readings = app.reports.readings[index]
+    taken = forecast.taken_by(readings, app.now).size
+    if taken == 0 {
+      warnings.push("{gauge.name} has no reading, so its roads aren't used.")
+    }
+
+    // In a drill, the readings that are still to come are the script.
+    if readings.get(taken) is some(next) and not app.is_drill {
+      time = wording.clock(next.at, app.now, app.local_zone)
+      warnings.push("{gauge.name} has a reading dated ahead ({time}), which isn't used yet.")
+    }
+  }
+
+  warnings
+}
