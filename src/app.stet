@@ -24,6 +24,7 @@ pub data App {
   pane: Pane = :route,
   detail_row: Size = 0,  // The cursor in a pane that is only there to be read.
   notice: Text = "",
+  read_warning: Text? = none,
 }
 
 pub fn App.new(take board: Board, take reports: Reports, take local_zone: Zone, now: Int) -> App {

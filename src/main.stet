@@ -10,8 +10,9 @@ import zone { Zone }
 import extra/term_ui as ui
 import ./app { App }
 import ./board { Board }
+import ./feed { Feed }
 import ./flood { Estimate }
-import ./reports { Reports }
+import ./reports
 import ./rows { BadLine }
 import ./valley { NoPlaces, Valley }
 import ./view
@@ -31,6 +32,10 @@ const time_to_stop = 5s
 // This is well under a second, so that the countdowns don't skip.
 const tick = 250ms
 
+const screen_options = ui.Options { uses_mouse: false }
+
+type State { app: App, feed: Feed, offset: Duration }
+
 type Failure { message: Text }
 
 fn read_map(path: Path) -> Valley {
@@ -48,34 +53,48 @@ fn read_map(path: Path) -> Valley {
 // Returns how far the board's clock is ahead of the computer's.
 fn clock_offset(drill_start: Text?, local_zone: Zone) -> Duration {
   typed = drill_start else return 0s
-  start = reports.parse_time(typed, local_zone)
+  moment = reports.parse_time(typed, local_zone)
     else fail Failure { message: "--at takes a time like '2027-01-07 14:00'" }
-  start - Clock.now()
+  moment - Clock.now()
 }
 
-fn run(options: Options) -> ui.Ending {
+fn State.load(options: Options) -> State {
   local_zone = zone.local(system.time_zone()) catch e { fail Failure { message: "{e}" } }
   offset = clock_offset(options.at, local_zone)
   valley = read_map(options.map.path())
-  bytes = io.read(options.reports.path()) catch e {
+  var feed = Feed.new(options.reports.path())
+  first_reports = feed.read(valley, local_zone) catch e {
     fail Failure { message: "can't read the reports: {e}" }
   }
 
-  reports = Reports.parse(bytes.utf8_lossy(), valley, local_zone)
-  start = (Clock.now() + offset).seconds()
-  board = Board.new(valley, reports, List.filled(valley.roads.size, Estimate {}), start)
-  var app = App.new(board, reports, local_zone, start)
+  now = (Clock.now() + offset).seconds()
+  board = Board.new(valley, first_reports, List.filled(valley.roads.size, Estimate {}), now)
+  var app = App.new(board, first_reports, local_zone, now)
   app.is_drill = options.at is not none
+  State { app, feed, offset }
+}
 
+// While the file can't be read, the board carries on with what it had, which in time goes stale.
+fn State.catch_up(edit self) {
+  @app.read_warning = none
+  changed = @feed.read_if_changed(@app.board.valley, @app.local_zone) catch e {
+    @app.read_warning = "Can't read the reports: {e}"
+    none
+  }
+
+  now = (Clock.now() + @offset).seconds()
+  if changed is none and now == @app.now { return }
+  if take changed is some(latest) { @app.reports = Frozen.of(latest) }
+  @app.advance(now)
+}
+
+fn run(options: Options) -> ui.Ending {
+  var state = State.load(options)
   (ending, received) = terminal.full_screen(time_to_stop, screen => with ScreenIo = screen.io() {
-    ui.run(
-      edit app,
-      ui.Options { uses_mouse: false },
-      (edit draft, edit provider) => with ui.View = edit provider {
-        if ui.every("tick", tick) { draft.advance((Clock.now() + offset).seconds()) }
-        view.show(edit draft)
-      },
-    )
+    ui.run(edit state, screen_options, (edit draft, edit provider) => with ui.View = edit provider {
+      if ui.every("tick", tick) { draft.catch_up() }
+      view.show(edit draft.app)
+    })
   }) catch e {
     fail Failure { message: "can't use the terminal: {e}" }
   }

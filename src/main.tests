@@ -1,6 +1,8 @@
 // These tests run the real main on a simulated machine, so waiting takes no time.
 import extra/tui
-import server/scenarios { HostProcess, becomes_true, run_command, start_command, wait, write_file }
+import server/scenarios {
+  HostProcess, becomes_true, remove_file, run_command, start_command, wait, write_file,
+}
 import ./sample
 
 const files = "map.txt reports.txt"
@@ -44,6 +46,38 @@ test "Ctrl-C isn't a success" with scenarios {
     expect shows(board, "Birch")
     board.type_text("\x03")
     expect board.wait_for_exit(1s) == 130
+  })
+}
+
+test "reports count as they arrive, once their lines are finished" with scenarios {
+  scenarios.run(main, autostart: false, () => {
+    write_sample()
+    board = start_at("00:45")
+    expect shows(board, "01:14 Mill Lane")
+
+    write_file("reports.txt", sample.rising + "1970-01-01 00:45, Weir, 1")
+    expect shows(board, "Report line 3: waiting for the newline")
+      and shows(board, "01:14 Mill Lane")
+    write_file("reports.txt", sample.rising + "1970-01-01 00:45, Weir, 1.95\n")
+    expect shows(board, "01:01 Mill Lane") and not screen(board).contains("WARNING")
+
+    write_file("reports.txt", sample.rising + "1970-01-01 00:45, Ridge, closed\n")
+    expect shows(board, "Crag CUT OFF")
+  })
+}
+
+test "the board carries on while the reports file is away" with scenarios {
+  scenarios.run(main, autostart: false, () => {
+    write_sample()
+    board = start_at("00:59:55")
+    expect shows(board, "01:14 Mill Lane")
+    remove_file("reports.txt")
+    expect shows(board, "Can't read the reports")
+    wait(6s)
+    expect shows(board, "STALE 01:14 Mill Lane")
+
+    write_file("reports.txt", sample.rising + "1970-01-01 01:00, Weir, 1.5\n")
+    expect shows(board, "Birch open") and not screen(board).contains("WARNING")
   })
 }
 

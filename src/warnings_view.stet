@@ -51,6 +51,8 @@ fn warning(app: App, warnings: [Text], row: Size) -> Text {
 
 fn board_warnings(app: App) -> List<Text> {
   var warnings = List<Text>()
+  if app.read_warning is some(text) { warnings.push(text) }
+
   for index, gauge in app.board.valley.gauges {
     readings = app.reports.readings[index]
     taken = forecast.taken_by(readings, app.now).size
