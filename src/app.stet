@@ -3,6 +3,7 @@
 import zone { Zone }
 import ./board { Board }
 import ./reports { Reports }
+import ./saved { Marks }
 
 // What the lower half of the screen shows.
 pub table Pane | key: Char | help: Str  | control: Str {
@@ -24,7 +25,9 @@ pub data App {
   pane: Pane = :route,
   detail_row: Size = 0,  // The cursor in a pane that is only there to be read.
   notice: Text = "",
+  strays: Marks = Marks {},
   read_warning: Text? = none,
+  save_warning: Text? = none,
 }
 
 pub fn App.new(take board: Board, take reports: Reports, take local_zone: Zone, now: Int) -> App {

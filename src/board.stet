@@ -16,10 +16,22 @@ pub type Board {
   pub readonly plan: Frozen<Plan>,
 }
 
-// `estimates` are the ones to revise, which an earlier run may have left.
-pub fn Board.new(take valley: Valley, reports: Reports, estimates: [Estimate], now: Int) -> Board {
+// `estimates` and `lost` are what an earlier run left.
+pub fn Board.new(
+  take valley: Valley,
+  reports: Reports,
+  estimates: [Estimate],
+  lost: Set<Size>,
+  now: Int,
+) -> Board {
   flood = Flood.at(now, valley, reports, estimates)
-  road_marks = with_closures(List.filled(valley.roads.size, RoadMark.unmarked), reports)
+  marks = List.filled_by(valley.roads.size, road => if lost.has(road) {
+    RoadMark.lost
+  } else {
+    :unmarked
+  })
+
+  road_marks = with_closures(marks, reports)
   plan = Plan.new(network_of(valley, flood.estimates, road_marks))
   Board { valley: Frozen.of(valley), flood, road_marks, cleared: Set(), plan: Frozen.of(plan) }
 }

@@ -1,19 +1,19 @@
-// dryroad MAP REPORTS
+// dryroad MAP REPORTS FOLDER
 //
 // Counts down to each village's last way out of a flood.
 import cli
 import io
+import json
 import screen_io { ScreenIo }
 import system
 import terminal
 import zone { Zone }
 import extra/term_ui as ui
 import ./app { App }
-import ./board { Board }
 import ./feed { Feed }
-import ./flood { Estimate }
 import ./reports
 import ./rows { BadLine }
+import ./saved { Saved }
 import ./valley { NoPlaces, Valley }
 import ./view
 
@@ -21,10 +21,13 @@ import ./view
 data Options {
   map: cli.File,      // the places, gauges and roads
   reports: cli.File,  // where gauge readings and closures arrive
+  folder: cli.File,   // where the board keeps its marks; use a new one for each flood
   at: Text?,          // for a drill, start the clock at a time such as "2027-01-07 14:00"
 }
 
-Options is cli.Cli { map as "MAP", reports as "REPORTS", at as "--at TIME" }
+Options is cli.Cli {
+  map as "MAP", reports as "REPORTS", folder as "FOLDER", at as "--at TIME"
+}
 
 // How long the program has to finish after a signal such as SIGTERM.
 const time_to_stop = 5s
@@ -34,7 +37,8 @@ const tick = 250ms
 
 const screen_options = ui.Options { uses_mouse: false }
 
-type State { app: App, feed: Feed, offset: Duration }
+// `saved` is what the file at `save_path` holds. After a failed save, that isn't known.
+type State { app: App, feed: Feed, offset: Duration, save_path: Path, saved: Saved? }
 
 type Failure { message: Text }
 
@@ -50,6 +54,31 @@ fn read_map(path: Path) -> Valley {
   }
 }
 
+// Two boards in one folder would each save over the other's marks.
+fn lock_folder(folder: Path) -> io.Lock {
+  {
+    io.make_folders(folder)
+    io.lock("{folder}/", 0s)
+  } catch e {
+    if e.reason is :busy {
+      fail Failure { message: "another board is using that folder" }
+    }
+
+    fail Failure { message: "can't use the folder: {e}" }
+  }
+}
+
+fn read_saved(path: Path) -> Saved {
+  bytes = io.read(path) catch e {
+    if e.reason is :missing { return Saved {} }
+    fail Failure { message: "can't read the marks: {e}" }
+  }
+
+  json.decode_saved<Saved>(bytes) catch e {
+    fail Failure { message: "the folder's board.json is damaged: {e}" }
+  }
+}
+
 // Returns how far the board's clock is ahead of the computer's.
 fn clock_offset(drill_start: Text?, local_zone: Zone) -> Duration {
   typed = drill_start else return 0s
@@ -58,7 +87,7 @@ fn clock_offset(drill_start: Text?, local_zone: Zone) -> Duration {
   moment - Clock.now()
 }
 
-fn State.load(options: Options) -> State {
+fn State.load(options: Options) -> (State, io.Lock) {
   local_zone = zone.local(system.time_zone()) catch e { fail Failure { message: "{e}" } }
   offset = clock_offset(options.at, local_zone)
   valley = read_map(options.map.path())
@@ -67,11 +96,16 @@ fn State.load(options: Options) -> State {
     fail Failure { message: "can't read the reports: {e}" }
   }
 
+  lock = lock_folder(options.folder.path())
+  save_path: Path = "{options.folder.path()}/board.json"
+  saved = read_saved(save_path)
+
   now = (Clock.now() + offset).seconds()
-  board = Board.new(valley, first_reports, List.filled(valley.roads.size, Estimate {}), now)
+  (board, strays) = saved.restore(valley, first_reports, now)
   var app = App.new(board, first_reports, local_zone, now)
   app.is_drill = options.at is not none
-  State { app, feed, offset }
+  app.strays = strays
+  (State { app, feed, offset, save_path, saved }, lock)
 }
 
 // While the file can't be read, the board carries on with what it had, which in time goes stale.
@@ -88,11 +122,27 @@ fn State.catch_up(edit self) {
   @app.advance(now)
 }
 
+fn State.save_changes(edit self) {
+  current = Saved.of(@app.board, @app.strays)
+  if @saved == some(current) { return }
+  @saved = none
+  io.save(@save_path, json.pretty(json.encode(current)))
+  @saved = current
+}
+
+// The river won't wait for a full disk, so the board carries on, and tries again at the next tick.
+fn State.tick(edit self) {
+  @catch_up()
+  @app.save_warning = none
+  @save_changes() catch e { @app.save_warning = "Marks aren't being saved: {e}" }
+}
+
 fn run(options: Options) -> ui.Ending {
-  var state = State.load(options)
+  (loaded, _lock) = State.load(options)
+  var state = loaded
   (ending, received) = terminal.full_screen(time_to_stop, screen => with ScreenIo = screen.io() {
     ui.run(edit state, screen_options, (edit draft, edit provider) => with ui.View = edit provider {
-      if ui.every("tick", tick) { draft.catch_up() }
+      if ui.every("tick", tick) { draft.tick() }
       view.show(edit draft.app)
     })
   }) catch e {
@@ -101,6 +151,10 @@ fn run(options: Options) -> ui.Ending {
 
   // If a signal stopped the program, it exits by that signal once main has returned.
   if received is some(signal) { Signals.exit_with_signal(signal) }
+  state.save_changes() catch e {
+    fail Failure { message: "the last marks weren't saved: {e}" }
+  }
+
   ending
 }
 

@@ -1,11 +1,12 @@
 // These tests run the real main on a simulated machine, so waiting takes no time.
 import extra/tui
 import server/scenarios {
-  HostProcess, becomes_true, remove_file, run_command, start_command, wait, write_file,
+  HostProcess, becomes_true, power_loss, read_file, remove_file, set_disk_fault, run_command,
+  start_command, wait, write_file,
 }
 import ./sample
 
-const files = "map.txt reports.txt"
+const files = "map.txt reports.txt marks"
 
 fn write_sample() {
   write_file("map.txt", sample.map)
@@ -78,6 +79,62 @@ test "the board carries on while the reports file is away" with scenarios {
 
     write_file("reports.txt", sample.rising + "1970-01-01 01:00, Weir, 1.5\n")
     expect shows(board, "Birch open") and not screen(board).contains("WARNING")
+  })
+}
+
+test "marks outlast a quit, a signal and a kill" with scenarios {
+  scenarios.run(main, autostart: false, () => {
+    write_sample()
+    first = start_at("00:30")
+    expect shows(first, "Birch")
+    first.type_text("crl")
+    expect shows(first, "Ford is lost.")
+    match each("quit", "term", "kill") {
+      "quit" => first.type_text("q")
+      "term" => first.signal(:term)
+      else => {
+        wait(1s)
+        first.signal(:kill)
+      }
+    }
+
+    _ = first.wait_for_exit(1s)
+    power_loss()
+    second = start_at("00:31")
+    second.type_text("r")
+    expect shows(second, "Birch cleared") and shows(second, "Ford Ash – Hall LOST")
+  })
+}
+
+test "a second board can't use the same folder" with scenarios {
+  scenarios.run(main, autostart: false, () => {
+    write_sample()
+    expect shows(start_at("00:30"), "Birch")
+    expect refusal(files) == "dryroad: another board is using that folder"
+  })
+}
+
+test "a full disk is warned of, and the marks are saved once there's room" with scenarios {
+  scenarios.run(main, autostart: false, () => {
+    write_sample()
+    board = start_at("00:30")
+    expect shows(board, "Birch")
+    set_disk_fault(:full)
+    board.type_text("c")
+    expect shows(board, "Marks aren't being saved") and shows(board, "Birch cleared")
+    set_disk_fault(:ok)
+    wait(1s)
+    expect not screen(board).contains("WARNING")
+    expect (read_file("marks/board.json") else "").contains("Birch")
+  })
+}
+
+test "damaged marks are left alone" with scenarios {
+  scenarios.run(main, autostart: false, () => {
+    write_sample()
+    write_file("marks/board.json", "shopping list")
+    expect refusal(files).starts_with("dryroad: the folder's board.json is damaged")
+    expect read_file("marks/board.json") == "shopping list"
   })
 }
 

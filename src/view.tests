@@ -124,6 +124,12 @@ test "bad lines and missing or early readings are warned of" {
   expect lower_rows("w", app_at(30)) == ["There's nothing to warn of."]
 }
 
+test "a saved mark that's not on the map is warned of" {
+  var app = app_at(30)
+  app.strays.lost.push("Old Road")
+  expect rows_after("", app)[1] == "1 WARNING: Old Road was marked lost, but isn't on the map."
+}
+
 test "whatever keys are pressed, no closed road is suggested" (choices: List<u8>) {
   var app = app_at(30, rising + "00:20, Causeway, closed"), session = ui.Session.new((80, 24))
   _ = render(edit session, edit app)

@@ -52,6 +52,7 @@ fn warning(app: App, warnings: [Text], row: Size) -> Text {
 fn board_warnings(app: App) -> List<Text> {
   var warnings = List<Text>()
   if app.read_warning is some(text) { warnings.push(text) }
+  if app.save_warning is some(text) { warnings.push(text) }
 
   for index, gauge in app.board.valley.gauges {
     readings = app.reports.readings[index]
@@ -65,6 +66,14 @@ fn board_warnings(app: App) -> List<Text> {
       time = wording.clock(next.at, app.now, app.local_zone)
       warnings.push("{gauge.name} has a reading dated ahead ({time}), which isn't used yet.")
     }
+  }
+
+  for name in app.strays.lost {
+    warnings.push("{name} was marked lost, but isn't on the map.")
+  }
+
+  for name in app.strays.cleared {
+    warnings.push("{name} was marked cleared, but isn't on the map.")
   }
 
   warnings

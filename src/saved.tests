@@ -1,0 +1,40 @@
+import zone { Zone }
+import ./sample { ash, birch, board_at, causeway, ford, ridge, rising }
+
+fn restart(board: Board, map: Str, file: Str, minute: Int) -> (Board, Marks) {
+  valley = Valley.parse(map)
+  saved = json.decode_saved<Saved>(json.encode(Saved.of(board, Marks {})))
+  saved.restore(valley, Reports.parse(file, valley, Zone.new_utc()), minute * 60)
+}
+
+test "marks and reported closures come back, wherever their names now are on the map" {
+  var board = board_at(30, rising + "00:20, Ridge, closed")
+  board.set_lost(causeway, true)
+  board.set_cleared(ash, true)
+  longer = "village Elm\nroad Elm Row, from Elm, to Hall, 5 min\n" + sample.map
+  (after, strays) = restart(board, longer, rising, 30)
+  expect after.road_marks == [:unmarked, :unmarked, :unmarked, :lost, :lost]
+  expect after.cleared == Set.of([ash + 1]) and strays == Marks {}
+}
+
+test "a mark whose name has left the map is kept" {
+  var board = board_at(30)
+  board.set_lost(ridge, true)
+  board.set_cleared(ash, true)
+  (after, strays) =
+    restart(board, sample.map.replace("Ridge", "Top").replace("Ash", "Elm"), rising, 30)
+  expect strays == Marks { lost: ["Ridge"], cleared: ["Ash"] }
+  expect Saved.of(after, strays).marks == strays
+}
+
+test "a restart doesn't let a stale reading extend a countdown" {
+  late = rising + "1970-01-01 00:35, Weir, 0.5\n"
+  (after, _) = restart(board_at(30), sample.map, late, 70)
+  expect after.plan.leave_by(birch) == board_at(30).plan.leave_by(birch)
+  expect after.plan.leave_by(birch).is_before(board_at(70, late).plan.leave_by(birch))
+}
+
+test "correcting a road's height drops its old estimate" {
+  (after, _) = restart(board_at(30), sample.map.replace("under at 3 m", "under at 4 m"), rising, 70)
+  expect after.open_until(ford) == :at(3 * 3600 - 1)
+}
