@@ -1,0 +1,29 @@
+# The Wend valley. Heights are on the scale of the gauge that each road names.
+gauge Abbey Weir, stale after 40 min, assume 0.20 m/h
+gauge Holm Bridge, stale after 40 min, assume 0.15 m/h
+gauge Sallow Brook, stale after 30 min, assume 0.30 m/h
+
+shelter High School
+shelter Beacon Hall
+
+village Ashby
+village Eel Marsh
+village Fenwick
+village Kettle End
+village Nether Holm
+village Sallow
+village Thornhill
+junction Gibbet Cross
+
+road Mill Lane, from Ashby, to Gibbet Cross, 9 min, under at 2.60 m, on Abbey Weir, delay 20 min
+road Abbey Ford, from Ashby, to High School, 7 min, under at 2.10 m, on Abbey Weir, delay 0 min
+road The Causeway, from Eel Marsh, to Fenwick, 12 min, under at 2.20 m, on Abbey Weir, delay 35 min
+road Drove Road, from Eel Marsh, to Nether Holm, 18 min, under at 1.40 m, on Holm Bridge, delay 10 min
+road Fen Bank, from Fenwick, to Gibbet Cross, 14 min, under at 2.90 m, on Abbey Weir, delay 45 min
+road Holm Bridge, from Nether Holm, to Thornhill, 11 min, under at 2.00 m, on Holm Bridge, delay 0 min
+road Brook Street, from Sallow, to Kettle End, 6 min, under at 1.30 m, on Sallow Brook, delay 15 min
+road Osier Track, from Sallow, to Ashby, 21 min, under at 2.30 m, on Abbey Weir, delay 10 min
+road Quarry Road, from Kettle End, to Beacon Hall, 16 min
+road School Hill, from Gibbet Cross, to High School, 8 min
+road Ridgeway, from Thornhill, to Beacon Hall, 19 min
+road Top Road, from Thornhill, to Gibbet Cross, 24 min

@@ -1,0 +1,123 @@
+#!/usr/bin/env python3
+"""Runs the built program, PROGRAM, on a terminal of its own: first on the example, and then on a
+valley far larger than any volunteers would type in."""
+import fcntl
+import os
+import pathlib
+import pty
+import re
+import select
+import shutil
+import struct
+import subprocess
+import termios
+import time
+
+EXAMPLE = pathlib.Path(__file__).resolve().parent.parent / "example"
+ESCAPE = re.compile(r"\x1b\[[0-?]*[ -/]*[@-~]")
+PATIENCE_SECONDS = 30
+
+
+class Board:
+    def __init__(self, *arguments):
+        self.terminal, far_end = pty.openpty()
+        fcntl.ioctl(far_end, termios.TIOCSWINSZ, struct.pack("HHHH", 24, 80, 0, 0))
+        self.process = subprocess.Popen(
+            [os.environ["PROGRAM"], "map.txt", "reports.txt", *arguments],
+            stdin=far_end,
+            stdout=far_end,
+            stderr=far_end,
+            env={**os.environ, "TERM": "xterm-256color", "TZ": "UTC"},
+            start_new_session=True,
+        )
+        os.close(far_end)
+
+    def __enter__(self):
+        return self
+
+    def __exit__(self, failure, *_):
+        try:
+            if failure is None:
+                self.press("q")
+                began = time.monotonic()
+                while self.process.poll() is None and time.monotonic() - began < PATIENCE_SECONDS:
+                    self.read()
+                assert self.process.poll() == 0, "it didn't end cleanly"
+        finally:
+            self.process.kill()
+            self.process.wait()
+
+    def press(self, keys):
+        os.write(self.terminal, keys.encode())
+
+    def read(self):
+        try:
+            is_ready = select.select([self.terminal], [], [], 0.1)[0]
+            return os.read(self.terminal, 1 << 16) if is_ready else b""
+        except OSError:  # The program has closed the terminal.
+            return b""
+
+    def expect(self, text):
+        began, output, shown = time.monotonic(), b"", ""
+        while text not in shown:
+            assert time.monotonic() - began < PATIENCE_SECONDS, f"no {text!r} in {shown[-2000:]!r}"
+            chunk = self.read()
+            if not chunk:
+                self.press("\x0c")  # Only changes are sent, so Ctrl-L asks for the whole screen.
+            output += chunk
+            shown = " ".join(ESCAPE.sub(" ", output.decode(errors="replace")).split())
+        print(f"{time.monotonic() - began:.2f} s: {text}")
+
+
+def report(lines):
+    with open("reports.txt", "a") as file:
+        file.writelines(line + "\n" for line in lines)
+
+
+def run_example():
+    for name in ["map.txt", "reports.txt"]:
+        shutil.copyfile(EXAMPLE / name, name)
+
+    with Board("drill", "--at", "2027-01-07 14:00") as board:
+        board.expect("15:06 Mill Lane High School")
+        board.press("crl")
+        board.expect("Ashby CUT OFF")
+        report(["2027-01-07 14:00, Ridgeway, closed"])
+        board.expect("Thornhill open High School")
+
+    with Board("drill", "--at", "2027-01-07 14:05") as board:
+        board.expect("Ashby CUT OFF")
+        board.expect("Kettle End cleared")
+
+
+def run_large():
+    """The villages are in a line, with three low roads between each two, so routes are thousands
+    of roads long. Each gauge has reported every minute for over three days, by the real clock."""
+    villages, gauges, minutes = 5000, 100, 5000
+    with open("map.txt", "w") as file:
+        file.write("shelter V0\n")
+        for gauge in range(gauges):
+            file.write(f"gauge G{gauge}, stale after 30 min, assume 0.1 m/h\n")
+        for village in range(1, villages + 1):
+            file.write(f"village V{village}\n")
+            for lane in range(3):
+                file.write(f"road R{village}-{lane}, from V{village}, to V{village - 1}, 1 min, ")
+                file.write(f"under at {12 + lane} m, on G{village % gauges}, delay 60 min\n")
+
+    os.remove("reports.txt")
+    now = time.time()
+    for ago in reversed(range(minutes)):
+        taken = time.strftime("%Y-%m-%d %H:%M", time.gmtime(now - 60 * ago))
+        report(f"{taken}, G{gauge}, {(7000 - ago) / 1000:.3f}" for gauge in range(gauges))
+
+    with Board("large") as board:
+        # The highest roads have 7 m to go at 1 mm a minute, and the last village is 5,000 min out.
+        board.expect("V5000 1d 10h")
+        board.press("c")
+        board.expect("4999 to leave · 1 cleared")
+        report(f"now, R4001-{lane}, closed" for lane in range(3))
+        board.expect("999 cut off")
+
+
+run_example()
+run_large()
