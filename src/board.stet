@@ -1,8 +1,8 @@
 // Puts the forecast and the volunteers' marks together, and keeps the plan up to date with both.
-import ./deadline { Deadline }
-import ./flood { Estimate, Flood }
+import ./deadline { Deadline, is_in_time, is_no_later }
+import ./flood { Estimate, Flood, has_fresh_news }
 import ./reports { Reports }
-import ./routes { Leg, Link, Network, Plan }
+import ./routes { Leg, Link, Network, Plan, is_escape }
 import ./valley { Valley }
 
 // A road that's `reported` is closed in the reports file. If that line goes, the road stays `lost`.
@@ -15,6 +15,32 @@ pub type Board {
   pub readonly cleared: Set<Size>,
   pub readonly plan: Frozen<Plan>,
 }
+  // The plan is never out of date.
+  claim describes(@plan.network, @valley, @flood.estimates, @road_marks)
+
+// The network is this map, in which a marked road is closed whatever its estimate says.
+spec fn describes(
+  network: Network,
+  valley: Valley,
+  estimates: [Estimate],
+  marks: [RoadMark],
+) -> Bool {
+  network.is_shelter.size == valley.places.size
+    and network.links.size == valley.roads.size
+    and estimates.size == valley.roads.size
+    and marks.size == valley.roads.size
+    and (every index, place in valley.places {
+      network.is_shelter[index] == (place.kind is :shelter)
+    })
+    and every index, road in valley.roads {
+      link = network.links[index]
+      link.from == road.from
+        and link.to == road.to
+        and link.seconds == road.seconds
+        and link.open_until
+          == if marks[index] is :unmarked { estimates[index].dry_until } else { :impossible }
+    }
+}
 
 // `estimates` and `lost` are what an earlier run left.
 pub fn Board.new(
@@ -24,6 +50,11 @@ pub fn Board.new(
   lost: Set<Size>,
   now: Int,
 ) -> Board {
+  claim result.road_marks.size == valley.roads.size
+  claim every road, mark in result.road_marks {
+    (mark is not :unmarked) == (lost.has(road) or reports.closed_roads.has(road))
+  }
+
   flood = Flood.at(now, valley, reports, estimates)
   marks = List.filled_by(valley.roads.size, road => if lost.has(road) {
     RoadMark.lost
@@ -37,14 +68,50 @@ pub fn Board.new(
 }
 
 pub fn Board.update(edit self, reports: Reports, now: Int) {
+  claim identical(@valley, old @valley) and identical(@cleared, old @cleared)
+
+  // **A reported closure always counts,** and no update reopens a marked road.
+  claim every road, mark in @road_marks {
+    (mark is not :unmarked)
+      == ((old @road_marks)[road] is not :unmarked or reports.closed_roads.has(road))
+  }
+
+  // **Only a fresh reading extends a countdown.**
+  claim (any index, road in @valley.roads {
+    has_fresh_news(
+      now,
+      @valley,
+      reports,
+      road,
+      (old @flood).estimates[index],
+      @flood.estimates[index],
+    )
+  })
+    or every place in 0..@valley.places.size {
+      is_no_later(@plan.leave_by(place), (old @plan).leave_by(place))
+    }
+
+  spec before = @plan
   @flood = Flood.at(now, @valley, reports, @flood.estimates)
   @road_marks = with_closures(@road_marks, reports)
   replan(edit @plan, network_of(@valley, @flood.estimates, @road_marks))
+  prove every place in 0..@valley.places.size {
+    if routes.is_no_drier(@plan.network, before.network) {
+      is_no_later(@plan.leave_by(place), before.leave_by(place))
+    }
+  } by {
+    if routes.is_no_drier(@plan.network, before.network) {
+      routes.wetter_is_never_later(@plan, before, place)
+    }
+  }
 }
 
 // A reported closure can't be taken back here, since it would return at the next update.
 pub fn Board.set_lost(edit self, road: Size, is_lost: Bool) {
   require road < @valley.roads.size
+
+  claim (@road_marks[road] is not :unmarked) == (is_lost or (old @road_marks)[road] is :reported)
+  claim every other, mark in @road_marks { other == road or mark == (old @road_marks)[other] }
 
   if @road_marks[road] is :reported { return }
   @road_marks[road] = if is_lost { :lost } else { :unmarked }
@@ -57,6 +124,16 @@ pub fn Board.set_cleared(edit self, village: Size, is_cleared: Bool) {
 
 // Cleared villages come last. Ties keep the map's order.
 pub fn Board.villages_by_urgency(self) -> List<Size> {
+  claim every index, place in @valley.places { result.has(index) == (place.kind is :village) }
+  claim every village in result { village < @valley.places.size }
+  claim every i in 0..result.size {
+    every j in i + 1..result.size {
+      @cleared.has(result[j])
+        or (not @cleared.has(result[i])
+          and is_no_later(@plan.leave_by(result[i]), @plan.leave_by(result[j])))
+    }
+  }
+
   var villages = List<Size>()
   for index, place in @valley.places {
     if place.kind is :village { villages.push(index) }
@@ -68,6 +145,22 @@ pub fn Board.villages_by_urgency(self) -> List<Size> {
 // The route to suggest to someone who leaves now. There's none once the deadline has passed.
 pub fn Board.route_at(self, now: Int, village: Size) -> List<Leg> {
   require village < @valley.places.size
+
+  // **The route is safe,** for anyone who leaves between now and the deadline.
+  claim every departure: Int {
+    if now <= departure and is_in_time(departure, @plan.leave_by(village)) {
+      is_escape(@plan.network, village, departure, result)
+    }
+  }
+
+  claim result.is_empty() or is_escape(@plan.network, village, now, result)
+
+  // **Nobody is sent down a lost road,** or one that's expected to be under water by now.
+  claim every leg in result {
+    leg.road < @road_marks.size
+      and @road_marks[leg.road] is :unmarked
+      and is_in_time(now + @valley.roads[leg.road].seconds, @flood.estimates[leg.road].dry_until)
+  }
 
   if @plan.leave_by(village).allows(now) { @plan.route(village) } else { [] }
 }
@@ -98,6 +191,10 @@ fn with_closures(marks: [RoadMark], reports: Reports) -> List<RoadMark> {
 }
 
 fn network_of(valley: Valley, estimates: [Estimate], marks: [RoadMark]) -> Network {
+  require estimates.size == valley.roads.size, marks.size == valley.roads.size
+
+  claim describes(result, valley, estimates, marks)
+
   var links = List<Link>()
   for index, road in valley.roads {
     open_until: Deadline = if marks[index] is :unmarked {

@@ -1,5 +1,5 @@
 // The estimated closing of every road. Only a fresh reading may put one off.
-import ./deadline { Deadline, earlier }
+import ./deadline { Deadline, earlier, is_no_later }
 import ./forecast { Outlook }
 import ./reports { Reading, Reports }
 import ./valley { Road, Valley }
@@ -10,19 +10,55 @@ pub data Estimate { dry_until: Deadline = :unlimited, basis: Reading? = none }
 // There's an outlook for each gauge, and an estimate for each road.
 pub data Flood { outlooks: List<Outlook?>, estimates: List<Estimate> }
 
+// The new estimate rests on a reading that the old one didn't, and that reading isn't stale.
+pub spec fn has_fresh_news(
+  now: Int,
+  valley: Valley,
+  reports: Reports,
+  road: Road,
+  before: Estimate,
+  after: Estimate,
+) -> Bool {
+  low_point = road.low_point else return false
+  reading = after.basis else return false
+  low_point.gauge < valley.gauges.size
+    and low_point.gauge < reports.readings.size
+    and reports.readings[low_point.gauge].has(reading)
+    and now - reading.at <= valley.gauges[low_point.gauge].stale_after
+    and before.basis != after.basis
+}
+
 // `previous` has the estimates that were made last time.
 pub fn Flood.at(now: Int, valley: Valley, reports: Reports, previous: [Estimate]) -> Flood {
   require previous.size == valley.roads.size, reports.readings.size == valley.gauges.size
 
   claim result.estimates.size == valley.roads.size and result.outlooks.size == valley.gauges.size
+  claim every index, road in valley.roads {
+    is_no_later(result.estimates[index].dry_until, previous[index].dry_until)
+      or has_fresh_news(now, valley, reports, road, previous[index], result.estimates[index])
+  }
 
   var outlooks = List<Outlook?>()
   for index, gauge in valley.gauges {
+    invariant outlooks.size == index
+    invariant every done in 0..index {
+      if outlooks[done] is some(found) {
+        reports.readings[done].has(found.newest)
+          and found.is_stale == (now - found.newest.at > valley.gauges[done].stale_after)
+      }
+    }
+
     outlooks.push(forecast.outlook(gauge, forecast.taken_by(reports.readings[index], now), now))
   }
 
   var estimates = List<Estimate>()
   for index, road in valley.roads {
+    invariant estimates.size == index
+    invariant every done in 0..index {
+      is_no_later(estimates[done].dry_until, previous[done].dry_until)
+        or has_fresh_news(now, valley, reports, valley.roads[done], previous[done], estimates[done])
+    }
+
     estimates.push(revise(previous[index], road, outlooks, reports, now))
   }
 

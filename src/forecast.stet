@@ -16,6 +16,12 @@ pub fn taken_by(readings: [Reading], now: Int) -> [Reading] {
 
 // `readings` are those taken by now. Returns none if there aren't any.
 pub fn outlook(gauge: Gauge, readings: [Reading], now: Int) -> Outlook? {
+  claim (result is none) == readings.is_empty()
+  claim if result is some(found) {
+    readings.last() == some(found.newest)
+      and found.is_stale == (now - found.newest.at > gauge.stale_after)
+  }
+
   newest = try readings.last()
   is_stale = now - newest.at > gauge.stale_after
 
