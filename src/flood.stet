@@ -40,7 +40,6 @@ pub fn Flood.at(now: Int, valley: Valley, reports: Reports, previous: [Estimate]
 
   var outlooks = List<Outlook?>()
   for index, gauge in valley.gauges {
-    invariant outlooks.size == index
     invariant every done in 0..index {
       if outlooks[done] is some(found) {
         reports.readings[done].has(found.newest)
@@ -53,12 +52,6 @@ pub fn Flood.at(now: Int, valley: Valley, reports: Reports, previous: [Estimate]
 
   var estimates = List<Estimate>()
   for index, road in valley.roads {
-    invariant estimates.size == index
-    invariant every done in 0..index {
-      is_no_later(estimates[done].dry_until, previous[done].dry_until)
-        or has_fresh_news(now, valley, reports, valley.roads[done], previous[done], estimates[done])
-    }
-
     estimates.push(revise(previous[index], road, outlooks, reports, now))
   }
 

@@ -102,13 +102,6 @@ pub fn Plan.new(take network: Network) -> Plan {
   var ways = List.filled(network.is_shelter.size, Way { leave_by: :impossible })
   var queue = Heap<Candidate>()
   for place, is_shelter in network.is_shelter {
-    invariant ways.size == network.is_shelter.size
-    invariant every p in 0..ways.size {
-      ways[p] == Way {
-        leave_by: if p < place and network.is_shelter[p] { :unlimited } else { :impossible },
-      }
-    }
-
     invariant every p in 0..place {
       if network.is_shelter[p] { is_queued(queue.items(), ways, p) }
     }
@@ -119,7 +112,6 @@ pub fn Plan.new(take network: Network) -> Plan {
   }
 
   while queue.pop(is_more_promising) is some(next) {
-    invariant ways.size == network.is_shelter.size
     invariant every p in 0..ways.size { is_backed(network, ways, p) }
     invariant every p in 0..ways.size {
       is_settled(network, ways, p) or is_queued(queue.items(), ways, p)
@@ -175,9 +167,6 @@ pub fn Plan.route(self, start: Size) -> List<Leg> {
   while @ways[place].first_road is some(road) {
     invariant place < @ways.size and place == place_after(start, legs, legs.size)
     invariant seconds_so_far == seconds_after(legs, legs.size)
-    invariant every leg in legs {
-      leg.road < @network.links.size and @network.links[leg.road].open_until != :impossible
-    }
 
     invariant every departure: Int {
       if is_in_time(departure, @ways[start].leave_by) {

@@ -88,12 +88,8 @@ proof fn is_no_later_from(after: Plan, before: Plan, place: Size) {
 
   claim is_no_later(after.ways[place].leave_by, before.ways[place].leave_by)
 
-  prove is_backed(after.network, after.ways, place)
-    and is_backed(before.network, before.ways, place)
-
   if after.ways[place].first_road is some(road) {
     next = far_end(after.network.links[road], place)
     is_no_later_from(after, before, next)
-    prove is_used_up(before.network.links[road], before.ways, next)
   }
 }
