@@ -129,6 +129,18 @@ test "a full disk is warned of, and the marks are saved once there's room" with 
   })
 }
 
+test "quitting with marks that can't be saved is a failure" with scenarios {
+  scenarios.run(main, autostart: false, () => {
+    write_sample()
+    board = start_at("00:30")
+    expect shows(board, "Birch")
+    set_disk_fault(:full)
+    board.type_text("cq")
+    expect board.wait_for_exit(1s) == 1
+    set_disk_fault(:ok)
+  })
+}
+
 test "damaged marks are left alone" with scenarios {
   scenarios.run(main, autostart: false, () => {
     write_sample()

@@ -1,5 +1,8 @@
 // A Session runs the view with no terminal.
 import zone { Zone }
+import ./reports { Reports }
+import ./saved { Saved }
+import ./valley { Valley }
 import ./sample { board_at, read, rising }
 
 const down = "\x1b[B"
@@ -128,6 +131,34 @@ test "a saved mark that's not on the map is warned of" {
   var app = app_at(30)
   app.strays.lost.push("Old Road")
   expect rows_after("", app)[1] == "1 WARNING: Old Road was marked lost, but isn't on the map."
+}
+
+test "a gauge may be silent, steady or hours old" {
+  steady = "1970-01-01 00:00, Weir, 1\n1970-01-01 00:30, Weir, 1\n"
+  expect lower_rows("g", app_at(30, ""))[1] == "Weir NO READING"
+  expect lower_rows("g", app_at(30, steady))[1] == "Weir ▁▁ 1.00 m 0 min not rising"
+  expect rows_after("", app_at(210, steady))[1] == "STALE: Weir (3 h old)"
+}
+
+test "a map with no roads or gauges can be browsed" {
+  bare = Valley.parse("village Ash\nshelter Hall")
+  empty = Reports.parse("", bare, Zone.new_utc())
+  app = App.new(Saved {}.restore(bare, empty, 0).0, empty, Zone.new_utc(), 0)
+  expect village_rows("rlu{down}g{down}w{down}v", app)[0] == "Ash CUT OFF"
+  expect lower_rows("", app)[0] == "No open road leads to a shelter."
+}
+
+test "a report can't send commands to the terminal" {
+  rows = rows_after("w", app_at(30, rising + "now, \x1b[2J, closed"))
+  expect rows[1].contains("no road called") and not rows.any(row => row.contains("\x1b"))
+}
+
+test "a notice takes the place of the help for a few seconds" {
+  var app = app_at(30), session = ui.Session.new((80, 24))
+  session.send_keys("c")
+  expect not render(edit session, edit app).text().contains("quit")
+  session.advance(notice_time)
+  expect render(edit session, edit app).text().contains("quit")
 }
 
 test "whatever keys are pressed, no closed road is suggested" (choices: List<u8>) {
