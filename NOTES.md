@@ -17,3 +17,31 @@
 4. A stale reading never makes a countdown longer, and the screen says when one rests on it.
 5. The most urgent village that isn't cleared is at the top.
 6. What we've marked is still marked after a restart.
+
+## Other rules
+- A road is under water once the level equals its height. No route waits for a road to come back up,
+  and only a fresh reading reopens a flooded one.
+- A gauge is taken to move evenly between readings, and to be level before its first one.
+- A "recent" rise is one to the newest reading, from the reading before it or from any within the
+  gauge's `stale after` of it. Readings that are close together can make it steep.
+- A stale reading can bring a closing forward. It counts as ordinary history once a new, fresh
+  reading arrives.
+- Of two readings with one time, the higher counts. To correct a reading, edit its line.
+- A reading that's dated ahead waits for its time, with a warning unless it's a drill. So does one
+  whose line has no newline yet, which is always warned of.
+- A local time that a clock change leaves in doubt is taken as the earlier one.
+- A closure counts at once, whatever its time, even in a drill, and a remark may follow it. To reopen
+  the road, remove the line and then press `u` on it.
+- A bad report line is skipped with a warning. A bad map, a missing reports file, damaged marks or a
+  folder that another board is using stops the board from starting. Later trouble with reading or
+  saving is a warning, and the board carries on.
+- Names ignore capitals and can't contain commas. Heights are within 10,000 m, to the millimetre, and
+  the map's times are whole minutes, up to 1,000,000.
+- The map is read only at the start. A mark whose name has left it is kept, with a warning. Changing
+  a road's height, gauge or delay drops its saved estimate.
+- Villages that are cut off rank above those still counting down. The selection follows its village
+  when the order changes.
+- A village is marked STALE if its route, or the last one that it had, uses a stale gauge's road.
+- Of the routes that never close, the quickest is shown. Otherwise it's one with the latest
+  departure, which may not be the quickest for someone who leaves earlier.
+- Marks are saved within about a quarter of a second, and on the way out.
