@@ -1,0 +1,77 @@
+// Runs the whole screen on a map and a reports file, with no terminal. Times are in UTC.
+import zone { Zone }
+import extra/term_ui as ui
+import extra/tui
+import ./app { App }
+import ./reports { Reports }
+import ./saved { Saved }
+import ./valley { Valley }
+import ./view
+
+pub const up = "\x1b[A"
+pub const down = "\x1b[B"
+pub const page_up = "\x1b[5~"
+pub const page_down = "\x1b[6~"
+pub const home = "\x1b[H"
+pub const end = "\x1b[F"
+
+pub data Drill { app: App, file: Text, session: ui.Session, frame: tui.Frame }
+
+pub fn Drill.new(map: Str, file: Str, start: Str) -> Drill {
+  utc = Zone.new_utc()
+  valley = Valley.parse(map)
+  first_reports = Reports.parse(file, valley, utc)
+  now = (reports.parse_time(start, utc) else panic("that's a time")).seconds()
+  var drill = Drill {
+    app: App.new(Saved {}.restore(valley, first_reports, now).0, first_reports, utc, now),
+    file,
+    session: ui.Session.new((80, 24)),
+    frame: tui.Frame.new((80, 24)),
+  }
+
+  drill.app.is_drill = true
+  drill.draw()
+  drill
+}
+
+fn Drill.draw(edit self) {
+  @frame = @session.render((edit provider) => with ui.View = edit provider { view.show(edit @app) })
+}
+
+pub fn Drill.press(edit self, keys: Str) {
+  @session.send_keys(keys)
+  @draw()
+}
+
+pub fn Drill.resize(edit self, columns: Int, rows: Int) {
+  @session.resize((columns, rows))
+  @draw()
+}
+
+pub fn Drill.wait(edit self, seconds: Int) {
+  @app.advance(@app.now + seconds)
+  @draw()
+}
+
+// Adds a line to the reports file.
+pub fn Drill.report(edit self, line: Str) {
+  @file.add("{line}\n")
+  @app.reports = Frozen.of(Reports.parse(@file, @app.board.valley, @app.local_zone))
+  @wait(0)
+}
+
+// Returns the screen's rows, without borders, scrollbars or extra spaces.
+pub fn Drill.rows(self) -> List<Text> {
+  @frame.text()
+    .lines()
+    .map(line => line.replace("│", " ").replace("┃", " ").words().list().join(" "))
+}
+
+pub fn Drill.shows(self, text: Str) -> Bool { @rows().any(row => row.contains(text)) }
+
+pub fn Drill.village_rows(self) -> List<Text> {
+  rows = @rows()
+  heading = rows.find_where(row => row.starts_with("Village Time left")) else panic("it's drawn")
+  border = rows.find_where(row => row.starts_with("╰")) else panic("it's drawn")
+  rows[heading + 1..border].filter(row => not row.is_empty())
+}
