@@ -83,3 +83,107 @@ test "a village that loses its road rises into sight" {
   drill.press("u")
   expect drill.names_in_sight()[0] == "V1"
 }
+
+table Press | keys: Str | is_step: Bool {
+  up        | up        | true
+  down      | down      | true
+  page_up   | page_up   | true
+  page_down | page_down | true
+  home      | home      | false
+  end       | end       | false
+}
+
+type Number = Int where 1 <= it <= 20
+
+type Step =
+  | move(Press)
+  | clear
+  | unmark
+  | mark_road(Number, is_lost: Bool)
+  | browse_gauges(Press)
+  | closure(Number)
+  | reading(is_on_h: Bool, decimetres: Number)
+  | bad_line
+  | wait(minutes: Number)
+  | resize(extra_rows: Number)
+
+type Steps = List<Step> where it.size <= 16
+
+// Drawn steps are few, so they start from the top, from the middle and from the end.
+const openings: List<List<Step>> = [[], [:move(:page_down), :move(:page_down)], [:move(:end)]]
+
+// Every step leaves the focus on the villages.
+fn Drill.perform(edit self, step: Step) {
+  match step {
+    :move(press) => @press(press.keys)
+    :clear => @press("c")
+    :unmark => @press("u")
+    :mark_road(n, is_lost) => {
+      @app.road = n - 1
+      @press(if is_lost { "rlv" } else { "ruv" })
+    }
+    :browse_gauges(press) => @press("g{press.keys}v")
+    :closure(n) => @report("now, R{n}, closed")
+    :reading(is_on_h, decimetres) => {
+      gauge = if is_on_h { "H" } else { "G" }
+      @report("{Moment.from_seconds(@app.now)}, {gauge}, {rows.metres(1000 + 100 * decimetres)}")
+    }
+    :bad_line => @report("oops")
+    :wait(minutes) => @wait(minutes * 60)
+    :resize(extra_rows) => @resize(80, 23 + extra_rows)
+  }
+}
+
+fn Drill.names_by_urgency(self) -> List<Text> {
+  @app.board.villages_by_urgency().map(village => @app.board.valley.places[village].name)
+}
+
+// How many villages are above the first one in sight.
+fn Drill.hidden_above(self) -> Size {
+  @names_by_urgency().find(@names_in_sight()[0]) else panic("that's a village")
+}
+
+test "the most urgent village is always named, with its time left" (steps: Steps) {
+  var drill = twenty_villages()
+  for step in each(openings) + steps {
+    drill.perform(step)
+    board = drill.app.board
+    waiting = board.villages_by_urgency().filter(village => not board.cleared.has(village))
+    name = board.valley.places[waiting[0]].name
+    mark = if board.rests_on_stale_gauge(waiting[0]) { " STALE" } else { "" }
+    expected = "{name} {time_left(drill.app, waiting[0]).0}{mark}"
+    if drill.village_rows().any(row => row.starts_with(expected)) {
+      expect drill.urgent_line() is none
+    } else {
+      expect drill.urgent_line() == expected
+    }
+  }
+}
+
+test "only a move scrolls the list, or changes which village a key marks" (steps: Steps) {
+  var drill = twenty_villages(), chosen = Text("V1"), cleared = Set<Text>()
+  for step in each(openings) + steps {
+    (hidden_before, names_before) = (drill.hidden_above(), drill.names_in_sight())
+    drill.perform(step)
+    names = drill.names_in_sight()
+    if step is :move(press) {
+      if press.is_step and not names_before.has(chosen) {
+        expect names == names_before and drill.highlighted_name() == names[0]
+      }
+
+      chosen = drill.highlighted_name() else panic("a move leaves the selection in sight")
+    } else {
+      // A list that's at its end can only use more room by showing earlier rows.
+      is_filling = names.size > names_before.size and drill.hidden_above() + names.size == 20
+      expect drill.hidden_above() == hidden_before
+        or (is_filling and drill.hidden_above() < hidden_before)
+    }
+
+    if step is :clear { cleared.add(chosen) }
+    if step is :unmark { cleared.swap_remove(chosen) }
+    board = drill.app.board
+    expect Set.of(board.cleared.map(village => board.valley.places[village].name)) == cleared
+    expect drill.shows("Way out of {chosen} ")
+    expect drill.highlighted_name() == if names.has(chosen) { some(chosen) } else { none }
+  }
+}
