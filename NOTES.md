@@ -17,6 +17,9 @@
 4. A stale reading never makes a countdown longer, and the screen says when one rests on it.
 5. The most urgent village that isn't cleared is at the top.
 6. What we've marked is still marked after a restart.
+7. On a terminal of 80 by 24 or larger, the most urgent village that isn't cleared is always named on
+   the screen, with its time left.
+8. No change in the order makes a key mark a village other than the one I selected.
 
 ## Other rules
 - A road is under water once the level equals its height. No route waits for a road to come back up,
@@ -39,8 +42,10 @@
   the map's times are whole minutes, up to 1,000,000.
 - The map is read only at the start. A mark whose name has left it is kept, with a warning. Changing
   a road's height, gauge or delay drops its saved estimate.
-- Villages that are cut off rank above those still counting down. The selection follows its village
-  when the order changes.
+- Villages that are cut off rank above those still counting down.
+- A village list that's scrolled to its end shows earlier rows when it gains room, as when the
+  terminal grows or a warning goes. When it loses room, it keeps its first row.
+- A name that's too long for its place on the screen is cut short, and the time beside it isn't.
 - A village is marked STALE if its route, or the last one that it had, uses a stale gauge's road.
 - Of the routes that never close, the quickest is shown. Otherwise it's one with the latest
   departure, which may not be the quickest for someone who leaves earlier.

@@ -28,6 +28,11 @@ flood.
 | `g`, `w` | Gauges, and warnings such as report lines that can't be used |
 | `q` | Quit |
 
+Only the keys that move in the village list scroll it. When the order changes, the selection follows
+its village, even out of sight, and the route below still names it. The next Up, Down, Page Up or
+Page Down then only selects the first village in sight. While you've scrolled past the most urgent
+village that isn't cleared, a line above the list gives its name, its time left and any STALE mark.
+
 ## The map
 Each line is one thing, in any order, and `#` begins a comment line. Roads run both ways.
 

@@ -21,6 +21,7 @@ pub data App {
   is_drill: Bool = false,
   // The selection is a village and not a row, so that a key can't land on one that has just risen.
   village: Size,
+  top_row: Size = 0,  // How far the village list is scrolled. It doesn't follow the selection.
   road: Size = 0,
   pane: Pane = :route,
   detail_row: Size = 0,  // The cursor in a pane that is only there to be read.

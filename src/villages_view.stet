@@ -2,6 +2,7 @@
 import extra/term_ui as ui
 import extra/tui { Style }
 import ./app { App }
+import ./window { Move, Window }
 import ./wording
 
 const columns = [
@@ -13,18 +14,76 @@ const columns = [
   ui.TableColumn { title: "Shelter" },
 ]
 
+// This isn't a `ui.table_list`, which would scroll to wherever the selected village had moved.
 pub fn show(edit app: App, villages: [Size]) {
   ui.panel("Villages", height: :fill, () => {
-    selected = villages.find(app.village) else panic("the selection is a village")
-    row = ui.table_list("villages", columns, villages.size, selected, (row, column) => {
-      (text, style) = cell(app, villages[row], column)
-      ui.label(text, style: style, align: columns[column].align)
-    })
+    ui.control("villages", height: :fill, has_focus => ui.with_size((width, height) => {
+      selected = villages.find(app.village) else panic("the selection is a village")
+      lines = max(height - 1, 0)  // The heading takes one.
+      var window = Window(app.top_row, villages.size, lines, not app.board.cleared.has(villages[0]))
+      for move in Move.all {
+        if ui.is_pressed(move.key) {
+          row = window.move(selected, move)
+          if row != selected { (app.village, app.detail_row) = (villages[row], 0) }
+        }
+      }
 
-    if row != selected { (app.village, app.detail_row) = (villages[row], 0) }
+      app.top_row = window.top
+      if window.has_urgent_line() { urgent_line(app, villages[0], width) }
+      table_rows(app, villages, window, has_focus)
+    }))
 
     if ui.is_pressed(:char('c'), help: "cleared") { app.mark_village(true) }
     if ui.is_pressed(:char('u'), help: "unmark") { app.mark_village(false) }
+  })
+}
+
+// A long name is cut short, so that it can't push the time off the screen.
+fn urgent_line(app: App, village: Size, width: Size) {
+  title = "Most urgent:"
+  (time, style) = time_left(app, village)
+  mark = if app.board.rests_on_stale_gauge(village) { "STALE" } else { "" }
+  room = max(width - "{title}  {time} {mark}".size, 0)
+  ui.row(gap: 1, () => {
+    ui.label(title, style: style)
+    ui.label(app.board.valley.places[village].name, style: style, width: :at_most(room))
+    ui.label(time, style: style)
+    ui.label(mark, style: wording.stale)
+  })
+}
+
+fn table_rows(app: App, villages: [Size], window: Window, has_focus: Bool) {
+  selection = if has_focus { ui.theme().selection } else { ui.theme().inactive_selection }
+  ui.row(height: :fill, () => {
+    ui.column(width: :fill, () => {
+      table_row(Style { bold: true }, column => (columns[column].title, wording.plain))
+      for village in villages[window.top..window.end()] {
+        style = if village == app.village { selection } else { wording.plain }
+        table_row(style, column => cell(app, village, column))
+      }
+    })
+
+    if window.end() - window.top < window.count { scrollbar(window) }
+  })
+}
+
+fn table_row(row_style: Style, content: fn(Size) -> (Text, Style)) {
+  ui.row(gap: 1, style: row_style, () => {
+    for index, column in columns {
+      (text, style) = content(index)
+      ui.label(text, style: style, align: column.align, width: column.width)
+    }
+  })
+}
+
+// It begins below the heading.
+fn scrollbar(window: Window) {
+  style = ui.theme().muted
+  ui.canvas(width: :fixed(1), (edit frame) => {
+    shown = window.end() - window.top
+    length = max(shown * shown / window.count, 1)
+    start = 1 + (shown - length) * window.top / (window.count - shown)
+    for row in start..start + length { frame.put(0, row, "┃", style) }
   })
 }
 

@@ -84,6 +84,60 @@ test "a village that loses its road rises into sight" {
   expect drill.names_in_sight()[0] == "V1"
 }
 
+test "moves keep the selection in sight, and a page skips no village" {
+  var drill = twenty_villages()
+  for (keys, selected, first) in [
+    (up, "V1", "V1"),
+    (page_down, "V9", "V1"),
+    (down, "V10", "V3"),
+    (page_down, "V18", "V11"),
+    (page_down, "V20", "V13"),
+    (down, "V20", "V13"),
+    (page_up, "V12", "V12"),
+    (up.repeat(10), "V2", "V2"),
+    (page_up, "V1", "V1"),
+    ("\t{down}\t{down}", "V2", "V1"),
+  ] {
+    drill.press(keys)
+    expect drill.highlighted_name() == Text(selected) and drill.names_in_sight()[0] == first
+  }
+}
+
+test "the urgent line counts down, and is marked when its gauge is stale" {
+  var drill = twenty_villages()
+  drill.press("ccc{down}c{down}c{down}c{down}c{end}")
+  expect drill.urgent_line() == "V6 0:44:59"
+  drill.wait(30 * 60)
+  expect drill.urgent_line() == "V6 0:14:59 STALE"
+}
+
+test "there's no urgent line once all are cleared, or once the whole list fits" {
+  var drill = twenty_villages()
+  drill.press("{home}c".repeat(20) + end)
+  expect drill.shows("20 cleared") and drill.highlighted_name() == "V20"
+  expect drill.urgent_line() is none
+  drill.press("u")
+  expect drill.urgent_line() == "V20 2:29:59"
+  drill.resize(80, 50)
+  expect drill.names_in_sight().size == 20 and drill.urgent_line() is none
+}
+
+test "a long name leaves room for the time on the urgent line" {
+  var map = Text("shelter S\nvillage {"Llanfair".repeat(12)}\n")
+  for n in 1..=20 { map.add("village V{n}\n") }
+  var drill = Drill.new(map, "", "2027-01-07 14:05")
+  drill.press(end)
+  line = drill.urgent_line() else panic("the list is scrolled")
+  expect line.starts_with("LlanfairLlanfair") and line.ends_with("… CUT OFF")
+}
+
+test "the keys still move on a terminal that's too small for the list" {
+  var drill = twenty_villages()
+  drill.resize(each(0, 20), each(0..12))
+  drill.press("{down}{down}{end}{up}")
+  expect drill.app.village_name() == "V19"
+}
+
 table Press | keys: Str | is_step: Bool {
   up        | up        | true
   down      | down      | true
