@@ -3,6 +3,7 @@ import zone { Zone }
 import ./reports { Reports }
 import ./saved { Saved }
 import ./valley { Valley }
+import ./drill { Drill }
 import ./sample { board_at, read, rising }
 
 const down = "\x1b[B"
@@ -102,6 +103,40 @@ test "l loses the selected road, which reorders the villages, and u brings it ba
 test "u doesn't reopen a road that's reported closed" {
   rows = rows_after("ru", app_at(30, rising + "00:20, Ford, closed"))
   expect rows[23] == "Ford is closed by a line in the reports file."
+}
+
+const example_map: [u8] = embed "../example/map.txt"
+const example_reports: [u8] = embed "../example/reports.txt"
+
+// The line is the 18th in the reports file.
+fn example_with(line: Str) -> Drill {
+  var drill = Drill.new(example_map.utf8_lossy(), example_reports.utf8_lossy(), "2027-01-07 14:00")
+  drill.report("2027-01-07 14:00, {line}")
+  drill
+}
+
+test "a closure counts when a remark follows it with no comma" {
+  said = each("closed - tree down", "Closed.", "CLOSED (tree down, both lanes)")
+  var drill = example_with("Mill Lane, {said}")
+  expect drill.shows("Ashby CUT OFF") and drill.shows("Sallow CUT OFF") and drill.shows("3 cut off")
+  drill.press("r")
+  expect drill.rows().any(row => row.starts_with("Mill Lane") and row.contains("REPORTED CLOSED"))
+  expect not drill.shows("WARNING")
+}
+
+test "a closure with a remark is for the road, where a gauge has the same name" {
+  var drill = example_with("Holm Bridge, closed by police")
+  expect drill.shows("Nether Holm CUT OFF") and not drill.shows("WARNING")
+  drill.press("r")
+  expect drill.rows().any(row => row.starts_with("Holm Bridge") and row.contains("REPORTED CLOSED"))
+  drill.press("g")
+  expect drill.rows().any(row => row.starts_with("Holm Bridge") and row.contains(" 1.39 m "))
+}
+
+test "another word doesn't close a road, and the warning says which one does" {
+  drill = example_with("Mill Lane, {each("shut", "closedown", "not closed")}")
+  expect drill.shows("Ashby 1:06:54 15:06 Mill Lane")
+  expect drill.rows().has(`1 WARNING: Report line 18: Mill Lane is a road, and "closed" closes it`)
 }
 
 test "a gauge shows its age, and a stale one is named above the villages" {
