@@ -1,3 +1,6 @@
+import unicode
+import ./sample
+
 const map = """
   village Ash
   shelter Hall
@@ -22,6 +25,50 @@ test "readings are put in order, and the higher of two at one time is kept" {
 test "a closure counts whatever its time, with or without a newline" {
   time = each("2027-01-07 14:05", "9999-01-01 00:00", "just now", "")
   expect read("{time}, ford, {each("closed", "CLOSED\n", "closed, tree down")}").closed_roads.has(0)
+}
+
+type RoadNumber = Int where 0 <= it < 4
+
+test "nobody is sent down a road that's called closed, whatever follows the word" (
+  road: RoadNumber,
+  capitals: [Bool; 6],
+  next: Char,
+  remark: Text,
+) {
+  var word = ""
+  for index, letter in "closed".bytes {
+    word.push(if capitals[index] { letter.upper_ascii() } else { letter })
+  }
+
+  gap = if unicode.is_letter(next) or unicode.is_digit(next) { " " } else { "" }
+  line = "now, {Valley.parse(sample.map).roads[road].name}, {word}{gap}{next}{remark}"
+  board = sample.board_at(30, sample.rising + line + each("", "\n"))
+  expect board.road_marks[road] is :reported
+  for village in board.villages_by_urgency() {
+    expect board.route_at(30 * 60, village).all(leg => leg.road != road)
+  }
+}
+
+test "only a letter or a digit makes it another word" {
+  for code in 0..128 {
+    next = Char(u8(code))
+    is_same_word = next is 'a'..='z' | 'A'..='Z' | '0'..='9'
+    expect read("now, Ford, closed{next}").closed_roads.has(0) == not is_same_word
+  }
+
+  expect read("now, Ford, closed{each("—tree", "…", "\u{a0}now", "🌳")}").closed_roads.has(0)
+  expect read("now, Ford, {each("closedé", "closed路", "closed٣", "closeé")}").closed_roads
+    .is_empty()
+}
+
+test "whatever else is said of a road, the warning says how to close it" (said: Text) {
+  start = each("", "shut", "closed2", "shut, closed", "2.35")
+  field = (start + said.replace("\n", " ")).trim()
+  if start.is_empty() and field.lower_ascii().starts_with("closed") { return }
+  reports = read("1970-01-01 00:01, ford, {field}{each("", "\n")}")
+  expect reports.closed_roads.is_empty() and reports.readings[0].is_empty()
+  expect reports.bad_lines
+    == [BadLine { line_number: 1, reason: `Ford is a road, and "closed" closes it` }]
 }
 
 test "a reading waits until its line is finished" {
