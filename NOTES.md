@@ -13,7 +13,8 @@
 1. If I leave by the time shown, every road on my route stays open under the forecast until I'm all
    the way across it, and the route ends at a shelter.
 2. The time shown is the latest there is. No village is called cut off while it has a way out.
-3. Nobody is sent down a road that's marked lost or reported closed, whatever the forecast says.
+3. Nobody is sent down a road that's marked lost, or that a report line calls closed, whatever the
+   forecast says and whatever remark follows the word.
 4. A stale reading never makes a countdown longer, and the screen says when one rests on it.
 5. The most urgent village that isn't cleared is at the top.
 6. What we've marked is still marked after a restart.
@@ -33,8 +34,11 @@
 - A reading that's dated ahead waits for its time, with a warning unless it's a drill. So does one
   whose line has no newline yet, which is always warned of.
 - A local time that a clock change leaves in doubt is taken as the earlier one.
-- A closure counts at once, whatever its time, even in a drill, and a remark may follow it. To reopen
-  the road, remove the line and then press `u` on it.
+- A closure counts at once, whatever its time, even in a drill. To reopen the road, remove the line
+  and then press `u` on it. The letters and digits that can't follow "closed" are those of any script.
+- If a line names a road and no gauge, and says anything but "closed", its warning says that the name
+  is a road and that "closed" closes it, even before the line has its newline. If a gauge has that
+  name too, the line is warned of as a bad reading.
 - A bad report line is skipped with a warning. A bad map, a missing reports file, damaged marks or a
   folder that another board is using stops the board from starting. Later trouble with reading or
   saving is a warning, and the board carries on.

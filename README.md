@@ -51,6 +51,11 @@ Add lines to the file while the board runs. Times are local, unless they have an
 
     2027-01-07 14:00, Abbey Weir, 2.19
     2027-01-07 14:05, Mill Lane, closed
+    2027-01-07 14:10, Fen Bank, Closed - tree down
+
+A line is a closure if its third field begins with the word "closed", in any capitals, and no letter
+or digit comes straight after that word. The rest of the line is a remark. No other word closes a
+road: a line that says `shut`, `closedown` or `not closed` is skipped, with a warning.
 
 ## The forecast
 The water at a road is its gauge's level one delay earlier. Past the newest reading, the steepest

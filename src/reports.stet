@@ -1,4 +1,5 @@
 // Reads the file in which gauge readings and road closures arrive.
+import unicode
 import zone { Zone }
 import ./rows { BadLine, Millimetres, Row }
 import ./valley { Valley }
@@ -16,7 +17,9 @@ pub data Reports {
 pub fn Reports.parse(text: Str, valley: Valley, local_zone: Zone) -> Reports {
   var reports = Reports { readings: List.filled(valley.gauges.size, List<Reading>()) }
   rows.each_row(text, row => {
-    reports.add(row, valley, local_zone) catch bad { reports.bad_lines.push(bad) }
+    reports.add(row, valley, local_zone) catch bad {
+      reports.bad_lines.push(misworded_closure(row, valley) else bad)
+    }
   })
 
   // Of two readings with the same time, the higher is kept.
@@ -30,7 +33,7 @@ pub fn Reports.parse(text: Str, valley: Valley, local_zone: Zone) -> Reports {
 
 fn Reports.add(edit self, row: Row, valley: Valley, local_zone: Zone) {
   // A closure counts at once, even if its time is mistyped or a remark follows it.
-  if row.fields is [_, name, word, ..] and word.equals_no_case_ascii("closed") {
+  if row.fields is [_, name, said, ..] and says_closed(said) {
     road = valley.road_names.find(name) else fail row.refuse("there's no road called '{name}'")
     @closed_roads.add(road)
     return
@@ -47,6 +50,21 @@ fn Reports.add(edit self, row: Row, valley: Valley, local_zone: Zone) {
   level =
     rows.parse_metres(height) else fail row.refuse("expected a height like '2.35', not '{height}'")
   @readings[gauge].push(Reading { at: at.seconds(), level })
+}
+
+fn says_closed(field: Str) -> Bool {
+  word = field.first_bytes("closed".size)
+  if not word.equals_no_case_ascii("closed") { return false }
+  next = field[word.size..].chars.first() else return true
+  not unicode.is_letter(next) and not unicode.is_digit(next)
+}
+
+// A skipped line that names a road and no gauge was probably meant to close it.
+fn misworded_closure(row: Row, valley: Valley) -> BadLine? {
+  [_, name, _, ..] = row.fields else return none
+  if valley.gauge_names.find(name) is not none { return none }
+  road = valley.roads[try valley.road_names.find(name)]
+  row.refuse("{road.name} is a road, and \"closed\" closes it")
 }
 
 // Where a clock change leaves a local time in doubt, the earlier moment is the cautious one.

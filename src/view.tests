@@ -139,6 +139,11 @@ test "another word doesn't close a road, and the warning says which one does" {
   expect drill.rows().has(`1 WARNING: Report line 18: Mill Lane is a road, and "closed" closes it`)
 }
 
+test "another word is taken for a bad height, where a gauge has the road's name" {
+  drill = example_with("Holm Bridge, shut")
+  expect drill.rows().has("1 WARNING: Report line 18: expected a height like '2.35', not 'shut'")
+}
+
 test "a gauge shows its age, and a stale one is named above the villages" {
   expect lower_rows("g", app_at(40))[1] == "Weir ▁█ 1.50 m 10 min +1.00 m/h"
   expect not rows_after("g", app_at(60)).any(row => row.contains("STALE"))
