@@ -1,13 +1,7 @@
 # Notes
 
 ## Open questions about the spec
-- **How is a river projected past its newest reading?** The spec doesn't say. The board carries a
-  rise on in a straight line, and never counts on a fall.
-- **When is a reading stale, and what does a silent river do?** Both depend on the river, so the map
-  says for each gauge. A stale gauge keeps its countdowns running, and doesn't close its roads at
-  once.
-- **Should a departure have a safety margin?** The spec asks for the latest departure, so none is
-  added. Volunteers who want one can put it in their travel times.
+None.
 
 ## Rules that must always hold
 1. If I leave by the time shown, every road on my route stays open under the forecast until I'm all
@@ -23,6 +17,12 @@
 8. No change in the order makes a key mark a village other than the one I selected.
 
 ## Other rules
+- Settled by the owner: past a gauge's newest reading, the steepest recent rise carries on in a
+  straight line, and a fall isn't counted on.
+- Settled by the owner: the map gives each gauge its staleness limit and its assumed rise. A stale
+  gauge keeps its countdowns running, and doesn't close its roads at once.
+- Settled by the owner: no safety margin is added to a departure. Volunteers who want one can put it
+  in their travel times.
 - A road is under water once the level equals its height. No route waits for a road to come back up,
   and only a fresh reading reopens a flooded one.
 - A gauge is taken to move evenly between readings, and to be level before its first one.
