@@ -75,5 +75,7 @@ For any map, and any estimates of when its roads close:
 
 Working out the estimates from the readings is only tested, against a second-by-second model, apart
 from the arithmetic of when one straight stretch of the forecast reaches a height. Reading the files,
-keeping marks and estimates across a restart, the keys and the screen, with its STALE marks, are only
-tested too. test/run.py runs the built program on 5,000 villages and 500,000 readings.
+including which lines are closures, and keeping marks and estimates across a restart are only tested
+too. So are the keys and the screen, with its STALE marks and its naming of the most urgent village,
+apart from the arithmetic that keeps a moved selection among the rows in sight. test/run.py runs the
+built program on 5,000 villages and 500,000 readings.

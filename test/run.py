@@ -15,6 +15,7 @@ import time
 
 EXAMPLE = pathlib.Path(__file__).resolve().parent.parent / "example"
 ESCAPE = re.compile(r"\x1b\[[0-?]*[ -/]*[@-~]")
+END = "\x1b[F"
 PATIENCE_SECONDS = 30
 
 
@@ -115,8 +116,14 @@ def run_large():
         board.expect("V5000 1d 10h")
         board.press("c")
         board.expect("4999 to leave · 1 cleared")
+        board.expect("V4999 1d 10h")
+        board.press(END)
+        board.expect("Most urgent: V4999 1d 10h")
         report(f"now, R4001-{lane}, closed" for lane in range(3))
         board.expect("999 cut off")
+        board.expect("Most urgent: V4001 CUT OFF")
+        report(f"now, R3001-{lane}, Closed (tree down)" for lane in range(3))
+        board.expect("Most urgent: V3001 CUT OFF")
 
 
 run_example()
