@@ -5,7 +5,7 @@ import ./deadline { Deadline }
 import ./flood { Estimate }
 import ./reports { Reading, Reports }
 import ./rows { Millimetres }
-import ./valley { Delay, Road, Valley }
+import ./valley { Delay, LowPoint, Road, Valley }
 
 pub data Marks { lost: List<Text> = [], cleared: List<Text> = [] }
 
@@ -24,6 +24,18 @@ fn site_of(road: Road, valley: Valley) -> Site? {
   low_point = try road.low_point
   gauge = valley.gauges[low_point.gauge].name
   Site { road: road.name, gauge, height: low_point.height, delay: low_point.delay }
+}
+
+// Returns the road that's still at this site, whatever capitals the map now uses for its names.
+fn Site.find(self, valley: Valley) -> Size? {
+  road = try valley.road_names.find(@road)
+  low_point = LowPoint {
+    gauge: try valley.gauge_names.find(@gauge),
+    height: @height,
+    delay: @delay,
+  }
+
+  if valley.roads[road].low_point == low_point { road } else { none }
 }
 
 // `strays` are the marks that `restore` couldn't place, which are kept in case their names return.
@@ -47,10 +59,8 @@ pub fn Saved.of(board: Board, strays: Marks) -> Saved {
 pub fn Saved.restore(self, valley: Valley, reports: Reports, now: Int) -> (Board, Marks) {
   var estimates = List.filled(valley.roads.size, Estimate {})
   for saved in @estimates {
-    road = valley.road_names.find(saved.site.road) else continue
-    if site_of(valley.roads[road], valley) == some(saved.site) {
-      estimates[road] = Estimate { dry_until: saved.dry_until, basis: saved.basis }
-    }
+    road = saved.site.find(valley) else continue
+    estimates[road] = Estimate { dry_until: saved.dry_until, basis: saved.basis }
   }
 
   var lost = Set<Size>(), strays = Marks {}

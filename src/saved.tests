@@ -34,7 +34,22 @@ test "a restart doesn't let a stale reading extend a countdown" {
   expect after.plan.leave_by(birch).is_before(board_at(70, late).plan.leave_by(birch))
 }
 
+test "nor does a restart after a name's capitals are changed on the map" {
+  late = rising + "1970-01-01 00:35, Weir, 0.5\n"
+  name = each("Ford", "Weir")
+  (after, _) = restart(board_at(30), sample.map.replace(name, name.upper_ascii()), late, 70)
+  expect after.open_until(ford) == :at(2 * 3600 - 1)
+}
+
 test "correcting a road's height drops its old estimate" {
   (after, _) = restart(board_at(30), sample.map.replace("under at 3 m", "under at 4 m"), rising, 70)
   expect after.open_until(ford) == :at(3 * 3600 - 1)
+}
+
+test "correcting a road's delay or its gauge drops its old estimate" {
+  map = sample.map + "\ngauge Lock, stale after 30 min, assume 0.1 m/h"
+  file = rising + "1970-01-01 00:00, Lock, 2\n"
+  (site, hour) = each(("3 m, on Weir, delay 60", 3), ("3 m, on Lock, delay 0", 10))
+  (after, _) = restart(board_at(30), map.replace("3 m, on Weir, delay 0", site), file, 70)
+  expect after.open_until(ford) == :at(hour * 3600 - 1)
 }
