@@ -6,37 +6,64 @@ import ./valley { Valley }
 
 pub data Reading { at: Int, level: Millimetres }
 
-// `readings` has a list for each gauge, oldest first and with no time in it twice.
-pub data Reports {
-  readings: List<List<Reading>>,
-  closed_roads: Set<Size> = Set(),
-  bad_lines: List<BadLine> = [],
+// Oldest first, and with no time in it twice.
+pub spec fn is_in_order(readings: [Reading]) -> Bool {
+  every j in 0..readings.size {
+    every i in 0..j { readings[i].at < readings[j].at }
+  }
 }
+
+// `readings` has a list for each gauge.
+pub type Reports {
+  pub readonly readings: List<List<Reading>>,
+  pub readonly closed_roads: Set<Size>,
+  pub readonly bad_lines: List<BadLine>,
+}
+  claim every gauge in 0..@readings.size { is_in_order(@readings[gauge]) }
+
+// What one line says.
+type Report = closure(road: Size) | reading(gauge: Size, Reading)
 
 // A bad line is set aside, so that it can't hold up the lines around it.
 pub fn Reports.parse(text: Str, valley: Valley, local_zone: Zone) -> Reports {
-  var reports = Reports { readings: List.filled(valley.gauges.size, List<Reading>()) }
+  claim result.readings.size == valley.gauges.size
+
+  var readings = List.filled(valley.gauges.size, List<Reading>())
+  var closed_roads = Set<Size>(), bad_lines = List<BadLine>()
   rows.each_row(text, row => {
-    reports.add(row, valley, local_zone) catch bad {
-      reports.bad_lines.push(misworded_closure(row, valley) else bad)
+    report = read_report(row, valley, local_zone) catch bad {
+      bad_lines.push(misworded_closure(row, valley) else bad)
+      return
+    }
+
+    match report {
+      :closure(road) => closed_roads.add(road)
+      :reading(gauge, reading) => readings[gauge].push(reading)
     }
   })
 
-  // Of two readings with the same time, the higher is kept.
-  for edit readings in reports.readings {
-    readings.sort_by(reading => (reading.at, -reading.level))
-    readings.dedup_by(reading => reading.at)
-  }
+  for edit of_gauge in readings { put_in_order(edit of_gauge) }
 
-  reports
+  Reports { readings, closed_roads, bad_lines }
 }
 
-fn Reports.add(edit self, row: Row, valley: Valley, local_zone: Zone) {
+// Of two readings with the same time, the higher is kept.
+fn put_in_order(edit readings: List<Reading>) {
+  claim is_in_order(readings)
+  claim every kept in readings { (old readings).has(kept) }
+  claim every given in old readings {
+    any kept in readings { kept.at == given.at and kept.level >= given.level }
+  }
+
+  readings.sort_by(reading => (reading.at, -reading.level))
+  readings.dedup_by(reading => reading.at)
+}
+
+fn read_report(row: Row, valley: Valley, local_zone: Zone) -> Report {
   // A closure counts at once, even if its time is mistyped or a remark follows it.
   if row.fields is [_, name, said, ..] and says_closed(said) {
     road = valley.road_names.find(name) else fail row.refuse("there's no road called '{name}'")
-    @closed_roads.add(road)
-    return
+    return :closure(road)
   }
 
   // Half of "12.5" is a much lower river.
@@ -49,7 +76,7 @@ fn Reports.add(edit self, row: Row, valley: Valley, local_zone: Zone) {
     else fail row.refuse("expected a time like '2027-01-07 14:05', not '{time}'")
   level =
     rows.parse_metres(height) else fail row.refuse("expected a height like '2.35', not '{height}'")
-  @readings[gauge].push(Reading { at: at.seconds(), level })
+  :reading(gauge, Reading { at: at.seconds(), level })
 }
 
 fn says_closed(field: Str) -> Bool {
