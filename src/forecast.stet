@@ -1,6 +1,7 @@
 // Projects a gauge's readings, and finds when the water reaches a low road.
-import ./deadline { Deadline }
-import ./reports { Reading }
+import ./deadline { Deadline, is_in_time }
+import ./reports { Reading, is_in_order }
+import ./river { goes_under, is_as_high, stays_dry }
 import ./valley { Gauge, LowPoint }
 
 const hour = 3600
@@ -11,6 +12,11 @@ pub data Outlook { newest: Reading, is_stale: Bool, rise: Int, is_rise_assumed: 
 
 // A reading that's dated in the future waits for its time.
 pub fn taken_by(readings: [Reading], now: Int) -> [Reading] {
+  claim result.size <= readings.size and result == readings[..result.size]
+  claim if is_in_order(readings) {
+    every index, reading in readings { (index < result.size) == (reading.at <= now) }
+  }
+
   readings[..readings.partition_point(reading => reading.at <= now)]
 }
 
@@ -83,6 +89,22 @@ fn Line.first_reaching(self, height: Int, since: Int) -> Int? {
 // Returns the last second before the road goes under. It isn't expected to come back up.
 pub fn dry_until(low_point: LowPoint, readings: [Reading], rise: Int) -> Deadline {
   require not readings.is_empty()
+  proved require is_in_order(readings)
+
+  // **The closing is exact.** The road is dry up to it, and under water one second later.
+  claim stays_dry(low_point, readings, rise, result)
+  claim goes_under(low_point, readings, rise, result)
+
+  // Water that a gauge has measured isn't forgotten on its way to the road.
+  claim every reading in readings {
+    arrival = reading.at + low_point.delay
+    if reading.level >= low_point.height and arrival >= readings[readings.size - 1].at {
+      not is_in_time(arrival, result)
+    }
+  }
+
+  // A river that's rising closes every low road in the end.
+  claim if rise > 0 { result is :at(_) }
 
   // The water that was still on its way to the road at the newest reading counts too.
   since = readings[readings.size - 1].at - max(low_point.delay, 0)
@@ -92,9 +114,28 @@ pub fn dry_until(low_point: LowPoint, readings: [Reading], rise: Int) -> Deadlin
 
 // The gauge is taken to be level before its first reading.
 fn first_reaching(readings: [Reading], rise: Int, height: Int, since: Int) -> Int? {
+  proved require not readings.is_empty() and is_in_order(readings)
+
+  claim if result is some(first) { first >= since and is_as_high(readings, rise, height, first) }
+  claim every time: Int {
+    if time >= since and is_as_high(readings, rise, height, time) {
+      result is some(first) and first <= time
+    }
+  }
+
+  claim if rise > 0 { result is not none }
+
   if since <= readings[0].at and readings[0].level >= height { return since }
 
   for index in max(taken_by(readings, since).size - 1, 0)..readings.size {
+    invariant every time: Int {
+      if time >= since and is_as_high(readings, rise, height, time) {
+        index < readings.size and time >= readings[index].at
+      }
+    }
+
+    invariant index < readings.size or rise <= 0
+
     line = line_from(index, readings, rise)
     time = line.first_reaching(height, max(line.start.at, since)) else continue
     if index == readings.size - 1 or time <= readings[index + 1].at { return time }

@@ -1,0 +1,61 @@
+// What README.md's "The forecast" means, for the claims on the code that works it out. Nothing here
+// is ever run, and it calls none of that code, so that one slip can't change both.
+import ./deadline { Deadline, is_in_time }
+import ./reports { Reading }
+import ./valley { LowPoint }
+
+// Whether the gauge is at least this high at this time. It's level before its first reading, moves
+// evenly between readings, and after the newest rises by `rise` millimetres an hour.
+pub spec fn is_as_high(readings: [Reading], rise: Int, height: Int, time: Int) -> Bool {
+  (some(first), some(newest)) = (readings.first(), readings.last()) else return false
+  (time <= first.at and first.level >= height)
+    or (any i in 0..readings.size - 1 {
+      is_as_high_between(readings[i], readings[i + 1], height, time)
+    })
+    or (time >= newest.at and newest.level * 3600 + rise * (time - newest.at) >= height * 3600)
+}
+
+pub spec fn is_as_high_between(a: Reading, b: Reading, height: Int, time: Int) -> Bool {
+  a.at <= time <= b.at
+    and a.level * (b.at - time) + b.level * (time - a.at) >= height * (b.at - a.at)
+}
+
+// The water at a road is its gauge's level one delay earlier.
+pub spec fn is_under_water(low_point: LowPoint, readings: [Reading], rise: Int, time: Int) -> Bool {
+  is_as_high(readings, rise, low_point.height, time - low_point.delay)
+}
+
+// A road is watched from the newest reading on, or if it's upstream, from when that water passed
+// it.
+pub spec fn is_watched(low_point: LowPoint, readings: [Reading], time: Int) -> Bool {
+  readings.last() is some(newest) and (time >= newest.at or time >= newest.at + low_point.delay)
+}
+
+// The deadline isn't too late.
+pub spec fn stays_dry(
+  low_point: LowPoint,
+  readings: [Reading],
+  rise: Int,
+  until: Deadline,
+) -> Bool {
+  every time: Int {
+    if is_watched(low_point, readings, time) and is_in_time(time, until) {
+      not is_under_water(low_point, readings, rise, time)
+    }
+  }
+}
+
+// The deadline isn't too early.
+pub spec fn goes_under(
+  low_point: LowPoint,
+  readings: [Reading],
+  rise: Int,
+  after: Deadline,
+) -> Bool {
+  match after {
+    :impossible => false
+    :at(last) => is_watched(low_point, readings, last + 1)
+      and is_under_water(low_point, readings, rise, last + 1)
+    :unlimited => true
+  }
+}
