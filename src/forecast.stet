@@ -1,7 +1,7 @@
 // Projects a gauge's readings, and finds when the water reaches a low road.
 import ./deadline { Deadline, is_in_time }
 import ./reports { Reading, is_in_order }
-import ./river { goes_under, is_as_high, stays_dry }
+import ./river { goes_under, is_as_high, is_expected_rise, is_under_water, keeps_up, stays_dry }
 import ./valley { Gauge, LowPoint }
 
 const hour = 3600
@@ -22,10 +22,13 @@ pub fn taken_by(readings: [Reading], now: Int) -> [Reading] {
 
 // `readings` are those taken by now. Returns none if there aren't any.
 pub fn outlook(gauge: Gauge, readings: [Reading], now: Int) -> Outlook? {
+  proved require is_in_order(readings)
+
   claim (result is none) == readings.is_empty()
   claim if result is some(found) {
     readings.last() == some(found.newest)
       and found.is_stale == (now - found.newest.at > gauge.stale_after)
+      and is_expected_rise(gauge, readings, now, found.rise)
   }
 
   newest = try readings.last()
@@ -34,6 +37,18 @@ pub fn outlook(gauge: Gauge, readings: [Reading], now: Int) -> Outlook? {
   // The steepest recent rise is used, so that one flat reading doesn't hide a surge.
   var measured = 0, has_trend = false
   for index, reading in reverse readings[..readings.size - 1] {
+    invariant measured >= 0
+    invariant every i in index..readings.size - 1 { keeps_up(measured, readings[i], newest) }
+    invariant measured == 0
+      or any i in index..readings.size - 1 { not keeps_up(measured - 1, readings[i], newest) }
+    invariant every i in index..readings.size - 2 {
+      newest.at - readings[i].at <= gauge.stale_after
+    }
+
+    invariant has_trend
+      == (index < readings.size - 1
+        and newest.at - readings[readings.size - 2].at <= gauge.stale_after)
+
     is_recent = newest.at - reading.at <= gauge.stale_after
     if not is_recent and index < readings.size - 2 { break }
     rise = ((newest.level - reading.level) * hour).ceil_div(newest.at - reading.at)
@@ -50,12 +65,26 @@ pub fn outlook(gauge: Gauge, readings: [Reading], now: Int) -> Outlook? {
 pub fn local_level(low_point: LowPoint, readings: [Reading], rise: Int, now: Int) -> Int {
   require not readings.is_empty()
 
+  claim if is_in_order(readings) {
+    is_under_water(low_point, readings, rise, now) == (result >= low_point.height)
+  }
+
   time = now - low_point.delay
   count = taken_by(readings, time).size
   if count == 0 { return readings[0].level }
   line = line_from(count - 1, readings, rise)
   change =
     line.rise.mul_div(time - line.start.at, line.run, :floor) else panic("times have a range")
+  prove reaches(line, low_point.height, time) == (line.start.level + change >= low_point.height)
+  prove if is_in_order(readings) {
+    every i in 0..readings.size - 1 {
+      if river.is_as_high_between(readings[i], readings[i + 1], low_point.height, time) {
+        i == count - 1
+          or (i == count - 2 and time == line.start.at and line.start.level >= low_point.height)
+      }
+    }
+  }
+
   line.start.level + change
 }
 

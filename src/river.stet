@@ -2,7 +2,7 @@
 // is ever run, and it calls none of that code, so that one slip can't change both.
 import ./deadline { Deadline, is_in_time }
 import ./reports { Reading }
-import ./valley { LowPoint }
+import ./valley { Gauge, LowPoint }
 
 // Whether the gauge is at least this high at this time. It's level before its first reading, moves
 // evenly between readings, and after the newest rises by `rise` millimetres an hour.
@@ -58,4 +58,29 @@ pub spec fn goes_under(
       and is_under_water(low_point, readings, rise, last + 1)
     :unlimited => true
   }
+}
+
+// This rise an hour is at least as steep as the one from `a` to `b`.
+pub spec fn keeps_up(rise: Int, a: Reading, b: Reading) -> Bool {
+  rise * (b.at - a.at) >= (b.level - a.level) * 3600
+}
+
+// The rise counts on no fall, and is as steep as every recent one. If the gauge is stale, or has
+// only one recent reading, it's as steep as the map assumes too.
+pub spec fn is_steep_enough(gauge: Gauge, readings: [Reading], now: Int, rise: Int) -> Bool {
+  newest = readings.last() else return false
+  has_trend = readings.size > 1 and newest.at - readings[readings.size - 2].at <= gauge.stale_after
+  rise >= 0
+    and (every i in 0..readings.size - 1 {
+      if i == readings.size - 2 or newest.at - readings[i].at <= gauge.stale_after {
+        keeps_up(rise, readings[i], newest)
+      }
+    })
+    and (rise >= gauge.assumed_rise or (has_trend and now - newest.at <= gauge.stale_after))
+}
+
+// The forecast's rise is the least that's steep enough, to the millimetre.
+pub spec fn is_expected_rise(gauge: Gauge, readings: [Reading], now: Int, rise: Int) -> Bool {
+  is_steep_enough(gauge, readings, now, rise)
+    and not is_steep_enough(gauge, readings, now, rise - 1)
 }
