@@ -1,6 +1,6 @@
 // Puts the forecast and the volunteers' marks together, and keeps the plan up to date with both.
 import ./deadline { Deadline, is_in_time, is_no_later }
-import ./flood { Estimate, Flood, has_fresh_news }
+import ./flood { Estimate, Flood, has_fresh_news, is_fair_revision }
 import ./reports { Reports }
 import ./routes { Leg, Link, Network, Plan, is_escape }
 import ./valley { Valley }
@@ -55,6 +55,12 @@ pub fn Board.new(
     (mark is not :unmarked) == (lost.has(road) or reports.closed_roads.has(road))
   }
 
+  claim identical(result.valley, valley) and result.cleared.is_empty()
+  claim result.flood.follows(now, valley, reports)
+  claim every index, road in valley.roads {
+    is_fair_revision(now, valley, reports, road, estimates[index], result.flood.estimates[index])
+  }
+
   flood = Flood.at(now, valley, reports, estimates)
   marks = List.filled_by(valley.roads.size, road => if lost.has(road) {
     RoadMark.lost
@@ -69,6 +75,17 @@ pub fn Board.new(
 
 pub fn Board.update(edit self, reports: Reports, now: Int) {
   claim identical(@valley, old @valley) and identical(@cleared, old @cleared)
+  claim @flood.follows(now, @valley, reports)
+  claim every index, road in @valley.roads {
+    is_fair_revision(
+      now,
+      @valley,
+      reports,
+      road,
+      (old @flood).estimates[index],
+      @flood.estimates[index],
+    )
+  }
 
   // **A reported closure always counts,** and no update reopens a marked road.
   claim every road, mark in @road_marks {
@@ -78,14 +95,7 @@ pub fn Board.update(edit self, reports: Reports, now: Int) {
 
   // **Only a fresh reading extends a countdown.**
   claim (any index, road in @valley.roads {
-    has_fresh_news(
-      now,
-      @valley,
-      reports,
-      road,
-      (old @flood).estimates[index],
-      @flood.estimates[index],
-    )
+    has_fresh_news(now, @valley, reports, road, (old @flood).estimates[index])
   })
     or every place in 0..@valley.places.size {
       is_no_later(@plan.leave_by(place), (old @plan).leave_by(place))

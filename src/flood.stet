@@ -2,7 +2,8 @@
 import ./deadline { Deadline, earlier, is_no_later }
 import ./forecast { Outlook }
 import ./reports { Reading, Reports }
-import ./valley { Road, Valley }
+import ./river { is_expected_rise, is_safe_closing, is_tight_closing, so_far }
+import ./valley { Gauge, Road, Valley }
 
 // `basis` is the gauge's newest reading when the estimate was last revised.
 pub data Estimate { dry_until: Deadline = :unlimited, basis: Reading? = none }
@@ -10,8 +11,53 @@ pub data Estimate { dry_until: Deadline = :unlimited, basis: Reading? = none }
 // There's an outlook for each gauge, and an estimate for each road.
 pub data Flood { outlooks: List<Outlook?>, estimates: List<Estimate> }
 
-// The new estimate rests on a reading that the old one didn't, and that reading isn't stale.
+// The gauge's newest reading isn't stale, and isn't the one that this estimate rests on.
 pub spec fn has_fresh_news(
+  now: Int,
+  valley: Valley,
+  reports: Reports,
+  road: Road,
+  before: Estimate,
+) -> Bool {
+  low_point = road.low_point else return false
+  low_point.gauge < valley.gauges.size
+    and low_point.gauge < reports.readings.size
+    and so_far(reports.readings[low_point.gauge], now).last() is some(newest)
+    and now - newest.at <= valley.gauges[low_point.gauge].stale_after
+    and before.basis != newest
+}
+
+// No low road is said to be dry for longer than the reports allow.
+pub spec fn is_safe(
+  now: Int,
+  valley: Valley,
+  reports: Reports,
+  road: Road,
+  until: Deadline,
+) -> Bool {
+  low_point = road.low_point else return true
+  (some(gauge), some(readings)) =
+    (valley.gauges.get(low_point.gauge), reports.readings.get(low_point.gauge)) else return false
+  is_safe_closing(gauge, low_point, readings, now, until)
+}
+
+// The reports don't allow the road any longer.
+pub spec fn is_tight(
+  now: Int,
+  valley: Valley,
+  reports: Reports,
+  road: Road,
+  until: Deadline,
+) -> Bool {
+  low_point = road.low_point else return until is :unlimited
+  (some(gauge), some(readings)) =
+    (valley.gauges.get(low_point.gauge), reports.readings.get(low_point.gauge)) else return false
+  is_tight_closing(gauge, low_point, readings, now, until)
+}
+
+// Only a fresh reading puts a closing off. The closing is the forecast's own, unless the earlier
+// one is kept for want of such a reading.
+pub spec fn is_fair_revision(
   now: Int,
   valley: Valley,
   reports: Reports,
@@ -19,13 +65,32 @@ pub spec fn has_fresh_news(
   before: Estimate,
   after: Estimate,
 ) -> Bool {
-  low_point = road.low_point else return false
-  reading = after.basis else return false
-  low_point.gauge < valley.gauges.size
-    and low_point.gauge < reports.readings.size
-    and reports.readings[low_point.gauge].has(reading)
-    and now - reading.at <= valley.gauges[low_point.gauge].stale_after
-    and before.basis != after.basis
+  is_news = has_fresh_news(now, valley, reports, road, before)
+  (is_news or is_no_later(after.dry_until, before.dry_until))
+    and (is_tight(now, valley, reports, road, after.dry_until)
+      or (not is_news and after.dry_until == before.dry_until))
+}
+
+spec fn is_outlook_of(outlook: Outlook?, gauge: Gauge, readings: [Reading], now: Int) -> Bool {
+  taken = so_far(readings, now)
+  found = outlook else return taken.is_empty()
+  taken.last() == found.newest
+    and found.is_stale == (now - found.newest.at > gauge.stale_after)
+    and is_expected_rise(gauge, taken, now, found.rise)
+}
+
+// The flood is up to date with these reports at this time, so none of them is news any more.
+pub spec fn Flood.follows(self, now: Int, valley: Valley, reports: Reports) -> Bool {
+  @outlooks.size == valley.gauges.size
+    and reports.readings.size == valley.gauges.size
+    and @estimates.size == valley.roads.size
+    and (every index, gauge in valley.gauges {
+      is_outlook_of(@outlooks[index], gauge, reports.readings[index], now)
+    })
+    and every index, road in valley.roads {
+      is_safe(now, valley, reports, road, @estimates[index].dry_until)
+        and not has_fresh_news(now, valley, reports, road, @estimates[index])
+    }
 }
 
 // `previous` has the estimates that were made last time.
@@ -33,18 +98,15 @@ pub fn Flood.at(now: Int, valley: Valley, reports: Reports, previous: [Estimate]
   require previous.size == valley.roads.size, reports.readings.size == valley.gauges.size
 
   claim result.estimates.size == valley.roads.size and result.outlooks.size == valley.gauges.size
+  claim result.follows(now, valley, reports)
   claim every index, road in valley.roads {
-    is_no_later(result.estimates[index].dry_until, previous[index].dry_until)
-      or has_fresh_news(now, valley, reports, road, previous[index], result.estimates[index])
+    is_fair_revision(now, valley, reports, road, previous[index], result.estimates[index])
   }
 
   var outlooks = List<Outlook?>()
   for index, gauge in valley.gauges {
     invariant every done in 0..index {
-      if outlooks[done] is some(found) {
-        reports.readings[done].has(found.newest)
-          and found.is_stale == (now - found.newest.at > valley.gauges[done].stale_after)
-      }
+      is_outlook_of(outlooks[done], valley.gauges[done], reports.readings[done], now)
     }
 
     outlooks.push(forecast.outlook(gauge, forecast.taken_by(reports.readings[index], now), now))

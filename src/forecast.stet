@@ -1,7 +1,9 @@
 // Projects a gauge's readings, and finds when the water reaches a low road.
 import ./deadline { Deadline, is_in_time }
 import ./reports { Reading, is_in_order }
-import ./river { goes_under, is_as_high, is_expected_rise, is_under_water, keeps_up, stays_dry }
+import ./river {
+  goes_under, is_as_high, is_expected_rise, is_under_water, keeps_up, so_far, stays_dry,
+}
 import ./valley { Gauge, LowPoint }
 
 const hour = 3600
@@ -16,6 +18,8 @@ pub fn taken_by(readings: [Reading], now: Int) -> [Reading] {
   claim if is_in_order(readings) {
     every index, reading in readings { (index < result.size) == (reading.at <= now) }
   }
+
+  claim if is_in_order(readings) { result == so_far(readings, now) and is_in_order(result) }
 
   readings[..readings.partition_point(reading => reading.at <= now)]
 }

@@ -84,3 +84,39 @@ pub spec fn is_expected_rise(gauge: Gauge, readings: [Reading], now: Int, rise: 
   is_steep_enough(gauge, readings, now, rise)
     and not is_steep_enough(gauge, readings, now, rise - 1)
 }
+
+// The readings that have been taken by now.
+pub spec fn so_far(readings: [Reading], now: Int) -> [Reading] {
+  readings.filter(reading => reading.at <= now)
+}
+
+// Under the forecast that's made now, the road is dry up to `until`. A road whose gauge has no
+// reading is never known to be dry.
+pub spec fn is_safe_closing(
+  gauge: Gauge,
+  low_point: LowPoint,
+  readings: [Reading],
+  now: Int,
+  until: Deadline,
+) -> Bool {
+  taken = so_far(readings, now)
+  if taken.is_empty() { return until is :impossible }
+  any rise: Int {
+    is_expected_rise(gauge, taken, now, rise) and stays_dry(low_point, taken, rise, until)
+  }
+}
+
+// Under that forecast, it goes under straight afterward.
+pub spec fn is_tight_closing(
+  gauge: Gauge,
+  low_point: LowPoint,
+  readings: [Reading],
+  now: Int,
+  until: Deadline,
+) -> Bool {
+  taken = so_far(readings, now)
+  if taken.is_empty() { return until is :impossible }
+  any rise: Int {
+    is_expected_rise(gauge, taken, now, rise) and goes_under(low_point, taken, rise, until)
+  }
+}
