@@ -2,7 +2,11 @@
 // caller says what time it is.
 import zone { Zone }
 import ./board { Board }
+import ./deadline { is_in_time }
+import ./flood { is_fair_revision }
 import ./reports { Reports }
+import ./river { is_dry_through }
+import ./routes { Leg, is_escape }
 import ./saved { Marks }
 
 // What the lower half of the screen shows.
@@ -13,37 +17,100 @@ pub table Pane | key: Char | help: Str  | control: Str {
   warnings     | 'w'       | "warnings" | "warnings"
 }
 
-pub data App {
-  board: Board,
-  reports: Frozen<Reports>,
-  local_zone: Frozen<Zone>,
-  now: Int,
-  is_drill: Bool = false,
+pub type App {
+  pub readonly board: Board,
+  pub readonly reports: Frozen<Reports>,
+  pub local_zone: Frozen<Zone>,
+  pub readonly now: Int,
+  pub is_drill: Bool = false,
   // The selection is a village and not a row, so that a key can't land on one that has just risen.
-  village: Size,
-  top_row: Size = 0,  // How far the village list is scrolled. It doesn't follow the selection.
-  road: Size = 0,
-  pane: Pane = :route,
-  detail_row: Size = 0,  // The cursor in a pane that is only there to be read.
-  notice: Text = "",
-  strays: Marks = Marks {},
-  read_warning: Text? = none,
-  save_warning: Text? = none,
+  pub village: Size,
+  pub top_row: Size = 0,  // How far the village list is scrolled. It doesn't follow the selection.
+  pub road: Size = 0,
+  pub pane: Pane = :route,
+  pub detail_row: Size = 0,  // The cursor in a pane that is only there to be read.
+  pub notice: Text = "",
+  pub strays: Marks = Marks {},
+  pub read_warning: Text? = none,
+  pub save_warning: Text? = none,
+}
+  // The board is never behind the reports or the clock.
+  claim @board.flood.follows(@now, @board.valley, @reports)
+  claim has_closures(@board, @reports)
+
+spec fn has_closures(board: Board, reports: Reports) -> Bool {
+  every road, mark in board.road_marks { (mark is :reported) == reports.closed_roads.has(road) }
 }
 
 pub fn App.new(take board: Board, take reports: Reports, take local_zone: Zone, now: Int) -> App {
+  proved require board.flood.follows(now, board.valley, reports) and has_closures(board, reports)
+
   village = board.villages_by_urgency().first() else panic("a map has a village")
   App { board, reports: Frozen.of(reports), local_zone: Frozen.of(local_zone), now, village }
 }
 
-pub fn App.advance(edit self, now: Int) {
+// `latest` is what the reports file now says, if it has changed.
+pub fn App.advance(edit self, now: Int, take latest: Reports? = none) {
+  claim @now == now
+  claim if old latest is some(given) {
+    identical(@reports, given)
+  } else {
+    identical(@reports, old @reports)
+  }
+
+  claim every index, road in @board.valley.roads {
+    (before, after) = ((old @board).flood.estimates[index], @board.flood.estimates[index])
+    is_fair_revision(now, @board.valley, @reports, road, before, after)
+  }
+
+  if take latest is some(given) { @reports = Frozen.of(given) }
   @now = now
   @board.update(@reports, now)
+}
+
+// The route that's on the screen.
+pub fn App.route(self, village: Size) -> List<Leg> {
+  require village < @board.valley.places.size
+
+  claim if is_in_time(@now, @board.plan.leave_by(village)) {
+    is_escape(@board.plan.network, village, @now, result)
+  } else {
+    result.is_empty()
+  }
+
+  // **Nobody is sent into the water.** By the readings themselves, each low road is dry from now
+  // until it has been crossed, for anyone who leaves by the deadline.
+  claim every departure: Int {
+    if @now <= departure and is_in_time(departure, @board.plan.leave_by(village)) {
+      every leg in result {
+        if @board.valley.roads[leg.road].low_point is some(low_point) {
+          is_dry_through(
+            @board.valley.gauges[low_point.gauge],
+            low_point,
+            @reports.readings[low_point.gauge],
+            @now,
+            departure + leg.seconds_so_far,
+          )
+        }
+      }
+    }
+  }
+
+  // **Nor down a road that the reports call closed.**
+  claim every leg in result { not @reports.closed_roads.has(leg.road) }
+
+  @board.route_at(@now, village)
 }
 
 pub fn App.village_name(self) -> Str { @board.valley.places[@village].name }
 
 pub fn App.mark_village(edit self, is_cleared: Bool) {
+  // Only the selected village is marked.
+  claim every place: Size {
+    @board.cleared.has(place)
+      == if place == @village { is_cleared } else { (old @board).cleared.has(place) }
+  }
+
   @board.set_cleared(@village, is_cleared)
   @notice = "{@village_name()} is {if is_cleared { "cleared" } else { "not cleared" }}."
 }

@@ -53,6 +53,7 @@ pub fn Board.new(
   claim result.road_marks.size == valley.roads.size
   claim every road, mark in result.road_marks {
     (mark is not :unmarked) == (lost.has(road) or reports.closed_roads.has(road))
+      and (mark is :reported) == reports.closed_roads.has(road)
   }
 
   claim identical(result.valley, valley) and result.cleared.is_empty()
@@ -90,7 +91,8 @@ pub fn Board.update(edit self, reports: Reports, now: Int) {
   // **A reported closure always counts,** and no update reopens a marked road.
   claim every road, mark in @road_marks {
     (mark is not :unmarked)
-      == ((old @road_marks)[road] is not :unmarked or reports.closed_roads.has(road))
+        == ((old @road_marks)[road] is not :unmarked or reports.closed_roads.has(road))
+      and (mark is :reported) == reports.closed_roads.has(road)
   }
 
   // **Only a fresh reading extends a countdown.**
@@ -121,7 +123,11 @@ pub fn Board.set_lost(edit self, road: Size, is_lost: Bool) {
   require road < @valley.roads.size
 
   claim (@road_marks[road] is not :unmarked) == (is_lost or (old @road_marks)[road] is :reported)
+  claim (@road_marks[road] is :reported) == ((old @road_marks)[road] is :reported)
   claim every other, mark in @road_marks { other == road or mark == (old @road_marks)[other] }
+  claim identical(@valley, old @valley)
+    and identical(@cleared, old @cleared)
+    and identical(@flood, old @flood)
 
   if @road_marks[road] is :reported { return }
   @road_marks[road] = if is_lost { :lost } else { :unmarked }
@@ -129,6 +135,12 @@ pub fn Board.set_lost(edit self, road: Size, is_lost: Bool) {
 }
 
 pub fn Board.set_cleared(edit self, village: Size, is_cleared: Bool) {
+  claim every place: Size {
+    @cleared.has(place) == if place == village { is_cleared } else { (old @cleared).has(place) }
+  }
+
+  claim identical(self, Board { ..old self, cleared: @cleared })
+
   if is_cleared { @cleared.add(village) } else { @cleared.swap_remove(village) }
 }
 

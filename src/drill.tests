@@ -56,8 +56,8 @@ pub fn Drill.wait(edit self, seconds: Int) {
 // Adds a line to the reports file.
 pub fn Drill.report(edit self, line: Str) {
   @file.add("{line}\n")
-  @app.reports = Frozen.of(Reports.parse(@file, @app.board.valley, @app.local_zone))
-  @wait(0)
+  @app.advance(@app.now, Reports.parse(@file, @app.board.valley, @app.local_zone))
+  @draw()
 }
 
 // Returns the screen's rows, without borders, scrollbars or extra spaces.

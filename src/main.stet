@@ -118,8 +118,7 @@ fn State.catch_up(edit self) {
 
   now = (Clock.now() + @offset).seconds()
   if changed is none and now == @app.now { return }
-  if take changed is some(latest) { @app.reports = Frozen.of(latest) }
-  @app.advance(now)
+  @app.advance(now, changed)
 }
 
 fn State.save_changes(edit self) {

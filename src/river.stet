@@ -120,3 +120,19 @@ pub spec fn is_tight_closing(
     is_expected_rise(gauge, taken, now, rise) and goes_under(low_point, taken, rise, until)
   }
 }
+
+// Under that forecast, the road is dry at every second from now to `last`.
+pub spec fn is_dry_through(
+  gauge: Gauge,
+  low_point: LowPoint,
+  readings: [Reading],
+  now: Int,
+  last: Int,
+) -> Bool {
+  taken = so_far(readings, now)
+  any rise: Int {
+    is_expected_rise(gauge, taken, now, rise) and every time: Int {
+      if now <= time <= last { not is_under_water(low_point, taken, rise, time) }
+    }
+  }
+}

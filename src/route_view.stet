@@ -15,7 +15,7 @@ const columns = [
 ]
 
 pub fn show(edit app: App) {
-  route = app.board.route_at(app.now, app.village)
+  route = app.route(app.village)
   ui.panel("Way out of {app.village_name()}", height: :fill, () => {
     ui.label(
       summary(app, route),

@@ -90,7 +90,7 @@ fn scrollbar(window: Window) {
 fn cell(app: App, village: Size, column: Size) -> (Text, Style) {
   board = app.board
   is_cleared = board.cleared.has(village)
-  route = if is_cleared { [] } else { board.route_at(app.now, village) }
+  route = if is_cleared { [] } else { app.route(village) }
   leave_by = board.plan.leave_by(village)
   match column {
     0 => (
