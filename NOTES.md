@@ -50,7 +50,9 @@ None.
 - A village list that's scrolled to its end shows earlier rows when it gains room, as when the
   terminal grows or a warning goes. When it loses room, it keeps its first row.
 - A name that's too long for its place on the screen is cut short, and the time beside it isn't.
-- A village is marked STALE if its route, or the last one that it had, uses a stale gauge's road.
+- A village that isn't cleared is marked STALE if its route uses a stale gauge's road, even once it's
+  too late to take that route. If marks or missing readings leave it no route at any time, it has no
+  STALE mark.
 - Of the routes that never close, the quickest is shown. Otherwise it's one with the latest
   departure, which may not be the quickest for someone who leaves earlier.
 - Marks are saved within about a quarter of a second, and on the way out.

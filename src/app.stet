@@ -5,7 +5,7 @@ import ./board { Board }
 import ./deadline { is_in_time }
 import ./flood { is_fair_revision }
 import ./reports { Reports }
-import ./river { is_dry_through }
+import ./river { is_dry_through, is_stale }
 import ./routes { Leg, is_escape }
 import ./saved { Marks }
 
@@ -100,6 +100,15 @@ pub fn App.route(self, village: Size) -> List<Leg> {
   claim every leg in result { not @reports.closed_roads.has(leg.road) }
 
   @board.route_at(@now, village)
+}
+
+pub spec fn App.is_gauge_stale(self, gauge: Int) -> Bool {
+  0 <= gauge < @board.valley.gauges.size
+    and is_stale(@board.valley.gauges[gauge], @reports.readings[gauge], @now)
+}
+
+pub spec fn App.is_road_stale(self, road: Int) -> Bool {
+  @board.valley.roads.get(road)?.low_point is some(low_point) and @is_gauge_stale(low_point.gauge)
 }
 
 pub fn App.village_name(self) -> Str { @board.valley.places[@village].name }

@@ -2,7 +2,9 @@
 import ./deadline { Deadline, earlier, is_no_later }
 import ./forecast { Outlook }
 import ./reports { Reading, Reports }
-import ./river { is_expected_rise, is_safe_closing, is_tight_closing, so_far }
+import ./river {
+  has_fresh_reading, is_expected_rise, is_safe_closing, is_stale, is_tight_closing, so_far,
+}
 import ./valley { Gauge, Road, Valley }
 
 // `basis` is the gauge's newest reading when the estimate was last revised.
@@ -73,9 +75,10 @@ pub spec fn is_fair_revision(
 
 spec fn is_outlook_of(outlook: Outlook?, gauge: Gauge, readings: [Reading], now: Int) -> Bool {
   taken = so_far(readings, now)
-  found = outlook else return taken.is_empty()
+  found = outlook else return taken.is_empty() and every reading in readings { reading.at > now }
   taken.last() == found.newest
-    and found.is_stale == (now - found.newest.at > gauge.stale_after)
+    and found.is_stale == is_stale(gauge, readings, now)
+    and found.is_stale != has_fresh_reading(gauge, readings, now)
     and is_expected_rise(gauge, taken, now, found.rise)
 }
 

@@ -30,6 +30,10 @@ pub fn show(edit app: App) {
 }
 
 fn cell(app: App, gauge: Size, column: Size) -> (Text, Style) {
+  claim if column == 4 {
+    result.0 == if app.is_gauge_stale(gauge) { "STALE" } else { "" }
+  }
+
   if column == 0 { return (app.board.valley.gauges[gauge].name, wording.plain) }
   outlook = app.board.flood.outlooks[gauge]
     else return (if column == 1 { "NO READING" } else { "" }, wording.danger)

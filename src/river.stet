@@ -136,3 +136,12 @@ pub spec fn is_dry_through(
     }
   }
 }
+
+// The gauge has reported, but not within its limit.
+pub spec fn is_stale(gauge: Gauge, readings: [Reading], now: Int) -> Bool {
+  (any reading in readings { reading.at <= now }) and not has_fresh_reading(gauge, readings, now)
+}
+
+pub spec fn has_fresh_reading(gauge: Gauge, readings: [Reading], now: Int) -> Bool {
+  any reading in readings { now - gauge.stale_after <= reading.at <= now }
+}

@@ -32,6 +32,10 @@ pub fn list(name: Str, app: App, roads: [Size], selected: Size) -> Size {
 }
 
 fn cell(app: App, index: Size, column: Size) -> (Text, Style) {
+  claim if column == 3 {
+    result.0 == if app.is_road_stale(index) { "STALE" } else { "" }
+  }
+
   places = app.board.valley.places
   road = app.board.valley.roads[index]
   match column {

@@ -56,6 +56,10 @@ fn summary(app: App, route: [Leg]) -> Text {
 }
 
 fn cell(app: App, leg: Leg, column: Size) -> (Text, Style) {
+  claim if column == 4 {
+    result.0 == if app.is_road_stale(leg.road) { "STALE" } else { "" }
+  }
+
   match column {
     0 => (app.board.valley.roads[leg.road].name, wording.plain)
     1 => (app.board.valley.places[leg.to].name, wording.plain)

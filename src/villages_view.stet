@@ -2,6 +2,7 @@
 import extra/term_ui as ui
 import extra/tui { Style }
 import ./app { App }
+import ./river { has_fresh_reading }
 import ./window { Move, Window }
 import ./wording
 
@@ -42,7 +43,7 @@ pub fn show(edit app: App, villages: [Size]) {
 fn urgent_line(app: App, village: Size, width: Size) {
   title = "Most urgent:"
   (time, style) = time_left(app, village)
-  mark = if app.board.rests_on_stale_gauge(village) { "STALE" } else { "" }
+  mark = stale_mark(app, village)
   room = max(width - "{title}  {time} {mark}".size, 0)
   ui.row(gap: 1, () => {
     ui.label(title, style: style)
@@ -88,6 +89,8 @@ fn scrollbar(window: Window) {
 }
 
 fn cell(app: App, village: Size, column: Size) -> (Text, Style) {
+  claim if column == 2 { result.0 == stale_mark(app, village) }
+
   board = app.board
   is_cleared = board.cleared.has(village)
   route = if is_cleared { [] } else { app.route(village) }
@@ -98,13 +101,44 @@ fn cell(app: App, village: Size, column: Size) -> (Text, Style) {
       if is_cleared { wording.quiet } else { Style { bold: true } },
     )
     1 => time_left(app, village)
-    2 if not is_cleared and board.rests_on_stale_gauge(village) => ("STALE", wording.stale)
+    2 => (stale_mark(app, village), wording.stale)
     _ if route.is_empty() => ("", wording.plain)
     3 if leave_by is :at(last) => (wording.clock(last, app.now, app.local_zone), wording.plain)
     4 if board.tightest_leg(village, route) is some(leg) =>
       (board.valley.roads[leg.road].name, wording.plain)
     5 => (board.valley.places[route[route.size - 1].to].name, wording.plain)
     else => ("", wording.plain)
+  }
+}
+
+fn stale_mark(app: App, village: Size) -> Text {
+  require village < app.board.valley.places.size
+
+  spec is_waiting = not app.board.cleared.has(village)
+  claim result
+    == if is_waiting and any leg in app.board.plan.route(village) { app.is_road_stale(leg.road) } {
+      "STALE"
+    } else {
+      ""
+    }
+
+  // **An unmarked countdown can be trusted.** Each low road on its route has a fresh reading.
+  claim if is_waiting and result == "" {
+    every leg in app.route(village) {
+      if app.board.valley.roads[leg.road].low_point is some(low_point) {
+        has_fresh_reading(
+          app.board.valley.gauges[low_point.gauge],
+          app.reports.readings[low_point.gauge],
+          app.now,
+        )
+      }
+    }
+  }
+
+  if not app.board.cleared.has(village) and app.board.rests_on_stale_gauge(village) {
+    "STALE"
+  } else {
+    ""
   }
 }
 

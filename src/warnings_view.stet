@@ -6,15 +6,8 @@ import ./wording
 
 // These stay above the villages, whichever pane is open.
 pub fn banners(app: App) {
-  var stale = List<Text>()
-  for index, outlook in app.board.flood.outlooks {
-    if outlook is some(found) and found.is_stale {
-      stale.push(
-        "{app.board.valley.gauges[index].name} ({wording.age(app.now - found.newest.at)} old)"
-      )
-    }
-  }
-
+  stale = stale_gauges(app)
+    .map(((gauge, age)) => "{app.board.valley.gauges[gauge].name} ({wording.age(age)} old)")
   if not stale.is_empty() { ui.label(" STALE: {stale.join(", ")}", style: wording.stale) }
 
   warnings = board_warnings(app)
@@ -25,6 +18,20 @@ pub fn banners(app: App) {
       style: wording.danger,
     )
   }
+}
+
+// Returns each stale gauge, with the age of its newest reading.
+fn stale_gauges(app: App) -> List<(Size, Int)> {
+  claim every gauge in 0..app.board.valley.gauges.size {
+    app.is_gauge_stale(gauge) == any listed in result { listed.0 == gauge }
+  }
+
+  var stale = List<(Size, Int)>()
+  for gauge, outlook in app.board.flood.outlooks {
+    if outlook is some(found) and found.is_stale { stale.push((gauge, app.now - found.newest.at)) }
+  }
+
+  stale
 }
 
 pub fn show(edit app: App) {
