@@ -25,6 +25,12 @@ pub type Names { positions: Map<Text, Size> = Map() }
 
 pub fn Names.find(self, name: Str) -> Size? { @positions.get(unicode.name_key(name)) }
 
+// There's one name for each position below `count`.
+spec fn Names.has_positions(self, count: Int) -> Bool {
+  @positions.size == count
+    and every index, entry in @positions.entry_list() { entry.value == index }
+}
+
 fn Names.add(edit self, name: Str, row: Row) {
   if name.is_empty() { fail row.refuse("a name is missing") }
   if @find(name) is not none { fail row.refuse("the name '{name}' is used twice") }
@@ -39,6 +45,20 @@ pub type Valley {
   pub readonly gauge_names: Names = Names {},
   pub readonly road_names: Names = Names {},
 }
+  // Each name finds its own thing, and no name finds anything else.
+  claim @place_names.has_positions(@places.size)
+  claim @gauge_names.has_positions(@gauges.size)
+  claim @road_names.has_positions(@roads.size)
+  claim every index, place in @places { @place_names.find(place.name) == index }
+  claim every index, gauge in @gauges { @gauge_names.find(gauge.name) == index }
+  claim every index, road in @roads { @road_names.find(road.name) == index }
+
+  // A road's ends and its gauge are on the map.
+  claim every road in @roads {
+    road.from < @places.size
+      and road.to < @places.size
+      and if road.low_point is some(low_point) { low_point.gauge < @gauges.size } else { true }
+  }
 
 pub data NoPlaces { kind: PlaceKind }
 
