@@ -1,7 +1,7 @@
 // Reads the file in which gauge readings and road closures arrive.
 import unicode
 import zone { Zone }
-import ./rows { BadLine, Millimetres, Row }
+import ./rows { BadLine, Millimetres, Row, Sheet }
 import ./valley { Valley }
 
 pub data Reading { at: Int, level: Millimetres }
@@ -21,6 +21,26 @@ pub type Reports {
 }
   claim every gauge in 0..@readings.size { is_in_order(@readings[gauge]) }
 
+// README.md's rule: the line isn't a comment, its second field names the road, and its third begins
+// with the word "closed".
+pub spec fn calls_closed(line: Str, valley: Valley, road: Int) -> Bool {
+  fields = line.parts(',')
+  not line.trim_start().starts_with("#")
+    and fields.size >= 3
+    and fields[1].trim().utf8() is some(name)
+    and valley.road_names.find(name) is some(named)
+    and named == road
+    and begins_with_closed(fields[2].trim())
+}
+
+spec fn begins_with_closed(field: [u8]) -> Bool {
+  if not field.starts_with_no_case_ascii("closed") { return false }
+  code = utf8_chars(field[6..]).first() else return true
+  not (0 <= code <= 0x10ffff
+    and Char.of(u32(code)) is some(next)
+    and (unicode.is_letter(next) or unicode.is_digit(next)))
+}
+
 // What one line says.
 type Report = closure(road: Size) | reading(gauge: Size, Reading)
 
@@ -28,19 +48,31 @@ type Report = closure(road: Size) | reading(gauge: Size, Reading)
 pub fn Reports.parse(text: Str, valley: Valley, local_zone: Zone) -> Reports {
   claim result.readings.size == valley.gauges.size
 
+  // **A line that calls a road closed closes it,** whatever else is in the file. Nothing else does.
+  claim every road: Size {
+    result.closed_roads.has(road)
+      == any line in text.trim_prefix("\u{feff}").lines() { calls_closed(line, valley, road) }
+  }
+
+  sheet = Sheet(text)
   var readings = List.filled(valley.gauges.size, List<Reading>())
   var closed_roads = Set<Size>(), bad_lines = List<BadLine>()
-  rows.each_row(text, row => {
+  for index in 0..sheet.lines.size {
+    invariant every road: Size {
+      closed_roads.has(road) == any i in 0..index { calls_closed(sheet.lines[i], valley, road) }
+    }
+
+    row = sheet.row(index) else continue
     report = read_report(row, valley, local_zone) catch bad {
       bad_lines.push(misworded_closure(row, valley) else bad)
-      return
+      continue
     }
 
     match report {
       :closure(road) => closed_roads.add(road)
       :reading(gauge, reading) => readings[gauge].push(reading)
     }
-  })
+  }
 
   for edit of_gauge in readings { put_in_order(edit of_gauge) }
 
@@ -80,6 +112,8 @@ fn read_report(row: Row, valley: Valley, local_zone: Zone) -> Report {
 }
 
 fn says_closed(field: Str) -> Bool {
+  claim result == begins_with_closed(field)
+
   word = field.first_bytes("closed".size)
   if not word.equals_no_case_ascii("closed") { return false }
   next = field[word.size..].chars.first() else return true

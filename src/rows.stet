@@ -12,16 +12,49 @@ pub data Row { line_number: Int, fields: List<Str>, is_finished: Bool }
 
 pub fn Row.refuse(self, reason: Str) -> BadLine { BadLine { line_number: @line_number, reason } }
 
-// Skips blank lines and comments. A row is finished if a newline follows it.
-pub fn each_row<E>(text: Str, handle: fn(Row) fails E) {
-  lines = text.trim_prefix("\u{feff}").lines()
-  for index, line in lines {
-    if line.is_blank() or line.trim_start().starts_with("#") { continue }
-    handle(Row {
-      line_number: index + 1,
-      fields: line.split(',').map(field => field.trim()),
-      is_finished: index + 1 < lines.size or text.ends_with("\n"),
-    })
+pub data Sheet { lines: List<Str>, ends_with_newline: Bool }
+
+pub fn Sheet.new(text: Str) -> Sheet {
+  Sheet { lines: text.trim_prefix("\u{feff}").lines(), ends_with_newline: text.ends_with("\n") }
+}
+
+// A blank line or a comment is no row. A row is finished if a newline follows it.
+pub fn Sheet.row(self, index: Size) -> Row? {
+  require index < @lines.size
+
+  spec parts = @lines[index].parts(',')
+  spec is_comment = @lines[index].trim_start().starts_with("#")
+  claim if result is some(row) {
+    not is_comment
+      and row.fields.size == parts.size
+      and every i, field in row.fields { field == parts[i].trim() }
+  } else {
+    is_comment or parts.size == 1
+  }
+
+  line = @lines[index]
+  proof a_comma_is_not_blank(line)
+  if line.is_blank() or line.trim_start().starts_with("#") { return none }
+  Row {
+    line_number: index + 1,
+    fields: line.split(',').map(field => field.trim()),
+    is_finished: index + 1 < @lines.size or @ends_with_newline,
+  }
+}
+
+proof fn a_comma_is_not_blank(line: Str) {
+  claim line.parts(',').size == 1 or not line.is_blank()
+
+  if line.bytes.find(',') is some(at) {
+    utf8_chars_cut(line, at)
+    prove utf8_chars(line.bytes[at..])[0] == ','
+    prove utf8_chars(line).has(',')
+  }
+}
+
+pub fn Sheet.each_row<E>(self, handle: fn(Row) fails E) {
+  for index in 0..@lines.size {
+    if @row(index) is some(row) { handle(row) }
   }
 }
 

@@ -1,6 +1,6 @@
 // The volunteers' map, and the reader of its file. README.md describes the format.
 import unicode
-import ./rows { BadLine, Millimetres, Row }
+import ./rows { BadLine, Millimetres, Row, Sheet }
 
 // About two years, which is only there to keep sums of times far from overflowing.
 const max_minutes = 1_000_000
@@ -64,8 +64,9 @@ pub data NoPlaces { kind: PlaceKind }
 
 // Roads are read last, so the lines may come in any order.
 pub fn Valley.parse(text: Str) -> Valley {
+  sheet = Sheet(text)
   var valley = Valley {}
-  rows.each_row(text, row => {
+  sheet.each_row(row => {
     (word, name) = heading(row)
     if PlaceKind.from_name(word) is some(kind) {
       valley.add_place(name, kind, row)
@@ -76,7 +77,7 @@ pub fn Valley.parse(text: Str) -> Valley {
     }
   })
 
-  rows.each_row(text, row => {
+  sheet.each_row(row => {
     (word, name) = heading(row)
     if word == "road" { valley.add_road(name, row) }
   })
