@@ -10,6 +10,12 @@ pub type Feed { path: Path, seen: io.Stat? = none }
 pub fn Feed.new(take path: Path) -> Feed { Feed { path } }
 
 pub fn Feed.read(edit self, valley: Valley, local_zone: Zone) -> Reports {
+  claim if succeeds {
+    last io.read(path, _) returned bytes
+      and path == @path
+      and result.has_closures_of(bytes.utf8_lossy(), valley)
+  }
+
   stat = io.stat(@path)
   @seen = none
   bytes = io.read(@path)

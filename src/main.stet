@@ -88,6 +88,12 @@ fn clock_offset(drill_start: Text?, local_zone: Zone) -> Duration {
 }
 
 fn State.load(options: Options) -> (State, io.Lock) {
+  claim if succeeds {
+    any Feed.read(_, map, _) returned latest {
+      identical(map, result.0.app.board.valley) and identical(result.0.app.reports, latest)
+    }
+  }
+
   local_zone = zone.local(system.time_zone()) catch e { fail Failure { message: "{e}" } }
   offset = clock_offset(options.at, local_zone)
   valley = read_map(options.map.path())
@@ -110,6 +116,11 @@ fn State.load(options: Options) -> (State, io.Lock) {
 
 // While the file can't be read, the board carries on with what it had, which in time goes stale.
 fn State.catch_up(edit self) {
+  // Whatever is read reaches the board at once.
+  claim every Feed.read(_, map, _) returned latest {
+    identical(map, @app.board.valley) and identical(@app.reports, latest)
+  }
+
   @app.read_warning = none
   changed = @feed.read_if_changed(@app.board.valley, @app.local_zone) catch e {
     @app.read_warning = "Can't read the reports: {e}"

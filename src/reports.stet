@@ -21,9 +21,16 @@ pub type Reports {
 }
   claim every gauge in 0..@readings.size { is_in_order(@readings[gauge]) }
 
+pub spec fn Reports.has_closures_of(self, text: Str, valley: Valley) -> Bool {
+  every road: Size {
+    @closed_roads.has(road)
+      == any line in text.trim_prefix("\u{feff}").lines() { calls_closed(line, valley, road) }
+  }
+}
+
 // README.md's rule: the line isn't a comment, its second field names the road, and its third begins
 // with the word "closed".
-pub spec fn calls_closed(line: Str, valley: Valley, road: Int) -> Bool {
+spec fn calls_closed(line: Str, valley: Valley, road: Int) -> Bool {
   fields = line.parts(',')
   not line.trim_start().starts_with("#")
     and fields.size >= 3
@@ -49,10 +56,7 @@ pub fn Reports.parse(text: Str, valley: Valley, local_zone: Zone) -> Reports {
   claim result.readings.size == valley.gauges.size
 
   // **A line that calls a road closed closes it,** whatever else is in the file. Nothing else does.
-  claim every road: Size {
-    result.closed_roads.has(road)
-      == any line in text.trim_prefix("\u{feff}").lines() { calls_closed(line, valley, road) }
-  }
+  claim result.has_closures_of(text, valley)
 
   sheet = Sheet(text)
   var readings = List.filled(valley.gauges.size, List<Reading>())
