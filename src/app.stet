@@ -30,23 +30,38 @@ pub type App {
   pub pane: Pane = :route,
   pub detail_row: Size = 0,  // The cursor in a pane that is only there to be read.
   pub notice: Text = "",
-  pub strays: Marks = Marks {},
+  pub readonly strays: Marks,
   pub read_warning: Text? = none,
   pub save_warning: Text? = none,
 }
   // The board is never behind the reports or the clock.
   claim @board.flood.follows(@now, @board.valley, @reports)
   claim has_closures(@board, @reports)
+  claim @strays.are_strays(@board.valley)
 
 spec fn has_closures(board: Board, reports: Reports) -> Bool {
   every road, mark in board.road_marks { (mark is :reported) == reports.closed_roads.has(road) }
 }
 
-pub fn App.new(take board: Board, take reports: Reports, take local_zone: Zone, now: Int) -> App {
+pub fn App.new(
+  take board: Board,
+  take reports: Reports,
+  take local_zone: Zone,
+  now: Int,
+  take strays: Marks = Marks {},
+) -> App {
   proved require board.flood.follows(now, board.valley, reports) and has_closures(board, reports)
+  proved require strays.are_strays(board.valley)
 
   village = board.villages_by_urgency().first() else panic("a map has a village")
-  App { board, reports: Frozen.of(reports), local_zone: Frozen.of(local_zone), now, village }
+  App {
+    board,
+    reports: Frozen.of(reports),
+    local_zone: Frozen.of(local_zone),
+    now,
+    village,
+    strays,
+  }
 }
 
 // `latest` is what the reports file now says, if it has changed.

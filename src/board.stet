@@ -42,12 +42,13 @@ spec fn describes(
     }
 }
 
-// `estimates` and `lost` are what an earlier run left.
+// `estimates`, `lost` and `cleared` are what an earlier run left.
 pub fn Board.new(
   take valley: Valley,
   reports: Reports,
   estimates: [Estimate],
   lost: Set<Size>,
+  take cleared: Set<Size>,
   now: Int,
 ) -> Board {
   claim result.road_marks.size == valley.roads.size
@@ -56,7 +57,7 @@ pub fn Board.new(
       and (mark is :reported) == reports.closed_roads.has(road)
   }
 
-  claim identical(result.valley, valley) and result.cleared.is_empty()
+  claim identical(result.valley, valley) and identical(result.cleared, old cleared)
   claim result.flood.follows(now, valley, reports)
   claim every index, road in valley.roads {
     is_fair_revision(now, valley, reports, road, estimates[index], result.flood.estimates[index])
@@ -71,7 +72,7 @@ pub fn Board.new(
 
   road_marks = with_closures(marks, reports)
   plan = Plan.new(network_of(valley, flood.estimates, road_marks))
-  Board { valley: Frozen.of(valley), flood, road_marks, cleared: Set(), plan: Frozen.of(plan) }
+  Board { valley: Frozen.of(valley), flood, road_marks, cleared, plan: Frozen.of(plan) }
 }
 
 pub fn Board.update(edit self, reports: Reports, now: Int) {

@@ -108,9 +108,8 @@ fn State.load(options: Options) -> (State, io.Lock) {
 
   now = (Clock.now() + offset).seconds()
   (board, strays) = saved.restore(valley, first_reports, now)
-  var app = App.new(board, first_reports, local_zone, now)
+  var app = App.new(board, first_reports, local_zone, now, strays)
   app.is_drill = options.at is not none
-  app.strays = strays
   (State { app, feed, offset, save_path, saved }, lock)
 }
 

@@ -32,5 +32,5 @@ pub const rising = "1970-01-01 00:00, Weir, 1\n1970-01-01 00:30, Weir, 1.5\n"
 pub fn read(text: Str) -> Reports { Reports.parse(text, Valley.parse(map), Zone.new_utc()) }
 
 pub fn board_at(minute: Int, text: Str = rising) -> Board {
-  Board.new(Valley.parse(map), read(text), List.filled(4, Estimate {}), Set(), minute * 60)
+  Board.new(Valley.parse(map), read(text), List.filled(4, Estimate {}), Set(), Set(), minute * 60)
 }

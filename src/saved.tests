@@ -1,7 +1,7 @@
 import zone { Zone }
 import ./sample { ash, birch, board_at, causeway, ford, ridge, rising }
 
-fn restart(board: Board, map: Str, file: Str, minute: Int) -> (Board, Marks) {
+fn reopen(board: Board, map: Str, file: Str, minute: Int) -> (Board, Marks) {
   valley = Valley.parse(map)
   saved = json.decode_saved<Saved>(json.encode(Saved.of(board, Marks {})))
   saved.restore(valley, Reports.parse(file, valley, Zone.new_utc()), minute * 60)
@@ -12,7 +12,7 @@ test "marks and reported closures come back, wherever their names now are on the
   board.set_lost(causeway, true)
   board.set_cleared(ash, true)
   longer = "village Elm\nroad Elm Row, from Elm, to Hall, 5 min\n" + sample.map
-  (after, strays) = restart(board, longer, rising, 30)
+  (after, strays) = reopen(board, longer, rising, 30)
   expect after.road_marks == [:unmarked, :unmarked, :unmarked, :lost, :lost]
   expect after.cleared == Set.of([ash + 1]) and strays == Marks {}
 }
@@ -22,14 +22,14 @@ test "a mark whose name has left the map is kept" {
   board.set_lost(ridge, true)
   board.set_cleared(ash, true)
   (after, strays) =
-    restart(board, sample.map.replace("Ridge", "Top").replace("Ash", "Elm"), rising, 30)
+    reopen(board, sample.map.replace("Ridge", "Top").replace("Ash", "Elm"), rising, 30)
   expect strays == Marks { lost: ["Ridge"], cleared: ["Ash"] }
   expect Saved.of(after, strays).marks == strays
 }
 
 test "a restart doesn't let a stale reading extend a countdown" {
   late = rising + "1970-01-01 00:35, Weir, 0.5\n"
-  (after, _) = restart(board_at(30), sample.map, late, 70)
+  (after, _) = reopen(board_at(30), sample.map, late, 70)
   expect after.plan.leave_by(birch) == board_at(30).plan.leave_by(birch)
   expect after.plan.leave_by(birch).is_before(board_at(70, late).plan.leave_by(birch))
 }
@@ -37,12 +37,12 @@ test "a restart doesn't let a stale reading extend a countdown" {
 test "nor does a restart after a name's capitals are changed on the map" {
   late = rising + "1970-01-01 00:35, Weir, 0.5\n"
   name = each("Ford", "Weir")
-  (after, _) = restart(board_at(30), sample.map.replace(name, name.upper_ascii()), late, 70)
+  (after, _) = reopen(board_at(30), sample.map.replace(name, name.upper_ascii()), late, 70)
   expect after.open_until(ford) == :at(2 * 3600 - 1)
 }
 
 test "correcting a road's height drops its old estimate" {
-  (after, _) = restart(board_at(30), sample.map.replace("under at 3 m", "under at 4 m"), rising, 70)
+  (after, _) = reopen(board_at(30), sample.map.replace("under at 3 m", "under at 4 m"), rising, 70)
   expect after.open_until(ford) == :at(3 * 3600 - 1)
 }
 
@@ -50,6 +50,6 @@ test "correcting a road's delay or its gauge drops its old estimate" {
   map = sample.map + "\ngauge Lock, stale after 30 min, assume 0.1 m/h"
   file = rising + "1970-01-01 00:00, Lock, 2\n"
   (site, hour) = each(("3 m, on Weir, delay 60", 3), ("3 m, on Lock, delay 0", 10))
-  (after, _) = restart(board_at(30), map.replace("3 m, on Weir, delay 0", site), file, 70)
+  (after, _) = reopen(board_at(30), map.replace("3 m, on Weir, delay 0", site), file, 70)
   expect after.open_until(ford) == :at(hour * 3600 - 1)
 }

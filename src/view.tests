@@ -1,7 +1,7 @@
 // A Session runs the view with no terminal.
 import zone { Zone }
 import ./reports { Reports }
-import ./saved { Saved }
+import ./saved { Marks, Saved }
 import ./valley { Valley }
 import ./drill { Drill }
 import ./sample { board_at, read, rising }
@@ -168,9 +168,10 @@ test "bad lines and missing or early readings are warned of" {
 }
 
 test "a saved mark that's not on the map is warned of" {
-  var app = app_at(30)
-  app.strays.lost.push("Old Road")
-  expect rows_after("", app)[1] == "1 WARNING: Old Road was marked lost, but isn't on the map."
+  strays = Marks { lost: ["Old Road"], cleared: ["Elm"] }
+  app = App.new(board_at(30), read(rising), Zone.new_utc(), 30 * 60, strays)
+  expect rows_after("", app)[1] == "2 WARNINGS: Old Road was marked lost, but isn't on the map."
+  expect lower_rows("w", app)[1] == "Elm was marked cleared, but isn't on the map."
 }
 
 test "a gauge may be silent, steady or hours old" {
