@@ -17,6 +17,14 @@ pub type Board {
 }
   // The plan is never out of date.
   claim describes(@plan.network, @valley, @flood.estimates, @road_marks)
+  claim keeps_high_roads_dry(@valley, @flood.estimates)
+
+// A road with no low point never floods.
+pub spec fn keeps_high_roads_dry(valley: Valley, estimates: [Estimate]) -> Bool {
+  estimates.size == valley.roads.size and every index, road in valley.roads {
+    road.low_point is not none or estimates[index].dry_until is :unlimited
+  }
+}
 
 // The network is this map, in which a marked road is closed whatever its estimate says.
 spec fn describes(
@@ -51,6 +59,8 @@ pub fn Board.new(
   take cleared: Set<Size>,
   now: Int,
 ) -> Board {
+  proved require keeps_high_roads_dry(valley, estimates)
+
   claim result.road_marks.size == valley.roads.size
   claim every road, mark in result.road_marks {
     (mark is not :unmarked) == (lost.has(road) or reports.closed_roads.has(road))

@@ -2,10 +2,11 @@
 part proofs/restart
 
 import json { Json }
-import ./board { Board }
-import ./deadline { Deadline }
-import ./flood { Estimate }
+import ./board { Board, keeps_high_roads_dry }
+import ./deadline { Deadline, is_no_later }
+import ./flood { Estimate, has_fresh_news, is_fair_revision }
 import ./reports { Reading, Reports }
+import ./routes
 import ./rows { Millimetres }
 import ./valley { Delay, LowPoint, Names, Road, Valley }
 
@@ -32,6 +33,28 @@ fn site_of(road: Road, valley: Valley) -> Site? {
   low_point = try road.low_point
   gauge = valley.gauges[low_point.gauge].name
   Site { road: road.name, gauge, height: low_point.height, delay: low_point.delay }
+}
+
+// It has each low road's estimate, and no others.
+spec fn Saved.has_estimates_of(self, board: Board) -> Bool {
+  (every index, road in board.valley.roads {
+    road.low_point is none or any estimate in @estimates { estimate.is_of(board, index) }
+  })
+    and every estimate in @estimates {
+      any index in 0..board.valley.roads.size { estimate.is_of(board, index) }
+    }
+}
+
+// This is the estimate of that road on that board.
+spec fn SavedEstimate.is_of(self, board: Board, index: Int) -> Bool {
+  road = board.valley.roads.get(index) else return false
+  low_point = road.low_point else return false
+  @site.road == road.name
+    and @site.gauge == board.valley.gauges[low_point.gauge].name
+    and @site.height == low_point.height
+    and @site.delay == low_point.delay
+    and @dry_until == board.flood.estimates[index].dry_until
+    and @basis == board.flood.estimates[index].basis
 }
 
 // Returns the road that's still at this site, whatever capitals the map now uses for its names.
@@ -62,6 +85,8 @@ pub fn Saved.of(board: Board, strays: Marks) -> Saved {
         place.name == name and board.cleared.has(index)
       })
   }
+
+  claim result.has_estimates_of(board)
 
   var saved = Saved { marks: strays }
   for index, road in board.valley.roads {
@@ -96,16 +121,52 @@ pub fn Saved.restore(self, valley: Valley, reports: Reports, now: Int) -> (Board
   claim are_left_over(result.1.lost, @marks.lost, valley.road_names)
   claim are_left_over(result.1.cleared, @marks.cleared, valley.place_names)
 
-  var estimates = List.filled(valley.roads.size, Estimate {})
-  for saved in @estimates {
-    road = saved.site.find(valley) else continue
-    estimates[road] = Estimate { dry_until: saved.dry_until, basis: saved.basis }
+  // Each road goes on from the estimate that was saved for it.
+  claim every index, road in valley.roads {
+    any before: Estimate {
+      is_restored(before, index, @estimates, valley)
+        and is_fair_revision(now, valley, reports, road, before, result.0.flood.estimates[index])
+    }
   }
 
+  estimates = @estimates_on(valley)
   (lost, stray_roads) = look_up(@marks.lost, valley.road_names)
   (cleared, stray_villages) = look_up(@marks.cleared, valley.place_names)
   board = Board.new(valley, reports, estimates, lost, cleared, now)
   (board, Marks { lost: stray_roads, cleared: stray_villages })
+}
+
+// Returns an estimate for each road, which is a blank one if none was saved for its site.
+fn Saved.estimates_on(self, valley: Valley) -> List<Estimate> {
+  claim keeps_high_roads_dry(valley, result)
+  claim every road, estimate in result { is_restored(estimate, road, @estimates, valley) }
+
+  var estimates = List.filled(valley.roads.size, Estimate {})
+  for done, saved in @estimates {
+    invariant keeps_high_roads_dry(valley, estimates)
+    invariant every road, estimate in estimates {
+      is_restored(estimate, road, @estimates[..done], valley)
+    }
+
+    road = saved.site.find(valley) else continue
+    estimates[road] = Estimate { dry_until: saved.dry_until, basis: saved.basis }
+  }
+
+  estimates
+}
+
+spec fn is_restored(
+  estimate: Estimate,
+  road: Size,
+  saved: [SavedEstimate],
+  valley: Valley,
+) -> Bool {
+  (estimate == Estimate {} and every each in saved { each.site.find(valley) != road })
+    or any each in saved {
+      each.site.find(valley) == road
+        and each.dry_until == estimate.dry_until
+        and each.basis == estimate.basis
+    }
 }
 
 // Returns the positions that these names have on the map, and the names that it doesn't have.

@@ -54,6 +54,31 @@ pub fn restart(
     }
   }
 
+  // **A restart is like any other update.** Only a fresh reading puts a road's closing off.
+  claim every index, road in before.valley.roads {
+    every found in 0..map.roads.size {
+      if is_same_site(road, before.valley, map, found) {
+        is_fair_revision(
+          now,
+          map,
+          reports,
+          map.roads[found],
+          before.flood.estimates[index],
+          after.flood.estimates[found],
+        )
+      }
+    }
+  }
+
+  // **So it can't lengthen a countdown that rests on stale readings.**
+  claim if identical(map, before.valley) and every index, road in map.roads {
+    not has_fresh_news(now, map, reports, road, before.flood.estimates[index])
+  } {
+    every place in 0..map.places.size {
+      is_no_later(after.plan.leave_by(place), before.plan.leave_by(place))
+    }
+  }
+
   saved = Saved.of(before, strays)
   prove every index, road in before.valley.roads {
     if before.road_marks[index] is not :unmarked { saved.marks.lost.has(road.name) }
@@ -72,5 +97,68 @@ pub fn restart(
     is_named(index, saved.marks.cleared, before.valley.place_names) == before.cleared.has(index)
   }
 
-  saved.restore(map, reports, now)
+  prove every index, road in before.valley.roads {
+    every found in 0..map.roads.size {
+      if is_same_site(road, before.valley, map, found) {
+        only_restores(saved, map, found, before.flood.estimates[index])
+      }
+    }
+  } by {
+    the_estimate_comes_back(before, saved, map, index, found)
+  }
+
+  (board, kept) = saved.restore(map, reports, now)
+  prove if identical(map, before.valley) {
+    every index, road in map.roads {
+      road.low_point is none or is_same_site(road, map, map, index)
+    }
+  }
+
+  prove every place in 0..map.places.size {
+    if routes.is_no_drier(board.plan.network, before.plan.network) {
+      is_no_later(board.plan.leave_by(place), before.plan.leave_by(place))
+    }
+  } by {
+    routes.wetter_is_never_later(board.plan, before.plan, place)
+  }
+
+  (board, kept)
+}
+
+// `found` is the same low road on `map`, by its name, its gauge's name, its height and its delay.
+spec fn is_same_site(road: Road, valley: Valley, map: Valley, found: Size) -> Bool {
+  (some(was), some(is_now)) = (road.low_point, map.roads.get(found)?.low_point) else return false
+  map.road_names.find(road.name) == found
+    and valley.gauges.get(was.gauge) is some(gauge)
+    and map.gauge_names.find(gauge.name) == is_now.gauge
+    and is_now.height == was.height
+    and is_now.delay == was.delay
+}
+
+spec fn only_restores(saved: Saved, map: Valley, road: Size, expected: Estimate) -> Bool {
+  every estimate: Estimate {
+    if is_restored(estimate, road, saved.estimates, map) { estimate == expected }
+  }
+}
+
+proof fn the_estimate_comes_back(
+  before: Board,
+  saved: Saved,
+  map: Valley,
+  index: Size,
+  found: Size,
+) {
+  require index < before.valley.roads.size,
+    is_same_site(before.valley.roads[index], before.valley, map, found)
+  require saved.has_estimates_of(before)
+
+  claim only_restores(saved, map, found, before.flood.estimates[index])
+
+  prove every estimate in saved.estimates {
+    if estimate.is_of(before, index) { estimate.site.find(map) == found }
+  }
+
+  prove every other, road in before.valley.roads {
+    if map.road_names.find(road.name) == found { other == index }
+  }
 }
