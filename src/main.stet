@@ -40,6 +40,9 @@ const screen_options = ui.Options { uses_mouse: false }
 // `saved` is what the file at `save_path` holds. After a failed save, that isn't known.
 type State { app: App, feed: Feed, offset: Duration, save_path: Path, saved: Saved? }
 
+// Nothing but `save_changes` writes a file.
+claim never uses files except [files.read, lock_folder, State.save_changes]
+
 type Failure { message: Text }
 
 fn read_map(path: Path) -> Valley {
@@ -68,7 +71,22 @@ fn lock_folder(folder: Path) -> io.Lock {
   }
 }
 
+spec fn is_file_of(bytes: [u8], saved: Saved) -> Bool {
+  is_utf8(json.unmarked(bytes)) and json.means_as_saved(json.unmarked(bytes), saved)
+}
+
 fn read_saved(path: Path) -> Saved {
+  // It returns what the file says, and starts afresh only if there's no file.
+  claim every io.read(from, _) returned bytes {
+    from == path and every saved: Saved {
+      if is_file_of(bytes, saved) { succeeds and result == saved }
+    }
+  }
+
+  claim if succeeds {
+    io.read returned _ or io.read failed io.Error { reason: :missing, .. }
+  }
+
   bytes = io.read(path) catch e {
     if e.reason is :missing { return Saved {} }
     fail Failure { message: "can't read the marks: {e}" }
@@ -91,6 +109,17 @@ fn State.load(options: Options) -> (State, io.Lock) {
   claim if succeeds {
     any Feed.read(_, map, _) returned latest {
       identical(map, result.0.app.board.valley) and identical(result.0.app.reports, latest)
+    }
+  }
+
+  // The board starts from what was saved.
+  claim if succeeds {
+    any read_saved(path) returned saved {
+      path == result.0.save_path
+        and result.0.saved == saved
+        and any Saved.restore(from, _, _, _) returned restored {
+          from == saved and identical(restored, (result.0.app.board, result.0.app.strays))
+        }
     }
   }
 
@@ -132,6 +161,20 @@ fn State.catch_up(edit self) {
 }
 
 fn State.save_changes(edit self) {
+  // What's written reads back as the board's marks and estimates.
+  claim before io.save(path, bytes, is_durable) {
+    path == old @save_path
+      and is_durable
+      and is_file_of(bytes, Saved.of(old @app.board, old @app.strays))
+  }
+
+  // A save is skipped only if the file is known to hold them already.
+  claim if succeeds {
+    @saved == Saved.of(@app.board, @app.strays) and (old @saved == @saved or io.save returned _)
+  } else {
+    @saved is none
+  }
+
   current = Saved.of(@app.board, @app.strays)
   if @saved == some(current) { return }
   @saved = none
@@ -141,12 +184,16 @@ fn State.save_changes(edit self) {
 
 // The river won't wait for a full disk, so the board carries on, and tries again at the next tick.
 fn State.tick(edit self) {
+  claim @app.save_warning is not none or @saved == Saved.of(@app.board, @app.strays)
+
   @catch_up()
   @app.save_warning = none
   @save_changes() catch e { @app.save_warning = "Marks aren't being saved: {e}" }
 }
 
 fn run(options: Options) -> ui.Ending {
+  claim after terminal.full_screen returned _ { State.save_changes called }
+
   (loaded, _lock) = State.load(options)
   var state = loaded
   (ending, received) = terminal.full_screen(time_to_stop, screen => with ScreenIo = screen.io() {
