@@ -170,3 +170,62 @@ test "it says why it can't start" with scenarios {
     expect refusal(files).starts_with("dryroad: can't use the terminal")
   })
 }
+
+test "a stale reading that came while the power was off doesn't extend a countdown" with scenarios {
+  scenarios.run(main, autostart: false, () => {
+    write_sample()
+    expect shows(start_at("00:30"), "Birch 0:44:59")
+    wait(300ms)
+    power_loss()
+    write_file("reports.txt", sample.rising + "1970-01-01 00:35, Weir, 0.5\n")
+
+    // At 01:05 the reading is still just fresh.
+    (time, row) = each(("01:05", "Birch open"), ("01:06", "Birch 0:08:59 STALE 01:14 Mill Lane"))
+    expect shows(start_at(time), row)
+  })
+}
+
+test "whatever fails during a save, a restart has all the old marks or all the new" with scenarios {
+  scenarios.run(main, autostart: false, () => {
+    write_sample()
+    first = start_at("00:30")
+    expect shows(first, "Birch")
+    first.type_text("c")
+    wait(300ms)
+
+    simulate(() => {
+      first.type_text("url")
+      wait(1s)
+    })
+
+    power_loss()
+    second = start_at("00:31")
+    second.type_text("r")
+    expect shows(second, "Ford Ash – Hall")
+    is_new = screen(second).contains("Ford Ash – Hall LOST")
+    expect screen(second).contains("Birch cleared") == not is_new
+  })
+}
+
+test "a closure that's read while the disk is full still closes its road" with scenarios {
+  scenarios.run(main, autostart: false, () => {
+    write_sample()
+    board = start_at("00:30")
+    expect shows(board, "Crag open")
+    write_file("reports.txt", sample.rising + "now, Ridge, closed")
+    set_disk_fault(:full)
+    expect shows(board, "Crag CUT OFF") and shows(board, "Marks aren't being saved")
+    set_disk_fault(:ok)
+  })
+}
+
+test "a folder or marks that can't be used stop the board, and aren't taken for none"
+    with scenarios {
+  scenarios.run(main, autostart: false, () => {
+    write_sample()
+    write_file("marks/board.json/stuck", "")
+    expect refusal(files).starts_with("dryroad: can't read the marks")
+    write_file("taken", "")
+    expect refusal("map.txt reports.txt taken").starts_with("dryroad: can't use the folder")
+  })
+}
