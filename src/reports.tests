@@ -104,3 +104,54 @@ test "a time with no offset is local, and the earlier one when the clocks go bac
   expect parse_time("2027-10-31 01:30", london) == parse_time("2027-10-31 00:30Z", london)
   expect parse_time("2027-10-31 01:30", london) is not none
 }
+
+type Minute = Int where 0 <= it < 6
+
+data DrawnReading {
+  is_on_lock: Bool,
+  minute: Minute,
+  level: Millimetres,
+  has_offset: Bool,
+  after: Filler,
+}
+
+type DrawnReadings = List<DrawnReading> where it.size <= 12
+
+table Filler | text: Str {
+  newline    | "\n"
+  windows    | " \r\n"
+  blank      | "\n\n"
+  comment    | "\n # 1970-01-01 00:00, Weir, 9\n"
+  bad_line   | "\n1970-01-01 00:00, Weir, 9 m\n"
+}
+
+test "each reading reaches its own gauge, whatever is around it" (drawn: DrawnReadings) {
+  var text = ""
+  for line in drawn {
+    time = if line.has_offset { "02:0{line.minute}+02:00" } else { "00:0{line.minute}" }
+    size = line.level.abs()
+    height = "{if line.level < 0 { "-" } else { "" }}{size / 1000}.{(size % 1000).zero_pad(3)}"
+    text.add(
+      "1970-01-01 {time}, {if line.is_on_lock { "LOCK" } else { "weir" }}, {height}{line.after.text}"
+    )
+  }
+
+  valley = Valley.parse(map + "\ngauge Lock, stale after 5 min, assume 0 m/h")
+  reports = Reports.parse(text, valley, Zone.new_utc())
+  expect reports.bad_lines.size == drawn.count(line => line.after is :bad_line)
+  for gauge, is_on_lock in [false, true] {
+    var expected = List<Reading>()
+    for minute in 0..6 {
+      lines = drawn.filter(line => line.is_on_lock == is_on_lock and line.minute == minute)
+      level = lines.map(line => line.level).max() else continue
+      expected.push(Reading { at: minute * 60, level })
+    }
+
+    expect reports.readings[gauge] == expected
+  }
+}
+
+test "a reading's year has four digits, which keeps the forecast's products in range" {
+  year = each("-0001", "10000", "+10000", "+017000", "-017000")
+  expect read("{year}-01-01 00:00, Weir, 1\n").bad_lines.size == 1
+}

@@ -54,3 +54,53 @@ test "a map needs a village and a shelter" {
   expect Valley.parse("") fails NoPlaces { kind: :village }
   expect Valley.parse("village Ash") fails NoPlaces { kind: :shelter }
 }
+
+type Few = Int where 0 <= it < 3
+type Minutes = Int where 1 <= it <= 1_000_000
+
+data DrawnRoad {
+  from: Few,
+  hop: Bool,
+  minutes: Minutes,
+  low_point: (Few, Millimetres, Minutes, Bool)?,
+}
+
+type DrawnRoads = List<DrawnRoad> where it.size <= 6
+
+fn written(height: Int) -> Text {
+  "{if height < 0 { "-" } else { "" }}{height.abs() / 1000}.{(height.abs() % 1000).zero_pad(3)}"
+}
+
+test "every number and name on a map is read as it was written" (
+  drawn: DrawnRoads,
+  limits: [(Minutes, Millimetres); 3],
+) {
+  var text = "", roads = List<Road>(), gauges = List<Gauge>()
+  for index, road in drawn {
+    to = (road.from + if road.hop { 2 } else { 1 }) % 3
+    text.add("road R{index}, from p{road.from}, to P{to}, {road.minutes} min")
+    var low_point: LowPoint? = none
+    if road.low_point is some((gauge, height, minutes, is_upstream)) {
+      delay = if is_upstream { -minutes } else { minutes }
+      text.add(", under at {written(height)} m, on g{gauge}, delay {delay} min")
+      low_point = LowPoint { gauge, height, delay: delay * 60 }
+    }
+
+    text.add("\n")
+    roads.push(Road {
+      name: "R{index}",
+      from: road.from,
+      to,
+      seconds: road.minutes * 60,
+      low_point,
+    })
+  }
+
+  for index, (minutes, rise) in limits {
+    text.add("gauge G{index}, stale after {minutes} min, assume {written(rise.abs())} m/h\n")
+    gauges.push(Gauge { name: "G{index}", stale_after: minutes * 60, assumed_rise: rise.abs() })
+  }
+
+  valley = Valley.parse(text + "junction P0\nshelter P1\nvillage P2")
+  expect valley.roads == roads and valley.gauges == gauges
+}
