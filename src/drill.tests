@@ -1,4 +1,5 @@
 // Runs the whole screen on a map and a reports file, with no terminal. Times are in UTC.
+import json
 import zone { Zone }
 import extra/term_ui as ui
 import extra/tui
@@ -57,6 +58,19 @@ pub fn Drill.wait(edit self, seconds: Int) {
 pub fn Drill.report(edit self, line: Str) {
   @file.add("{line}\n")
   @app.advance(@app.now, Reports.parse(@file, @app.board.valley, @app.local_zone))
+  @draw()
+}
+
+// Stops the board and starts it again, with only what it would have saved.
+pub fn Drill.restart(edit self, seconds_later: Int) {
+  saved = json.decode_saved<Saved>(json.encode(Saved.of(@app.board, @app.strays)))
+  valley = @app.board.valley
+  latest = Reports.parse(@file, valley, @app.local_zone)
+  now = @app.now + seconds_later
+  (board, strays) = saved.restore(valley, latest, now)
+  @app = App.new(board, latest, Zone.new_utc(), now, strays)
+  @app.is_drill = true
+  @session = ui.Session.new((80, 24))
   @draw()
 }
 
