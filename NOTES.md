@@ -1,7 +1,9 @@
 # Notes
 
 ## Open questions about the spec
-None.
+- Should a stale gauge's countdowns come back if its readings leave the reports file and then return,
+  as when the board reads the file while an editor has it empty? Rule 2 says so, and rule 4 says not.
+  For now rule 4 wins: its roads show NO READING and stay unused until it has a fresh reading.
 
 ## Rules that must always hold
 1. If I leave by the time shown, every road on my route stays open under the forecast until I'm all

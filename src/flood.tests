@@ -60,3 +60,16 @@ test "a low road isn't used until its gauge has a reading, and a stale one doesn
 test "a reading dated far ahead doesn't keep a gauge fresh" {
   expect closings([(61, ["00:00, Weir, 2.5", "00:30, Weir, 2.5", "23:00, Weir, 1"])]) == [330]
 }
+
+test "a road whose readings all left the file stays shut until there's a fresh one" {
+  valley = Valley.parse(map)
+  file = "1970-01-01 00:00, Weir, 1\n1970-01-01 00:30, Weir, 1.5\n"
+  (minute, expected) = each((60, Deadline.at(7199)), (61, Deadline.impossible))
+  var estimates = List.filled(2, Estimate {})
+  for text in [file, "", file] {
+    reports = Reports.parse(text, valley, Zone.new_utc())
+    estimates = Flood.at(minute * 60, valley, reports, estimates).estimates
+  }
+
+  expect estimates[0].dry_until == expected
+}

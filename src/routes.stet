@@ -158,6 +158,9 @@ pub fn Plan.route(self, start: Size) -> List<Leg> {
     if is_in_time(departure, @leave_by(start)) { is_escape(@network, start, departure, result) }
   }
 
+  // It never goes round in a circle.
+  claim terminates
+
   // **Closed means closed.**
   claim every leg in result {
     leg.road < @network.links.size and @network.links[leg.road].open_until != :impossible
@@ -167,6 +170,7 @@ pub fn Plan.route(self, start: Size) -> List<Leg> {
   while @ways[place].first_road is some(road) {
     invariant place < @ways.size and place == place_after(start, legs, legs.size)
     invariant seconds_so_far == seconds_after(legs, legs.size)
+    decreases (distance_left(@ways[place]).0, distance_left(@ways[place]).1)
 
     invariant every departure: Int {
       if is_in_time(departure, @ways[start].leave_by) {

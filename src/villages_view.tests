@@ -241,3 +241,14 @@ test "only a move scrolls the list, or changes which village a key marks" (steps
     expect drill.highlighted_name() == if names.has(chosen) { some(chosen) } else { none }
   }
 }
+
+test "no warning can push the most urgent village off the screen" (said: Text) {
+  var drill = twenty_villages()
+  drill.wait(26 * 60)
+  filler = each("\r", "\x0b", "\u{2028}", "long ", "路")
+  drill.report("now, {said.replace("\n", " ").replace(",", " ")}{"x{filler}".repeat(60)}, closed")
+  expect drill.shows("STALE: G") and drill.shows("1 WARNING")
+  expect drill.village_rows()[0] == "V1 CUT OFF STALE"
+  drill.press(end)
+  expect drill.urgent_line() == "V1 CUT OFF STALE"
+}
