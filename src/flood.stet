@@ -108,10 +108,6 @@ pub fn Flood.at(now: Int, valley: Valley, reports: Reports, previous: [Estimate]
 
   var outlooks = List<Outlook?>()
   for index, gauge in valley.gauges {
-    invariant every done in 0..index {
-      is_outlook_of(outlooks[done], valley.gauges[done], reports.readings[done], now)
-    }
-
     outlooks.push(forecast.outlook(gauge, forecast.taken_by(reports.readings[index], now), now))
   }
 

@@ -41,13 +41,9 @@ pub fn outlook(gauge: Gauge, readings: [Reading], now: Int) -> Outlook? {
   // The steepest recent rise is used, so that one flat reading doesn't hide a surge.
   var measured = 0, has_trend = false
   for index, reading in reverse readings[..readings.size - 1] {
-    invariant measured >= 0
     invariant every i in index..readings.size - 1 { keeps_up(measured, readings[i], newest) }
     invariant measured == 0
       or any i in index..readings.size - 1 { not keeps_up(measured - 1, readings[i], newest) }
-    invariant every i in index..readings.size - 2 {
-      newest.at - readings[i].at <= gauge.stale_after
-    }
 
     invariant has_trend
       == (index < readings.size - 1

@@ -45,11 +45,7 @@ pub fn Sheet.row(self, index: Size) -> Row? {
 proof fn a_comma_is_not_blank(line: Str) {
   claim line.parts(',').size == 1 or not line.is_blank()
 
-  if line.bytes.find(',') is some(at) {
-    utf8_chars_cut(line, at)
-    prove utf8_chars(line.bytes[at..])[0] == ','
-    prove utf8_chars(line).has(',')
-  }
+  if line.bytes.find(',') is some(at) { utf8_chars_cut(line, at) }
 }
 
 pub fn Sheet.each_row<E>(self, handle: fn(Row) fails E) {

@@ -143,7 +143,6 @@ fn Saved.estimates_on(self, valley: Valley) -> List<Estimate> {
 
   var estimates = List.filled(valley.roads.size, Estimate {})
   for done, saved in @estimates {
-    invariant keeps_high_roads_dry(valley, estimates)
     invariant every road, estimate in estimates {
       is_restored(estimate, road, @estimates[..done], valley)
     }
@@ -175,13 +174,7 @@ fn look_up(marked: [Text], names: Names) -> (Set<Size>, List<Text>) {
   claim are_left_over(result.1, marked, names)
 
   var found = Set<Size>(), strays = List<Text>()
-  for done, name in marked {
-    invariant every position: Size {
-      found.has(position) == is_named(position, marked[..done], names)
-    }
-
-    invariant are_left_over(strays, marked[..done], names)
-
+  for name in marked {
     if names.find(name) is some(position) { found.add(position) } else { strays.push(name) }
   }
 

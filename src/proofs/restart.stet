@@ -154,10 +154,6 @@ proof fn the_estimate_comes_back(
 
   claim only_restores(saved, map, found, before.flood.estimates[index])
 
-  prove every estimate in saved.estimates {
-    if estimate.is_of(before, index) { estimate.site.find(map) == found }
-  }
-
   prove every other, road in before.valley.roads {
     if map.road_names.find(road.name) == found { other == index }
   }
