@@ -47,7 +47,7 @@
 - Names ignore capitals and can't contain commas. Heights are within 10,000 m, to the millimetre, and
   the map's times are whole minutes, up to 1,000,000.
 - The map is read only at the start. A mark whose name has left it is kept, with a warning. Changing
-  a road's name, height, gauge or delay drops its saved estimate, but changing only capitals doesn't.
+  a road's name, height, gauge or delay drops its saved estimate, but a change of capitals doesn't.
 - Villages that are cut off rank above those still counting down.
 - A village list that's scrolled to its end shows earlier rows when it gains room, as when the
   terminal grows or a warning goes. When it loses room, it keeps its first row.

@@ -64,18 +64,53 @@ reading, the river rises at least at the map's `assume` rate. A low road isn't u
 has a reading. These are estimates, with no safety margin added.
 
 ## What's proved
-For any map, and any estimates of when its roads close:
-- A suggested route ends at a shelter, and each of its roads stays open until it's fully crossed,
-  for any departure from now to the village's deadline.
-- No route at all can leave after that deadline.
+These hold for any map, readings and time. They're about calls that return, so they don't rule out a
+panic. src/river.stet has the forecast as the proofs state it.
+
+**Closings**
+- The forecast's rise is the one that's described above, rounded up to a millimetre an hour.
+- Under that forecast, a low road is dry at every second from now to its closing. It's under water a
+  second later, unless an earlier closing has been kept because its gauge has nothing fresh. A low
+  road with no reading isn't used.
+- New reports and the passing of time put off a road's closing only if its own gauge's newest reading
+  is new and isn't stale. If no gauge has such a reading, no village's deadline moves later.
+
+**Routes**
+- A village whose deadline hasn't passed is given a route to a shelter. Each low road on it is dry
+  under the forecast until it's fully crossed, for any departure from now to that deadline.
+- Given the closings and the marks, no route at all can leave after that deadline.
 - A road that's marked lost or reported closed is on no route, and no forecast reopens it.
-- New reports and the passing of time put off a road's closing only if its own gauge has a new
-  reading that isn't stale. If no gauge has one, no village's deadline moves later.
 - Every village is listed, by its deadline, and the cleared ones come last.
 
-Working out the estimates from the readings is only tested, against a second-by-second model, apart
-from the arithmetic of when one straight stretch of the forecast reaches a height. Reading the files,
-including which lines are closures, and keeping marks and estimates across a restart are only tested
-too. So are the keys and the screen, with its STALE marks and its naming of the most urgent village,
-apart from the arithmetic that keeps a moved selection among the rows in sight. test/run.py runs the
-built program on 5,000 villages and 500,000 readings.
+**Closures**
+- Once the reports file has been read, a road is reported closed exactly when one of its lines is a
+  closure of that road, whatever else the file holds. Noticing that the file has changed is only
+  tested. That goes by its size and its time, so an edit that changes neither is missed.
+
+**STALE**
+- A gauge is marked STALE, and listed for the banner, exactly when it has reported but not within its
+  limit. A road is marked exactly when its gauge is.
+- A village that isn't cleared is marked exactly when its route has such a road. So if it has no
+  mark, every low road on its route has a fresh reading.
+- These are about the text that's made for each cell. Drawing it is only tested.
+
+**Restarts**
+- What's written to the folder reads back as the board's marks and closings, and the board starts
+  from what that file says. If the save at a tick fails, the board gets a warning to show.
+- On the same map, a restart restores exactly the saved marks, and adds any new closures. On an
+  edited map, each mark goes to whatever has its name, or else is kept.
+- A restart puts off a road's closing only if a fresh reading would have, as long as the road keeps
+  its name, gauge, height and delay. On the same map, if no gauge has a new fresh reading, a restart
+  moves no village's deadline later.
+- That a save comes every quarter of a second, and outlasts a kill or a power cut, is only tested.
+
+## What's only tested
+- Reading the map's numbers and the readings' times and heights from their text. The proofs begin
+  with those values. They also take the library's word for which names are the same, and for what's a
+  letter or a digit.
+- The keys, the wording of times and the screen, with its naming of the most urgent village. Of the
+  scrolling, only the arithmetic that keeps a moved selection among the rows in sight is proved.
+  src/model.tests compares the screen with a plain model, through reports, keys and restarts.
+- Speed. test/run.py runs the built program on 5,000 villages and 500,000 readings.
+
+A saved file's form and ranges are checked when it's read, and a damaged one stops the board.
