@@ -70,7 +70,7 @@ panic. src/river.stet has the forecast as the proofs state it.
 **Closings**
 - The forecast's rise is the one that's described above, rounded up to a millimetre an hour.
 - Under that forecast, a low road is dry at every second from now to its closing. It's under water a
-  second later, unless an earlier closing has been kept because its gauge has nothing fresh. A low
+  second later, unless an earlier closing has been kept for want of a new, fresh reading. A low
   road with no reading isn't used.
 - New reports and the passing of time put off a road's closing only if its own gauge's newest reading
   is new and isn't stale. If no gauge has such a reading, no village's deadline moves later.

@@ -186,6 +186,7 @@ test "a stale reading that came while the power was off doesn't extend a countdo
 }
 
 test "whatever fails during a save, a restart has all the old marks or all the new" with scenarios {
+  set_time_limit(120s)
   scenarios.run(main, autostart: false, () => {
     write_sample()
     first = start_at("00:30")
