@@ -24,6 +24,17 @@ pub fn Feed.read(edit self, valley: Valley, local_zone: Zone) -> Reports {
 }
 
 pub fn Feed.read_if_changed(edit self, valley: Valley, local_zone: Zone) -> Reports? {
+  // It never takes the file for unchanged without reading it.
+  claim if succeeds {
+    last io.read(path, _) returned bytes
+      and path == @path
+      and if result is some(latest) {
+        latest.has_closures_of(bytes.utf8_lossy(), valley)
+      } else {
+        true
+      }
+  }
+
   if @seen is not none and io.stat(@path) == @seen { return none }
   @read(valley, local_zone)
 }

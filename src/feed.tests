@@ -22,3 +22,31 @@ test "a correction counts even if the file keeps its size and its time" {
   overwrite("reports.txt", "1970-01-01 00:30, Weir, 3.1\n")
   expect feed.read_if_changed(valley, Zone.new_utc())?.readings[0][0].level == 3100
 }
+
+type Digit = Int where 1 <= it <= 3
+type Change = edit_level(Digit) | close_road | empty | unreadable
+type Changes = List<Change> where it.size <= 8
+
+test "whatever is done to the file, the board ends up with what it says" (changes: Changes) {
+  valley = Valley.parse(sample.map)
+  io.save("reports.txt", "1970-01-01 00:30, Weir, 1\n")
+  var feed = Feed.new("reports.txt")
+  var held = feed.read(valley, Zone.new_utc())
+  for change in changes {
+    match change {
+      :edit_level(metres) => overwrite("reports.txt", "1970-01-01 00:30, Weir, {metres}\n")
+      :close_road => overwrite("reports.txt", "00:30, Mill Lane, closed.\n")
+      :empty => overwrite("reports.txt", "")
+      :unreadable => {
+        Fs.denied = ["reports.txt"]
+        expect feed.read_if_changed(valley, Zone.new_utc()) fails io.Error { .. }
+        Fs.denied = []
+      }
+    }
+
+    if feed.read_if_changed(valley, Zone.new_utc()) is some(latest) { held = latest }
+    expected = sample.read(io.read_text("reports.txt"))
+    expect held.readings == expected.readings and held.closed_roads == expected.closed_roads
+    expect feed.read_if_changed(valley, Zone.new_utc()) is none
+  }
+}
