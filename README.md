@@ -84,8 +84,10 @@ panic. src/river.stet has the forecast as the proofs state it.
 
 **Closures**
 - Once the reports file has been read, a road is reported closed exactly when one of its lines is a
-  closure of that road, whatever else the file holds. Noticing that the file has changed is only
-  tested. That goes by its size and its time, so an edit that changes neither is missed.
+  closure of that road, whatever else the file holds.
+- Each look at the file reads all of it. If any byte has changed, the board takes what it now says,
+  and if it can't be read, the board gets a warning to show. That it looks every quarter of a second
+  is only tested.
 
 **STALE**
 - A gauge is marked STALE, and listed for the banner, exactly when it has reported but not within its

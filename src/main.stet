@@ -144,9 +144,11 @@ fn State.load(options: Options) -> (State, io.Lock) {
 
 // While the file can't be read, the board carries on with what it had, which in time goes stale.
 fn State.catch_up(edit self) {
-  // Whatever is read reaches the board at once.
-  claim every Feed.read(_, map, _) returned latest {
-    identical(map, @app.board.valley) and identical(@app.reports, latest)
+  // The file is read, or else there's a warning. Any change in it reaches the board at once.
+  claim Feed.read_if_changed returned _ or @app.read_warning is not none
+  claim every Feed.read_if_changed(_, map, _) returned changed {
+    identical(map, @app.board.valley)
+      and if changed is some(latest) { identical(@app.reports, latest) } else { true }
   }
 
   @app.read_warning = none
