@@ -98,11 +98,33 @@ test "bad lines are listed, and the others still count" {
   ]
 }
 
+fn london_zone() -> Zone {
+  zone.parse_posix("GMT0BST,M3.5.0/1,M10.5.0") else panic("that's a zone")
+}
+
 test "a time with no offset is local, and the earlier one when the clocks go back" {
-  london = zone.parse_posix("GMT0BST,M3.5.0/1,M10.5.0") else panic("that's a zone")
+  london = london_zone()
   expect parse_time("2027-07-01 12:00", london) == parse_time("2027-07-01 11:00Z", london)
   expect parse_time("2027-10-31 01:30", london) == parse_time("2027-10-31 00:30Z", london)
   expect parse_time("2027-10-31 01:30", london) is not none
+}
+
+fn read_in_london(text: Str) -> List<Reading> {
+  Reports.parse(text, Valley.parse(map), london_zone()).readings[0]
+}
+
+fn utc_seconds(time: Str) -> Int {
+  (parse_time(time, Zone.new_utc()) else panic("that's a time")).seconds()
+}
+
+test "a surge just after the clocks go back is the newest reading" {
+  readings = read_in_london("""
+    2027-10-31 01:30, Weir, 1
+    2027-10-31 01:45, Weir, 1
+    2027-10-31 01:00, Weir, 3.2
+
+    """)
+  expect readings.last() == Reading { at: utc_seconds("2027-10-31 01:00"), level: 3200 }
 }
 
 type Minute = Int where 0 <= it < 6
