@@ -127,6 +127,29 @@ test "a surge just after the clocks go back is the newest reading" {
   expect readings.last() == Reading { at: utc_seconds("2027-10-31 01:00"), level: 3200 }
 }
 
+type Gap = Int where 1 <= it < 60
+type Change = Int where -3 <= it <= 3
+type Sent = List<(Gap, Change)> where it.size <= 8
+
+// The lines are in the order in which they were taken, less than an hour apart.
+test "a clock change never hides higher water, or makes a reading seem fresher" (sent: Sent) {
+  is_rising = each(true, false)
+  var text = "", taken = List<Reading>()
+  var reading = Reading { at: utc_seconds("2027-10-31 00:00"), level: 0 }
+  for (gap, change) in sent {
+    reading.at += gap * 60
+    reading.level += 1000 * if is_rising { change.abs() + 1 } else { change }
+    taken.push(reading)
+    time = london_zone().format("%Y-%m-%d %H:%M", Moment.from_seconds(reading.at))
+    text.add("{time}, Weir, {reading.level / 1000}\n")
+
+    readings = read_in_london(text)
+    expect readings[readings.size - 1].level >= reading.level
+    expect readings.all(kept => taken.any(real => real.level == kept.level and real.at >= kept.at))
+    expect not is_rising or readings == taken
+  }
+}
+
 type Minute = Int where 0 <= it < 6
 
 data DrawnReading {
