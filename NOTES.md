@@ -35,7 +35,8 @@
 - Of two readings with one time, the higher counts. To correct a reading, edit its line.
 - A reading that's dated ahead waits for its time, with a warning unless it's a drill. So does one
   whose line has no newline yet, which is always warned of.
-- A local time that a clock change leaves in doubt is taken as the earlier one.
+- A local time that a clock change leaves in doubt is taken as the earlier one. But a reading takes
+  the later one if its gauge's newest reading between the two, on a line above it, is lower.
 - A closure counts at once, whatever its time, even in a drill. To reopen the road, remove the line
   and then press `u` on it. The letters and digits that can't follow "closed" are those of any script.
 - If a line names a road and no gauge, and says anything but "closed", its warning says that the name

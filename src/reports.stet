@@ -48,8 +48,9 @@ spec fn begins_with_closed(field: [u8]) -> Bool {
     and (unicode.is_letter(next) or unicode.is_digit(next)))
 }
 
-// What one line says.
-type Report = closure(road: Size) | reading(gauge: Size, Reading)
+// What one line says. If a clock change leaves a reading's time in doubt, the reading has the
+// earlier moment, and `or_at` is the later one.
+type Report = closure(road: Size) | reading(gauge: Size, Reading, or_at: Int?)
 
 // A bad line is set aside, so that it can't hold up the lines around it.
 pub fn Reports.parse(text: Str, valley: Valley, local_zone: Zone) -> Reports {
@@ -74,13 +75,25 @@ pub fn Reports.parse(text: Str, valley: Valley, local_zone: Zone) -> Reports {
 
     match report {
       :closure(road) => closed_roads.add(road)
-      :reading(gauge, reading) => readings[gauge].push(reading)
+      :reading(gauge, reading, or_at) => {
+        at = cautious_time(reading, or_at, readings[gauge])
+        readings[gauge].push(Reading { ..reading, at })
+      }
     }
   }
 
   for edit of_gauge in readings { put_in_order(edit of_gauge) }
 
   Reports { readings, closed_roads, bad_lines }
+}
+
+// The earlier moment can't make a reading seem fresh, but it mustn't hide a rise behind a lower
+// reading from a line above.
+fn cautious_time(reading: Reading, or_at: Int?, above: [Reading]) -> Int {
+  later = or_at else return reading.at
+  between = above.filter(other => reading.at < other.at < later)
+  newest = between.max_by(other => (other.at, other.level)) else return reading.at
+  if newest.level < reading.level { later } else { reading.at }
 }
 
 // Of two readings with the same time, the higher is kept.
@@ -108,11 +121,11 @@ fn read_report(row: Row, valley: Valley, local_zone: Zone) -> Report {
   [time, name, height] =
     row.fields else fail row.refuse("expected 'TIME, GAUGE, METRES' or 'TIME, ROAD, closed'")
   gauge = valley.gauge_names.find(name) else fail row.refuse("there's no gauge called '{name}'")
-  at = parse_time(time, local_zone)
+  (at, or_at) = parse_moments(time, local_zone)
     else fail row.refuse("expected a time like '2027-01-07 14:05', not '{time}'")
   level =
     rows.parse_metres(height) else fail row.refuse("expected a height like '2.35', not '{height}'")
-  :reading(gauge, Reading { at: at.seconds(), level })
+  :reading(gauge, Reading { at: at.seconds(), level }, or_at?.seconds())
 }
 
 fn says_closed(field: Str) -> Bool {
@@ -132,10 +145,14 @@ fn misworded_closure(row: Row, valley: Valley) -> BadLine? {
   row.refuse("{road.name} is a road, and \"closed\" closes it")
 }
 
-// Where a clock change leaves a local time in doubt, the earlier moment is the cautious one.
-pub fn parse_time(text: Str, local_zone: Zone) -> Moment? {
+// Where a clock change leaves a local time in doubt, this is the earlier moment.
+pub fn parse_time(text: Str, local_zone: Zone) -> Moment? { parse_moments(text, local_zone)?.0 }
+
+// Returns the earlier moment that the text may mean, and the later one if there are two.
+fn parse_moments(text: Str, local_zone: Zone) -> (Moment, Moment?)? {
   if not text.has(':') { return none }  // A date alone would be taken for midnight.
   match (try zone.parse_iso8601(text)).moment_in(local_zone) {
-    :unique(moment) | :ambiguous(moment, _) | :skipped(moment, _) => moment
+    :unique(moment) => (moment, none)
+    :ambiguous(earlier, later) | :skipped(earlier, later) => (earlier, some(later))
   }
 }

@@ -127,6 +127,16 @@ test "a surge just after the clocks go back is the newest reading" {
   expect readings.last() == Reading { at: utc_seconds("2027-10-31 01:00"), level: 3200 }
 }
 
+test "so is one from a gauge whose clock hasn't gone forward" {
+  readings = read_in_london("2027-03-28 00:45, Weir, 1\n2027-03-28 01:00, Weir, 3.2\n")
+  expect readings.last() == Reading { at: utc_seconds("2027-03-28 01:00"), level: 3200 }
+}
+
+test "a low reading that's out of order in that hour doesn't come back as a fresh one" {
+  readings = read_in_london("2027-10-31 01:45, Weir, 2\n2027-10-31 01:30, Weir, {each(1, 2)}\n")
+  expect readings.last() == Reading { at: utc_seconds("2027-10-31 00:45"), level: 2000 }
+}
+
 type Gap = Int where 1 <= it < 60
 type Change = Int where -3 <= it <= 3
 type Sent = List<(Gap, Change)> where it.size <= 8
