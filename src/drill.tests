@@ -55,8 +55,11 @@ pub fn Drill.wait(edit self, seconds: Int) {
 }
 
 // Adds a line to the reports file.
-pub fn Drill.report(edit self, line: Str) {
-  @file.add("{line}\n")
+pub fn Drill.report(edit self, line: Str) { @rewrite("{@file}{line}\n") }
+
+// Replaces all that's in the reports file.
+pub fn Drill.rewrite(edit self, take file: Text) {
+  @file = file
   @app.advance(@app.now, Reports.parse(@file, @app.board.valley, @app.local_zone))
   @draw()
 }

@@ -144,6 +144,23 @@ test "another word is taken for a bad height, where a gauge has the road's name"
   expect drill.rows().has("1 WARNING: Report line 18: expected a height like '2.35', not 'shut'")
 }
 
+test "correcting a fresh reading gives the time back, even if it isn't the newest" {
+  right = example_reports.utf8_lossy()
+  var drill = Drill.new(example_map.utf8_lossy(), right, "2027-01-07 14:00")
+  drill.rewrite(right.replace("13:45, Abbey Weir, 2.08", "13:45, Abbey Weir, 0.08"))
+  drill.wait(15 * 60)
+  expect drill.shows("Ashby 0:14:35 14:29 Mill Lane")
+
+  if each(true, false) {
+    drill.rewrite(right)
+  } else {
+    drill.file = right
+    drill.restart(0)
+  }
+
+  expect drill.shows("Ashby 0:39:55 14:54 Mill Lane")
+}
+
 test "a gauge shows its age, and a stale one is named above the villages" {
   expect lower_rows("g", app_at(40))[1] == "Weir ▁█ 1.50 m 10 min +1.00 m/h"
   expect not rows_after("g", app_at(60)).any(row => row.contains("STALE"))
