@@ -70,3 +70,23 @@ test "neither waiting nor a stale reading ever gives a village longer" (steps: S
     }
   }
 }
+
+type Age = Int where 1 <= it <= 30
+type Fresh = List<(Age, Decimetres)> where it.size <= 4
+
+fn file_of(readings: Fresh) -> Text {
+  rising + readings.map(((age, level)) => reading_line(100 - age, level)).join("")
+}
+
+test "once the fresh readings are put right, the wrong ones leave no trace" (
+  wrong: Fresh,
+  right: Fresh,
+) {
+  newest = reading_line(100, 18)
+  var board = board_at(100, file_of(wrong) + newest)
+  board.update(read(file_of(right) + newest), 100 * 60)
+  for village in [ash, birch] {
+    expect board.plan.leave_by(village)
+      == board_at(100, file_of(right) + newest).plan.leave_by(village)
+  }
+}

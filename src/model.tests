@@ -13,13 +13,14 @@ const map = """
   road R2, from Ash, to Birch, 7 min
   """
 
-const first_reports = "1970-01-01 02:00, G0, 2.0\n1970-01-01 02:00, G1, 2.0\n"
+const first_reports = "1970-01-01T02:00:00.000Z, G0, 2.0\n1970-01-01T02:00:00.000Z, G1, 2.0\n"
 const limits = [30 * 60, 20 * 60]
 const forever = 1 << 40
 
 type Which = Int where 0 <= it < 2
 type RoadNumber = Int where 0 <= it < 3
 type Minutes = Int where 0 <= it <= 40
+type Back = Int where 0 <= it <= 6
 type Decimetres = Int where 15 <= it <= 32
 
 type Step =
@@ -28,6 +29,7 @@ type Step =
   | reading(gauge: Which, Decimetres)
   | late_reading(gauge: Which, age: Minutes, Decimetres)
   | early_reading(gauge: Which, ahead: Minutes, Decimetres)
+  | correction(gauge: Which, back: Back, Decimetres?)
   | closure(RoadNumber)
   | mark_road(RoadNumber, is_lost: Bool)
   | clear_first
@@ -38,7 +40,7 @@ type Steps = List<Step> where it.size <= 14
 data River {
   levels: Map<Int, Int> = Map.of_pairs([(7200, 2000)]),
   last_dry: Int = forever,
-  seen: (Int, Int)? = none,
+  seen: List<(Int, Int)> = [],
 }
 
 data Model {
@@ -71,10 +73,13 @@ fn Model.projected(self, gauge: Which) -> Int {
 
 fn Model.revise(edit self) {
   for gauge in 0..2 {
-    (newest, projected, is_stale) = (@times(gauge)[0], @projected(gauge), @is_stale(gauge))
+    (times, projected, is_stale) = (@times(gauge), @projected(gauge), @is_stale(gauge))
+    fresh_from = @now - limits[gauge]
     edit river = @rivers[gauge]
-    seen = (newest, river.levels[newest])
-    is_news = not is_stale and river.seen != seen
+    seen = times.first_items(5).map(time => (time, river.levels[time]))
+    is_news = not is_stale
+      and river.seen.filter(((time, _)) => time >= fresh_from)
+        != seen.filter(((time, _)) => time >= fresh_from)
     river.last_dry = if is_news { projected } else { min(river.last_dry, projected) }
     river.seen = seen
   }
@@ -121,6 +126,22 @@ fn add_reading(edit model: Model, edit drill: Drill, gauge: Which, time: Int, le
   drill.report("{Moment.from_seconds(time)}, G{gauge}, {level / 10}.{level % 10}")
 }
 
+// Gives an earlier reading another level, or removes it. The gauge's oldest reading always stays.
+fn correct(edit model: Model, edit drill: Drill, gauge: Which, back: Back, level: Decimetres?) {
+  times = model.times(gauge)
+  time = times[back % times.size]
+  if level is none and time == times[times.size - 1] { return }
+  start = "{Moment.from_seconds(time)}, G{gauge}, "
+  var lines = drill.file.lines().filter(line => not line.starts_with(start)).map(line => "{line}\n")
+  model.rivers[gauge].levels.swap_remove(time)
+  if level is some(given) {
+    model.rivers[gauge].levels[time] = given * 100
+    lines.push("{start}{given / 10}.{given % 10}\n")
+  }
+
+  drill.rewrite(lines.join(""))
+}
+
 fn perform(edit model: Model, edit drill: Drill, step: Step) {
   match step {
     :wait(minutes) => {
@@ -136,6 +157,7 @@ fn perform(edit model: Model, edit drill: Drill, step: Step) {
       add_reading(edit model, edit drill, gauge, model.now - age * 60, level)
     :early_reading(gauge, ahead, level) =>
       add_reading(edit model, edit drill, gauge, model.now + ahead * 60, level)
+    :correction(gauge, back, level) => correct(edit model, edit drill, gauge, back, level)
     :closure(road) => {
       model.lost.add(road)
       model.reported.add(road)
