@@ -30,9 +30,11 @@
 - A gauge is taken to move evenly between readings, and to be level before its first one.
 - A "recent" rise is one to the newest reading, from the reading before it or from any within the
   gauge's `stale after` of it. Readings that are close together can make it steep.
-- A stale reading can bring a closing forward. It counts as ordinary history once a new, fresh
-  reading arrives.
-- Of two readings with one time, the higher counts. To correct a reading, edit its line.
+- A stale reading can bring a closing forward. It counts as ordinary history once a fresh reading
+  arrives or is corrected.
+- Of two readings with one time, the higher counts. To correct a reading, edit or remove its line. If
+  it's stale by then, or isn't among its gauge's last five, that can bring a closing forward at once,
+  but puts none off until the next fresh reading.
 - A reading that's dated ahead waits for its time, with a warning unless it's a drill. So does one
   whose line has no newline yet, which is always warned of.
 - A local time that a clock change leaves in doubt is taken as the earlier one. But a reading takes

@@ -70,10 +70,11 @@ panic. src/river.stet has the forecast as the proofs state it.
 **Closings**
 - The forecast's rise is the one that's described above, rounded up to a millimetre an hour.
 - Under that forecast, a low road is dry at every second from now to its closing. It's under water a
-  second later, unless an earlier closing has been kept for want of a new, fresh reading. A low
-  road with no reading isn't used.
-- New reports and the passing of time put off a road's closing only if its own gauge's newest reading
-  is new and isn't stale. If no gauge has such a reading, no village's deadline moves later.
+  second later, unless an earlier closing has been kept for want of fresh news. A low road with no
+  reading isn't used.
+- New reports and the passing of time put off a road's closing only on fresh news: its own gauge isn't
+  stale, and a fresh reading among that gauge's last five has been added, corrected or removed. If no
+  gauge has such news, no village's deadline moves later.
 
 **Routes**
 - A village whose deadline hasn't passed is given a route to a shelter. Each low road on it is dry
@@ -101,9 +102,9 @@ panic. src/river.stet has the forecast as the proofs state it.
   from what that file says. If the save at a tick fails, the board gets a warning to show.
 - On the same map, a restart restores exactly the saved marks, and adds any new closures. On an
   edited map, each mark goes to whatever has its name, or else is kept.
-- A restart puts off a road's closing only if a fresh reading would have, as long as the road keeps
-  its name, gauge, height and delay. On the same map, if no gauge has a new fresh reading, a restart
-  moves no village's deadline later.
+- A restart puts off a road's closing only if fresh news would have, as long as the road keeps
+  its name, gauge, height and delay. On the same map, if no gauge has fresh news, a restart moves
+  no village's deadline later.
 - That a save comes every quarter of a second, and outlasts a kill or a power cut, is only tested.
 
 ## What's only tested

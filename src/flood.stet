@@ -7,13 +7,17 @@ import ./river {
 }
 import ./valley { Gauge, Road, Valley }
 
-// `basis` is the gauge's newest reading when the estimate was last revised.
-pub data Estimate { dry_until: Deadline = :unlimited, basis: Reading? = none }
+// Each road keeps and saves this many readings. A gauge with more fresh ones than that reports so
+// often that a correction further back hasn't long to wait.
+const basis_size = 5
+
+// `basis` is the gauge's last few readings when the estimate was last revised, oldest first.
+pub data Estimate { dry_until: Deadline = :unlimited, basis: List<Reading> = [] }
 
 // There's an outlook for each gauge, and an estimate for each road.
 pub data Flood { outlooks: List<Outlook?>, estimates: List<Estimate> }
 
-// The gauge's newest reading isn't stale, and isn't the one that this estimate rests on.
+// The gauge isn't stale, and a fresh reading has joined or left its last five since this estimate.
 pub spec fn has_fresh_news(
   now: Int,
   valley: Valley,
@@ -22,11 +26,13 @@ pub spec fn has_fresh_news(
   before: Estimate,
 ) -> Bool {
   low_point = road.low_point else return false
-  low_point.gauge < valley.gauges.size
-    and low_point.gauge < reports.readings.size
-    and so_far(reports.readings[low_point.gauge], now).last() is some(newest)
-    and now - newest.at <= valley.gauges[low_point.gauge].stale_after
-    and before.basis != newest
+  (some(gauge), some(readings)) =
+    (valley.gauges.get(low_point.gauge), reports.readings.get(low_point.gauge)) else return false
+  taken = so_far(readings, now)
+  last_five = taken[max(taken.size - 5, 0)..]
+  has_fresh_reading(gauge, readings, now) and any reading: Reading {
+    now - reading.at <= gauge.stale_after and last_five.has(reading) != before.basis.has(reading)
+  }
 }
 
 // No low road is said to be dry for longer than the reports allow.
@@ -113,7 +119,7 @@ pub fn Flood.at(now: Int, valley: Valley, reports: Reports, previous: [Estimate]
 
   var estimates = List<Estimate>()
   for index, road in valley.roads {
-    estimates.push(revise(previous[index], road, outlooks, reports, now))
+    estimates.push(revise(previous[index], road, valley, outlooks, reports, now))
   }
 
   Flood { outlooks, estimates }
@@ -122,6 +128,7 @@ pub fn Flood.at(now: Int, valley: Valley, reports: Reports, previous: [Estimate]
 fn revise(
   previous: Estimate,
   road: Road,
+  valley: Valley,
   outlooks: [Outlook?],
   reports: Reports,
   now: Int,
@@ -132,9 +139,16 @@ fn revise(
   outlook = outlooks[low_point.gauge] else return Estimate { dry_until: :impossible }
   readings = forecast.taken_by(reports.readings[low_point.gauge], now)
   projected = forecast.dry_until(low_point, readings, outlook.rise)
-  is_news = not outlook.is_stale and previous.basis != some(outlook.newest)
+  basis = readings.last_items(basis_size)
+  fresh_from = now - valley.gauges[low_point.gauge].stale_after
+  is_news = not outlook.is_stale and differ_since(fresh_from, previous.basis, basis)
   Estimate {
     dry_until: if is_news { projected } else { earlier(previous.dry_until, projected) },
-    basis: outlook.newest,
+    basis,
   }
+}
+
+fn differ_since(time: Int, a: [Reading], b: [Reading]) -> Bool {
+  a.any(reading => reading.at >= time and not b.has(reading))
+    or b.any(reading => reading.at >= time and not a.has(reading))
 }

@@ -23,8 +23,23 @@ pub data Saved { marks: Marks = Marks {}, estimates: List<SavedEstimate> = [] }
 pub Saved is Json { is_saved = true }
 
 // The range is wider than any forecast, and keeps a damaged file from overflowing a sum.
-pub data SavedEstimate { site: Site, dry_until: Deadline, basis: Reading? }
+pub data SavedEstimate { site: Site, dry_until: Deadline, basis: List<Reading> }
   where if dry_until is :at(last) { -(1 << 50) < last < 1 << 50 } else { true }
+
+pub SavedEstimate is Json {
+  version = 2
+
+  fn upgrade(take old: SavedEstimateV1) -> SavedEstimate {
+    basis: List<Reading> = if old.basis is some(newest) { [newest] } else { [] }
+    SavedEstimate { site: old.site, dry_until: old.dry_until, basis }
+  }
+}
+
+// The first version's basis was only the newest reading.
+data SavedEstimateV1 { site: Site, dry_until: Deadline, basis: Reading? }
+  where if dry_until is :at(last) { -(1 << 50) < last < 1 << 50 } else { true }
+
+pub SavedEstimateV1 is Json
 
 // An estimate no longer applies once the volunteers correct any of these.
 pub data Site { road: Text, gauge: Text, height: Millimetres, delay: Delay }

@@ -53,3 +53,14 @@ test "correcting a road's delay or its gauge drops its old estimate" {
   (after, _) = reopen(board_at(30), map.replace("3 m, on Weir, delay 0", site), file, 70)
   expect after.open_until(ford) == :at(hour * 3600 - 1)
 }
+
+test "a file from the first version still holds a closing back" {
+  saved = json.decode_saved<Saved>(`
+    {"marks": {"lost": ["Ridge"], "cleared": []}, "estimates": [
+      {"site": {"road": "Ford", "gauge": "Weir", "height": 3000, "delay": 0},
+        "dry_until": {"at": 7199}, "basis": {"at": 1800, "level": 1500}}]}
+    `)
+  late = sample.read(rising + "1970-01-01 00:35, Weir, 0.5\n")
+  (after, _) = saved.restore(Valley.parse(sample.map), late, 70 * 60)
+  expect after.open_until(ford) == :at(7199) and after.road_marks[ridge] is :lost
+}
