@@ -161,6 +161,26 @@ test "correcting a fresh reading gives the time back, even if it isn't the newes
   expect drill.shows("Ashby 0:39:55 14:54 Mill Lane")
 }
 
+test "a stale gauge's countdowns outlast a file that's caught halfway through being rewritten" {
+  half = "1970-01-01 00:00, Weir, 1\n1970-01-01 00:10, Weir, 2\n"
+  whole = half + "1970-01-01 00:30, Weir, 2\n1970-01-01 00:50, Weir, 2\n"
+  var drill = Drill.new(sample.map, whole, "1970-01-01 01:25")
+  drill.rewrite(each("", half))
+  if each(true, false) { drill.restart(0) }
+  drill.rewrite(whole)
+  expect drill.shows("Ash 9:14:59 STALE 10:39 Ford")
+}
+
+test "emptying the file for a moment doesn't let a stale reading extend a countdown" {
+  var drill = Drill.new(sample.map, "1970-01-01 00:00, Weir, 0\n", "1970-01-01 01:10")
+  drill.report("1970-01-01 01:00, Weir, 2")
+  drill.report("1970-01-01 00:35, Weir, 2")
+  whole = drill.file
+  drill.rewrite("")
+  drill.rewrite(whole)
+  expect drill.shows("Ash 0:09:59 01:19 Ford")
+}
+
 test "a gauge shows its age, and a stale one is named above the villages" {
   expect lower_rows("g", app_at(40))[1] == "Weir ▁█ 1.50 m 10 min +1.00 m/h"
   expect not rows_after("g", app_at(60)).any(row => row.contains("STALE"))
