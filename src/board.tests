@@ -90,3 +90,30 @@ test "once the fresh readings are put right, the wrong ones leave no trace" (
       == board_at(100, file_of(right) + newest).plan.leave_by(village)
   }
 }
+
+type LineCounts = List<Age> where it.size <= 3
+
+test "a board that keeps catching the file half written agrees with one that never does" (
+  steps: Steps,
+  glimpses: LineCounts,
+) {
+  var lucky = board_at(30), unlucky = board_at(30), file = Text(rising), minute = 30
+  for step in steps {
+    match step {
+      :wait(minutes) => minute += minutes
+      :fresh(level) => file.add(reading_line(minute, level))
+      :stale(age, level) => file.add(reading_line(minute - 31 - age, level))
+    }
+
+    lines = file.lines().map(line => "{line}\n")
+    for count in glimpses {
+      unlucky.update(read(lines.first_items(count % lines.size).join("")), minute * 60)
+    }
+
+    lucky.update(read(file), minute * 60)
+    unlucky.update(read(file), minute * 60)
+    for road in [ford, mill_lane, causeway] {
+      expect unlucky.open_until(road) == lucky.open_until(road)
+    }
+  }
+}

@@ -21,6 +21,7 @@ type Which = Int where 0 <= it < 2
 type RoadNumber = Int where 0 <= it < 3
 type Minutes = Int where 0 <= it <= 40
 type Back = Int where 0 <= it <= 6
+type Percent = Int where 0 <= it <= 100
 type Decimetres = Int where 15 <= it <= 32
 
 type Step =
@@ -30,6 +31,7 @@ type Step =
   | late_reading(gauge: Which, age: Minutes, Decimetres)
   | early_reading(gauge: Which, ahead: Minutes, Decimetres)
   | correction(gauge: Which, back: Back, Decimetres?)
+  | caught_rewriting(Percent, Percent, is_restarted: Bool)
   | closure(RoadNumber)
   | mark_road(RoadNumber, is_lost: Bool)
   | clear_first
@@ -158,6 +160,16 @@ fn perform(edit model: Model, edit drill: Drill, step: Step) {
     :early_reading(gauge, ahead, level) =>
       add_reading(edit model, edit drill, gauge, model.now + ahead * 60, level)
     :correction(gauge, back, level) => correct(edit model, edit drill, gauge, back, level)
+    :caught_rewriting(first, second, is_restarted) => {
+      // The model never sees this, so it must leave no trace.
+      whole = drill.file
+      for percent in [first, second] {
+        drill.rewrite(whole.first_bytes(whole.size * percent / 100))
+      }
+
+      if is_restarted { drill.restart(0) }
+      drill.rewrite(whole)
+    }
     :closure(road) => {
       model.lost.add(road)
       model.reported.add(road)
