@@ -1,9 +1,10 @@
 # Notes
 
 ## Open questions about the spec
-- Should a stale gauge's countdowns come back if its readings leave the reports file and then return,
-  as when the board reads the file while an editor has it empty? Rule 2 says so, and rule 4 says not.
-  For now rule 4 wins: its roads show NO READING and stay unused until it has a fresh reading.
+- If one of a gauge's last five readings leaves the file and comes back, as when the board reads the
+  file while it's being rewritten, its roads go on from where they were, even if the gauge is stale.
+  We take that for no extension under rule 4, since no countdown ends up longer than it was. The
+  alternative leaves those villages CUT OFF until a fresh reading. Is that right?
 
 ## Rules that must always hold
 1. If I leave by the time shown, every road on my route stays open under the forecast until I'm all
@@ -35,6 +36,9 @@
 - Of two readings with one time, the higher counts. To correct a reading, edit or remove its line. If
   it's stale by then, or isn't among its gauge's last five, that can bring a closing forward at once,
   but puts none off until the next fresh reading.
+- While readings are out of the file, the board goes by those that are left. It goes back to its
+  earlier estimates when the last five all return, none of them lower, unless a newer reading has come
+  first.
 - A reading that's dated ahead waits for its time, with a warning unless it's a drill. So does one
   whose line has no newline yet, which is always warned of.
 - A local time that a clock change leaves in doubt is taken as the earlier one. But a reading takes

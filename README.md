@@ -7,8 +7,8 @@ each village's last usable way out, with the most urgent at the top.
     tmp/main example/map.txt example/reports.txt tmp/drill --at "2027-01-07 14:00"
 
 The arguments are the map, the file in which reports arrive, and a folder where the board keeps its
-marks. Use a new folder for each flood. `--at` runs a drill from that time, so leave it out in a real
-flood.
+marks. Use a new folder for each flood or drill. `--at` runs a drill from that time, so leave it out in
+a real flood.
 
 ```
  LAST DRY ROAD   1 cut off · 6 to leave · 0 cleared    DRILL  Thu 7 Jan 14:00:01
@@ -72,9 +72,12 @@ panic. src/river.stet has the forecast as the proofs state it.
 - Under that forecast, a low road is dry at every second from now to its closing. It's under water a
   second later, unless an earlier closing has been kept for want of fresh news. A low road with no
   reading isn't used.
-- New reports and the passing of time put off a road's closing only on fresh news: its own gauge isn't
-  stale, and a fresh reading among that gauge's last five has been added, corrected or removed. If no
-  gauge has such news, no village's deadline moves later.
+- New reports and the passing of time put off a road's closing in only two ways. One is fresh news: its
+  own gauge isn't stale, and a fresh reading among that gauge's last five has been added, corrected or
+  removed. The other is that readings which had left the file are back, and then, without fresh news,
+  the closing is no later than it was before they left. If no road has either, no village's deadline
+  moves later.
+- That a file which is caught half written leaves no trace afterward is only tested.
 
 **Routes**
 - A village whose deadline hasn't passed is given a route to a shelter. Each low road on it is dry
@@ -102,9 +105,9 @@ panic. src/river.stet has the forecast as the proofs state it.
   from what that file says. If the save at a tick fails, the board gets a warning to show.
 - On the same map, a restart restores exactly the saved marks, and adds any new closures. On an
   edited map, each mark goes to whatever has its name, or else is kept.
-- A restart puts off a road's closing only if fresh news would have, as long as the road keeps
-  its name, gauge, height and delay. On the same map, if no gauge has fresh news, a restart moves
-  no village's deadline later.
+- A restart puts off a road's closing only in the same two ways, as long as the road keeps its name,
+  gauge, height and delay. On the same map, if no road has either, a restart moves no village's
+  deadline later.
 - That a save comes every quarter of a second, and outlasts a kill or a power cut, is only tested.
 
 ## What's only tested

@@ -1,6 +1,6 @@
 // Puts the forecast and the volunteers' marks together, and keeps the plan up to date with both.
 import ./deadline { Deadline, is_in_time, is_no_later }
-import ./flood { Estimate, Flood, has_fresh_news, is_fair_revision }
+import ./flood { Estimate, Flood, has_news, is_fair_revision }
 import ./reports { Reports }
 import ./routes { Leg, Link, Network, Plan, is_escape }
 import ./valley { Valley }
@@ -106,9 +106,9 @@ pub fn Board.update(edit self, reports: Reports, now: Int) {
       and (mark is :reported) == reports.closed_roads.has(road)
   }
 
-  // **Only a fresh reading extends a countdown.**
+  // **Only a fresh reading extends a countdown,** unless readings that had left the file are back.
   claim (any index, road in @valley.roads {
-    has_fresh_news(now, @valley, reports, road, (old @flood).estimates[index])
+    has_news(now, @valley, reports, road, (old @flood).estimates[index])
   })
     or every place in 0..@valley.places.size {
       is_no_later(@plan.leave_by(place), (old @plan).leave_by(place))

@@ -61,15 +61,39 @@ test "a reading dated far ahead doesn't keep a gauge fresh" {
   expect closings([(61, ["00:00, Weir, 2.5", "00:30, Weir, 2.5", "23:00, Weir, 1"])]) == [330]
 }
 
-test "a road whose readings all left the file stays shut until there's a fresh one" {
+// Returns the ford's closing after the board has seen each of these files, all at this minute.
+fn closing_after(minute: Int, files: [[Str]]) -> Deadline {
   valley = Valley.parse(map)
-  file = "1970-01-01 00:00, Weir, 1\n1970-01-01 00:30, Weir, 1.5\n"
-  (minute, expected) = each((60, Deadline.at(7199)), (61, Deadline.impossible))
   var estimates = List.filled(2, Estimate {})
-  for text in [file, "", file] {
-    reports = Reports.parse(text, valley, Zone.new_utc())
+  for lines in files {
+    file = lines.map(line => "1970-01-01 {line}\n").join("")
+    reports = Reports.parse(file, valley, Zone.new_utc())
     estimates = Flood.at(minute * 60, valley, reports, estimates).estimates
   }
 
-  expect estimates[0].dry_until == expected
+  estimates[0].dry_until
+}
+
+test "a road is shut while its readings are out of the file, and then goes on as it was" {
+  minute = each(60, 61)
+  expect closing_after(minute, [rising, []]) == :impossible
+  expect closing_after(minute, [rising, [], rising]) == :at(7199)
+}
+
+test "a stale reading that comes back with the others still can't put a closing off" {
+  expect closing_after(91, [rising, [], ["00:00, Weir, 1", "00:30, Weir, 1.5", "01:00, Weir, 1.5"]])
+    == :at(7199)
+}
+
+test "other stale readings don't stand in for one that was removed or raised" {
+  level: [Str] = ["00:00, Weir, 1", "00:30, Weir, 1.5", "00:40, Weir, 1"]
+  later: [Str] = ["00:00, Weir, 1", "00:30, Weir, 1.5", "00:50, Weir, 1"]
+  expect closing_after(91, [level, rising, later]) == :at(7199)
+  expect closing_after(91, [level, rising, later, level]) == :at(7199)
+  expect closing_after(91, [rising, ["00:00, Weir, 1", "00:30, Weir, 2"], rising]) == :at(3599)
+}
+
+test "a line that was removed for good doesn't keep the others from coming back" {
+  typo: [Str] = ["00:00, Weir, 1", "00:30, Weir, 1.5", "00:40, Weir, 1"]
+  expect closing_after(91, [typo, rising, [], rising]) == :at(7199)
 }

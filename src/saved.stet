@@ -4,7 +4,7 @@ part proofs/restart
 import json { Json }
 import ./board { Board, keeps_high_roads_dry }
 import ./deadline { Deadline, is_no_later }
-import ./flood { Estimate, has_fresh_news, is_fair_revision }
+import ./flood { Estimate, Shelved, has_news, is_fair_revision }
 import ./reports { Reading, Reports }
 import ./routes
 import ./rows { Millimetres }
@@ -22,9 +22,17 @@ pub spec fn Marks.are_strays(self, valley: Valley) -> Bool {
 pub data Saved { marks: Marks = Marks {}, estimates: List<SavedEstimate> = [] }
 pub Saved is Json { is_saved = true }
 
+pub data SavedEstimate {
+  site: Site,
+  dry_until: Deadline,
+  basis: List<Reading>,
+  shelved: List<Shelved> = [],
+} where is_in_range(dry_until) and shelved.all(each => is_in_range(each.dry_until))
+
 // The range is wider than any forecast, and keeps a damaged file from overflowing a sum.
-pub data SavedEstimate { site: Site, dry_until: Deadline, basis: List<Reading> }
-  where if dry_until is :at(last) { -(1 << 50) < last < 1 << 50 } else { true }
+fn is_in_range(deadline: Deadline) -> Bool {
+  if deadline is :at(last) { -(1 << 50) < last < 1 << 50 } else { true }
+}
 
 pub SavedEstimate is Json {
   version = 2
@@ -70,6 +78,7 @@ spec fn SavedEstimate.is_of(self, board: Board, index: Int) -> Bool {
     and @site.delay == low_point.delay
     and @dry_until == board.flood.estimates[index].dry_until
     and @basis == board.flood.estimates[index].basis
+    and @shelved == board.flood.estimates[index].shelved
 }
 
 // Returns the road that's still at this site, whatever capitals the map now uses for its names.
@@ -107,8 +116,8 @@ pub fn Saved.of(board: Board, strays: Marks) -> Saved {
   for index, road in board.valley.roads {
     if board.road_marks[index] is not :unmarked { saved.marks.lost.push(road.name) }
     site = site_of(road, board.valley) else continue
-    Estimate { dry_until, basis } = board.flood.estimates[index]
-    saved.estimates.push(SavedEstimate { site, dry_until, basis })
+    Estimate { dry_until, basis, shelved } = board.flood.estimates[index]
+    saved.estimates.push(SavedEstimate { site, dry_until, basis, shelved })
   }
 
   for index, place in board.valley.places {
@@ -163,7 +172,11 @@ fn Saved.estimates_on(self, valley: Valley) -> List<Estimate> {
     }
 
     road = saved.site.find(valley) else continue
-    estimates[road] = Estimate { dry_until: saved.dry_until, basis: saved.basis }
+    estimates[road] = Estimate {
+      dry_until: saved.dry_until,
+      basis: saved.basis,
+      shelved: saved.shelved,
+    }
   }
 
   estimates
@@ -180,6 +193,7 @@ spec fn is_restored(
       each.site.find(valley) == road
         and each.dry_until == estimate.dry_until
         and each.basis == estimate.basis
+        and each.shelved == estimate.shelved
     }
 }
 

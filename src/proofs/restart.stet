@@ -72,7 +72,7 @@ pub fn restart(
 
   // **So it can't lengthen a countdown that rests on stale readings.**
   claim if identical(map, before.valley) and every index, road in map.roads {
-    not has_fresh_news(now, map, reports, road, before.flood.estimates[index])
+    not has_news(now, map, reports, road, before.flood.estimates[index])
   } {
     every place in 0..map.places.size {
       is_no_later(after.plan.leave_by(place), before.plan.leave_by(place))
