@@ -204,6 +204,13 @@ test "bad lines and missing or early readings are warned of" {
   expect lower_rows("w", app_at(30)) == ["There's nothing to warn of."]
 }
 
+test "a gauge whose first reading arrives stale is still warned of" {
+  var drill = Drill.new(sample.map, "", "1970-01-01 01:05")
+  drill.rewrite(rising)
+  expect drill.shows("Ash CUT OFF")
+  expect drill.shows("WARNING: Weir's roads aren't used until it has a fresh reading.")
+}
+
 test "a saved mark that's not on the map is warned of" {
   strays = Marks { lost: ["Old Road"], cleared: ["Elm"] }
   app = App.new(board_at(30), read(rising), Zone.new_utc(), 30 * 60, strays)
