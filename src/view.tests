@@ -211,6 +211,19 @@ test "a gauge whose first reading arrives stale is still warned of" {
   expect drill.shows("WARNING: Weir's roads aren't used until it has a fresh reading.")
 }
 
+type Minute = Int where 0 <= it <= 59
+type Files = List<List<Minute>> where it.size <= 4
+
+test "a road is unused for want of a reading exactly when a warning says so" (files: Files) {
+  var drill = Drill.new(sample.map, each("", rising), "1970-01-01 01:10")
+  drill.press("r")
+  for minutes in files {
+    lines = minutes.first_items(3).map(minute => "1970-01-01 00:{minute.zero_pad(2)}, Weir, 1\n")
+    drill.rewrite(lines.join(""))
+    expect drill.shows("NO READING") == drill.shows("roads aren't used")
+  }
+}
+
 test "a saved mark that's not on the map is warned of" {
   strays = Marks { lost: ["Old Road"], cleared: ["Elm"] }
   app = App.new(board_at(30), read(rising), Zone.new_utc(), 30 * 60, strays)
