@@ -36,6 +36,8 @@
 - Of two readings with one time, the higher counts. To correct a reading, edit or remove its line. If
   it's stale by then, or isn't among its gauge's last five, that can bring a closing forward at once,
   but puts none off until the next fresh reading.
+- If a running board finds a gauge with no reading, and then only with stale ones that it hadn't had,
+  its roads stay unused, with a warning, until there's a fresh one.
 - While readings are out of the file, the board goes by those that are left. It goes back to its
   earlier estimates when the last five all return, none of them lower, unless a newer reading has come
   first.

@@ -61,11 +61,14 @@ fn board_warnings(app: App) -> List<Text> {
   if app.read_warning is some(text) { warnings.push(text) }
   if app.save_warning is some(text) { warnings.push(text) }
 
+  awaited = awaited_gauges(app)
   for index, gauge in app.board.valley.gauges {
     readings = app.reports.readings[index]
     taken = forecast.taken_by(readings, app.now).size
     if taken == 0 {
       warnings.push("{gauge.name} has no reading, so its roads aren't used.")
+    } else if awaited.has(index) {
+      warnings.push("{gauge.name}'s roads aren't used until it has a fresh reading.")
     }
 
     // In a drill, the readings that are still to come are the script.
@@ -84,4 +87,15 @@ fn board_warnings(app: App) -> List<Text> {
   }
 
   warnings
+}
+
+// Returns the gauges that have a road which is unused for want of a reading.
+fn awaited_gauges(app: App) -> Set<Size> {
+  var gauges = Set<Size>()
+  for index, road in app.board.valley.roads {
+    low_point = road.low_point else continue
+    if app.board.flood.estimates[index].dry_until is :impossible { gauges.add(low_point.gauge) }
+  }
+
+  gauges
 }
