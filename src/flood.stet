@@ -177,6 +177,10 @@ pub fn Flood.at(now: Int, valley: Valley, reports: Reports, previous: [Estimate]
 
   var outlooks = List<Outlook?>()
   for index, gauge in valley.gauges {
+    invariant outlooks.size == index and every i in 0..index {
+      is_outlook_of(outlooks[i], valley.gauges[i], reports.readings[i], now)
+    }
+
     outlooks.push(forecast.outlook(gauge, forecast.taken_by(reports.readings[index], now), now))
   }
 
