@@ -5,6 +5,16 @@
   file while it's being rewritten, its roads go on from where they were, even if the gauge is stale.
   We take that for no extension under rule 4, since no countdown ends up longer than it was. The
   alternative leaves those villages CUT OFF until a fresh reading. Is that right?
+- Should correcting a stale reading, or a gauge's `assume` rate on the map, give the time back? For
+  now neither does until the gauge's next fresh reading, so a typo can keep a village CUT OFF, and
+  the screen doesn't say why. The alternative is a key that drops a gauge's kept estimates.
+- Should a reading that was dated ahead count as fresh when its time comes? For now it does, so a
+  gauge whose clock is an hour fast can extend a countdown with hour-old readings, with only the
+  "dated ahead" warning. The alternative is to treat it as stale.
+- Should a closure or a comment with no newline be warned of? For now it isn't, and the next report
+  that's appended becomes part of its remark, and is lost with no warning.
+- Should times in the hour of a clock change need an offset? For now the board goes by the order of
+  the lines, as below, which can misdate a reading by an hour if they're out of order.
 
 ## Rules that must always hold
 1. If I leave by the time shown, every road on my route stays open under the forecast until I'm all
@@ -33,37 +43,38 @@
   gauge's `stale after` of it. Readings that are close together can make it steep.
 - A stale reading can bring a closing forward. It counts as ordinary history once a fresh reading
   arrives or is corrected.
-- Of two readings with one time, the higher counts. To correct a reading, edit or remove its line. If
-  it's stale by then, or isn't among its gauge's last five, that can bring a closing forward at once,
-  but puts none off until the next fresh reading.
-- If a running board finds a gauge with no reading, and then only with stale ones that it hadn't had,
-  its roads stay unused, with a warning, until there's a fresh one.
+- Of two readings with one time, the higher counts. To correct a reading, edit or remove its line.
+  If it's stale by then, or isn't among its gauge's last five, that can bring a closing forward at
+  once, but puts none off until the next fresh reading.
+- If a running board finds a gauge with no reading, and then only with stale ones that it hadn't
+  had, its roads stay unused, with a warning, until there's a fresh one.
 - While readings are out of the file, the board goes by those that are left. It goes back to its
-  earlier estimates when the last five all return, none of them lower, unless a newer reading has come
-  first.
+  earlier estimates when the last five all return, none of them lower, unless a newer reading has
+  come first.
 - A reading that's dated ahead waits for its time, with a warning unless it's a drill. So does one
   whose line has no newline yet, which is always warned of.
 - A local time that a clock change leaves in doubt is taken as the earlier one. But a reading takes
   the later one if its gauge's newest reading between the two, on a line above it, is lower.
 - A closure counts at once, whatever its time, even in a drill. To reopen the road, remove the line
-  and then press `u` on it. The letters and digits that can't follow "closed" are those of any script.
-- If a line names a road and no gauge, and says anything but "closed", its warning says that the name
-  is a road and that "closed" closes it, even before the line has its newline. If a gauge has that
-  name too, the line is warned of as a bad reading.
+  and then press `u` on it. The letters and digits that can't follow "closed" are those of any
+  script.
+- If a line names a road and no gauge, and says anything but "closed", its warning says that the
+  name is a road and that "closed" closes it, even before the line has its newline. If a gauge has
+  that name too, the line is warned of as a bad reading.
 - A bad report line is skipped with a warning. A bad map, a missing reports file, damaged marks or a
   folder that another board is using stops the board from starting. Later trouble with reading or
   saving is a warning, and the board carries on.
-- Names ignore capitals and can't contain commas. Heights are within 10,000 m, to the millimetre, and
-  the map's times are whole minutes, up to 1,000,000.
+- Names ignore capitals and can't contain commas. Heights are within 10,000 m, to the millimetre,
+  and the map's times are whole minutes, up to 1,000,000.
 - The map is read only at the start. A mark whose name has left it is kept, with a warning. Changing
   a road's name, height, gauge or delay drops its saved estimate, but a change of capitals doesn't.
 - Villages that are cut off rank above those still counting down.
 - A village list that's scrolled to its end shows earlier rows when it gains room, as when the
   terminal grows or a warning goes. When it loses room, it keeps its first row.
 - A name that's too long for its place on the screen is cut short, and the time beside it isn't.
-- A village that isn't cleared is marked STALE if its route uses a stale gauge's road, even once it's
-  too late to take that route. If marks or missing readings leave it no route at any time, it has no
-  STALE mark.
+- A village that isn't cleared is marked STALE if its route uses a stale gauge's road, even once
+  it's too late to take that route. If marks or missing readings leave it no route at any time, it
+  has no STALE mark.
 - Of the routes that never close, the quickest is shown. Otherwise it's one with the latest
   departure, which may not be the quickest for someone who leaves earlier.
 - Marks are saved within about a quarter of a second, and on the way out.

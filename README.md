@@ -72,11 +72,11 @@ panic. src/river.stet has the forecast as the proofs state it.
 - Under that forecast, a low road is dry at every second from now to its closing. It's under water a
   second later, unless an earlier closing has been kept for want of fresh news. A low road with no
   reading isn't used.
-- New reports and the passing of time put off a road's closing in only two ways. One is fresh news: its
-  own gauge isn't stale, and a fresh reading among that gauge's last five has been added, corrected or
-  removed. The other is that readings which had left the file are back, and then, without fresh news,
-  the closing is no later than it was before they left. If no road has either, no village's deadline
-  moves later.
+- New reports and the passing of time put off a road's closing in only two ways. One is fresh news:
+  its own gauge isn't stale, and a fresh reading among that gauge's last five has been added,
+  corrected or removed. The other is that readings which had left the file are back, and then,
+  without fresh news, the closing is no later than it was before they left. If no road has either,
+  no village's deadline moves later.
 - That a file which is caught half written leaves no trace afterward is only tested.
 
 **Routes**
@@ -94,8 +94,8 @@ panic. src/river.stet has the forecast as the proofs state it.
   is only tested.
 
 **STALE**
-- A gauge is marked STALE, and listed for the banner, exactly when it has reported but not within its
-  limit. A road is marked exactly when its gauge is.
+- A gauge is marked STALE, and listed for the banner, exactly when it has reported but not within
+  its limit. A road is marked exactly when its gauge is.
 - A village that isn't cleared is marked exactly when its route has such a road. So if it has no
   mark, every low road on its route has a fresh reading.
 - These are about the text that's made for each cell. Drawing it is only tested.
@@ -111,12 +111,13 @@ panic. src/river.stet has the forecast as the proofs state it.
 - That a save comes every quarter of a second, and outlasts a kill or a power cut, is only tested.
 
 ## What's only tested
-- Reading the map's numbers and the readings' times and heights from their text. The proofs begin
-  with those values. They also take the library's word for which names are the same, and for what's a
-  letter or a digit.
+- Reading the map's numbers and the readings' times and heights from their text, and dating a
+  reading at a clock change. The proofs begin with those values. They also take the library's word
+  for which names are the same, and for what's a letter or a digit.
 - The keys, the wording of times and the screen, with its naming of the most urgent village. Of the
   scrolling, only the arithmetic that keeps a moved selection among the rows in sight is proved.
-  src/model.tests compares the screen with a plain model, through reports, keys and restarts.
+  src/model.tests compares the screen with a plain model, through reports, corrections, half-written
+  files, keys and restarts.
 - Speed. test/run.py runs the built program on 5,000 villages and 500,000 readings.
 
 A saved file's form and ranges are checked when it's read, and a damaged one stops the board.
