@@ -50,7 +50,7 @@
   had, its roads stay unused, with a warning, until there's a fresh one.
 - While readings are out of the file, the board goes by those that are left. It goes back to its
   earlier estimates when the last five all return, none of them lower, unless a newer reading has
-  come first.
+  come first. Otherwise, any fresh readings that return count as new ones.
 - A reading that's dated ahead waits for its time, with a warning unless it's a drill. So does one
   whose line has no newline yet, which is always warned of.
 - A local time that a clock change leaves in doubt is taken as the earlier one. But a reading takes

@@ -7,8 +7,8 @@ each village's last usable way out, with the most urgent at the top.
     tmp/main example/map.txt example/reports.txt tmp/drill --at "2027-01-07 14:00"
 
 The arguments are the map, the file in which reports arrive, and a folder where the board keeps its
-marks. Use a new folder for each flood or drill. `--at` runs a drill from that time, so leave it out in
-a real flood.
+marks. Use a new folder for each flood or drill. `--at` runs a drill from that time, so leave it out
+in a real flood.
 
 ```
  LAST DRY ROAD   1 cut off · 6 to leave · 0 cleared    DRILL  Thu 7 Jan 14:00:01
@@ -89,9 +89,9 @@ panic. src/river.stet has the forecast as the proofs state it.
 **Closures**
 - Once the reports file has been read, a road is reported closed exactly when one of its lines is a
   closure of that road, whatever else the file holds.
-- Each look at the file reads all of it. If any byte has changed, the board takes what it now says,
-  and if it can't be read, the board gets a warning to show. That it looks every quarter of a second
-  is only tested.
+- Each look at the file reads all of it. If any byte has changed, its closures reach the board at
+  once, and if it can't be read, the board gets a warning to show. That it looks every quarter of a
+  second is only tested.
 
 **STALE**
 - A gauge is marked STALE, and listed for the banner, exactly when it has reported but not within
