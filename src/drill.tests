@@ -92,3 +92,12 @@ pub fn Drill.village_rows(self) -> List<Text> {
   border = rows.find_where(row => row.starts_with("╰")) else panic("it's drawn")
   rows[heading + 1..border].filter(row => not row.is_empty())
 }
+
+// Opens the pane of warnings, and returns those that fit in it.
+pub fn Drill.warnings(edit self) -> List<Text> {
+  @press("w")
+  rows = @rows()
+  top = rows.find_last_where(row => row.contains(" Warnings ")) else panic("it's drawn")
+  rows[top + 1..rows.size - 2]
+    .filter(row => not row.is_empty() and row != "There's nothing to warn of.")
+}

@@ -34,3 +34,16 @@ pub fn read(text: Str) -> Reports { Reports.parse(text, Valley.parse(map), Zone.
 pub fn board_at(minute: Int, text: Str = rising) -> Board {
   Board.new(Valley.parse(map), read(text), List.filled(4, Estimate {}), Set(), Set(), minute * 60)
 }
+
+// A still smaller valley, for drills on 7 January 2027.
+pub const two_villages = """
+  shelter S
+  village Ash
+  village Elm
+  gauge G, stale after 30 min, assume 0.2 m/h
+  road Ford, from Ash, to S, 10 min, under at 2.50 m, on G, delay 0 min
+  road Lane, from Elm, to S, 10 min
+  """
+
+// The Ford goes under at 15:15.
+pub const afternoon = "2027-01-07 13:45, G, 1.90\n2027-01-07 14:00, G, 2.00\n"
