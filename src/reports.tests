@@ -210,3 +210,72 @@ test "a reading's year has four digits, which keeps the forecast's products in r
   year = each("-0001", "10000", "+10000", "+017000", "-017000")
   expect read("{year}-01-01 00:00, Weir, 1\n").bad_lines.size == 1
 }
+
+// Each of these means 00:05.
+table Spelling | time: Str {
+  plain        | "1970-01-01 00:05"
+  with_seconds | "1970-01-01T00:05:00.000Z"
+  with_offset  | "1970-01-01 01:05 +01:00"
+  with_zone    | "1970-01-01T01:05+01:00[Europe/Paris]"
+  basic        | "19700101T0105+01:00"
+  by_week      | "1970-W01-4 00:05"
+}
+
+data Appended { time: Spelling, has_spaces: Bool, is_closure: Bool }
+
+fn Appended.line(self) -> Text {
+  fields: [Str] = if @is_closure { ["FORD", "closed"] } else { ["weir", "2.6"] }
+  comma = if @has_spaces { " , " } else { "," }
+  "{@time.time}{comma}{fields.join(comma)}"
+}
+
+fn Appended.is_in(self, reports: Reports) -> Bool {
+  if @is_closure { return reports.closed_roads.has(0) }
+  reports.readings[0].has(Reading { at: 300, level: 2600 })
+}
+
+const run_together = BadLine { line_number: 1, reason: "two lines seem to have run together" }
+
+type Starts = List<Start> where it.size <= 3
+
+table Start | text: Str {
+  comment   | "# night shift"
+  hash      | "#"
+  indent    | " \t"
+  comma     | ","
+  closure   | "1970-01-01 00:01, Ford, closed"
+  remark    | " - tree down, both lanes"
+  reading   | "1970-01-01 00:02, Weir, 2.02"
+  half_time | "1970-01-0"
+  accent    | "é"
+}
+
+test "whatever a report runs on to, it has one warning, unless it's indented or commented out" (
+  starts: Starts,
+  more: Text,
+  report: Appended,
+) {
+  start = starts.map(part => part.text).join("") + each("", more).replace("\n", " ")
+  reports = read(start + report.line() + each("\n", "\r\n", "\n# more\n"))
+  if start.trim_prefix("\u{feff}").chars.all(c => c is '#' | ' ' | '\t' | '\r' | '\x0c') {
+    expect reports.bad_lines.is_empty() and report.is_in(reports) == not start.has('#')
+  } else {
+    expect reports.bad_lines == [run_together] and reports.readings[0].is_empty()
+  }
+}
+
+test "a line hasn't run together without a time, a name from the map and both commas" {
+  start = each("# ", "# see ", "1970-01-01 00:01, Ford, closed until ")
+  rest = each(
+    "1970-01-01 00:05, Fjord, closed",
+    "1970-01-01 00:05, Ash, closed",
+    "1970-01-01 00:05, Ford",
+    "1970-01-01 00:05 Ford, closed",
+    "1970-01-01 00:05 or so, Ford, closed",
+    "1970-01-01, Ford, closed",
+    "1970-13-01 00:05, Ford, closed",
+    "00:05, Ford, closed",
+  )
+
+  expect read(start + rest + each("", "\n")).bad_lines.is_empty()
+}
