@@ -11,8 +11,12 @@
 - Should a reading that was dated ahead count as fresh when its time comes? For now it does, so a
   gauge whose clock is an hour fast can extend a countdown with hour-old readings, with only the
   "dated ahead" warning. The alternative is to treat it as stale.
-- Should a closure or a comment with no newline be warned of? For now it isn't, and the next report
-  that's appended becomes part of its remark, and is lost with no warning.
+- Should a closure with no date, such as `now, Lane, closed`, be warned of when it runs on to a
+  remark or a comment? For now it isn't, since the ticket's rule looks for a date and time. Nor is a
+  report that runs on to a bare `#`, which looks commented out. These are the gaps in rule 9.
+- Should `Ford, closed` still close its road once a date has run on to it? For now `closed2027` is
+  another word, as it always was. The line is warned of, and a board that had already read the
+  closure keeps the road lost, but one that first sees the lines together leaves it open.
 - Should times in the hour of a clock change need an offset? For now the board goes by the order of
   the lines, as below, which can misdate a reading by an hour if they're out of order.
 
@@ -28,6 +32,7 @@
 7. On a terminal of 80 by 24 or larger, the most urgent village that isn't cleared is always named on
    the screen, with its time left.
 8. No change in the order makes a key mark a village other than the one I selected.
+9. A closure or reading that has run on to the end of another line is never lost without a warning.
 
 ## Other rules
 - Settled by the owner: past a gauge's newest reading, the steepest recent rise carries on in a
@@ -61,6 +66,8 @@
 - If a line names a road and no gauge, and says anything but "closed", its warning says that the
   name is a road and that "closed" closes it, even before the line has its newline. If a gauge has
   that name too, the line is warned of as a bad reading.
+- A line that has run together gets that warning in place of any other, and otherwise counts as it
+  would have: a closure at its start still closes. Tabs before its date count as spaces.
 - A bad report line is skipped with a warning. A bad map, a missing reports file, damaged marks or a
   folder that another board is using stops the board from starting. Later trouble with reading or
   saving is a warning, and the board carries on.

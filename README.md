@@ -57,6 +57,12 @@ A line is a closure if its third field begins with the word "closed", in any cap
 or digit comes straight after that word. The rest of the line is a remark. No other word closes a
 road: a line that says `shut`, `closedown` or `not closed` is skipped, with a warning.
 
+End every line with a newline, or the next report runs on to it and isn't used. The board warns that
+two lines seem to have run together if a line holds a date and time, a comma, the name of a road or
+gauge, and another comma, with anything but `#` and spaces before that date. A closure or a comment
+that only lacks its newline gets no warning. Nor does a report that runs on to a bare `#`, or that
+runs on to a remark or a comment and has a mistyped time or name.
+
 ## The forecast
 The water at a road is its gauge's level one delay earlier. Past the newest reading, the steepest
 recent rise carries on, and a fall is never counted on. If the gauge is stale, or has only one recent
@@ -114,6 +120,7 @@ panic. src/river.stet has the forecast as the proofs state it.
 - Reading the map's numbers and the readings' times and heights from their text, and dating a
   reading at a clock change. The proofs begin with those values. They also take the library's word
   for which names are the same, and for what's a letter or a digit.
+- The warning that two lines have run together.
 - The keys, the wording of times and the screen, with its naming of the most urgent village. Of the
   scrolling, only the arithmetic that keeps a moved selection among the rows in sight is proved.
   src/model.tests compares the screen with a plain model, through reports, corrections, half-written

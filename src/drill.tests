@@ -98,6 +98,7 @@ pub fn Drill.warnings(edit self) -> List<Text> {
   @press("w")
   rows = @rows()
   top = rows.find_last_where(row => row.contains(" Warnings ")) else panic("it's drawn")
-  rows[top + 1..rows.size - 2]
-    .filter(row => not row.is_empty() and row != "There's nothing to warn of.")
+  rows[top + 1..rows.size - 2].filter(
+    row => not row.is_empty() and row != "There's nothing to warn of."
+  )
 }

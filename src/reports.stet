@@ -67,19 +67,29 @@ pub fn Reports.parse(text: Str, valley: Valley, local_zone: Zone) -> Reports {
       closed_roads.has(road) == any i in 0..index { calls_closed(sheet.lines[i], valley, road) }
     }
 
-    row = sheet.row(index) else continue
-    report = read_report(row, valley, local_zone) catch bad {
-      bad_lines.push(misworded_closure(row, valley) else bad)
-      continue
-    }
+    var warning: BadLine? = none
+    if sheet.row(index) is some(row) {
+      report: Report? = read_report(row, valley, local_zone) catch bad {
+        warning = misworded_closure(row, valley) else bad
+        none
+      }
 
-    match report {
-      :closure(road) => closed_roads.add(road)
-      :reading(gauge, reading, or_at) => {
-        at = cautious_time(reading, or_at, readings[gauge])
-        readings[gauge].push(Reading { ..reading, at })
+      match report {
+        some(:closure(road)) => closed_roads.add(road)
+        some(:reading(gauge, reading, or_at)) => {
+          at = cautious_time(reading, or_at, readings[gauge])
+          readings[gauge].push(Reading { ..reading, at })
+          continue  // A reading that can be used has no room for another report.
+        }
+        none => {}
       }
     }
+
+    if has_run_together(sheet.lines[index], valley, local_zone) {
+      warning = BadLine { line_number: index + 1, reason: "two lines seem to have run together" }
+    }
+
+    if warning is some(bad) { bad_lines.push(bad) }
   }
 
   for edit of_gauge in readings { put_in_order(edit of_gauge) }
@@ -143,6 +153,40 @@ fn misworded_closure(row: Row, valley: Valley) -> BadLine? {
   if valley.gauge_names.find(name) is not none { return none }
   road = valley.roads[try valley.road_names.find(name)]
   row.refuse("{road.name} is a road, and \"closed\" closes it")
+}
+
+// These may come before a report that's only indented or commented out.
+const margin = ascii_set("# \t\r\x0c")
+
+// Whether "TIME, NAME," comes after the line's start, as when a report is appended to a line that
+// has no newline.
+fn has_run_together(line: Str, valley: Valley, local_zone: Zone) -> Bool {
+  fields = line.trim_chars(margin).split(',').list()
+  for index in 0..fields.size - 2 {
+    name = fields[index + 1]
+    if valley.road_names.find(name) is none and valley.gauge_names.find(name) is none { continue }
+    start = find_time_at_end(fields[index].trim_end(), local_zone) else continue
+    if index > 0 or start > 0 { return true }
+  }
+
+  false
+}
+
+// No date and time is this long, apart from any tags such as "[Europe/Paris]".
+const max_time_size = 40
+
+// Returns where the longest date and time that ends the text begins.
+fn find_time_at_end(text: Str, local_zone: Zone) -> Size? {
+  for start, byte in text.bytes {
+    if not byte.is_digit() { continue }
+    rest = text[start..]
+
+    // The parser scans all that it's given, which would freeze the screen on a very long line.
+    if rest.size > max_time_size and not rest.first_bytes(max_time_size).has('[') { continue }
+    if parse_moments(rest, local_zone) is not none { return start }
+  }
+
+  none
 }
 
 // Where a clock change leaves a local time in doubt, this is the earlier moment.

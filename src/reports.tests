@@ -65,10 +65,12 @@ test "whatever else is said of a road, the warning says how to close it" (said: 
   start = each("", "shut", "closed2", "shut, closed", "2.35")
   field = (start + said.replace("\n", " ")).trim()
   if start.is_empty() and field.lower_ascii().starts_with("closed") { return }
-  reports = read("1970-01-01 00:01, ford, {field}{each("", "\n")}")
+  line = "1970-01-01 00:01, ford, {field}"
+  reports = read(line + each("", "\n"))
   expect reports.closed_roads.is_empty() and reports.readings[0].is_empty()
-  expect reports.bad_lines
-    == [BadLine { line_number: 1, reason: `Ford is a road, and "closed" closes it` }]
+  misworded = BadLine { line_number: 1, reason: `Ford is a road, and "closed" closes it` }
+  holds_a_report = has_run_together(line, Valley.parse(map), Zone.new_utc())
+  expect reports.bad_lines == [if holds_a_report { run_together } else { misworded }]
 }
 
 test "a reading waits until its line is finished" {
@@ -219,6 +221,7 @@ table Spelling | time: Str {
   with_zone    | "1970-01-01T01:05+01:00[Europe/Paris]"
   basic        | "19700101T0105+01:00"
   by_week      | "1970-W01-4 00:05"
+  longest      | "1970-01-01T01:05:00.000000000 +01:00[Europe/Paris]"
 }
 
 data Appended { time: Spelling, has_spaces: Bool, is_closure: Bool }
@@ -278,4 +281,9 @@ test "a line hasn't run together without a time, a name from the map and both co
   )
 
   expect read(start + rest + each("", "\n")).bad_lines.is_empty()
+}
+
+test "a report is found at the end of a very long line" {
+  start = each("1", "1970 ", "1970-01-01 00:05[", "1970-01-01 00:05,").repeat(50_000)
+  expect read("{start}1970-01-01 00:05, Ford, x\n").bad_lines == [run_together]
 }
