@@ -82,6 +82,71 @@ test "the board carries on while the reports file is away" with scenarios {
   })
 }
 
+const no_answer = "1 WARNING: The reports file isn't answering."
+
+fn start_two_villages() -> HostProcess {
+  write_file("map.txt", sample.two_villages)
+  write_file("reports.txt", sample.afternoon)
+  board = start_command("{files} --at 2027-01-07T14:05", has_terminal: true)
+  expect shows(board, "Ash 0:59:59")
+  board
+}
+
+test "the clock, the keys and the marks carry on while the reports file hangs" with scenarios {
+  scenarios.run(main, autostart: false, () => {
+    board = start_two_villages()
+    set_disk_fault(:stalled("reports.txt"))
+    wait(4500ms)
+    expect not screen(board).contains("WARNING")
+    wait(1s)
+    expect screen(board).contains(no_answer)
+    wait(4s)
+    expect shows(board, "14:05:10 {no_answer}") and screen(board).contains("Ash 0:59:49")
+
+    board.type_text("c")
+    expect shows(board, "Ash cleared")
+    match each("quit", "term", "kill") {
+      "quit" => {
+        board.type_text("q")
+        expect board.wait_for_exit(2s) == 0
+      }
+      "term" => board.signal(:term)
+      else => {
+        wait(1s)
+        board.signal(:kill)
+      }
+    }
+
+    _ = board.wait_for_exit(2s)
+    set_disk_fault(:ok)
+    expect shows(start_command("{files} --at 2027-01-07T14:06", has_terminal: true), "Ash cleared")
+  })
+}
+
+test "when a read that hung comes back, its warning goes and its reports count" with scenarios {
+  scenarios.run(main, autostart: false, () => {
+    board = start_two_villages()
+    set_disk_fault(:stalled("reports.txt"))
+    wait(6s)
+    expect screen(board).contains(no_answer)
+    write_file("reports.txt", sample.afternoon + "2027-01-07 14:05, Lane, closed\n")
+    set_disk_fault(:ok)
+    expect shows(board, "Elm CUT OFF") and not screen(board).contains("WARNING")
+  })
+}
+
+test "a gauge goes stale while the reports file hangs" with scenarios {
+  scenarios.run(main, autostart: false, () => {
+    write_sample()
+    board = start_at("00:59:55")
+    expect shows(board, "01:14 Mill Lane")
+    set_disk_fault(:stalled("reports.txt"))
+    wait(6s)
+    expect shows(board, "STALE 01:14 Mill Lane")
+    set_disk_fault(:ok)
+  })
+}
+
 test "marks outlast a quit, a signal and a kill" with scenarios {
   scenarios.run(main, autostart: false, () => {
     write_sample()

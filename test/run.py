@@ -1,6 +1,6 @@
 #!/usr/bin/env python3
-"""Runs the built program, PROGRAM, on a terminal of its own: first on the example, and then on a
-valley far larger than any volunteers would type in."""
+"""Runs the built program, PROGRAM, on a terminal of its own: on the example, with a reports file
+that hangs, and on a valley far larger than any volunteers would type in."""
 import fcntl
 import os
 import pathlib
@@ -44,6 +44,7 @@ class Board:
                 while self.process.poll() is None and time.monotonic() - began < PATIENCE_SECONDS:
                     self.read()
                 assert self.process.poll() == 0, "it didn't end cleanly"
+                self.seconds_to_quit = time.monotonic() - began
         finally:
             self.process.kill()
             self.process.wait()
@@ -91,6 +92,41 @@ def run_example():
         board.expect("Kettle End cleared")
 
 
+def run_hung():
+    """A named pipe that nothing writes to stands in for a share that hangs."""
+    def put_in_place(make):
+        make("next")
+        os.replace("next", "reports.txt")
+
+    def put_back(text):
+        put_in_place(lambda name: pathlib.Path(name).write_text(text))
+
+    for name in ["map.txt", "reports.txt"]:
+        shutil.copyfile(EXAMPLE / name, name)
+    text = (EXAMPLE / "reports.txt").read_text()
+
+    with Board("hung", "--at", "2027-01-07 14:00") as board:
+        board.expect("15:06 Mill Lane High School")
+        put_in_place(os.mkfifo)
+        board.expect("The reports file isn't answering.")
+        board.press("c")
+        board.expect("Kettle End cleared")
+    assert board.seconds_to_quit < 2, "it waited for the read"
+
+    put_back(text)
+    with Board("hung", "--at", "2027-01-07 14:00") as board:
+        board.expect("Kettle End cleared")
+        put_in_place(os.mkfifo)
+        board.expect("The reports file isn't answering.")
+        text += "2027-01-07 14:00, Mill Lane, closed\n"
+        with open(os.open("reports.txt", os.O_WRONLY | os.O_NONBLOCK), "w") as pipe:
+            put_back(text)
+            pipe.write(text)
+        board.expect("Ashby CUT OFF")
+        board.press("w")
+        board.expect("There's nothing to warn of.")
+
+
 def run_large():
     """The villages are in a line, with three low roads between each two, so routes are thousands
     of roads long. Each gauge has reported every minute for over three days, by the real clock."""
@@ -127,4 +163,5 @@ def run_large():
 
 
 run_example()
+run_hung()
 run_large()
