@@ -188,6 +188,9 @@ fn State.save_changes(edit self) {
 fn State.tick(edit self) {
   claim @app.save_warning is not none or @saved == Saved.of(@app.board, @app.strays)
 
+  // The screen waits for a tick, so a tick reads no file.
+  claim never uses files except [State.save_changes]
+
   @catch_up()
   @app.save_warning = none
   @save_changes() catch e { @app.save_warning = "Marks aren't being saved: {e}" }

@@ -147,6 +147,45 @@ test "a gauge goes stale while the reports file hangs" with scenarios {
   })
 }
 
+type FileState = sound | missing | hung
+type Seconds = Int where 1 <= it <= 7
+type Spells = List<(FileState, Seconds)> where it.size <= 4
+
+test "whatever the reports file does, the countdown runs and each mark is saved" (spells: Spells)
+    with scenarios {
+  set_time_limit(120s)
+  scenarios.run(main, autostart: false, () => {
+    board = start_two_villages()
+    board.type_text("\x1b[B")
+    var elapsed = 0, hung_for = 0, is_cleared = false
+    for (state, seconds) in spells {
+      if state is :missing {
+        remove_file("reports.txt")
+      } else {
+        write_file("reports.txt", sample.afternoon)
+      }
+
+      set_disk_fault(if state is :hung { :stalled("reports.txt") } else { :ok }, optional: true)
+      is_cleared = not is_cleared
+      board.type_text(if is_cleared { "c" } else { "u" })
+      wait(1s * seconds)
+      elapsed += seconds
+      hung_for = if state is :hung { hung_for + seconds } else { 0 }
+
+      shown = screen(board)
+      expect shown.contains("14:05:{elapsed.zero_pad(2)}")
+        and shown.contains("Ash 0:59:{59 - elapsed}")
+      expect (read_file("marks/board.json") else "").contains("Elm") == is_cleared
+
+      // At five seconds it depends on when in the tick the read began.
+      if hung_for != 5 { expect shown.contains(no_answer) == (hung_for > 5) }
+      if state is not :hung { expect shown.contains("WARNING") == (state is :missing) }
+    }
+
+    set_disk_fault(:ok)
+  })
+}
+
 test "marks outlast a quit, a signal and a kill" with scenarios {
   scenarios.run(main, autostart: false, () => {
     write_sample()
