@@ -33,6 +33,7 @@
    the screen, with its time left.
 8. No change in the order makes a key mark a village other than the one I selected.
 9. A closure or reading that has run on to the end of another line is never lost without a warning.
+10. The countdowns keep running, and my marks are kept, whatever the reports file does.
 
 ## Other rules
 - Settled by the owner: past a gauge's newest reading, the steepest recent rise carries on in a
@@ -71,6 +72,9 @@
 - A bad report line is skipped with a warning. A bad map, a missing reports file, damaged marks or a
   folder that another board is using stops the board from starting. Later trouble with reading or
   saving is a warning, and the board carries on.
+- While a read of the reports file hangs, gauges go stale, keys work, and `q` quits within two
+  seconds. From five seconds on, that it isn't answering is the first warning, in place of any that
+  it can't be read.
 - Names ignore capitals and can't contain commas. Heights are within 10,000 m, to the millimetre,
   and the map's times are whole minutes, up to 1,000,000.
 - The map is read only at the start. A mark whose name has left it is kept, with a warning. Changing

@@ -63,6 +63,11 @@ gauge, and another comma, with anything but `#` and spaces before that date. A c
 that only lacks its newline gets no warning. Nor does a report that runs on to a bare `#`, or that
 runs on to a remark or a comment and has a mistyped time or name.
 
+If the file stops answering, as on a share that hangs, the board carries on from the reports that it
+has, and warns after five seconds. It waits for that one read, so if it never comes back, restart the
+board. Starting up does wait for the file, and saving waits for the folder, so keep the folder on a
+local disk.
+
 ## The forecast
 The water at a road is its gauge's level one delay earlier. Past the newest reading, the steepest
 recent rise carries on, and a fall is never counted on. If the gauge is stale, or has only one recent
@@ -95,9 +100,11 @@ panic. src/river.stet has the forecast as the proofs state it.
 **Closures**
 - Once the reports file has been read, a road is reported closed exactly when one of its lines is a
   closure of that road, whatever else the file holds.
-- Each look at the file reads all of it. If any byte has changed, its closures reach the board at
-  once, and if it can't be read, the board gets a warning to show. That it looks every quarter of a
-  second is only tested.
+- Each look at the file that comes back hands on all of it, or else a warning. At its next tick the
+  board takes the warning, and the closures if any byte has changed. That looks and ticks come every
+  quarter of a second, and that a change brings a tick at once, is only tested.
+- The code that draws the screen and takes the keys reads no file, except to save. That a read which
+  hangs holds nothing up, and is warned of after five seconds, is only tested.
 
 **STALE**
 - A gauge is marked STALE, and listed for the banner, exactly when it has reported but not within

@@ -1,8 +1,14 @@
 import file_details
 import system { FakeDisk }
+import ./reader { Inbox }
 import ./sample
 
-with Fs, Disk, FileInfo, FileControl = FakeDisk.new()
+with Fs, Disk, FileInfo, FileControl = FakeDisk.new(), Inbox = reader.Tray.new(Frozen.of([]))
+
+fn Feed.look_again(edit self, valley: Valley) -> Reports? {
+  reader.look(@path)
+  @parse_if_changed(Inbox.contents(), valley, Zone.new_utc())
+}
 
 // Changes the file in place and puts its time back, as a FAT stick or `cp -p` may.
 fn overwrite(path: Path, text: Str) {
@@ -20,7 +26,7 @@ test "a correction counts even if the file keeps its size and its time" {
   _ = feed.read(valley, Zone.new_utc())
 
   overwrite("reports.txt", "1970-01-01 00:30, Weir, 3.1\n")
-  expect feed.read_if_changed(valley, Zone.new_utc())?.readings[0][0].level == 3100
+  expect feed.look_again(valley)?.readings[0][0].level == 3100
 }
 
 type Digit = Int where 1 <= it <= 3
@@ -39,14 +45,15 @@ test "whatever is done to the file, the board ends up with what it says" (change
       :empty => overwrite("reports.txt", "")
       :unreadable => {
         Fs.denied = ["reports.txt"]
-        expect feed.read_if_changed(valley, Zone.new_utc()) fails io.Error { .. }
+        reader.look("reports.txt")
+        expect Inbox.warning(Clock.monotonic())?.starts_with("Can't read the reports") == true
         Fs.denied = []
       }
     }
 
-    if feed.read_if_changed(valley, Zone.new_utc()) is some(latest) { held = latest }
+    if feed.look_again(valley) is some(latest) { held = latest }
     expected = sample.read(io.read_text("reports.txt"))
     expect held.readings == expected.readings and held.closed_roads == expected.closed_roads
-    expect feed.read_if_changed(valley, Zone.new_utc()) is none
+    expect feed.look_again(valley) is none and Inbox.warning(Clock.monotonic()) is none
   }
 }

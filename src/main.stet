@@ -6,11 +6,13 @@ import io
 import json
 import screen_io { ScreenIo }
 import system
+import tasks
 import terminal
 import zone { Zone }
 import extra/term_ui as ui
 import ./app { App }
 import ./feed { Feed }
+import ./reader { Inbox }
 import ./reports
 import ./rows { BadLine }
 import ./saved { Saved }
@@ -35,7 +37,7 @@ const time_to_stop = 5s
 // This is well under a second, so that the countdowns don't skip.
 const tick = 250ms
 
-const screen_options = ui.Options { uses_mouse: false }
+const screen_options = ui.Options { uses_mouse: false, redraw_on: reader.changed }
 
 // `saved` is what the file at `save_path` holds. After a failed save, that isn't known.
 type State { app: App, feed: Feed, offset: Duration, save_path: Path, saved: Saved? }
@@ -144,19 +146,18 @@ fn State.load(options: Options) -> (State, io.Lock) {
 
 // While the file can't be read, the board carries on with what it had, which in time goes stale.
 fn State.catch_up(edit self) {
-  // The file is read, or else there's a warning. Any change in it reaches the board at once.
-  claim Feed.read_if_changed returned _ or @app.read_warning is not none
-  claim every Feed.read_if_changed(_, map, _) returned changed {
-    identical(map, @app.board.valley)
-      and if changed is some(latest) { identical(@app.reports, latest) } else { true }
+  // Whatever the reader has found reaches the board at once, and so does its warning.
+  claim any Inbox.warning(_) returned warning { @app.read_warning == warning }
+  claim any Inbox.contents returned contents {
+    any Feed.parse_if_changed(_, given, map, _) returned changed {
+      given == contents
+        and identical(map, @app.board.valley)
+        and if changed is some(latest) { identical(@app.reports, latest) } else { true }
+    }
   }
 
-  @app.read_warning = none
-  changed = @feed.read_if_changed(@app.board.valley, @app.local_zone) catch e {
-    @app.read_warning = "Can't read the reports: {e}"
-    none
-  }
-
+  @app.read_warning = Inbox.warning(Clock.monotonic())
+  changed = @feed.parse_if_changed(Inbox.contents(), @app.board.valley, @app.local_zone)
   now = (Clock.now() + @offset).seconds()
   if changed is none and now == @app.now { return }
   @app.advance(now, changed)
@@ -188,12 +189,28 @@ fn State.save_changes(edit self) {
 fn State.tick(edit self) {
   claim @app.save_warning is not none or @saved == Saved.of(@app.board, @app.strays)
 
-  // The screen waits for a tick, so a tick reads no file.
-  claim never uses files except [State.save_changes]
-
   @catch_up()
   @app.save_warning = none
   @save_changes() catch e { @app.save_warning = "Marks aren't being saved: {e}" }
+}
+
+// Shows the board until it's stopped, with the reader beside it.
+fn State.run_screen(edit self) -> ui.Ending {
+  path = @feed.path
+  with Inbox = reader.Tray.new(@feed.seen) {
+    tasks.cancel_when(() => ui.run(edit self, screen_options, show), () => reader.follow(path))
+  }
+}
+
+fn show(edit state: State, edit provider: ui.ViewProvider) {
+  // The screen waits for this, so it reads no file.
+  claim never uses files except [State.save_changes]
+
+  with ui.View = edit provider {
+    (is_due, has_news) = (ui.every("tick", tick), Inbox.take_news())
+    if is_due or has_news { state.tick() }
+    view.show(edit state.app)
+  }
 }
 
 fn run(options: Options) -> ui.Ending {
@@ -202,10 +219,7 @@ fn run(options: Options) -> ui.Ending {
   (loaded, _lock) = State.load(options)
   var state = loaded
   (ending, received) = terminal.full_screen(time_to_stop, screen => with ScreenIo = screen.io() {
-    ui.run(edit state, screen_options, (edit draft, edit provider) => with ui.View = edit provider {
-      if ui.every("tick", tick) { draft.tick() }
-      view.show(edit draft.app)
-    })
+    state.run_screen()
   }) catch e {
     fail Failure { message: "can't use the terminal: {e}" }
   }

@@ -92,6 +92,16 @@ fn start_two_villages() -> HostProcess {
   board
 }
 
+test "a closure is shown at the next look at the file, with no wait for a tick" with scenarios {
+  scenarios.run(main, autostart: false, () => {
+    board = start_two_villages()
+    wait(50ms * each(0..5))
+    write_file("reports.txt", sample.afternoon + "2027-01-07 14:05, Lane, closed\n")
+    wait(300ms)
+    expect screen(board).contains("Elm CUT OFF")
+  })
+}
+
 test "the clock, the keys and the marks carry on while the reports file hangs" with scenarios {
   scenarios.run(main, autostart: false, () => {
     board = start_two_villages()
