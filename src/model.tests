@@ -1,5 +1,6 @@
-// Compares the screen with a plain model, from the files' text and the keys to the countdowns and
-// their STALE marks. The model is written from NOTES.md, and calls none of the board's code.
+// Compares the screen with a plain model, from the files' text and the keys to the countdowns,
+// their STALE marks and the warnings. The model is written from NOTES.md, and calls none of the
+// board's code.
 import ./drill { Drill, down, home }
 
 const map = """
@@ -33,6 +34,7 @@ type Step =
   | correction(gauge: Which, back: Back, Decimetres?)
   | caught_rewriting(Percent, Percent, is_restarted: Bool)
   | closure(RoadNumber)
+  | run_on_closure(RoadNumber)
   | mark_road(RoadNumber, is_lost: Bool)
   | clear_first
 
@@ -122,6 +124,24 @@ fn Model.row(self, village: Which) -> Text {
   "{name} {countdown}{mark} {clock} R{gauge} Hall"
 }
 
+fn Model.warnings(self, file: Str) -> List<Text> {
+  var warnings = List<Text>()
+  for gauge in 0..2 {
+    projected = @projected(gauge)
+    if not @lost.has(gauge) and @rivers[gauge].last_dry < projected and @now <= projected {
+      warnings.push("G{gauge}: earlier closings are kept until it has a fresh reading.")
+    }
+  }
+
+  for index, line in reverse file.lines() {
+    if line.starts_with("#") {
+      warnings.push("Report line {index + 1}: two lines seem to have run together")
+    }
+  }
+
+  warnings
+}
+
 fn add_reading(edit model: Model, edit drill: Drill, gauge: Which, time: Int, level: Decimetres) {
   edit kept = model.rivers[gauge].levels.get_or_insert(time, 0)
   kept = max(kept, level * 100)
@@ -175,6 +195,7 @@ fn perform(edit model: Model, edit drill: Drill, step: Step) {
       model.reported.add(road)
       drill.report("now, R{road}, closed")
     }
+    :run_on_closure(road) => drill.report("# note{Moment.from_seconds(model.now)}, R{road}, closed")
     :mark_road(road, is_lost) => {
       if is_lost or model.reported.has(road) {
         model.lost.add(road)
@@ -199,6 +220,7 @@ test "the screen agrees with a plain model, through reports, keys and restarts" 
   for step in steps {
     perform(edit model, edit drill, step)
     expect drill.village_rows() == model.order().map(village => model.row(village))
+    expect drill.warnings().first_items(5) == model.warnings(drill.file).first_items(5)
 
     drill.press("r")
     rows = drill.rows()

@@ -1,4 +1,4 @@
-import ./drill { Drill }
+import ./drill { Drill, down, home }
 import ./sample { afternoon, two_villages }
 
 const run_together = "Report line 3: two lines seem to have run together"
@@ -79,4 +79,49 @@ test "a gauge whose roads aren't used has only that warning" {
   var drill = drill_at("14:40", "")
   drill.rewrite(afternoon)
   expect drill.warnings() == ["G's roads aren't used until it has a fresh reading."]
+}
+
+type Minute = Int where 0 <= it <= 90
+type Decimetres = Int where 10 <= it <= 32
+type Readings = List<(Minute, Decimetres)> where it.size <= 3
+type RoadNumber = Int where 0 <= it < 4
+type Event = wait(Minute) | rewrite(Readings) | append(Readings) | lose(RoadNumber) | restart
+type Events = List<Event> where it.size <= 6
+
+fn lines_of(readings: Readings) -> Text {
+  readings
+    .map(
+      ((minute, level)) => "{Moment.from_seconds(minute * 60)}, Weir, {level / 10}.{level % 10}\n"
+    )
+    .join("")
+}
+
+test "one warning says so whenever a new folder would keep a road open for longer" (
+  events: Events,
+) {
+  var drill = Drill.new(sample.map, sample.rising, "1970-01-01 01:00")
+  for event in events {
+    match event {
+      :wait(minutes) => drill.wait(minutes * 60)
+      :rewrite(readings) => drill.rewrite(lines_of(readings))
+      :append(readings) => drill.rewrite(drill.file + lines_of(readings))
+      :lose(road) => drill.press("r{home}{down.repeat(road)}l")
+      :restart => drill.restart(0)
+    }
+
+    warnings = drill.warnings()
+    (board, now) = (drill.app.board, drill.app.now)
+    afresh = sample.board_at(now / 60, drill.file)
+    is_held_back = [sample.ford, sample.mill_lane, sample.causeway].any(
+      road => board.road_marks[road] is :unmarked
+        and board.open_until(road).is_before(afresh.open_until(road))
+        and afresh.open_until(road).allows(now)
+    )
+
+    if warnings.any(text => text.contains("roads aren't used")) {
+      expect warnings.size == 1
+    } else {
+      expect warnings == if is_held_back { [kept.replace("G:", "Weir:")] } else { [] }
+    }
+  }
 }
