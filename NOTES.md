@@ -5,9 +5,6 @@
   file while it's being rewritten, its roads go on from where they were, even if the gauge is stale.
   We take that for no extension under rule 4, since no countdown ends up longer than it was. The
   alternative leaves those villages CUT OFF until a fresh reading. Is that right?
-- Should correcting a stale reading, or a gauge's `assume` rate on the map, give the time back? For
-  now neither does until the gauge's next fresh reading, so a typo can keep a village CUT OFF, and
-  the screen doesn't say why. The alternative is a key that drops a gauge's kept estimates.
 - Should a reading that was dated ahead count as fresh when its time comes? For now it does, so a
   gauge whose clock is an hour fast can extend a countdown with hour-old readings, with only the
   "dated ahead" warning. The alternative is to treat it as stale.
@@ -34,6 +31,7 @@
 8. No change in the order makes a key mark a village other than the one I selected.
 9. A closure or reading that has run on to the end of another line is never lost without a warning.
 10. The countdowns keep running, and my marks are kept, whatever the reports file does.
+11. No warning changes a time or a route.
 
 ## Other rules
 - Settled by the owner: past a gauge's newest reading, the steepest recent rise carries on in a
@@ -42,6 +40,9 @@
   gauge keeps its countdowns running, and doesn't close its roads at once.
 - Settled by the owner: no safety margin is added to a departure. Volunteers who want one can put it
   in their travel times.
+- Settled by the owner: correcting a stale reading or an `assume` rate gives no time back until the
+  gauge's next fresh reading, and there's no key for it. The gauge has one warning that says so,
+  however many of its roads are held back.
 - A road is under water once the level equals its height. No route waits for a road to come back up,
   and only a fresh reading reopens a flooded one.
 - A gauge is taken to move evenly between readings, and to be level before its first one.

@@ -74,6 +74,11 @@ recent rise carries on, and a fall is never counted on. If the gauge is stale, o
 reading, the river rises at least at the map's `assume` rate. A low road isn't used until its gauge
 has a reading. These are estimates, with no safety margin added.
 
+A stale reading never gives time back, even when it's corrected. So a road can close earlier than it
+would on a board that was started now in a new folder. Until that later closing has passed, the
+road's gauge has the warning "earlier closings are kept until it has a fresh reading", unless the
+road is lost or reported closed, or the gauge is already warned of because its roads aren't used.
+
 ## What's proved
 These hold for any map, readings and time. They're about calls that return, so they don't rule out a
 panic. src/river.stet has the forecast as the proofs state it.
@@ -88,6 +93,9 @@ panic. src/river.stet has the forecast as the proofs state it.
   corrected or removed. The other is that readings which had left the file are back, and then,
   without fresh news, the closing is no later than it was before they left. If no road has either,
   no village's deadline moves later.
+- A gauge is listed for the warning about earlier closings exactly when one of its roads, neither
+  lost nor reported closed, closes before the forecast says, and the forecast's closing hasn't passed.
+  Turning that list into warnings, and that it agrees with a new folder, is only tested.
 - That a file which is caught half written leaves no trace afterward is only tested.
 
 **Routes**

@@ -23,8 +23,9 @@ pub data Estimate {
 
 pub data Shelved { dry_until: Deadline, basis: List<Reading> }
 
-// There's an outlook for each gauge, and an estimate for each road.
-pub data Flood { outlooks: List<Outlook?>, estimates: List<Estimate> }
+// There's an outlook for each gauge, and an estimate for each road. `projected` has each road's
+// closing by the forecast alone, as a board that had kept no estimate would give it.
+pub data Flood { outlooks: List<Outlook?>, projected: List<Deadline>, estimates: List<Estimate> }
 
 // The gauge isn't stale, and a fresh reading has joined or left its last five since `basis`.
 spec fn has_fresh_news(
@@ -155,12 +156,19 @@ spec fn has_outlooks(outlooks: [Outlook?], now: Int, valley: Valley, reports: Re
     }
 }
 
+// This closing is the forecast's own.
+spec fn is_exact(now: Int, valley: Valley, reports: Reports, road: Road, until: Deadline) -> Bool {
+  is_safe(now, valley, reports, road, until) and is_tight(now, valley, reports, road, until)
+}
+
 // The flood is up to date with these reports at this time, so none of them is news any more.
 pub spec fn Flood.follows(self, now: Int, valley: Valley, reports: Reports) -> Bool {
   has_outlooks(@outlooks, now, valley, reports)
+    and @projected.size == valley.roads.size
     and @estimates.size == valley.roads.size
     and every index, road in valley.roads {
-      is_safe(now, valley, reports, road, @estimates[index].dry_until)
+      is_exact(now, valley, reports, road, @projected[index])
+        and is_safe(now, valley, reports, road, @estimates[index].dry_until)
         and not has_news(now, valley, reports, road, @estimates[index])
     }
 }
@@ -184,16 +192,38 @@ pub fn Flood.at(now: Int, valley: Valley, reports: Reports, previous: [Estimate]
     outlooks.push(forecast.outlook(gauge, forecast.taken_by(reports.readings[index], now), now))
   }
 
-  var estimates = List<Estimate>()
+  var projected = List<Deadline>(), estimates = List<Estimate>()
   for index, road in valley.roads {
-    estimates.push(revise(previous[index], road, valley, outlooks, reports, now))
+    closing = project(road, valley, outlooks, reports, now)
+    projected.push(closing)
+    estimates.push(revise(previous[index], closing, road, valley, outlooks, reports, now))
   }
 
-  Flood { outlooks, estimates }
+  Flood { outlooks, projected, estimates }
+}
+
+fn project(
+  road: Road,
+  valley: Valley,
+  outlooks: [Outlook?],
+  reports: Reports,
+  now: Int,
+) -> Deadline {
+  proved require has_outlooks(outlooks, now, valley, reports)
+
+  claim is_exact(now, valley, reports, road, result)
+
+  low_point = road.low_point else return :unlimited
+
+  // With no reading at all, nobody can say that the road is dry.
+  outlook = outlooks[low_point.gauge] else return :impossible
+  readings = forecast.taken_by(reports.readings[low_point.gauge], now)
+  forecast.dry_until(low_point, readings, outlook.rise)
 }
 
 fn revise(
   previous: Estimate,
+  projected: Deadline,
   road: Road,
   valley: Valley,
   outlooks: [Outlook?],
@@ -201,6 +231,7 @@ fn revise(
   now: Int,
 ) -> Estimate {
   proved require has_outlooks(outlooks, now, valley, reports)
+  proved require is_exact(now, valley, reports, road, projected)
 
   claim road.low_point is not none or result == previous
   claim is_safe(now, valley, reports, road, result.dry_until)
@@ -211,10 +242,7 @@ fn revise(
   readings = forecast.taken_by(reports.readings[low_point.gauge], now)
   start = previous.resumed(readings)
   shelved = start.still_waiting(readings)
-
-  // With no reading at all, nobody can say that the road is dry.
-  outlook = outlooks[low_point.gauge] else return Estimate { dry_until: :impossible, shelved }
-  projected = forecast.dry_until(low_point, readings, outlook.rise)
+  outlook = outlooks[low_point.gauge] else return Estimate { dry_until: projected, shelved }
   basis = readings.last_items(basis_size)
   fresh_from = now - valley.gauges[low_point.gauge].stale_after
   is_news = not outlook.is_stale and differ_since(fresh_from, start.basis, basis)

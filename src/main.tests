@@ -299,6 +299,21 @@ test "a stale reading that came while the power was off doesn't extend a countdo
   })
 }
 
+test "correcting an assumed rise gives no time back, and a warning says why" with scenarios {
+  scenarios.run(main, autostart: false, () => {
+    write_file("map.txt", sample.two_villages.replace("0.2 m/h", "2 m/h"))
+    write_file("reports.txt", sample.afternoon)
+    first = start_command("{files} --at 2027-01-07T14:40", has_terminal: true)
+    expect shows(first, "Ash CUT OFF STALE") and not screen(first).contains("WARNING")
+    first.type_text("q")
+    expect first.wait_for_exit(1s) == 0
+
+    write_file("map.txt", sample.two_villages)
+    second = start_command("{files} --at 2027-01-07T14:40", has_terminal: true)
+    expect shows(second, "Ash CUT OFF STALE") and shows(second, "G: earlier closings are kept")
+  })
+}
+
 test "whatever fails during a save, a restart has all the old marks or all the new" with scenarios {
   set_time_limit(120s)
   scenarios.run(main, autostart: false, () => {

@@ -1,6 +1,7 @@
 // Whatever the volunteers should know before they trust the countdowns.
 import extra/term_ui as ui
 import ./app { App }
+import ./deadline { is_in_time, is_no_later }
 import ./forecast
 import ./wording
 
@@ -61,7 +62,7 @@ fn board_warnings(app: App) -> List<Text> {
   if app.read_warning is some(text) { warnings.push(text) }
   if app.save_warning is some(text) { warnings.push(text) }
 
-  awaited = awaited_gauges(app)
+  (awaited, held_back) = (awaited_gauges(app), held_back_gauges(app))
   for index, gauge in app.board.valley.gauges {
     readings = app.reports.readings[index]
     taken = forecast.taken_by(readings, app.now).size
@@ -69,6 +70,8 @@ fn board_warnings(app: App) -> List<Text> {
       warnings.push("{gauge.name} has no reading, so its roads aren't used.")
     } else if awaited.has(index) {
       warnings.push("{gauge.name}'s roads aren't used until it has a fresh reading.")
+    } else if held_back.has(index) {
+      warnings.push("{gauge.name}: earlier closings are kept until it has a fresh reading.")
     }
 
     // In a drill, the readings that are still to come are the script.
@@ -95,6 +98,32 @@ fn awaited_gauges(app: App) -> Set<Size> {
   for index, road in app.board.valley.roads {
     low_point = road.low_point else continue
     if app.board.flood.estimates[index].dry_until is :impossible { gauges.add(low_point.gauge) }
+  }
+
+  gauges
+}
+
+// Returns the gauges that have an unmarked road whose closing is earlier than the forecast's own,
+// while that one is still to come.
+fn held_back_gauges(app: App) -> Set<Size> {
+  claim every gauge: Size {
+    result.has(gauge) == any index, road in app.board.valley.roads {
+      road.low_point?.gauge == gauge
+        and app.board.road_marks[index] is :unmarked
+        and not is_no_later(app.board.flood.projected[index], app.board.open_until(index))
+        and is_in_time(app.now, app.board.flood.projected[index])
+    }
+  }
+
+  var gauges = Set<Size>()
+  for index, road in app.board.valley.roads {
+    low_point = road.low_point else continue
+    projected = app.board.flood.projected[index]
+    if app.board.road_marks[index] is :unmarked
+        and app.board.open_until(index).is_before(projected)
+        and projected.allows(app.now) {
+      gauges.add(low_point.gauge)
+    }
   }
 
   gauges
