@@ -1,21 +1,12 @@
 # Notes
 
 ## Open questions about the spec
-- If one of a gauge's last five readings leaves the file and comes back, as when the board reads the
-  file while it's being rewritten, its roads go on from where they were, even if the gauge is stale.
-  We take that for no extension under rule 4, since no countdown ends up longer than it was. The
-  alternative leaves those villages CUT OFF until a fresh reading. Is that right?
-- Should a reading that was dated ahead count as fresh when its time comes? For now it does, so a
-  gauge whose clock is an hour fast can extend a countdown with hour-old readings, with only the
-  "dated ahead" warning. The alternative is to treat it as stale.
 - Should a closure with no date, such as `now, Lane, closed`, be warned of when it runs on to a
   remark or a comment? For now it isn't, since the ticket's rule looks for a date and time. Nor is a
   report that runs on to a bare `#`, which looks commented out. These are the gaps in rule 9.
 - Should `Ford, closed` still close its road once a date has run on to it? For now `closed2027` is
   another word, as it always was. The line is warned of, and a board that had already read the
   closure keeps the road lost, but one that first sees the lines together leaves it open.
-- Should times in the hour of a clock change need an offset? For now the board goes by the order of
-  the lines, as below, which can misdate a reading by an hour if they're out of order.
 
 ## Rules that must always hold
 1. If I leave by the time shown, every road on my route stays open under the forecast until I'm all
@@ -43,6 +34,11 @@
 - Settled by the owner: correcting a stale reading or an `assume` rate gives no time back until the
   gauge's next fresh reading, and there's no key for it. The gauge has one warning that says so,
   however many of its roads are held back.
+- Settled by the owner: estimates come back with their readings, even for a stale gauge. That's no
+  extension under rule 4, since no countdown ends up longer than it was.
+- Settled by the owner: a reading that's dated ahead counts when its time comes, as a fresh one.
+- Settled by the owner: a closure or a comment that only lacks its newline gets no warning.
+- Settled by the owner: times at a clock change need no offset.
 - A road is under water once the level equals its height. No route waits for a road to come back up,
   and only a fresh reading reopens a flooded one.
 - A gauge is taken to move evenly between readings, and to be level before its first one.

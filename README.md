@@ -63,6 +63,12 @@ gauge, and another comma, with anything but `#` and spaces before that date. A c
 that only lacks its newline gets no warning. Nor does a report that runs on to a bare `#`, or that
 runs on to a remark or a comment and has a mistyped time or name.
 
+A reading that's dated ahead counts when its time comes. So a gauge whose clock is fast makes
+countdowns too long, and its clock must be put right when the "dated ahead" warning shows.
+
+In the hour of a clock change, a local time is in doubt, and the board goes by the order of the
+lines. An offset, as in `2027-10-31 01:30+01:00`, isn't needed, but it removes the doubt.
+
 If the file stops answering, as on a share that hangs, the board carries on from the reports that it
 has, and warns after five seconds. It waits for that one read, so if it never comes back, restart the
 board. Starting up does wait for the file, and saving waits for the folder, so keep the folder on a
@@ -140,6 +146,7 @@ panic. src/river.stet has the forecast as the proofs state it.
   scrolling, only the arithmetic that keeps a moved selection among the rows in sight is proved.
   src/model.tests compares the screen with a plain model, through reports, corrections, half-written
   files, keys and restarts.
-- Speed. test/run.py runs the built program on 5,000 villages and 500,000 readings.
+- Speed. test/run.py runs the built program on 5,000 villages and 500,000 readings, and with a named
+  pipe in place of the reports file.
 
 A saved file's form and ranges are checked when it's read, and a damaged one stops the board.
