@@ -57,11 +57,11 @@ A line is a closure if its third field begins with the word "closed", in any cap
 or digit comes straight after that word. The rest of the line is a remark. No other word closes a
 road: a line that says `shut`, `closedown` or `not closed` is skipped, with a warning.
 
-End every line with a newline, or the next report runs on to it and isn't used. The board warns that
-two lines seem to have run together if a line holds a date and time, a comma, the name of a road or
-gauge, and another comma, with anything but `#` and spaces before that date. A closure or a comment
-that only lacks its newline gets no warning. Nor does a report that runs on to a bare `#`, or that
-runs on to a remark or a comment and has a mistyped time or name.
+End every line with a newline, or the next report runs on to it and may be lost. The board warns
+that two lines seem to have run together if a line holds a date and time, a comma, the name of a
+road or gauge, and another comma, with anything but `#` and spaces before that date. A closure or a
+comment that only lacks its newline gets no warning. Nor does a report that runs on to a bare `#`,
+or that runs on to a remark or a comment and has a mistyped time or name.
 
 A reading that's dated ahead counts when its time comes. So a gauge whose clock is fast makes
 countdowns too long, and its clock must be put right when the "dated ahead" warning shows.
@@ -70,9 +70,9 @@ In the hour of a clock change, a local time is in doubt, and the board goes by t
 lines. An offset, as in `2027-10-31 01:30+01:00`, isn't needed, but it removes the doubt.
 
 If the file stops answering, as on a share that hangs, the board carries on from the reports that it
-has, and warns after five seconds. It waits for that one read, so if it never comes back, restart the
-board. Starting up does wait for the file, and saving waits for the folder, so keep the folder on a
-local disk.
+has, and warns after five seconds. It waits for that one read, so if it never comes back, restart
+the board. Starting up does wait for the file, and saving waits for the folder, so keep the folder
+on a local disk.
 
 ## The forecast
 The water at a road is its gauge's level one delay earlier. Past the newest reading, the steepest
@@ -100,8 +100,8 @@ panic. src/river.stet has the forecast as the proofs state it.
   without fresh news, the closing is no later than it was before they left. If no road has either,
   no village's deadline moves later.
 - A gauge is listed for the warning about earlier closings exactly when one of its roads, neither
-  lost nor reported closed, closes before the forecast says, and the forecast's closing hasn't passed.
-  Turning that list into warnings, and that it agrees with a new folder, is only tested.
+  lost nor reported closed, closes before the forecast says, and the forecast's closing hasn't
+  passed. Turning that list into warnings, and that it agrees with a new folder, is only tested.
 - That a file which is caught half written leaves no trace afterward is only tested.
 
 **Routes**
@@ -115,8 +115,9 @@ panic. src/river.stet has the forecast as the proofs state it.
 - Once the reports file has been read, a road is reported closed exactly when one of its lines is a
   closure of that road, whatever else the file holds.
 - Each look at the file that comes back hands on all of it, or else a warning. At its next tick the
-  board takes the warning, and the closures if any byte has changed. That looks and ticks come every
-  quarter of a second, and that a change brings a tick at once, is only tested.
+  board takes the warning, and the closures if any byte has changed. It's only tested that looks and
+  ticks come every quarter of a second, that a change brings a tick at once, and that a read which
+  works gets no warning.
 - The code that draws the screen and takes the keys reads no file, except to save. That a read which
   hangs holds nothing up, and is warned of after five seconds, is only tested.
 

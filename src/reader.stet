@@ -26,7 +26,11 @@ pub type Tray {
 
 pub fn Tray.new(take latest: Frozen<List<u8>>) -> Tray { Tray { latest } }
 
-fn Tray.begin_read(edit self, now: MonotonicTime) { @waiting_since = now }
+fn Tray.begin_read(edit self, now: MonotonicTime) {
+  claim identical(self, Tray { ..old self, waiting_since: now })
+
+  @waiting_since = now
+}
 
 fn Tray.deliver(edit self, take bytes: Frozen<List<u8>>) {
   claim @latest == old bytes and @failure is none and @waiting_since is none
@@ -44,10 +48,18 @@ fn Tray.report_failure(edit self, take failure: Text) {
   (@failure, @waiting_since) = (failure, none)
 }
 
-fn Tray.contents(self) -> Frozen<List<u8>> { @latest }
+fn Tray.contents(self) -> Frozen<List<u8>> {
+  claim result == @latest
+
+  @latest
+}
 
 // Returns true once for each change.
-fn Tray.take_news(edit self) -> Bool { replace(edit @is_news, false) }
+fn Tray.take_news(edit self) -> Bool {
+  claim result == old @is_news and identical(self, Tray { ..old self, is_news: false })
+
+  replace(edit @is_news, false)
+}
 
 fn Tray.warning(self, now: MonotonicTime) -> Text? {
   claim @failure is none or result is not none
