@@ -1,28 +1,31 @@
 # Notes
 
 ## Open questions about the spec
-- Should a closure with no date, such as `now, Lane, closed`, be warned of when it runs on to a
-  remark or a comment? For now it isn't, since the ticket's rule looks for a date and time. Nor is a
-  report that runs on to a bare `#`, which looks commented out. These are the gaps in rule 9.
-- Should `Ford, closed` still close its road once a date has run on to it? For now `closed2027` is
-  another word, as it always was. The line is warned of, and a board that had already read the
-  closure keeps the road lost, but one that first sees the lines together leaves it open.
+- Is "anyone booked" in a lost shelter, if its villages all count as 0 people? For now not, so on a
+  map with no numbers a lost shelter has no warning. Its name is still red in their Booked column.
+- Should a booking come back if its shelter leaves the map and later returns? For now it does, since
+  only a key may cancel it. Meanwhile the village counts as unbooked, and there's a warning.
 
 ## Rules that must always hold
 1. If I leave by the time shown, every road on my route stays open under the forecast until I'm all
-   the way across it, and the route ends at a shelter.
-2. The time shown is the latest there is. No village is called cut off while it has a way out.
+   the way across it, and the route ends at the shelter named, which isn't lost.
+2. The time shown is the latest there is, for the shelters that the village may use. No village is
+   called CUT OFF, or left without a route, while it can reach a shelter that isn't lost.
 3. Nobody is sent down a road that's marked lost, or that a report line calls closed, whatever the
    forecast says and whatever remark follows the word.
 4. A stale reading never makes a countdown longer, and the screen says when one rests on it.
 5. The most urgent village that isn't cleared is at the top.
-6. What we've marked is still marked after a restart.
+6. What we've marked or booked is still so after a restart.
 7. On a terminal of 80 by 24 or larger, the most urgent village that isn't cleared is always named on
-   the screen, with its time left.
+   the screen, with its time left or the word that replaces it.
 8. No change in the order makes a key mark a village other than the one I selected.
-9. A closure or reading that has run on to the end of another line is never lost without a warning.
+9. A closure or reading that has run on to the end of another line is never lost without a warning,
+   unless it has no date, or that line is a bare `#`.
 10. The countdowns keep running, and my marks are kept, whatever the reports file does.
 11. No warning changes a time or a route.
+12. No key books a village into a shelter without room for it, and only my keys make, move or cancel
+    a booking. A shelter has room if it isn't lost, and holds all of the village's people besides the
+    other villages' bookings.
 
 ## Other rules
 - Settled by the owner: past a gauge's newest reading, the steepest recent rise carries on in a
@@ -58,12 +61,13 @@
   whose line has no newline yet, which is always warned of.
 - A local time that a clock change leaves in doubt is taken as the earlier one. But a reading takes
   the later one if its gauge's newest reading between the two, on a line above it, is lower.
-- A closure counts at once, whatever its time, even in a drill. To reopen the road, remove the line
-  and then press `u` on it. The letters and digits that can't follow "closed" are those of any
+- A closure counts at once, whatever its time, even in a drill. To reopen the road or shelter,
+  remove the line and then press `u` on it. The letters that can't follow "closed" are those of any
   script.
-- If a line names a road and no gauge, and says anything but "closed", its warning says that the
-  name is a road and that "closed" closes it, even before the line has its newline. If a gauge has
-  that name too, the line is warned of as a bad reading.
+- `l` and `u` mark only the road or the shelter that's selected, even if the two share a name.
+- If a line names a road or a shelter and no gauge, and says anything but "closed", its warning says
+  which it is and that "closed" closes it, even before the line has its newline. If a gauge has that
+  name too, the line is warned of as a bad reading.
 - A line that has run together gets that warning in place of any other, and otherwise counts as it
   would have: a closure at its start still closes. Tabs before its date count as spaces.
 - A bad report line is skipped with a warning. A bad map, a missing reports file, damaged marks or a
@@ -76,7 +80,13 @@
   and the map's times are whole minutes, up to 1,000,000.
 - The map is read only at the start. A mark whose name has left it is kept, with a warning. Changing
   a road's name, height, gauge or delay drops its saved estimate, but a change of capitals doesn't.
-- Villages that are cut off rank above those still counting down.
+- A booking is kept in the same way if its village is no longer a village on the map, or its shelter
+  no longer a shelter. It takes up no room, and goes when a key books or unmarks that village.
+- Villages that are cut off rank first, then REBOOK and NO ROOM together, then the countdowns. Within
+  each, the earliest departure is first, and ties keep the map's order.
+- A village with REBOOK or NO ROOM isn't heading anywhere, so `c` leaves its booking as it is. The
+  header counts it among those to leave.
+- The shelters' warnings are in the map's order, after the gauges' and before the report lines'.
 - A village list that's scrolled to its end shows earlier rows when it gains room, as when the
   terminal grows or a warning goes. When it loses room, it keeps its first row.
 - A name that's too long for its place on the screen is cut short, and the time beside it isn't.
@@ -84,5 +94,7 @@
   it's too late to take that route. If marks or missing readings leave it no route at any time, it
   has no STALE mark.
 - Of the routes that never close, the quickest is shown. Otherwise it's one with the latest
-  departure, which may not be the quickest for someone who leaves earlier.
+  departure, which may not be the quickest for someone who leaves earlier. Ties between shelters go
+  as they would if those that the village may not use were junctions.
+- With 5,000 villages and 50 shelters, a key or a report shows within a second.
 - Marks are saved within about a quarter of a second, and on the way out.
