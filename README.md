@@ -54,14 +54,14 @@ Add lines to the file while the board runs. Times are local, unless they have an
     2027-01-07 14:10, Fen Bank, Closed - tree down
 
 A line is a closure if its third field begins with the word "closed", in any capitals, and no letter
-or digit comes straight after that word. The rest of the line is a remark. No other word closes a
+comes straight after that word. The rest of the line is a remark. No other word closes a
 road: a line that says `shut`, `closedown` or `not closed` is skipped, with a warning.
 
 End every line with a newline, or the next report runs on to it and may be lost. The board warns
 that two lines seem to have run together if a line holds a date and time, a comma, the name of a
 road or gauge, and another comma, with anything but `#` and spaces before that date. A closure or a
 comment that only lacks its newline gets no warning. Nor does a report that runs on to a bare `#`,
-or that runs on to a remark or a comment and has a mistyped time or name.
+or that runs on to a remark or a comment and has no date, or a mistyped time or name.
 
 A reading that's dated ahead counts when its time comes. So a gauge whose clock is fast makes
 countdowns too long, and its clock must be put right when the "dated ahead" warning shows.
@@ -141,7 +141,7 @@ panic. src/river.stet has the forecast as the proofs state it.
 ## What's only tested
 - Reading the map's numbers and the readings' times and heights from their text, and dating a
   reading at a clock change. The proofs begin with those values. They also take the library's word
-  for which names are the same, and for what's a letter or a digit.
+  for which names are the same, and for what's a letter.
 - The warning that two lines have run together.
 - The keys, the wording of times and the screen, with its naming of the most urgent village. Of the
   scrolling, only the arithmetic that keeps a moved selection among the rows in sight is proved.

@@ -43,9 +43,7 @@ spec fn calls_closed(line: Str, valley: Valley, road: Int) -> Bool {
 spec fn begins_with_closed(field: [u8]) -> Bool {
   if not field.starts_with_no_case_ascii("closed") { return false }
   code = utf8_chars(field[6..]).first() else return true
-  not (0 <= code <= 0x10ffff
-    and Char.of(u32(code)) is some(next)
-    and (unicode.is_letter(next) or unicode.is_digit(next)))
+  not (0 <= code <= 0x10ffff and Char.of(u32(code)) is some(next) and unicode.is_letter(next))
 }
 
 // What one line says. If a clock change leaves a reading's time in doubt, the reading has the
@@ -144,7 +142,7 @@ fn says_closed(field: Str) -> Bool {
   word = field.first_bytes("closed".size)
   if not word.equals_no_case_ascii("closed") { return false }
   next = field[word.size..].chars.first() else return true
-  not unicode.is_letter(next) and not unicode.is_digit(next)
+  not unicode.is_letter(next)
 }
 
 // A skipped line that names a road and no gauge was probably meant to close it.

@@ -40,7 +40,7 @@ test "nobody is sent down a road that's called closed, whatever follows the word
     word.push(if capitals[index] { letter.upper_ascii() } else { letter })
   }
 
-  gap = if unicode.is_letter(next) or unicode.is_digit(next) { " " } else { "" }
+  gap = if unicode.is_letter(next) { " " } else { "" }
   line = "now, {Valley.parse(sample.map).roads[road].name}, {word}{gap}{next}{remark}"
   board = sample.board_at(30, sample.rising + line + each("", "\n"))
   expect board.road_marks[road] is :reported
@@ -49,20 +49,19 @@ test "nobody is sent down a road that's called closed, whatever follows the word
   }
 }
 
-test "only a letter or a digit makes it another word" {
+test "only a letter makes it another word" {
   for code in 0..128 {
     next = Char(u8(code))
-    is_same_word = next is 'a'..='z' | 'A'..='Z' | '0'..='9'
+    is_same_word = next is 'a'..='z' | 'A'..='Z'
     expect read("now, Ford, closed{next}").closed_roads.has(0) == not is_same_word
   }
 
-  expect read("now, Ford, closed{each("—tree", "…", "\u{a0}now", "🌳")}").closed_roads.has(0)
-  expect read("now, Ford, {each("closedé", "closed路", "closed٣", "closeé")}").closed_roads
-    .is_empty()
+  expect read("now, Ford, closed{each("—tree", "…", "\u{a0}now", "🌳", "٣")}").closed_roads.has(0)
+  expect read("now, Ford, {each("closedé", "closed路", "closeé")}").closed_roads.is_empty()
 }
 
 test "whatever else is said of a road, the warning says how to close it" (said: Text) {
-  start = each("", "shut", "closed2", "shut, closed", "2.35")
+  start = each("", "shut", "closedx", "shut, closed", "2.35")
   field = (start + said.replace("\n", " ")).trim()
   if start.is_empty() and field.lower_ascii().starts_with("closed") { return }
   line = "1970-01-01 00:01, ford, {field}"

@@ -30,6 +30,13 @@ test "a reading that runs on to another line isn't used, and has just that warni
   expect drill.village_rows()[0] == row and drill.warnings() == [run_together]
 }
 
+test "a closure counts when a date has run straight on to it, even on a board that's new" {
+  line = "2027-01-07 14:01, Ford, closed2027-01-07 14:05, G, 2.60\n"
+  var drill = drill_at("14:05", afternoon + line)
+  expect drill.village_rows() == ["Ash CUT OFF", "Elm open S"]
+  expect drill.warnings() == [run_together]
+}
+
 test "a report that's commented out, or a remark with a time in it, hasn't run together" {
   var drill = drill_at("14:05", afternoon)
   drill.report("# 2027-01-07 14:05, Lane, closed")
