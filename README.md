@@ -37,14 +37,17 @@ village that isn't cleared, a line above the list gives its name, its time left 
 Each line is one thing, in any order, and `#` begins a comment line. Roads run both ways.
 
     gauge Abbey Weir, stale after 40 min, assume 0.20 m/h
-    shelter High School
-    village Ashby
+    shelter High School, holds 600
+    village Ashby, 240 people
     junction Gibbet Cross
     road School Hill, from Gibbet Cross, to High School, 8 min
     road Mill Lane, from Ashby, to Gibbet Cross, 9 min, under at 2.60 m, on Abbey Weir, delay 20 min
 
 Mill Lane goes under 20 minutes after Abbey Weir reads 2.60 m, and School Hill never floods. A road
 upstream of its gauge can have a negative delay.
+
+People and limits are whole numbers from 0 to 1000000, written without commas. A village with no
+number counts as 0, and a shelter with none has no limit.
 
 ## The reports
 Add lines to the file while the board runs. Times are local, unless they have an offset.

@@ -3,16 +3,16 @@ gauge Abbey Weir, stale after 40 min, assume 0.20 m/h
 gauge Holm Bridge, stale after 40 min, assume 0.15 m/h
 gauge Sallow Brook, stale after 30 min, assume 0.30 m/h
 
-shelter High School
-shelter Beacon Hall
+shelter High School, holds 600
+shelter Beacon Hall, holds 300
 
-village Ashby
-village Eel Marsh
-village Fenwick
-village Kettle End
-village Nether Holm
-village Sallow
-village Thornhill
+village Ashby, 240 people
+village Eel Marsh, 45 people
+village Fenwick, 130 people
+village Kettle End, 30 people
+village Nether Holm, 85 people
+village Sallow, 60 people
+village Thornhill, 150 people
 junction Gibbet Cross
 
 road Mill Lane, from Ashby, to Gibbet Cross, 9 min, under at 2.60 m, on Abbey Weir, delay 20 min

@@ -8,8 +8,14 @@ const max_minutes = 1_000_000
 pub type Span = Int where 0 < it <= max_minutes * 60
 pub type Delay = Int where -max_minutes * 60 <= it <= max_minutes * 60
 
+const max_people = 1_000_000
+
+pub type People = Int where 0 <= it <= max_people
+
 pub type PlaceKind = village | shelter | junction
-pub data Place { name: Text, kind: PlaceKind }
+
+// Only a village has `people`, and only a shelter may have a `limit`.
+pub data Place { name: Text, kind: PlaceKind, people: People = 0, limit: People? = none }
 
 // `assumed_rise` is per hour. It's the least that the forecast uses when it has no fresh trend.
 pub data Gauge { name: Text, stale_after: Span, assumed_rise: Millimetres } where assumed_rise >= 0
@@ -95,9 +101,17 @@ fn heading(row: Row) -> (Str, Str) {
 }
 
 fn Valley.add_place(edit self, name: Str, kind: PlaceKind, row: Row) {
-  if row.fields.size != 1 { fail row.refuse("a name can't have a comma in it") }
+  var place = Place { name, kind }
+  if row.fields.size > 1 {
+    match kind {
+      :village => place.people = read_people("", " people", row)
+      :shelter => place.limit = read_people("holds ", "", row)
+      :junction => fail row.refuse("a name can't have a comma in it")
+    }
+  }
+
   @place_names.add(name, row)
-  @places.push(Place { name, kind })
+  @places.push(place)
 }
 
 fn Valley.add_gauge(edit self, name: Str, row: Row) {
@@ -145,6 +159,17 @@ fn read_name(field: Str, prefix: Str, names: Names, kind: Str, row: Row) -> Size
 fn read_metres(field: Str, prefix: Str, unit: Str, row: Row) -> Millimetres {
   rows.parse_metres(between(field, prefix, unit) else "")
     else fail row.refuse("expected something like '{prefix}1.25{unit}', not '{field}'")
+}
+
+// Reads the one field that may follow a place's name.
+fn read_people(prefix: Str, suffix: Str, row: Row) -> People {
+  found = if row.fields is [_, field] { between(field, prefix, suffix) } else { none }
+  digits = found else fail row.refuse(
+    "a name can't have a comma in it, and only something like '{prefix}1200{suffix}' may follow it"
+  )
+
+  if digits.parse_digits(10) is some(number) and number <= max_people { return number }
+  fail row.refuse("expected a whole number from 0 to {max_people}, not '{digits}'")
 }
 
 // Returns seconds.

@@ -22,11 +22,34 @@ test "a map is read in any order, with comments, capitals and Windows line endin
 test "a mistake in a place or a gauge is refused with its line" {
   expect refusal("town Elm") == "4: a line begins with village, shelter, junction, gauge or road"
   expect refusal("village") == "4: a name is missing"
-  expect refusal("village Elm, Upper") == "4: a name can't have a comma in it"
+  expect refusal("junction Elm, {each("Upper", "5 people", "holds 5")}")
+    == "4: a name can't have a comma in it"
   expect refusal("junction ASH") == "4: the name 'ASH' is used twice"
   expect refusal("gauge Top") == "4: expected 'gauge NAME, stale after N min, assume N m/h'"
   expect refusal("gauge Top, stale after 5 min, assume -1 m/h")
     == "4: the assumed rise can't be negative"
+}
+
+test "a village may have people, and a shelter a limit" (drawn: People) {
+  count = each(drawn, 0, 1_000_000)
+  expect Valley.parse("village Ash, {count} people\nshelter Hall , holds  {count}").places == [
+    Place { name: "Ash", kind: :village, people: count },
+    Place { name: "Hall", kind: :shelter, limit: count },
+  ]
+}
+
+test "a number of people has to be whole, and from 0 to 1,000,000" {
+  number = each("many", "-1", "1000001", "2.5", "99999999999999999999")
+  expect refusal(each("village Elm, {number} people", "shelter Barn, holds {number}"))
+    == "4: expected a whole number from 0 to 1000000, not '{number}'"
+}
+
+test "nothing else may follow the name of a village or a shelter" {
+  reason = "4: a name can't have a comma in it, and only something like"
+  expect refusal("village Elm, {each("Upper", "", "5", "holds 5", "1,200 people")}")
+    == "{reason} '1200 people' may follow it"
+  expect refusal("shelter Barn, {each("Upper", "holds", "5 people", "holds 1,200")}")
+    == "{reason} 'holds 1200' may follow it"
 }
 
 test "a mistake in a road is refused with its line" {
