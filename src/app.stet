@@ -40,7 +40,10 @@ pub type App {
   claim @strays.are_strays(@board.valley)
 
 spec fn has_closures(board: Board, reports: Reports) -> Bool {
-  every road, mark in board.road_marks { (mark is :reported) == reports.closed_roads.has(road) }
+  (every road, mark in board.road_marks { (mark is :reported) == reports.closed_roads.has(road) })
+    and every place, mark in board.shelter_marks {
+      (mark is :reported) == reports.closed_shelters.has(place)
+    }
 }
 
 pub fn App.new(

@@ -5,18 +5,20 @@ import ./reports { Reports }
 import ./routes { Leg, Link, Network, Plan, is_escape }
 import ./valley { Valley }
 
-// A road that's `reported` is closed in the reports file. If that line goes, the road stays `lost`.
-pub type RoadMark = unmarked | lost | reported
+// A road or a shelter that's `reported` is closed in the reports file. If that line goes, it stays
+// `lost`.
+pub type Mark = unmarked | lost | reported
 
 pub type Board {
   pub readonly valley: Frozen<Valley>,
   pub readonly flood: Flood,
-  pub readonly road_marks: List<RoadMark>,
+  pub readonly road_marks: List<Mark>,
+  pub readonly shelter_marks: List<Mark>,  // By place.
   pub readonly cleared: Set<Size>,
-  pub readonly plan: Frozen<Plan>,
+  pub readonly plan: Frozen<Plan>,  // It leads to any shelter that isn't lost.
 }
   // The plan is never out of date.
-  claim describes(@plan.network, @valley, @flood.estimates, @road_marks)
+  claim describes(@plan.network, @valley, @flood.estimates, @road_marks, @shelter_marks)
   claim keeps_high_roads_dry(@valley, @flood.estimates)
 
 // A road with no low point never floods.
@@ -26,19 +28,22 @@ pub spec fn keeps_high_roads_dry(valley: Valley, estimates: [Estimate]) -> Bool 
   }
 }
 
-// The network is this map, in which a marked road is closed whatever its estimate says.
+// The network is this map, in which a marked road is closed whatever its estimate says, and a
+// marked shelter is only a place to pass through.
 spec fn describes(
   network: Network,
   valley: Valley,
   estimates: [Estimate],
-  marks: [RoadMark],
+  marks: [Mark],
+  shelter_marks: [Mark],
 ) -> Bool {
   network.is_shelter.size == valley.places.size
     and network.links.size == valley.roads.size
     and estimates.size == valley.roads.size
     and marks.size == valley.roads.size
+    and shelter_marks.size == valley.places.size
     and (every index, place in valley.places {
-      network.is_shelter[index] == (place.kind is :shelter)
+      network.is_shelter[index] == (place.kind is :shelter and shelter_marks[index] is :unmarked)
     })
     and every index, road in valley.roads {
       link = network.links[index]
@@ -50,12 +55,13 @@ spec fn describes(
     }
 }
 
-// `estimates`, `lost` and `cleared` are what an earlier run left.
+// `estimates`, `lost`, `lost_shelters` and `cleared` are what an earlier run left.
 pub fn Board.new(
   take valley: Valley,
   reports: Reports,
   estimates: [Estimate],
   lost: Set<Size>,
+  lost_shelters: Set<Size>,
   take cleared: Set<Size>,
   now: Int,
 ) -> Board {
@@ -67,6 +73,11 @@ pub fn Board.new(
       and (mark is :reported) == reports.closed_roads.has(road)
   }
 
+  claim every place, mark in result.shelter_marks {
+    (mark is not :unmarked) == (lost_shelters.has(place) or reports.closed_shelters.has(place))
+      and (mark is :reported) == reports.closed_shelters.has(place)
+  }
+
   claim identical(result.valley, valley) and identical(result.cleared, old cleared)
   claim result.flood.follows(now, valley, reports)
   claim every index, road in valley.roads {
@@ -74,15 +85,11 @@ pub fn Board.new(
   }
 
   flood = Flood.at(now, valley, reports, estimates)
-  marks = List.filled_by(valley.roads.size, road => if lost.has(road) {
-    RoadMark.lost
-  } else {
-    :unmarked
-  })
-
-  road_marks = with_closures(marks, reports)
-  plan = Plan.new(network_of(valley, flood.estimates, road_marks))
-  Board { valley: Frozen.of(valley), flood, road_marks, cleared, plan: Frozen.of(plan) }
+  road_marks = with_closures(marks_of(valley.roads.size, lost), reports.closed_roads)
+  shelter_marks =
+    with_closures(marks_of(valley.places.size, lost_shelters), reports.closed_shelters)
+  plan = Frozen.of(Plan.new(network_of(valley, flood.estimates, road_marks, shelter_marks)))
+  Board { valley: Frozen.of(valley), flood, road_marks, shelter_marks, cleared, plan }
 }
 
 pub fn Board.update(edit self, reports: Reports, now: Int) {
@@ -99,11 +106,17 @@ pub fn Board.update(edit self, reports: Reports, now: Int) {
     )
   }
 
-  // **A reported closure always counts,** and no update reopens a marked road.
+  // **A reported closure always counts,** and no update reopens a marked road or shelter.
   claim every road, mark in @road_marks {
     (mark is not :unmarked)
         == ((old @road_marks)[road] is not :unmarked or reports.closed_roads.has(road))
       and (mark is :reported) == reports.closed_roads.has(road)
+  }
+
+  claim every place, mark in @shelter_marks {
+    (mark is not :unmarked)
+        == ((old @shelter_marks)[place] is not :unmarked or reports.closed_shelters.has(place))
+      and (mark is :reported) == reports.closed_shelters.has(place)
   }
 
   // **Only a fresh reading extends a countdown,** unless readings that had left the file are back.
@@ -116,8 +129,9 @@ pub fn Board.update(edit self, reports: Reports, now: Int) {
 
   spec before = @plan
   @flood = Flood.at(now, @valley, reports, @flood.estimates)
-  @road_marks = with_closures(@road_marks, reports)
-  replan(edit @plan, network_of(@valley, @flood.estimates, @road_marks))
+  @road_marks = with_closures(@road_marks, reports.closed_roads)
+  @shelter_marks = with_closures(@shelter_marks, reports.closed_shelters)
+  replan(edit @plan, network_of(@valley, @flood.estimates, @road_marks, @shelter_marks))
   prove every place in 0..@valley.places.size {
     if routes.is_no_drier(@plan.network, before.network) {
       is_no_later(@plan.leave_by(place), before.leave_by(place))
@@ -136,13 +150,28 @@ pub fn Board.set_lost(edit self, road: Size, is_lost: Bool) {
   claim (@road_marks[road] is not :unmarked) == (is_lost or (old @road_marks)[road] is :reported)
   claim (@road_marks[road] is :reported) == ((old @road_marks)[road] is :reported)
   claim every other, mark in @road_marks { other == road or mark == (old @road_marks)[other] }
-  claim identical(@valley, old @valley)
-    and identical(@cleared, old @cleared)
-    and identical(@flood, old @flood)
+  claim identical(self, Board { ..old self, road_marks: @road_marks, plan: @plan })
 
   if @road_marks[road] is :reported { return }
   @road_marks[road] = if is_lost { :lost } else { :unmarked }
-  replan(edit @plan, network_of(@valley, @flood.estimates, @road_marks))
+  replan(edit @plan, network_of(@valley, @flood.estimates, @road_marks, @shelter_marks))
+}
+
+pub fn Board.set_shelter_lost(edit self, shelter: Size, is_lost: Bool) {
+  require shelter < @valley.places.size
+
+  spec was_reported = (old @shelter_marks)[shelter] is :reported
+  claim (@shelter_marks[shelter] is not :unmarked) == (is_lost or was_reported)
+  claim (@shelter_marks[shelter] is :reported) == was_reported
+  claim every other, mark in @shelter_marks {
+    other == shelter or mark == (old @shelter_marks)[other]
+  }
+
+  claim identical(self, Board { ..old self, shelter_marks: @shelter_marks, plan: @plan })
+
+  if @shelter_marks[shelter] is :reported { return }
+  @shelter_marks[shelter] = if is_lost { :lost } else { :unmarked }
+  replan(edit @plan, network_of(@valley, @flood.estimates, @road_marks, @shelter_marks))
 }
 
 pub fn Board.set_cleared(edit self, village: Size, is_cleared: Bool) {
@@ -216,17 +245,27 @@ pub fn Board.rests_on_stale_gauge(self, village: Size) -> Bool {
   @plan.route(village).any(leg => @has_stale_gauge(leg.road))
 }
 
-fn with_closures(marks: [RoadMark], reports: Reports) -> List<RoadMark> {
-  List.filled_by(marks.size, road => {
-    if reports.closed_roads.has(road) { return RoadMark.reported }
-    if marks[road] is :unmarked { :unmarked } else { :lost }
+fn marks_of(count: Size, lost: Set<Size>) -> List<Mark> {
+  List.filled_by(count, index => if lost.has(index) { Mark.lost } else { :unmarked })
+}
+
+fn with_closures(marks: [Mark], closed: Set<Size>) -> List<Mark> {
+  List.filled_by(marks.size, index => {
+    if closed.has(index) { return Mark.reported }
+    if marks[index] is :unmarked { :unmarked } else { :lost }
   })
 }
 
-fn network_of(valley: Valley, estimates: [Estimate], marks: [RoadMark]) -> Network {
+fn network_of(
+  valley: Valley,
+  estimates: [Estimate],
+  marks: [Mark],
+  shelter_marks: [Mark],
+) -> Network {
   require estimates.size == valley.roads.size, marks.size == valley.roads.size
+  require shelter_marks.size == valley.places.size
 
-  claim describes(result, valley, estimates, marks)
+  claim describes(result, valley, estimates, marks, shelter_marks)
 
   var links = List<Link>()
   for index, road in valley.roads {
@@ -239,7 +278,11 @@ fn network_of(valley: Valley, estimates: [Estimate], marks: [RoadMark]) -> Netwo
     links.push(Link { from: road.from, to: road.to, seconds: road.seconds, open_until })
   }
 
-  Network { is_shelter: valley.places.map(place => place.kind is :shelter), links }
+  is_shelter = List.filled_by(
+    valley.places.size,
+    place => valley.places[place].kind is :shelter and shelter_marks[place] is :unmarked,
+  )
+  Network { is_shelter, links }
 }
 
 // Most updates are only a tick of the clock, and change no road.

@@ -28,6 +28,16 @@ test "a reported closure beats the forecast and the keys, and outlasts its line"
   expect board.plan.leave_by(crag) == :unlimited
 }
 
+test "so does a shelter's" {
+  var board = board_at(30, rising + "1970-01-01 00:10, Hall, closed\n")
+  board.set_shelter_lost(sample.hall, each(true, false))
+  expect board.plan.leave_by(crag) == :impossible
+  board.update(read(rising), 31 * 60)
+  expect board.plan.leave_by(crag) == :impossible
+  board.set_shelter_lost(sample.hall, false)
+  expect board.plan.leave_by(crag) == :unlimited
+}
+
 test "the most urgent village is first, and a cleared one last" {
   var board = board_at(30)
   expect board.villages_by_urgency() == [birch, ash, crag]

@@ -1,4 +1,4 @@
-// Reads the file in which gauge readings and road closures arrive.
+// Reads the file in which gauge readings and closures arrive.
 import unicode
 import zone { Zone }
 import ./rows { BadLine, Millimetres, Row, Sheet }
@@ -17,26 +17,39 @@ pub spec fn is_in_order(readings: [Reading]) -> Bool {
 pub type Reports {
   pub readonly readings: List<List<Reading>>,
   pub readonly closed_roads: Set<Size>,
+  pub readonly closed_shelters: Set<Size>,
   pub readonly bad_lines: List<BadLine>,
 }
   claim every gauge in 0..@readings.size { is_in_order(@readings[gauge]) }
 
 pub spec fn Reports.has_closures_of(self, text: Str, valley: Valley) -> Bool {
-  every road: Size {
-    @closed_roads.has(road)
-      == any line in text.trim_prefix("\u{feff}").lines() { calls_closed(line, valley, road) }
-  }
+  lines = text.trim_prefix("\u{feff}").lines()
+  (every road: Size {
+    @closed_roads.has(road) == any line in lines { closes_road(line, valley, road) }
+  })
+    and every place: Size {
+      @closed_shelters.has(place) == any line in lines { closes_shelter(line, valley, place) }
+    }
 }
 
-// README.md's rule: the line isn't a comment, its second field names the road, and its third begins
-// with the word "closed".
-spec fn calls_closed(line: Str, valley: Valley, road: Int) -> Bool {
+spec fn closes_road(line: Str, valley: Valley, road: Size) -> Bool {
+  is_closure(line)
+    and line.parts(',')[1].trim().utf8() is some(name)
+    and valley.road_names.find(name) == road
+}
+
+spec fn closes_shelter(line: Str, valley: Valley, place: Size) -> Bool {
+  is_closure(line)
+    and line.parts(',')[1].trim().utf8() is some(name)
+    and valley.place_names.find(name) == place
+    and valley.places.get(place)?.kind is some(:shelter)
+}
+
+// README.md's rule: the line isn't a comment, and its third field begins with the word "closed".
+spec fn is_closure(line: Str) -> Bool {
   fields = line.parts(',')
   not line.trim_start().starts_with("#")
     and fields.size >= 3
-    and fields[1].trim().utf8() is some(name)
-    and valley.road_names.find(name) is some(named)
-    and named == road
     and begins_with_closed(fields[2].trim())
 }
 
@@ -48,21 +61,27 @@ spec fn begins_with_closed(field: [u8]) -> Bool {
 
 // What one line says. If a clock change leaves a reading's time in doubt, the reading has the
 // earlier moment, and `or_at` is the later one.
-type Report = closure(road: Size) | reading(gauge: Size, Reading, or_at: Int?)
+type Report = closure(road: Size?, shelter: Size?) | reading(gauge: Size, Reading, or_at: Int?)
 
 // A bad line is set aside, so that it can't hold up the lines around it.
 pub fn Reports.parse(text: Str, valley: Valley, local_zone: Zone) -> Reports {
   claim result.readings.size == valley.gauges.size
 
-  // **A line that calls a road closed closes it,** whatever else is in the file. Nothing else does.
+  // **A line that calls a road or a shelter closed closes it,** whatever else is in the file.
+  // Nothing else does.
   claim result.has_closures_of(text, valley)
 
   sheet = Sheet(text)
   var readings = List.filled(valley.gauges.size, List<Reading>())
-  var closed_roads = Set<Size>(), bad_lines = List<BadLine>()
+  var closed_roads = Set<Size>(), closed_shelters = Set<Size>(), bad_lines = List<BadLine>()
   for index in 0..sheet.lines.size {
     invariant every road: Size {
-      closed_roads.has(road) == any i in 0..index { calls_closed(sheet.lines[i], valley, road) }
+      closed_roads.has(road) == any i in 0..index { closes_road(sheet.lines[i], valley, road) }
+    }
+
+    invariant every place: Size {
+      closed_shelters.has(place)
+        == any i in 0..index { closes_shelter(sheet.lines[i], valley, place) }
     }
 
     var warning: BadLine? = none
@@ -73,7 +92,10 @@ pub fn Reports.parse(text: Str, valley: Valley, local_zone: Zone) -> Reports {
       }
 
       match report {
-        some(:closure(road)) => closed_roads.add(road)
+        some(:closure(road, shelter)) => {
+          if road is some(closed) { closed_roads.add(closed) }
+          if shelter is some(closed) { closed_shelters.add(closed) }
+        }
         some(:reading(gauge, reading, or_at)) => {
           at = cautious_time(reading, or_at, readings[gauge])
           readings[gauge].push(Reading { ..reading, at })
@@ -92,7 +114,7 @@ pub fn Reports.parse(text: Str, valley: Valley, local_zone: Zone) -> Reports {
 
   for edit of_gauge in readings { put_in_order(edit of_gauge) }
 
-  Reports { readings, closed_roads, bad_lines }
+  Reports { readings, closed_roads, closed_shelters, bad_lines }
 }
 
 // The earlier moment can't make a reading seem fresh, but it mustn't hide a rise behind a lower
@@ -119,8 +141,9 @@ fn put_in_order(edit readings: List<Reading>) {
 fn read_report(row: Row, valley: Valley, local_zone: Zone) -> Report {
   // A closure counts at once, even if its time is mistyped or a remark follows it.
   if row.fields is [_, name, said, ..] and says_closed(said) {
-    road = valley.road_names.find(name) else fail row.refuse("there's no road called '{name}'")
-    return :closure(road)
+    (road, shelter) = (valley.road_names.find(name), valley.find_place(:shelter, name))
+    if road is none and shelter is none { fail row.refuse("there's no road called '{name}'") }
+    return :closure(road, shelter)
   }
 
   // Half of "12.5" is a much lower river.
@@ -145,12 +168,16 @@ fn says_closed(field: Str) -> Bool {
   not unicode.is_letter(next)
 }
 
-// A skipped line that names a road and no gauge was probably meant to close it.
+// A skipped line that names a road or a shelter, and no gauge, was probably meant to close it.
 fn misworded_closure(row: Row, valley: Valley) -> BadLine? {
   [_, name, _, ..] = row.fields else return none
   if valley.gauge_names.find(name) is not none { return none }
-  road = valley.roads[try valley.road_names.find(name)]
-  row.refuse("{road.name} is a road, and \"closed\" closes it")
+  if valley.road_names.find(name) is some(road) {
+    return row.refuse("{valley.roads[road].name} is a road, and \"closed\" closes it")
+  }
+
+  shelter = valley.places[try valley.find_place(:shelter, name)]
+  row.refuse("{shelter.name} is a shelter, and \"closed\" closes it")
 }
 
 // These may come before a report that's only indented or commented out.
@@ -162,7 +189,10 @@ fn has_run_together(line: Str, valley: Valley, local_zone: Zone) -> Bool {
   fields = line.trim_chars(margin).split(',').list()
   for index in 0..fields.size - 2 {
     name = fields[index + 1]
-    if valley.road_names.find(name) is none and valley.gauge_names.find(name) is none { continue }
+    is_known = valley.road_names.find(name) is not none
+      or valley.gauge_names.find(name) is not none
+      or valley.find_place(:shelter, name) is not none
+    if not is_known { continue }
     start = find_time_at_end(fields[index].trim_end(), local_zone) else continue
     if index > 0 or start > 0 { return true }
   }

@@ -27,6 +27,22 @@ test "a closure counts whatever its time, with or without a newline" {
   expect read("{time}, ford, {each("closed", "CLOSED\n", "closed, tree down")}").closed_roads.has(0)
 }
 
+test "a closure closes a shelter, and a road of the same name, but no other place" {
+  expect read("now, hall, Closed - power cut").closed_shelters == Set.of([1])
+  expect read("now, Hall, closed").closed_roads.is_empty()
+  expect read("now, {each("Ash", "Ford")}, closed").closed_shelters.is_empty()
+
+  valley = Valley.parse(map.replace("Ford", "Hall"))
+  both = Reports.parse("now, Hall, closed", valley, Zone.new_utc())
+  expect both.closed_roads.has(0) and both.closed_shelters.has(1) and both.bad_lines.is_empty()
+}
+
+test "a shelter's closure is warned of if it's misworded, or runs on to another line" {
+  expect read("now, hall, shut\n").bad_lines
+    == [BadLine { line_number: 1, reason: `Hall is a shelter, and "closed" closes it` }]
+  expect read("# night shift1970-01-01 00:05, Hall, closed\n").bad_lines == [run_together]
+}
+
 type RoadNumber = Int where 0 <= it < 4
 
 test "nobody is sent down a road that's called closed, whatever follows the word" (

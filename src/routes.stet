@@ -197,9 +197,10 @@ pub proof fn nothing_leaves_later(plan: Plan, start: Size, departure: Int, legs:
   is_in_time_after(plan, start, departure, legs, 0)
 }
 
-// `after` is the same map as `before`, and none of its roads stays open any longer.
+// `after` is the same map as `before`, with no new shelter, and no road that stays open any longer.
 pub spec fn is_no_drier(after: Network, before: Network) -> Bool {
-  after.is_shelter == before.is_shelter
+  after.is_shelter.size == before.is_shelter.size
+    and (every place, is_shelter in after.is_shelter { before.is_shelter[place] or not is_shelter })
     and after.links.size == before.links.size
     and every road, link in after.links {
       before.links[road] == Link { ..link, open_until: before.links[road].open_until }

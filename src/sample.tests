@@ -20,6 +20,7 @@ pub const map = """
 pub const crag = 0
 pub const ash = 1
 pub const birch = 2
+pub const hall = 3
 
 pub const ford = 0
 pub const mill_lane = 1
@@ -32,7 +33,15 @@ pub const rising = "1970-01-01 00:00, Weir, 1\n1970-01-01 00:30, Weir, 1.5\n"
 pub fn read(text: Str) -> Reports { Reports.parse(text, Valley.parse(map), Zone.new_utc()) }
 
 pub fn board_at(minute: Int, text: Str = rising) -> Board {
-  Board.new(Valley.parse(map), read(text), List.filled(4, Estimate {}), Set(), Set(), minute * 60)
+  Board.new(
+    Valley.parse(map),
+    read(text),
+    List.filled(4, Estimate {}),
+    Set(),
+    Set(),
+    Set(),
+    minute * 60,
+  )
 }
 
 // A still smaller valley, for drills on 7 January 2027.
@@ -47,3 +56,17 @@ pub const two_villages = """
 
 // The Ford goes under at 15:15.
 pub const afternoon = "2027-01-07 13:45, G, 1.90\n2027-01-07 14:00, G, 2.00\n"
+
+// More people than either shelter holds. In the afternoon, the Bridge goes under at 15:00.
+pub const two_shelters = """
+  shelter Hall, holds 150
+  shelter School, holds 200
+  village Ash, 120 people
+  village Elm, 80 people
+  village Oak, 130 people
+  gauge G, stale after 30 min, assume 0.2 m/h
+  road Ford, from Ash, to Hall, 10 min, under at 2.50 m, on G, delay 0 min
+  road Lane, from Elm, to Hall, 15 min, under at 2.70 m, on G, delay 0 min
+  road Hill, from Oak, to Hall, 5 min
+  road Bridge, from Hall, to School, 20 min, under at 2.40 m, on G, delay 0 min
+  """

@@ -10,11 +10,13 @@ import ./routes
 import ./rows { Millimetres }
 import ./valley { Delay, LowPoint, Names, Road, Valley }
 
-pub data Marks { lost: List<Text> = [], cleared: List<Text> = [] }
+// `lost` has only roads, since a shelter may share a road's name.
+pub data Marks { lost: List<Text> = [], cleared: List<Text> = [], lost_shelters: List<Text> = [] }
 
 // None of these marks has a name that's on the map.
 pub spec fn Marks.are_strays(self, valley: Valley) -> Bool {
   (every name in @lost { valley.road_names.find(name) is none })
+    and (every name in @lost_shelters { valley.place_names.find(name) is none })
     and every name in @cleared { valley.place_names.find(name) is none }
 }
 
@@ -110,6 +112,13 @@ pub fn Saved.of(board: Board, strays: Marks) -> Saved {
       })
   }
 
+  claim every name: Text {
+    result.marks.lost_shelters.has(name)
+      == (strays.lost_shelters.has(name) or any index, place in board.valley.places {
+        place.name == name and board.shelter_marks[index] is not :unmarked
+      })
+  }
+
   claim result.has_estimates_of(board)
 
   var saved = Saved { marks: strays }
@@ -122,6 +131,7 @@ pub fn Saved.of(board: Board, strays: Marks) -> Saved {
 
   for index, place in board.valley.places {
     if board.cleared.has(index) { saved.marks.cleared.push(place.name) }
+    if board.shelter_marks[index] is not :unmarked { saved.marks.lost_shelters.push(place.name) }
   }
 
   saved
@@ -138,12 +148,19 @@ pub fn Saved.restore(self, valley: Valley, reports: Reports, now: Int) -> (Board
         == (mark is :reported or is_named(road, @marks.lost, valley.road_names))
   }
 
+  claim every place, mark in result.0.shelter_marks {
+    (mark is :reported) == reports.closed_shelters.has(place)
+      and (mark is not :unmarked)
+        == (mark is :reported or is_named(place, @marks.lost_shelters, valley.place_names))
+  }
+
   claim every place: Size {
     result.0.cleared.has(place) == is_named(place, @marks.cleared, valley.place_names)
   }
 
   claim are_left_over(result.1.lost, @marks.lost, valley.road_names)
   claim are_left_over(result.1.cleared, @marks.cleared, valley.place_names)
+  claim are_left_over(result.1.lost_shelters, @marks.lost_shelters, valley.place_names)
 
   // Each road goes on from the estimate that was saved for it.
   claim every index, road in valley.roads {
@@ -156,8 +173,9 @@ pub fn Saved.restore(self, valley: Valley, reports: Reports, now: Int) -> (Board
   estimates = @estimates_on(valley)
   (lost, stray_roads) = look_up(@marks.lost, valley.road_names)
   (cleared, stray_villages) = look_up(@marks.cleared, valley.place_names)
-  board = Board.new(valley, reports, estimates, lost, cleared, now)
-  (board, Marks { lost: stray_roads, cleared: stray_villages })
+  (lost_shelters, stray_shelters) = look_up(@marks.lost_shelters, valley.place_names)
+  board = Board.new(valley, reports, estimates, lost, lost_shelters, cleared, now)
+  (board, Marks { lost: stray_roads, cleared: stray_villages, lost_shelters: stray_shelters })
 }
 
 // Returns an estimate for each road, which is a blank one if none was saved for its site.

@@ -27,6 +27,17 @@ test "a mark whose name has left the map is kept" {
   expect Saved.of(after, strays).marks == strays
 }
 
+test "a lost shelter comes back, and isn't taken for a road of its name" {
+  var board = board_at(30)
+  board.set_shelter_lost(sample.hall, true)
+  (after, _) = reopen(board, sample.map.replace("Ridge", "Hall"), rising, 30)
+  expect after.shelter_marks[sample.hall] is :lost and after.road_marks[ridge] is :unmarked
+
+  (renamed, strays) = reopen(board, sample.map.replace("Hall", "Barn"), rising, 30)
+  expect renamed.shelter_marks[sample.hall] is :unmarked
+  expect strays == Marks { lost_shelters: ["Hall"] } and Saved.of(renamed, strays).marks == strays
+}
+
 test "a restart doesn't let a stale reading extend a countdown" {
   late = rising + "1970-01-01 00:35, Weir, 0.5\n"
   (after, _) = reopen(board_at(30), sample.map, late, 70)

@@ -66,6 +66,11 @@ pub type Valley {
       and if road.low_point is some(low_point) { low_point.gauge < @gauges.size } else { true }
   }
 
+pub fn Valley.find_place(self, kind: PlaceKind, name: Str) -> Size? {
+  place = try @place_names.find(name)
+  if @places[place].kind == kind { place } else { none }
+}
+
 pub data NoPlaces { kind: PlaceKind }
 
 // Roads are read last, so the lines may come in any order.

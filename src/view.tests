@@ -105,6 +105,12 @@ test "u doesn't reopen a road that's reported closed" {
   expect rows[23] == "Ford is closed by a line in the reports file."
 }
 
+test "a route passes through a shelter that's reported closed, and ends at another" {
+  var drill = Drill.new(sample.two_shelters, sample.afternoon, "2027-01-07 14:05")
+  drill.report("2027-01-07 14:05, Hall, closed")
+  expect drill.shows("Elm 0:19:59 14:24 Bridge School") and drill.shows("Ford Hall 10 min")
+}
+
 const example_map: [u8] = embed "../example/map.txt"
 const example_reports: [u8] = embed "../example/reports.txt"
 

@@ -81,7 +81,7 @@ fn board_warnings(app: App) -> List<Text> {
     }
   }
 
-  for name in app.strays.lost {
+  for name in app.strays.lost + app.strays.lost_shelters {
     warnings.push("{name} was marked lost, but isn't on the map.")
   }
 

@@ -35,11 +35,28 @@ pub fn restart(
     }
   }
 
+  claim every index, place in before.valley.places {
+    if before.shelter_marks[index] is not :unmarked {
+      if map.place_names.find(place.name) is some(found) {
+        after.shelter_marks[found] is not :unmarked
+      } else {
+        left.lost_shelters.has(place.name)
+      }
+    }
+  }
+
   // On the same map, the marks are exactly the same, apart from new closures.
   claim if identical(map, before.valley) {
     every road, mark in after.road_marks {
       (mark is not :unmarked)
         == (before.road_marks[road] is not :unmarked or reports.closed_roads.has(road))
+    }
+  }
+
+  claim if identical(map, before.valley) {
+    every place, mark in after.shelter_marks {
+      (mark is not :unmarked)
+        == (before.shelter_marks[place] is not :unmarked or reports.closed_shelters.has(place))
     }
   }
 
@@ -51,6 +68,7 @@ pub fn restart(
     every name: Text {
       left.lost.has(name) == strays.lost.has(name)
         and left.cleared.has(name) == strays.cleared.has(name)
+        and left.lost_shelters.has(name) == strays.lost_shelters.has(name)
     }
   }
 
@@ -95,6 +113,15 @@ pub fn restart(
 
   prove every index in 0..before.valley.places.size {
     is_named(index, saved.marks.cleared, before.valley.place_names) == before.cleared.has(index)
+  }
+
+  prove every index, place in before.valley.places {
+    if before.shelter_marks[index] is not :unmarked { saved.marks.lost_shelters.has(place.name) }
+  }
+
+  prove every index in 0..before.valley.places.size {
+    is_named(index, saved.marks.lost_shelters, before.valley.place_names)
+      == (before.shelter_marks[index] is not :unmarked)
   }
 
   prove every index, road in before.valley.roads {
