@@ -13,6 +13,7 @@ import ./saved { Marks }
 pub table Pane | key: Char | help: Str  | control: Str {
   route        | 'v'       | "villages" | "villages"
   roads        | 'r'       | "roads"    | "roads"
+  shelters     | 's'       | "shelters" | "shelters"
   gauges       | 'g'       | "gauges"   | "gauges"
   warnings     | 'w'       | "warnings" | "warnings"
 }
@@ -27,6 +28,7 @@ pub type App {
   pub village: Size,
   pub top_row: Size = 0,  // How far the village list is scrolled. It doesn't follow the selection.
   pub road: Size = 0,
+  pub shelter_row: Size = 0,
   pub pane: Pane = :route,
   pub detail_row: Size = 0,  // The cursor in a pane that is only there to be read.
   pub notice: Text = "",
@@ -149,5 +151,15 @@ pub fn App.mark_road(edit self, is_lost: Bool) {
     :unmarked => "{road.name} follows the forecast."
     :lost => "{road.name} is lost."
     :reported => "{road.name} is closed by a line in the reports file."
+  }
+}
+
+pub fn App.mark_shelter(edit self, shelter: Size, is_lost: Bool) {
+  @board.set_shelter_lost(shelter, is_lost)
+  name = @board.valley.places[shelter].name
+  @notice = match @board.shelter_marks[shelter] {
+    :unmarked => "{name} is open."
+    :lost => "{name} is lost."
+    :reported => "{name} is closed by a line in the reports file."
   }
 }

@@ -196,12 +196,8 @@ pub fn Board.villages_by_urgency(self) -> List<Size> {
     }
   }
 
-  var villages = List<Size>()
-  for index, place in @valley.places {
-    if place.kind is :village { villages.push(index) }
-  }
-
-  villages.sorted_by(village => (@cleared.has(village), @plan.leave_by(village).rank()))
+  @valley.places_of(:village)
+    .sorted_by(village => (@cleared.has(village), @plan.leave_by(village).rank()))
 }
 
 // The route to suggest to someone who leaves now. There's none once the deadline has passed.

@@ -93,12 +93,16 @@ pub fn Drill.village_rows(self) -> List<Text> {
   rows[heading + 1..border].filter(row => not row.is_empty())
 }
 
-// Opens the pane of warnings, and returns those that fit in it.
-pub fn Drill.warnings(edit self) -> List<Text> {
-  @press("w")
+// Opens a pane, and returns the rows that fit in it.
+fn Drill.pane_rows(edit self, key: Str, title: Str) -> List<Text> {
+  @press(key)
   rows = @rows()
-  top = rows.find_last_where(row => row.contains(" Warnings ")) else panic("it's drawn")
-  rows[top + 1..rows.size - 2].filter(
-    row => not row.is_empty() and row != "There's nothing to warn of."
-  )
+  top = rows.find_last_where(row => row.contains(" {title} ")) else panic("it's drawn")
+  rows[top + 1..rows.size - 2].filter(row => not row.is_empty())
 }
+
+pub fn Drill.warnings(edit self) -> List<Text> {
+  @pane_rows("w", "Warnings").filter(row => row != "There's nothing to warn of.")
+}
+
+pub fn Drill.shelters(edit self) -> List<Text> { copy @pane_rows("s", "Shelters")[1..] }

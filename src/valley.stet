@@ -71,6 +71,19 @@ pub fn Valley.find_place(self, kind: PlaceKind, name: Str) -> Size? {
   if @places[place].kind == kind { place } else { none }
 }
 
+// In the map's order.
+pub fn Valley.places_of(self, kind: PlaceKind) -> List<Size> {
+  claim every index, place in @places { result.has(index) == (place.kind == kind) }
+  claim every index in result { index < @places.size }
+
+  var found = List<Size>()
+  for index, place in @places {
+    if place.kind == kind { found.push(index) }
+  }
+
+  found
+}
+
 pub data NoPlaces { kind: PlaceKind }
 
 // Roads are read last, so the lines may come in any order.

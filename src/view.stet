@@ -5,6 +5,7 @@ import ./app { App, Pane }
 import ./gauges_view
 import ./roads_view
 import ./route_view
+import ./shelters_view
 import ./villages_view
 import ./warnings_view
 import ./wording
@@ -19,6 +20,7 @@ pub fn show(edit app: App) {
   ui.column(height: :percent(42), () => match app.pane {
     :route => route_view.show(edit app)
     :roads => roads_view.show(edit app)
+    :shelters => shelters_view.show(edit app)
     :gauges => gauges_view.show(edit app)
     :warnings => warnings_view.show(edit app)
   })
@@ -26,7 +28,8 @@ pub fn show(edit app: App) {
   footer(edit app)
 
   for pane in Pane.all {
-    if ui.is_pressed(:char(pane.key), help: pane.help) {
+    // The help has to fit on one line, so it leaves out the pane that's open.
+    if ui.is_pressed(:char(pane.key), help: if pane == app.pane { "" } else { pane.help }) {
       (app.pane, app.detail_row) = (pane, 0)
       ui.focus(pane.control)
     }

@@ -257,6 +257,15 @@ test "a report can't send commands to the terminal" {
   expect rows[1].contains("no road called") and not rows.any(row => row.contains("\x1b"))
 }
 
+test "the help fits on one line of 80 columns, and names every other pane" {
+  var drill = Drill.new(sample.map, rising, "1970-01-01 00:30")
+  open = each(Pane.all)
+  drill.press("{open.key}{each("", "\t")}")
+  help = drill.rows()[23]
+  expect drill.rows()[22].starts_with("╰") and help.ends_with("q quit")
+  expect Pane.all.all(pane => pane == open or help.contains("{pane.key} {pane.help}"))
+}
+
 test "a notice takes the place of the help for a few seconds" {
   var app = app_at(30), session = ui.Session.new((80, 24))
   session.send_keys("c")
