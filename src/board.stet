@@ -278,7 +278,7 @@ fn network_of(
     valley.places.size,
     place => valley.places[place].kind is :shelter and shelter_marks[place] is :unmarked,
   )
-  Network { is_shelter, links }
+  Network { is_shelter, links: Frozen.of(links) }
 }
 
 // Most updates are only a tick of the clock, and change no road.

@@ -8,14 +8,14 @@ import ./deadline { Deadline, earlier, is_in_time, is_no_later }
 pub data Link { from: Size, to: Size, seconds: Size, open_until: Deadline }
   where from != to and seconds > 0
 
-pub data Network { is_shelter: List<Bool>, links: List<Link> }
+pub data Network { is_shelter: List<Bool>, links: Frozen<List<Link>> }
   where links.all(link => link.from < is_shelter.size and link.to < is_shelter.size)
 
 // One road of a route. `seconds_so_far` runs from the departure to the end of this road.
 pub data Leg { road: Size, to: Size, seconds_so_far: Int }
 
 // The best way out of a place. A shelter has no first road, and nor does a place with no way out.
-data Way { leave_by: Deadline, seconds: Size = 0, first_road: Size? = none }
+data Way { leave_by: Deadline, seconds: Size = 0, first_road: Size? = none, shelter: Size? = none }
 
 data Candidate { place: Size, way: Way }
 
@@ -68,6 +68,7 @@ fn way_over(road: Size, link: Link, onward: Way) -> Way {
     leave_by: earlier(link.open_until, onward.leave_by).moved_by(-link.seconds),
     seconds: link.seconds + onward.seconds,
     first_road: road,
+    shelter: onward.shelter,
   }
 }
 
@@ -107,7 +108,7 @@ pub fn Plan.new(take network: Network) -> Plan {
     }
 
     if not is_shelter { continue }
-    ways[place] = Way { leave_by: :unlimited }
+    ways[place] = Way { leave_by: :unlimited, shelter: place }
     queue.push(Candidate { place, way: ways[place] }, is_more_promising)
   }
 
@@ -149,6 +150,16 @@ pub fn Plan.leave_by(self, place: Size) -> Deadline {
   @ways[place].leave_by
 }
 
+// Where the place's route ends.
+pub fn Plan.shelter(self, place: Size) -> Size? {
+  require place < @network.is_shelter.size
+
+  claim (result is none) == (@leave_by(place) is :impossible)
+  claim if result is some(end) { end < @network.is_shelter.size and @network.is_shelter[end] }
+
+  @ways[place].shelter
+}
+
 // The route is empty for a shelter, and for a place with no way out.
 pub fn Plan.route(self, start: Size) -> List<Leg> {
   require start < @network.is_shelter.size
@@ -157,6 +168,8 @@ pub fn Plan.route(self, start: Size) -> List<Leg> {
   claim every departure: Int {
     if is_in_time(departure, @leave_by(start)) { is_escape(@network, start, departure, result) }
   }
+
+  claim if result.last() is some(end) { @shelter(start) == end.to }
 
   // It never goes round in a circle.
   claim terminates
@@ -169,6 +182,7 @@ pub fn Plan.route(self, start: Size) -> List<Leg> {
   var legs = List<Leg>(), place = start, seconds_so_far = 0
   while @ways[place].first_road is some(road) {
     invariant place < @ways.size and place == place_after(start, legs, legs.size)
+    invariant @ways[place].shelter == @ways[start].shelter
     invariant seconds_so_far == seconds_after(legs, legs.size)
     decreases (distance_left(@ways[place]).0, distance_left(@ways[place]).1)
 

@@ -4,7 +4,7 @@ fn link(from: Size, to: Size, seconds: Size, open_until: Deadline = :unlimited) 
 
 // Place 0 is the only shelter.
 fn plan_of(links: [Link]) -> Plan {
-  Plan.new(Network { is_shelter: [true, false, false, false], links })
+  Plan.new(Network { is_shelter: [true, false, false, false], links: Frozen.of(copy links) })
 }
 
 fn roads_from(plan: Plan, place: Size) -> List<Size> { plan.route(place).map(leg => leg.road) }
@@ -61,15 +61,17 @@ test "the plan agrees with trying every path" (drawn: DrawnRoads, first: Spot, s
   roads = drawn.filter(road => road.from != road.to)
   plan = Plan.new(Network {
     is_shelter: List.filled_by(6, place => place == first or place == second),
-    links: roads.map(road => link(road.from, road.to, road.seconds, match road.closing {
+    links: Frozen.of(roads.map(road => link(road.from, road.to, road.seconds, match road.closing {
       -1 => :impossible
       20 => :unlimited
       else => :at(road.closing)
-    })),
+    }))),
   })
 
   for place in 0..6 {
     route = roads_from(plan, place).map(road => roads[road])
+    end = plan.route(place).last()?.to else place
+    expect plan.shelter(place) == if end == first or end == second { some(end) } else { none }
     for time in -21..=21 {
       is_allowed = plan.leave_by(place).allows(time)
       expect is_allowed == can_escape(roads, [first, second], place, time, [])

@@ -31,12 +31,18 @@ spec fn misses_nothing(deadline: Deadline, link: Link, onward: Deadline) -> Bool
 spec fn is_backed(network: Network, ways: [Way], place: Int) -> Bool {
   if ways.size != network.is_shelter.size or not (0 <= place < ways.size) { return false }
   way = ways[place]
-  if network.is_shelter[place] { return way == Way { leave_by: :unlimited } }
+  if network.is_shelter[place] {
+    return way == Way { leave_by: :unlimited, shelter: Size(place) }
+  }
+
   road = way.first_road else return way == Way { leave_by: :impossible }
   if road >= network.links.size { return false }
   link = network.links[road]
   onward = ways[far_end(link, place)]
   touches(link, place)
+    and way.shelter == onward.shelter
+    and way.shelter is some(end)
+    and network.is_shelter.get(end) == true
     and leaves_time_for(way.leave_by, link, onward.leave_by)
     and (way.leave_by is not :unlimited or onward.seconds < way.seconds)
 }
