@@ -58,7 +58,7 @@ pub fn App.new(
   proved require board.flood.follows(now, board.valley, reports) and has_closures(board, reports)
   proved require strays.are_strays(board.valley)
 
-  village = board.villages_by_urgency().first() else panic("a map has a village")
+  village = board.villages_by_urgency(now).first() else panic("a map has a village")
   App {
     board,
     reports: Frozen.of(reports),
@@ -92,8 +92,8 @@ pub fn App.advance(edit self, now: Int, take latest: Reports? = none) {
 pub fn App.route(self, village: Size) -> List<Leg> {
   require village < @board.valley.places.size
 
-  claim if is_in_time(@now, @board.plan.leave_by(village)) {
-    is_escape(@board.plan.network, village, @now, result)
+  claim if is_in_time(@now, @board.plans.open.leave_by(village)) {
+    is_escape(@board.plans.open.network, village, @now, result)
   } else {
     result.is_empty()
   }
@@ -101,7 +101,7 @@ pub fn App.route(self, village: Size) -> List<Leg> {
   // **Nobody is sent into the water.** By the readings themselves, each low road is dry from now
   // until it has been crossed, for anyone who leaves by the deadline.
   claim every departure: Int {
-    if @now <= departure and is_in_time(departure, @board.plan.leave_by(village)) {
+    if @now <= departure and is_in_time(departure, @board.leave_by(@now, village)) {
       every leg in result {
         if @board.valley.roads[leg.road].low_point is some(low_point) {
           is_dry_through(

@@ -1,9 +1,12 @@
-// Puts the forecast and the volunteers' marks together, and keeps the plan up to date with both.
+// Puts the forecast and the volunteers' marks together, and keeps the plans up to date with both.
+part advice
+
 import ./deadline { Deadline, is_in_time, is_no_later }
 import ./flood { Estimate, Flood, has_news, is_fair_revision }
+import ./plans { Goal, Plans, Room }
 import ./reports { Reports }
-import ./routes { Leg, Link, Network, Plan, is_escape }
-import ./valley { Valley }
+import ./routes { Leg, Link, Plan, is_escape }
+import ./valley { Place, Valley }
 
 // A road or a shelter that's `reported` is closed in the reports file. If that line goes, it stays
 // `lost`.
@@ -15,10 +18,11 @@ pub type Board {
   pub readonly road_marks: List<Mark>,
   pub readonly shelter_marks: List<Mark>,  // By place.
   pub readonly cleared: Set<Size>,
-  pub readonly plan: Frozen<Plan>,  // It leads to any shelter that isn't lost.
+  pub readonly plans: Frozen<Plans>,
 }
-  // The plan is never out of date.
-  claim describes(@plan.network, @valley, @flood.estimates, @road_marks, @shelter_marks)
+  // The plans are never out of date.
+  claim are_links_of(@plans.links, @valley, @flood.estimates, @road_marks)
+  claim are_rooms_of(@plans.rooms, @valley, @shelter_marks)
   claim keeps_high_roads_dry(@valley, @flood.estimates)
 
 // A road with no low point never floods.
@@ -28,30 +32,31 @@ pub spec fn keeps_high_roads_dry(valley: Valley, estimates: [Estimate]) -> Bool 
   }
 }
 
-// The network is this map, in which a marked road is closed whatever its estimate says, and a
-// marked shelter is only a place to pass through.
-spec fn describes(
-  network: Network,
-  valley: Valley,
-  estimates: [Estimate],
-  marks: [Mark],
-  shelter_marks: [Mark],
-) -> Bool {
-  network.is_shelter.size == valley.places.size
-    and network.links.size == valley.roads.size
+// The links are this map's roads, and a marked one is closed whatever its estimate says.
+spec fn are_links_of(links: [Link], valley: Valley, estimates: [Estimate], marks: [Mark]) -> Bool {
+  links.size == valley.roads.size
     and estimates.size == valley.roads.size
     and marks.size == valley.roads.size
-    and shelter_marks.size == valley.places.size
-    and (every index, place in valley.places {
-      network.is_shelter[index] == (place.kind is :shelter and shelter_marks[index] is :unmarked)
-    })
     and every index, road in valley.roads {
-      link = network.links[index]
+      link = links[index]
       link.from == road.from
         and link.to == road.to
         and link.seconds == road.seconds
         and link.open_until
           == if marks[index] is :unmarked { estimates[index].dry_until } else { :impossible }
+    }
+}
+
+spec fn are_rooms_of(rooms: [Room], valley: Valley, marks: [Mark]) -> Bool {
+  rooms.size == valley.places.size
+    and marks.size == valley.places.size
+    and every index, place in valley.places {
+      is_open = place.kind is :shelter and marks[index] is :unmarked
+      match rooms[index] {
+        :shut => not is_open
+        :places(free) => is_open and place.limit is some(limit) and free == limit
+        :unlimited => is_open and place.limit is none
+      }
     }
 }
 
@@ -88,8 +93,8 @@ pub fn Board.new(
   road_marks = with_closures(marks_of(valley.roads.size, lost), reports.closed_roads)
   shelter_marks =
     with_closures(marks_of(valley.places.size, lost_shelters), reports.closed_shelters)
-  plan = Frozen.of(Plan.new(network_of(valley, flood.estimates, road_marks, shelter_marks)))
-  Board { valley: Frozen.of(valley), flood, road_marks, shelter_marks, cleared, plan }
+  first_plans = plans_of(valley, flood, road_marks, shelter_marks, none)
+  Board { valley: Frozen.of(valley), flood, road_marks, shelter_marks, cleared, plans: first_plans }
 }
 
 pub fn Board.update(edit self, reports: Reports, now: Int) {
@@ -122,24 +127,15 @@ pub fn Board.update(edit self, reports: Reports, now: Int) {
   // **Only a fresh reading extends a countdown,** unless readings that had left the file are back.
   claim (any index, road in @valley.roads {
     has_news(now, @valley, reports, road, (old @flood).estimates[index])
-  })
-    or every place in 0..@valley.places.size {
-      is_no_later(@plan.leave_by(place), (old @plan).leave_by(place))
-    }
+  }) or @plans.are_no_later_than(old @plans)
 
-  spec before = @plan
+  spec before = @plans
   @flood = Flood.at(now, @valley, reports, @flood.estimates)
   @road_marks = with_closures(@road_marks, reports.closed_roads)
   @shelter_marks = with_closures(@shelter_marks, reports.closed_shelters)
-  replan(edit @plan, network_of(@valley, @flood.estimates, @road_marks, @shelter_marks))
-  prove every place in 0..@valley.places.size {
-    if routes.is_no_drier(@plan.network, before.network) {
-      is_no_later(@plan.leave_by(place), before.leave_by(place))
-    }
-  } by {
-    if routes.is_no_drier(@plan.network, before.network) {
-      routes.wetter_is_never_later(@plan, before, place)
-    }
+  @plans = plans_of(@valley, @flood, @road_marks, @shelter_marks, @plans)
+  prove if @plans.are_no_drier_than(before) { @plans.are_no_later_than(before) } by {
+    plans.wetter_is_never_later(@plans, before)
   }
 }
 
@@ -150,11 +146,11 @@ pub fn Board.set_lost(edit self, road: Size, is_lost: Bool) {
   claim (@road_marks[road] is not :unmarked) == (is_lost or (old @road_marks)[road] is :reported)
   claim (@road_marks[road] is :reported) == ((old @road_marks)[road] is :reported)
   claim every other, mark in @road_marks { other == road or mark == (old @road_marks)[other] }
-  claim identical(self, Board { ..old self, road_marks: @road_marks, plan: @plan })
+  claim identical(self, Board { ..old self, road_marks: @road_marks, plans: @plans })
 
   if @road_marks[road] is :reported { return }
   @road_marks[road] = if is_lost { :lost } else { :unmarked }
-  replan(edit @plan, network_of(@valley, @flood.estimates, @road_marks, @shelter_marks))
+  @plans = plans_of(@valley, @flood, @road_marks, @shelter_marks, @plans)
 }
 
 pub fn Board.set_shelter_lost(edit self, shelter: Size, is_lost: Bool) {
@@ -167,11 +163,11 @@ pub fn Board.set_shelter_lost(edit self, shelter: Size, is_lost: Bool) {
     other == shelter or mark == (old @shelter_marks)[other]
   }
 
-  claim identical(self, Board { ..old self, shelter_marks: @shelter_marks, plan: @plan })
+  claim identical(self, Board { ..old self, shelter_marks: @shelter_marks, plans: @plans })
 
   if @shelter_marks[shelter] is :reported { return }
   @shelter_marks[shelter] = if is_lost { :lost } else { :unmarked }
-  replan(edit @plan, network_of(@valley, @flood.estimates, @road_marks, @shelter_marks))
+  @plans = plans_of(@valley, @flood, @road_marks, @shelter_marks, @plans)
 }
 
 pub fn Board.set_cleared(edit self, village: Size, is_cleared: Bool) {
@@ -184,61 +180,11 @@ pub fn Board.set_cleared(edit self, village: Size, is_cleared: Bool) {
   if is_cleared { @cleared.add(village) } else { @cleared.swap_remove(village) }
 }
 
-// Cleared villages come last. Ties keep the map's order.
-pub fn Board.villages_by_urgency(self) -> List<Size> {
-  claim every index, place in @valley.places { result.has(index) == (place.kind is :village) }
-  claim every village in result { village < @valley.places.size }
-  claim every i in 0..result.size {
-    every j in i + 1..result.size {
-      @cleared.has(result[j])
-        or (not @cleared.has(result[i])
-          and is_no_later(@plan.leave_by(result[i]), @plan.leave_by(result[j])))
-    }
-  }
-
-  @valley.places_of(:village)
-    .sorted_by(village => (@cleared.has(village), @plan.leave_by(village).rank()))
-}
-
-// The route to suggest to someone who leaves now. There's none once the deadline has passed.
-pub fn Board.route_at(self, now: Int, village: Size) -> List<Leg> {
-  require village < @valley.places.size
-
-  // **The route is safe,** for anyone who leaves between now and the deadline.
-  claim every departure: Int {
-    if now <= departure and is_in_time(departure, @plan.leave_by(village)) {
-      is_escape(@plan.network, village, departure, result)
-    }
-  }
-
-  claim result.is_empty() or is_escape(@plan.network, village, now, result)
-
-  // **Nobody is sent down a lost road,** or one that's expected to be under water by now.
-  claim every leg in result {
-    leg.road < @road_marks.size
-      and @road_marks[leg.road] is :unmarked
-      and is_in_time(now + @valley.roads[leg.road].seconds, @flood.estimates[leg.road].dry_until)
-  }
-
-  if @plan.leave_by(village).allows(now) { @plan.route(village) } else { [] }
-}
-
-// Returns the leg whose closing sets the village's deadline.
-pub fn Board.tightest_leg(self, village: Size, route: [Leg]) -> Leg? {
-  :at(last) = @plan.leave_by(village) else return none
-  route.first_where(leg => @open_until(leg.road) == :at(last + leg.seconds_so_far))
-}
-
-pub fn Board.open_until(self, road: Size) -> Deadline { @plan.network.links[road].open_until }
+pub fn Board.open_until(self, road: Size) -> Deadline { @plans.links[road].open_until }
 
 pub fn Board.has_stale_gauge(self, road: Size) -> Bool {
   low_point = @valley.roads[road].low_point else return false
   @flood.outlooks[low_point.gauge] is some(outlook) and outlook.is_stale
-}
-
-// This looks at the village's last route, even if it's now too late to take it.
-pub fn Board.rests_on_stale_gauge(self, village: Size) -> Bool {
-  @plan.route(village).any(leg => @has_stale_gauge(leg.road))
 }
 
 fn marks_of(count: Size, lost: Set<Size>) -> List<Mark> {
@@ -252,16 +198,32 @@ fn with_closures(marks: [Mark], closed: Set<Size>) -> List<Mark> {
   })
 }
 
-fn network_of(
+fn plans_of(
   valley: Valley,
-  estimates: [Estimate],
-  marks: [Mark],
+  flood: Flood,
+  road_marks: [Mark],
   shelter_marks: [Mark],
-) -> Network {
-  require estimates.size == valley.roads.size, marks.size == valley.roads.size
-  require shelter_marks.size == valley.places.size
+  earlier: Frozen<Plans>?,
+) -> Frozen<Plans> {
+  claim are_links_of(result.links, valley, flood.estimates, road_marks)
+  claim are_rooms_of(result.rooms, valley, shelter_marks)
 
-  claim describes(result, valley, estimates, marks, shelter_marks)
+  links = links_of(valley, flood.estimates, road_marks)
+  rooms =
+    List.filled_by(valley.places.size, place => room_of(valley.places[place], shelter_marks[place]))
+  goals = valley.places.map(place => Goal.room_for(place.people))
+  Frozen.of(Plans.new(links, rooms, goals, earlier))
+}
+
+fn room_of(place: Place, mark: Mark) -> Room {
+  if place.kind is not :shelter or mark is not :unmarked { return :shut }
+  if place.limit is some(limit) { :places(limit) } else { :unlimited }
+}
+
+fn links_of(valley: Valley, estimates: [Estimate], marks: [Mark]) -> List<Link> {
+  require estimates.size == valley.roads.size, marks.size == valley.roads.size
+
+  claim are_links_of(result, valley, estimates, marks)
 
   var links = List<Link>()
   for index, road in valley.roads {
@@ -274,14 +236,5 @@ fn network_of(
     links.push(Link { from: road.from, to: road.to, seconds: road.seconds, open_until })
   }
 
-  is_shelter = List.filled_by(
-    valley.places.size,
-    place => valley.places[place].kind is :shelter and shelter_marks[place] is :unmarked,
-  )
-  Network { is_shelter, links: Frozen.of(links) }
-}
-
-// Most updates are only a tick of the clock, and change no road.
-fn replan(edit plan: Frozen<Plan>, take network: Network) {
-  if network != plan.network { plan = Frozen.of(Plan.new(network)) }
+  links
 }

@@ -1,19 +1,23 @@
 import ./sample { ash, birch, board_at, causeway, crag, ford, mill_lane, read, ridge, rising }
 
-fn Board.roads_from(self, village: Size) -> List<Size> { @plan.route(village).map(leg => leg.road) }
+fn Board.roads_from(self, village: Size) -> List<Size> {
+  @plans.open.route(village).map(leg => leg.road)
+}
 
 test "readings become departures and routes" {
   board = board_at(30)
-  expect board.plan.leave_by(birch) == :at(75 * 60 - 1)
+  expect board.plans.open.leave_by(birch) == :at(75 * 60 - 1)
   expect board.roads_from(birch) == [mill_lane, ford]
-  expect board.plan.leave_by(ash) == :at(110 * 60 - 1) and board.plan.leave_by(crag) == :unlimited
+  expect board.plans.open.leave_by(ash) == :at(110 * 60 - 1)
+    and board.plans.open.leave_by(crag) == :unlimited
 }
 
 test "a lost road is planned around until it's unmarked" {
   var board = board_at(30)
   board.set_lost(mill_lane, true)
   board.update(read(rising), 31 * 60)
-  expect board.roads_from(birch) == [causeway] and board.plan.leave_by(birch) == :at(65 * 60 - 1)
+  expect board.roads_from(birch) == [causeway]
+    and board.plans.open.leave_by(birch) == :at(65 * 60 - 1)
   board.set_lost(mill_lane, false)
   expect board.roads_from(birch) == [mill_lane, ford]
 }
@@ -21,32 +25,32 @@ test "a lost road is planned around until it's unmarked" {
 test "a reported closure beats the forecast and the keys, and outlasts its line" {
   var board = board_at(30, rising + "1970-01-01 00:10, Ridge, closed\n")
   board.set_lost(ridge, each(true, false))
-  expect board.plan.leave_by(crag) == :impossible and board.road_marks[ridge] is :reported
+  expect board.plans.open.leave_by(crag) == :impossible and board.road_marks[ridge] is :reported
   board.update(read(rising), 31 * 60)
-  expect board.plan.leave_by(crag) == :impossible
+  expect board.plans.open.leave_by(crag) == :impossible
   board.set_lost(ridge, false)
-  expect board.plan.leave_by(crag) == :unlimited
+  expect board.plans.open.leave_by(crag) == :unlimited
 }
 
 test "so does a shelter's" {
   var board = board_at(30, rising + "1970-01-01 00:10, Hall, closed\n")
   board.set_shelter_lost(sample.hall, each(true, false))
-  expect board.plan.leave_by(crag) == :impossible
+  expect board.plans.open.leave_by(crag) == :impossible
   board.update(read(rising), 31 * 60)
-  expect board.plan.leave_by(crag) == :impossible
+  expect board.plans.open.leave_by(crag) == :impossible
   board.set_shelter_lost(sample.hall, false)
-  expect board.plan.leave_by(crag) == :unlimited
+  expect board.plans.open.leave_by(crag) == :unlimited
 }
 
 test "the most urgent village is first, and a cleared one last" {
   var board = board_at(30)
-  expect board.villages_by_urgency() == [birch, ash, crag]
+  expect board.villages_by_urgency(30 * 60) == [birch, ash, crag]
   board.set_lost(ridge, true)
-  expect board.villages_by_urgency() == [crag, birch, ash]
+  expect board.villages_by_urgency(30 * 60) == [crag, birch, ash]
   board.set_cleared(crag, true)
-  expect board.villages_by_urgency() == [birch, ash, crag]
+  expect board.villages_by_urgency(30 * 60) == [birch, ash, crag]
   board.set_cleared(crag, false)
-  expect board.villages_by_urgency() == [crag, birch, ash]
+  expect board.villages_by_urgency(30 * 60) == [crag, birch, ash]
 }
 
 test "only a low road can have a stale gauge" {
@@ -66,7 +70,7 @@ fn reading_line(minute: Int, level: Decimetres) -> Text {
 test "neither waiting nor a stale reading ever gives a village longer" (steps: Steps) {
   var board = board_at(30), file = Text(rising), minute = 30
   for step in steps {
-    before = board.plan
+    before = board.plans.open
     match step {
       :wait(minutes) => minute += minutes
       :fresh(level) => file.add(reading_line(minute, level))
@@ -76,7 +80,7 @@ test "neither waiting nor a stale reading ever gives a village longer" (steps: S
     board.update(read(file), minute * 60)
     for village in [ash, birch] {
       expect step is :fresh(_)
-        or not before.leave_by(village).is_before(board.plan.leave_by(village))
+        or not before.leave_by(village).is_before(board.plans.open.leave_by(village))
     }
   }
 }
@@ -96,8 +100,8 @@ test "once the fresh readings are put right, the wrong ones leave no trace" (
   var board = board_at(100, file_of(wrong) + newest)
   board.update(read(file_of(right) + newest), 100 * 60)
   for village in [ash, birch] {
-    expect board.plan.leave_by(village)
-      == board_at(100, file_of(right) + newest).plan.leave_by(village)
+    expect board.plans.open.leave_by(village)
+      == board_at(100, file_of(right) + newest).plans.open.leave_by(village)
   }
 }
 

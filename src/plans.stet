@@ -1,5 +1,6 @@
 // A plan for each set of shelters that some village may use. Goals that come to the same shelters
 // share one search, so there are at most two for each shelter, however many villages there are.
+import ./deadline { is_no_later }
 import ./routes { Link, Network, Plan }
 import ./valley { People }
 
@@ -97,4 +98,25 @@ fn search(goal: Goal, links: Frozen<List<Link>>, rooms: [Room]) -> Frozen<Plan> 
 
   is_shelter = List.filled_by(rooms.size, place => goal.accepts(place, rooms[place]))
   Frozen.of(Plan.new(Network { is_shelter, links }))
+}
+
+// No road stays open any longer than before, and the only change to a shelter is that it's lost.
+pub spec fn Plans.are_no_drier_than(self, before: Plans) -> Bool {
+  routes.is_no_drier(@open.network, before.open.network)
+    and every place, room in @rooms { room is :shut or before.rooms.get(place) == room }
+}
+
+pub proof fn wetter_is_never_later(after: Plans, before: Plans) {
+  require after.are_no_drier_than(before)
+
+  claim after.are_no_later_than(before)
+}
+
+// Whichever shelters a place may use, it has no longer than before.
+pub spec fn Plans.are_no_later_than(self, before: Plans) -> Bool {
+  every goal: Goal {
+    every place in 0..@rooms.size {
+      is_no_later(@get(goal).leave_by(place), before.get(goal).leave_by(place))
+    }
+  }
 }

@@ -1,9 +1,7 @@
-import ./deadline { Deadline }
-
 const village = 3
 
 // Places 0 to 2 are shelters, and the higher its number, the further it is from the village.
-fn links_until(open_until: Deadline) -> List<Link> {
+fn links_until(open_until: deadline.Deadline) -> List<Link> {
   List.filled_by(3, to => Link { from: village, to, seconds: 10 * (to + 1), open_until })
 }
 

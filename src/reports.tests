@@ -60,7 +60,7 @@ test "nobody is sent down a road that's called closed, whatever follows the word
   line = "now, {Valley.parse(sample.map).roads[road].name}, {word}{gap}{next}{remark}"
   board = sample.board_at(30, sample.rising + line + each("", "\n"))
   expect board.road_marks[road] is :reported
-  for village in board.villages_by_urgency() {
+  for village in board.villages_by_urgency(30 * 60) {
     expect board.route_at(30 * 60, village).all(leg => leg.road != road)
   }
 }

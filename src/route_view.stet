@@ -19,8 +19,12 @@ pub fn show(edit app: App) {
   ui.panel("Way out of {app.village_name()}", height: :fill, () => {
     ui.label(
       summary(app, route),
-      style: wording.urgency(app.board.plan.leave_by(app.village), app.now),
+      style: wording.urgency(app.board.leave_by(app.now, app.village), app.now),
     )
+    if app.board.advice(app.now, app.village).status is :no_room {
+      ui.label("No shelter within reach has room.", style: wording.danger)
+    }
+
     if route.is_empty() {
       app.detail_row = roads_view.list("route", app, own_roads(app), app.detail_row)
     } else {
@@ -39,7 +43,7 @@ pub fn show(edit app: App) {
 }
 
 fn summary(app: App, route: [Leg]) -> Text {
-  time = if app.board.plan.leave_by(app.village) is :at(last) {
+  time = if app.board.leave_by(app.now, app.village) is :at(last) {
     some(wording.clock(last, app.now, app.local_zone))
   } else {
     none

@@ -3,10 +3,10 @@ part proofs/restart
 
 import json { Json }
 import ./board { Board, keeps_high_roads_dry }
-import ./deadline { Deadline, is_no_later }
+import ./deadline { Deadline }
 import ./flood { Estimate, Shelved, has_news, is_fair_revision }
+import ./plans
 import ./reports { Reading, Reports }
-import ./routes
 import ./rows { Millimetres }
 import ./valley { Delay, LowPoint, Names, Road, Valley }
 

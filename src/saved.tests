@@ -41,8 +41,8 @@ test "a lost shelter comes back, and isn't taken for a road of its name" {
 test "a restart doesn't let a stale reading extend a countdown" {
   late = rising + "1970-01-01 00:35, Weir, 0.5\n"
   (after, _) = reopen(board_at(30), sample.map, late, 70)
-  expect after.plan.leave_by(birch) == board_at(30).plan.leave_by(birch)
-  expect after.plan.leave_by(birch).is_before(board_at(70, late).plan.leave_by(birch))
+  expect after.plans.open.leave_by(birch) == board_at(30).plans.open.leave_by(birch)
+  expect after.plans.open.leave_by(birch).is_before(board_at(70, late).plans.open.leave_by(birch))
 }
 
 test "nor does a restart after a name's capitals are changed on the map" {

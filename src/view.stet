@@ -13,7 +13,7 @@ import ./wording
 const notice_time = 5s
 
 pub fn show(edit app: App) {
-  villages = app.board.villages_by_urgency()
+  villages = app.board.villages_by_urgency(app.now)
   header(app, villages)
   warnings_view.banners(app)
   villages_view.show(edit app, villages)
@@ -40,7 +40,7 @@ pub fn show(edit app: App) {
 
 fn header(app: App, villages: [Size]) {
   waiting = villages.filter(village => not app.board.cleared.has(village))
-  cut_off = waiting.count(village => not app.board.plan.leave_by(village).allows(app.now))
+  cut_off = waiting.count(village => not app.board.plans.open.leave_by(village).allows(app.now))
   ui.row(gap: 2, () => {
     ui.label(" LAST DRY ROAD ", style: Style { bold: true, reverse: true })
     ui.styled_text(

@@ -94,7 +94,7 @@ fn cell(app: App, village: Size, column: Size) -> (Text, Style) {
   board = app.board
   is_cleared = board.cleared.has(village)
   route = if is_cleared { [] } else { app.route(village) }
-  leave_by = board.plan.leave_by(village)
+  leave_by = board.leave_by(app.now, village)
   match column {
     0 => (
       board.valley.places[village].name,
@@ -104,7 +104,7 @@ fn cell(app: App, village: Size, column: Size) -> (Text, Style) {
     2 => (stale_mark(app, village), wording.stale)
     _ if route.is_empty() => ("", wording.plain)
     3 if leave_by is :at(last) => (wording.clock(last, app.now, app.local_zone), wording.plain)
-    4 if board.tightest_leg(village, route) is some(leg) =>
+    4 if board.tightest_leg(app.now, village, route) is some(leg) =>
       (board.valley.roads[leg.road].name, wording.plain)
     5 => (board.valley.places[route[route.size - 1].to].name, wording.plain)
     else => ("", wording.plain)
@@ -116,7 +116,9 @@ fn stale_mark(app: App, village: Size) -> Text {
 
   spec is_waiting = not app.board.cleared.has(village)
   claim result
-    == if is_waiting and any leg in app.board.plan.route(village) { app.is_road_stale(leg.road) } {
+    == if is_waiting and any leg in app.board.advice(app.now, village).plan.route(village) {
+      app.is_road_stale(leg.road)
+    } {
       "STALE"
     } else {
       ""
@@ -135,7 +137,7 @@ fn stale_mark(app: App, village: Size) -> Text {
     }
   }
 
-  if not app.board.cleared.has(village) and app.board.rests_on_stale_gauge(village) {
+  if not app.board.cleared.has(village) and app.board.rests_on_stale_gauge(app.now, village) {
     "STALE"
   } else {
     ""
@@ -144,12 +146,13 @@ fn stale_mark(app: App, village: Size) -> Text {
 
 pub fn time_left(app: App, village: Size) -> (Text, Style) {
   if app.board.cleared.has(village) { return ("cleared", wording.quiet) }
-  leave_by = app.board.plan.leave_by(village)
-  text: Text = match leave_by {
-    :unlimited => "open"
-    :at(last) if last >= app.now => wording.countdown(last - app.now)
-    :at(_) | :impossible => "CUT OFF"
+  advice = app.board.advice(app.now, village)
+  leave_by = advice.plan.leave_by(village)
+  style = wording.urgency(leave_by, app.now)
+  match advice.status {
+    :cut_off => ("CUT OFF", wording.danger)
+    :no_room => ("NO ROOM", wording.danger)
+    :on_time if leave_by is :at(last) => (wording.countdown(last - app.now), style)
+    :on_time => ("open", style)
   }
-
-  (text, wording.urgency(leave_by, app.now))
 }

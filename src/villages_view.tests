@@ -189,7 +189,7 @@ fn Drill.perform(edit self, step: Step) {
 }
 
 fn Drill.names_by_urgency(self) -> List<Text> {
-  @app.board.villages_by_urgency().map(village => @app.board.valley.places[village].name)
+  @app.board.villages_by_urgency(@app.now).map(village => @app.board.valley.places[village].name)
 }
 
 // How many villages are above the first one in sight.
@@ -202,9 +202,10 @@ test "the most urgent village is always named, with its time left" (steps: Steps
   for step in each(openings) + steps {
     drill.perform(step)
     board = drill.app.board
-    waiting = board.villages_by_urgency().filter(village => not board.cleared.has(village))
+    waiting =
+      board.villages_by_urgency(drill.app.now).filter(village => not board.cleared.has(village))
     name = board.valley.places[waiting[0]].name
-    mark = if board.rests_on_stale_gauge(waiting[0]) { " STALE" } else { "" }
+    mark = if board.rests_on_stale_gauge(drill.app.now, waiting[0]) { " STALE" } else { "" }
     expected = "{name} {time_left(drill.app, waiting[0]).0}{mark}"
     if drill.village_rows().any(row => row.starts_with(expected)) {
       expect drill.urgent_line() is none

@@ -92,9 +92,7 @@ pub fn restart(
   claim if identical(map, before.valley) and every index, road in map.roads {
     not has_news(now, map, reports, road, before.flood.estimates[index])
   } {
-    every place in 0..map.places.size {
-      is_no_later(after.plan.leave_by(place), before.plan.leave_by(place))
-    }
+    after.plans.are_no_later_than(before.plans)
   }
 
   saved = Saved.of(before, strays)
@@ -141,12 +139,10 @@ pub fn restart(
     }
   }
 
-  prove every place in 0..map.places.size {
-    if routes.is_no_drier(board.plan.network, before.plan.network) {
-      is_no_later(board.plan.leave_by(place), before.plan.leave_by(place))
-    }
+  prove if board.plans.are_no_drier_than(before.plans) {
+    board.plans.are_no_later_than(before.plans)
   } by {
-    routes.wetter_is_never_later(board.plan, before.plan, place)
+    plans.wetter_is_never_later(board.plans, before.plans)
   }
 
   (board, kept)

@@ -1,0 +1,86 @@
+// What each village is told: whether it can still leave, by when, and for which shelter.
+part of board
+
+// `rank` orders the list of villages.
+pub table Status | rank: Int {
+  cut_off        | 0
+  no_room        | 1
+  on_time        | 2
+}
+
+// The village's departure, route and shelter are those of `plan`.
+pub data Advice { status: Status, plan: Frozen<Plan> }
+
+pub fn Board.advice(self, now: Int, village: Size) -> Advice {
+  require village < @valley.places.size
+
+  own = @plans.get(:room_for(@valley.places[village].people))
+  if own.leave_by(village).allows(now) { return Advice { status: :on_time, plan: own } }
+
+  can_leave = @plans.open.leave_by(village).allows(now)
+  Advice { status: if can_leave { :no_room } else { :cut_off }, plan: @plans.open }
+}
+
+pub fn Board.leave_by(self, now: Int, village: Size) -> Deadline {
+  @advice(now, village).plan.leave_by(village)
+}
+
+// Cleared villages come last. Ties keep the map's order.
+pub fn Board.villages_by_urgency(self, now: Int) -> List<Size> {
+  claim every index, place in @valley.places { result.has(index) == (place.kind is :village) }
+  claim every village in result { village < @valley.places.size }
+  claim every i in 0..result.size {
+    every j in i + 1..result.size {
+      (above, below) = (@advice(now, result[i]), @advice(now, result[j]))
+      @cleared.has(result[j])
+        or (not @cleared.has(result[i])
+          and (above.status.rank < below.status.rank
+            or (above.status.rank == below.status.rank
+              and is_no_later(above.plan.leave_by(result[i]), below.plan.leave_by(result[j])))))
+    }
+  }
+
+  keys = List.filled_by(@valley.places.size, place => {
+    advice = @advice(now, place)
+    (@cleared.has(place), advice.status.rank, advice.plan.leave_by(place).rank())
+  })
+
+  @valley.places_of(:village).sorted_by(village => keys[village])
+}
+
+// The route to suggest to someone who leaves now. There's none once the deadline has passed.
+pub fn Board.route_at(self, now: Int, village: Size) -> List<Leg> {
+  require village < @valley.places.size
+
+  spec shown = @advice(now, village).plan
+
+  // **The route is safe,** for anyone who leaves between now and the deadline.
+  claim every departure: Int {
+    if now <= departure and is_in_time(departure, shown.leave_by(village)) {
+      is_escape(shown.network, village, departure, result)
+    }
+  }
+
+  claim result.is_empty() or is_escape(shown.network, village, now, result)
+
+  // **Nobody is sent down a lost road,** or one that's expected to be under water by now.
+  claim every leg in result {
+    leg.road < @road_marks.size
+      and @road_marks[leg.road] is :unmarked
+      and is_in_time(now + @valley.roads[leg.road].seconds, @flood.estimates[leg.road].dry_until)
+  }
+
+  plan = @advice(now, village).plan
+  if plan.leave_by(village).allows(now) { plan.route(village) } else { [] }
+}
+
+// Returns the leg whose closing sets the village's deadline.
+pub fn Board.tightest_leg(self, now: Int, village: Size, route: [Leg]) -> Leg? {
+  :at(last) = @leave_by(now, village) else return none
+  route.first_where(leg => @open_until(leg.road) == :at(last + leg.seconds_so_far))
+}
+
+// This looks at the village's last route, even if it's now too late to take it.
+pub fn Board.rests_on_stale_gauge(self, now: Int, village: Size) -> Bool {
+  @advice(now, village).plan.route(village).any(leg => @has_stale_gauge(leg.road))
+}
