@@ -4,6 +4,7 @@ part of board
 // `rank` orders the list of villages.
 pub table Status | rank: Int {
   cut_off        | 0
+  rebook         | 1
   no_room        | 1
   on_time        | 2
 }
@@ -14,8 +15,13 @@ pub data Advice { status: Status, plan: Frozen<Plan> }
 pub fn Board.advice(self, now: Int, village: Size) -> Advice {
   require village < @valley.places.size
 
-  own = @plans.get(:room_for(@valley.places[village].people))
+  with_room = Goal.room_for(@valley.places[village].people)
+  own = @plans.get(if @bookings.get(village) is some(shelter) { :only(shelter) } else { with_room })
   if own.leave_by(village).allows(now) { return Advice { status: :on_time, plan: own } }
+
+  // A booked village's own shelter is lost or out of reach by now, so its room makes no difference.
+  other = @plans.get(with_room)
+  if other.leave_by(village).allows(now) { return Advice { status: :rebook, plan: other } }
 
   can_leave = @plans.open.leave_by(village).allows(now)
   Advice { status: if can_leave { :no_room } else { :cut_off }, plan: @plans.open }

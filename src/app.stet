@@ -71,7 +71,7 @@ pub fn App.new(
 
 // `latest` is what the reports file now says, if it has changed.
 pub fn App.advance(edit self, now: Int, take latest: Reports? = none) {
-  claim @now == now
+  claim @now == now and identical(@board.bookings, (old @board).bookings)
   claim if old latest is some(given) {
     identical(@reports, given)
   } else {
@@ -140,8 +140,54 @@ pub fn App.mark_village(edit self, is_cleared: Bool) {
       == if place == @village { is_cleared } else { (old @board).cleared.has(place) }
   }
 
-  @board.set_cleared(@village, is_cleared)
+  // Clearing books it where it was heading, and unmarking cancels its booking.
+  claim every place: Size {
+    place == @village or @board.bookings.get(place) == (old @board).bookings.get(place)
+  }
+
+  claim @board.bookings.get(@village)
+    == if is_cleared {
+      (old @board).bookings.get(@village) else (old @board).heading_for(@now, @village)
+    } else {
+      none
+    }
+
   @notice = "{@village_name()} is {if is_cleared { "cleared" } else { "not cleared" }}."
+  if is_cleared and @board.heading_for(@now, @village) is some(shelter) {
+    @board.set_booking(@village, shelter)
+    @notice.add(" It's booked into {@board.valley.places[shelter].name}.")
+  } else if not is_cleared {
+    if @board.bookings.has(@village) { @notice.add(" It's no longer booked.") }
+    @board.set_booking(@village, none)
+  }
+
+  @board.set_cleared(@village, is_cleared)
+}
+
+pub fn App.book_village(edit self) {
+  // Only the selected village is booked.
+  claim every place: Size {
+    place == @village or @board.bookings.get(place) == (old @board).bookings.get(place)
+  }
+
+  if @board.next_booking(@now, @village) is some(shelter) {
+    @board.set_booking(@village, shelter)
+    @notice = "{@village_name()} is booked into {@board.valley.places[shelter].name}."
+  } else {
+    @notice = @why_not_booked()
+  }
+}
+
+// The name comes last, so that a long one can't push the reason off the screen.
+fn App.why_not_booked(self) -> Text {
+  name = @village_name()
+  shelter = if @board.bookings.has(@village) { "other shelter" } else { "shelter" }
+  if @board.cleared.has(@village) { return "No {shelter} has room for {name}." }
+  if @board.advice(@now, @village).status is :cut_off {
+    return "No open shelter can be reached from {name}."
+  }
+
+  "No {shelter} within reach has room for {name}."
 }
 
 pub fn App.mark_road(edit self, is_lost: Bool) {

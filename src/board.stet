@@ -1,5 +1,5 @@
 // Puts the forecast and the volunteers' marks together, and keeps the plans up to date with both.
-part advice
+part advice, bookings
 
 import ./deadline { Deadline, is_in_time, is_no_later }
 import ./flood { Estimate, Flood, has_news, is_fair_revision }
@@ -18,11 +18,13 @@ pub type Board {
   pub readonly road_marks: List<Mark>,
   pub readonly shelter_marks: List<Mark>,  // By place.
   pub readonly cleared: Set<Size>,
+  pub readonly bookings: Bookings,
   pub readonly plans: Frozen<Plans>,
 }
   // The plans are never out of date.
   claim are_links_of(@plans.links, @valley, @flood.estimates, @road_marks)
-  claim are_rooms_of(@plans.rooms, @valley, @shelter_marks)
+  claim are_rooms_of(@plans.rooms, @valley, @shelter_marks, @bookings)
+  claim are_on_map(@bookings, @valley)
   claim keeps_high_roads_dry(@valley, @flood.estimates)
 
 // A road with no low point never floods.
@@ -44,19 +46,6 @@ spec fn are_links_of(links: [Link], valley: Valley, estimates: [Estimate], marks
         and link.seconds == road.seconds
         and link.open_until
           == if marks[index] is :unmarked { estimates[index].dry_until } else { :impossible }
-    }
-}
-
-spec fn are_rooms_of(rooms: [Room], valley: Valley, marks: [Mark]) -> Bool {
-  rooms.size == valley.places.size
-    and marks.size == valley.places.size
-    and every index, place in valley.places {
-      is_open = place.kind is :shelter and marks[index] is :unmarked
-      match rooms[index] {
-        :shut => not is_open
-        :places(free) => is_open and place.limit is some(limit) and free == limit
-        :unlimited => is_open and place.limit is none
-      }
     }
 }
 
@@ -93,12 +82,22 @@ pub fn Board.new(
   road_marks = with_closures(marks_of(valley.roads.size, lost), reports.closed_roads)
   shelter_marks =
     with_closures(marks_of(valley.places.size, lost_shelters), reports.closed_shelters)
-  first_plans = plans_of(valley, flood, road_marks, shelter_marks, none)
-  Board { valley: Frozen.of(valley), flood, road_marks, shelter_marks, cleared, plans: first_plans }
+  bookings: Bookings = Map()
+  first_plans = plans_of(valley, flood, road_marks, shelter_marks, bookings, none)
+  Board {
+    valley: Frozen.of(valley),
+    flood,
+    road_marks,
+    shelter_marks,
+    cleared,
+    bookings,
+    plans: first_plans,
+  }
 }
 
 pub fn Board.update(edit self, reports: Reports, now: Int) {
   claim identical(@valley, old @valley) and identical(@cleared, old @cleared)
+  claim identical(@bookings, old @bookings)
   claim @flood.follows(now, @valley, reports)
   claim every index, road in @valley.roads {
     is_fair_revision(
@@ -133,7 +132,7 @@ pub fn Board.update(edit self, reports: Reports, now: Int) {
   @flood = Flood.at(now, @valley, reports, @flood.estimates)
   @road_marks = with_closures(@road_marks, reports.closed_roads)
   @shelter_marks = with_closures(@shelter_marks, reports.closed_shelters)
-  @plans = plans_of(@valley, @flood, @road_marks, @shelter_marks, @plans)
+  @plans = plans_of(@valley, @flood, @road_marks, @shelter_marks, @bookings, @plans)
   prove if @plans.are_no_drier_than(before) { @plans.are_no_later_than(before) } by {
     plans.wetter_is_never_later(@plans, before)
   }
@@ -150,7 +149,7 @@ pub fn Board.set_lost(edit self, road: Size, is_lost: Bool) {
 
   if @road_marks[road] is :reported { return }
   @road_marks[road] = if is_lost { :lost } else { :unmarked }
-  @plans = plans_of(@valley, @flood, @road_marks, @shelter_marks, @plans)
+  @plans = plans_of(@valley, @flood, @road_marks, @shelter_marks, @bookings, @plans)
 }
 
 pub fn Board.set_shelter_lost(edit self, shelter: Size, is_lost: Bool) {
@@ -167,7 +166,7 @@ pub fn Board.set_shelter_lost(edit self, shelter: Size, is_lost: Bool) {
 
   if @shelter_marks[shelter] is :reported { return }
   @shelter_marks[shelter] = if is_lost { :lost } else { :unmarked }
-  @plans = plans_of(@valley, @flood, @road_marks, @shelter_marks, @plans)
+  @plans = plans_of(@valley, @flood, @road_marks, @shelter_marks, @bookings, @plans)
 }
 
 pub fn Board.set_cleared(edit self, village: Size, is_cleared: Bool) {
@@ -203,21 +202,18 @@ fn plans_of(
   flood: Flood,
   road_marks: [Mark],
   shelter_marks: [Mark],
+  bookings: Bookings,
   earlier: Frozen<Plans>?,
 ) -> Frozen<Plans> {
   claim are_links_of(result.links, valley, flood.estimates, road_marks)
-  claim are_rooms_of(result.rooms, valley, shelter_marks)
+  claim are_rooms_of(result.rooms, valley, shelter_marks, bookings)
 
   links = links_of(valley, flood.estimates, road_marks)
-  rooms =
-    List.filled_by(valley.places.size, place => room_of(valley.places[place], shelter_marks[place]))
-  goals = valley.places.map(place => Goal.room_for(place.people))
-  Frozen.of(Plans.new(links, rooms, goals, earlier))
-}
 
-fn room_of(place: Place, mark: Mark) -> Room {
-  if place.kind is not :shelter or mark is not :unmarked { return :shut }
-  if place.limit is some(limit) { :places(limit) } else { :unlimited }
+  // A village that's booked needs both goals, in case it has to be rebooked.
+  goals = valley.places.map(place => Goal.room_for(place.people))
+    + bookings.map((_, shelter) => Goal.only(shelter))
+  Frozen.of(Plans.new(links, rooms_of(valley, shelter_marks, bookings), goals, earlier))
 }
 
 fn links_of(valley: Valley, estimates: [Estimate], marks: [Mark]) -> List<Link> {

@@ -44,6 +44,14 @@ pub fn Drill.press(edit self, keys: Str) {
   @draw()
 }
 
+// Selects a village that's among the first in the list, and presses these keys.
+pub fn Drill.press_on(edit self, village: Str, keys: Str) {
+  @press("v{home}")
+  row = @village_rows().find_where(text => text.starts_with("{village} "))
+    else panic("it's in sight")
+  @press(down.repeat(row) + keys)
+}
+
 pub fn Drill.resize(edit self, columns: Int, rows: Int) {
   @session.resize((columns, rows))
   @draw()

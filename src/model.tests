@@ -53,6 +53,7 @@ data Model {
   lost: Set<Int> = Set(),
   reported: Set<Int> = Set(),
   cleared: Set<Int> = Set(),
+  booked: Set<Int> = Set(),
 }
 
 fn Model.times(self, gauge: Which) -> List<Int> {
@@ -111,6 +112,7 @@ fn Model.order(self) -> List<Int> {
 // The village's row in the list.
 fn Model.row(self, village: Which) -> Text {
   name = ["Ash", "Birch"][village]
+  if @booked.has(village) { return "{name} cleared Hall" }
   if @cleared.has(village) { return "{name} cleared" }
   (last, gauge) = @way_out(village) else return "{name} CUT OFF"
   mark = if @is_stale(gauge) { " STALE" } else { "" }
@@ -206,7 +208,12 @@ fn perform(edit model: Model, edit drill: Drill, step: Step) {
       drill.press("r{home}{down.repeat(road)}{if is_lost { "l" } else { "u" }}")
     }
     :clear_first => {
-      model.cleared.add(model.order()[0])
+      first = model.order()[0]
+      is_heading = not model.cleared.has(first)
+        and model.way_out(first) is some((last, _))
+        and model.now <= last
+      if is_heading { model.booked.add(first) }
+      model.cleared.add(first)
       drill.press("v{home}c")
     }
   }

@@ -21,10 +21,7 @@ pub fn show(edit app: App) {
       summary(app, route),
       style: wording.urgency(app.board.leave_by(app.now, app.village), app.now),
     )
-    if app.board.advice(app.now, app.village).status is :no_room {
-      ui.label("No shelter within reach has room.", style: wording.danger)
-    }
-
+    if trouble(app) is some(text) { ui.label(text, style: wording.danger) }
     if route.is_empty() {
       app.detail_row = roads_view.list("route", app, own_roads(app), app.detail_row)
     } else {
@@ -57,6 +54,16 @@ fn summary(app: App, route: [Leg]) -> Text {
   shelter = "{app.board.valley.places[end.to].name}, {end.seconds_so_far / 60} min away"
   departure = time else return "No closure is forecast on the way to {shelter}."
   "Leave by {departure} for {shelter}."
+}
+
+// Says what's behind a REBOOK or a NO ROOM.
+fn trouble(app: App) -> Text? {
+  status = app.board.advice(app.now, app.village).status
+  if app.board.cleared.has(app.village) or status is :on_time | :cut_off { return none }
+  if status is :no_room { return "No shelter within reach has room." }
+  own = app.board.bookings.get(app.village) else panic("only a booked village has REBOOK")
+  reason = if app.board.shelter_marks[own] is :unmarked { "out of reach" } else { "lost" }
+  "It's booked into {app.board.valley.places[own].name}, which is {reason}."
 }
 
 fn cell(app: App, leg: Leg, column: Size) -> (Text, Style) {

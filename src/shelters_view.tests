@@ -63,3 +63,114 @@ test "a tie goes to the quickest route that never closes, or else the way on tha
     """
   expect start(map).village_rows() == ["Ash 0:59:59 15:04 Ford Far", "Elm open Near"]
 }
+
+const all_for_hall: List<Text> = [
+  "Ash 0:59:59 15:04 Ford Hall",
+  "Elm 1:24:59 15:29 Lane Hall",
+  "Oak open Hall",
+]
+
+const two_for_school: List<Text> = [
+  "Elm 0:19:59 14:24 Bridge School",
+  "Oak 0:29:59 14:34 Bridge School",
+]
+
+const ash_in_hall = "Ash 0:59:59 15:04 Ford Hall Hall"
+const ash_in_school = "Ash 0:24:59 14:29 Bridge School School"
+const elm_in_school = "Elm 0:19:59 14:24 Bridge School School"
+
+fn with_ash_booked() -> Drill {
+  var drill = start()
+  drill.press_on("Ash", "b")
+  drill
+}
+
+test "a booking takes up room, so the others are sent further" {
+  expect start().village_rows() == all_for_hall
+  drill = with_ash_booked()
+  expect drill.shows("Ash is booked into Hall.")
+  expect drill.village_rows() == two_for_school + [ash_in_hall]
+}
+
+test "b refuses a village with NO ROOM, and moves one that's booked to a shelter that it fills" {
+  var drill = with_ash_booked()
+  drill.press_on("Elm", "b")
+  crowded: List<Text> = ["Oak NO ROOM Hall", elm_in_school, ash_in_hall]
+  expect drill.village_rows() == crowded and drill.warnings().is_empty()
+  drill.press_on("Oak", "b")
+  expect drill.village_rows() == crowded and drill.shows("Hill Hall 5 min")
+  expect drill.rows()[23] == "No shelter within reach has room for Oak."
+  drill.press_on("Elm", "b")
+  expect drill.village_rows() == crowded
+  expect drill.rows()[23] == "No other shelter within reach has room for Elm."
+  drill.press_on("Ash", "b")
+  expect drill.village_rows() == [elm_in_school, ash_in_school, "Oak open Hall"]
+  drill.press("b")
+  expect drill.village_rows() == crowded
+}
+
+test "a village whose shelter is closed has REBOOK, until b moves it" {
+  var drill = with_ash_booked()
+  drill.report("2027-01-07 14:05, Hall, closed - power cut")
+  drill.press("suv")
+  expect drill.village_rows() == ["Ash REBOOK 14:29 Bridge School Hall"] + two_for_school
+  expect drill.shows("Ford Hall 10 min") and drill.shows("Bridge School 30 min")
+  expect drill.shows("It's booked into Hall, which is lost.")
+  drill.press_on("Ash", "b")
+  expect drill.village_rows()
+    == ["Oak NO ROOM 14:34 Bridge School", two_for_school[0], ash_in_school]
+  expect drill.warnings().is_empty()
+}
+
+test "a village that's too late for its shelter stays booked there, and is shown another" {
+  var drill = with_ash_booked()
+  drill.press_on("Elm", "b")
+  drill.wait(21 * 60)
+  expect drill.village_rows() == [
+    "Elm NO ROOM 15:29 Lane Hall School",
+    "Oak NO ROOM Hall",
+    "Ash 0:38:59 15:04 Ford Hall Hall",
+  ]
+  drill.press_on("Ash", "u")
+  expect drill.village_rows()[0] == "Elm REBOOK 15:29 Lane Hall School"
+  drill.press_on("Elm", "")
+  expect drill.shows("It's booked into School, which is out of reach.")
+  drill.press("b")
+  expect drill.village_rows() == [
+    "Ash 0:03:59 14:29 Bridge School",
+    "Oak 0:08:59 14:34 Bridge School",
+    "Elm 1:03:59 15:29 Lane Hall Hall",
+  ]
+}
+
+test "c books a village where it was heading, b says where it really went, and u undoes both" {
+  var drill = start()
+  drill.press_on("Ash", "c")
+  expect drill.village_rows() == two_for_school + ["Ash cleared Hall"]
+  drill.press("b")
+  expect drill.village_rows() == all_for_hall[1..] + ["Ash cleared School"]
+  drill.press_on("Ash", "u")
+  expect drill.village_rows() == all_for_hall
+  expect drill.rows()[23] == "Ash is not cleared. It's no longer booked."
+}
+
+test "c always clears, but books no village that isn't heading anywhere" {
+  var drill = with_ash_booked()
+  drill.press_on("Elm", "b")
+  drill.report("now, Hall, closed")
+  drill.press_on("Oak", "cb")
+  expect drill.rows()[23] == "No shelter has room for Oak."
+  drill.press_on("Ash", "c")
+  drill.press_on("Elm", "u")
+  drill.press_on("Oak", "c")
+  expect drill.village_rows()[1..] == ["Ash cleared Hall", "Oak cleared"]
+}
+
+test "a village that's cut off can be booked only once it's cleared" {
+  var drill = start()
+  drill.press("rlvb")
+  expect drill.village_rows()[0] == "Ash CUT OFF"
+  expect drill.rows()[23] == "No open shelter can be reached from Ash."
+  drill.press("cb")
+  expect drill.village_rows()[2] == "Ash cleared Hall"
+}

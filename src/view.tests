@@ -51,8 +51,8 @@ test "a countdown that rests on a stale gauge is marked, and runs out into CUT O
 
 test "c clears one village however long it's held, and u brings it back" {
   expect village_rows("ccc", app_at(30))
-    == ["Ash 1:19:59 01:49 Ford Hall", "Crag open Hall", "Birch cleared"]
-  expect rows_after("{down}c", app_at(30))[23] == "Ash is cleared."
+    == ["Ash 1:19:59 01:49 Ford Hall", "Crag open Hall", "Birch cleared Hall"]
+  expect rows_after("{down}c", app_at(30))[23] == "Ash is cleared. It's booked into Hall."
   expect village_rows("cu", app_at(30)) == village_rows("", app_at(30))
 }
 

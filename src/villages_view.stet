@@ -13,6 +13,7 @@ const columns = [
   ui.TableColumn { title: "Leave by", width: :fixed(9) },
   ui.TableColumn { title: "Last dry road" },
   ui.TableColumn { title: "Shelter" },
+  ui.TableColumn { title: "Booked" },
 ]
 
 // This isn't a `ui.table_list`, which would scroll to wherever the selected village had moved.
@@ -34,7 +35,8 @@ pub fn show(edit app: App, villages: [Size]) {
       table_rows(app, villages, window, has_focus)
     }))
 
-    if ui.is_pressed(:char('c'), help: "cleared") { app.mark_village(true) }
+    if ui.is_pressed(:char('b'), help: "book") { app.book_village() }
+    if ui.is_pressed(:char('c'), help: "clear") { app.mark_village(true) }
     if ui.is_pressed(:char('u'), help: "unmark") { app.mark_village(false) }
   })
 }
@@ -55,12 +57,15 @@ fn urgent_line(app: App, village: Size, width: Size) {
 
 fn table_rows(app: App, villages: [Size], window: Window, has_focus: Bool) {
   selection = if has_focus { ui.theme().selection } else { ui.theme().inactive_selection }
+
+  // Until a village is booked, the last column's room goes to the names.
+  shown = if app.board.bookings.is_empty() { columns.size - 1 } else { columns.size }
   ui.row(height: :fill, () => {
     ui.column(width: :fill, () => {
-      table_row(Style { bold: true }, column => (columns[column].title, wording.plain))
+      table_row(shown, Style { bold: true }, column => (columns[column].title, wording.plain))
       for village in villages[window.top..window.end()] {
         style = if village == app.village { selection } else { wording.plain }
-        table_row(style, column => cell(app, village, column))
+        table_row(shown, style, column => cell(app, village, column))
       }
     })
 
@@ -68,9 +73,9 @@ fn table_rows(app: App, villages: [Size], window: Window, has_focus: Bool) {
   })
 }
 
-fn table_row(row_style: Style, content: fn(Size) -> (Text, Style)) {
+fn table_row(column_count: Size, row_style: Style, content: fn(Size) -> (Text, Style)) {
   ui.row(gap: 1, style: row_style, () => {
-    for index, column in columns {
+    for index, column in columns[..column_count] {
       (text, style) = content(index)
       ui.label(text, style: style, align: column.align, width: column.width)
     }
@@ -102,6 +107,10 @@ fn cell(app: App, village: Size, column: Size) -> (Text, Style) {
     )
     1 => time_left(app, village)
     2 => (stale_mark(app, village), wording.stale)
+    6 if board.bookings.get(village) is some(shelter) => (
+      board.valley.places[shelter].name,
+      if board.shelter_marks[shelter] is :unmarked { wording.plain } else { wording.danger },
+    )
     _ if route.is_empty() => ("", wording.plain)
     3 if leave_by is :at(last) => (wording.clock(last, app.now, app.local_zone), wording.plain)
     4 if board.tightest_leg(app.now, village, route) is some(leg) =>
@@ -151,6 +160,7 @@ pub fn time_left(app: App, village: Size) -> (Text, Style) {
   style = wording.urgency(leave_by, app.now)
   match advice.status {
     :cut_off => ("CUT OFF", wording.danger)
+    :rebook => ("REBOOK", wording.danger)
     :no_room => ("NO ROOM", wording.danger)
     :on_time if leave_by is :at(last) => (wording.countdown(last - app.now), style)
     :on_time => ("open", style)
