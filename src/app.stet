@@ -154,11 +154,11 @@ pub fn App.mark_village(edit self, is_cleared: Bool) {
 
   @notice = "{@village_name()} is {if is_cleared { "cleared" } else { "not cleared" }}."
   if is_cleared and @board.heading_for(@now, @village) is some(shelter) {
-    @board.set_booking(@village, shelter)
+    @set_booking(shelter)
     @notice.add(" It's booked into {@board.valley.places[shelter].name}.")
   } else if not is_cleared {
     if @board.bookings.has(@village) { @notice.add(" It's no longer booked.") }
-    @board.set_booking(@village, none)
+    @set_booking(none)
   }
 
   @board.set_cleared(@village, is_cleared)
@@ -171,11 +171,19 @@ pub fn App.book_village(edit self) {
   }
 
   if @board.next_booking(@now, @village) is some(shelter) {
-    @board.set_booking(@village, shelter)
+    @set_booking(shelter)
     @notice = "{@village_name()} is booked into {@board.valley.places[shelter].name}."
   } else {
     @notice = @why_not_booked()
   }
+}
+
+// This also drops any booking that the village has in a shelter which has left the map.
+fn App.set_booking(edit self, shelter: Size?) {
+  proved require if shelter is some(chosen) { @board.could_take(chosen, @village) }
+
+  @board.set_booking(@village, shelter)
+  @strays.bookings.retain(stray => @board.valley.place_names.find(stray.village) != @village)
 }
 
 // The name comes last, so that a long one can't push the reason off the screen.

@@ -49,7 +49,7 @@ spec fn are_links_of(links: [Link], valley: Valley, estimates: [Estimate], marks
     }
 }
 
-// `estimates`, `lost`, `lost_shelters` and `cleared` are what an earlier run left.
+// `estimates`, `lost`, `lost_shelters`, `cleared` and `bookings` are what an earlier run left.
 pub fn Board.new(
   take valley: Valley,
   reports: Reports,
@@ -57,9 +57,10 @@ pub fn Board.new(
   lost: Set<Size>,
   lost_shelters: Set<Size>,
   take cleared: Set<Size>,
+  take bookings: Bookings,
   now: Int,
 ) -> Board {
-  proved require keeps_high_roads_dry(valley, estimates)
+  proved require keeps_high_roads_dry(valley, estimates) and are_on_map(bookings, valley)
 
   claim result.road_marks.size == valley.roads.size
   claim every road, mark in result.road_marks {
@@ -73,6 +74,7 @@ pub fn Board.new(
   }
 
   claim identical(result.valley, valley) and identical(result.cleared, old cleared)
+  claim identical(result.bookings, old bookings)
   claim result.flood.follows(now, valley, reports)
   claim every index, road in valley.roads {
     is_fair_revision(now, valley, reports, road, estimates[index], result.flood.estimates[index])
@@ -82,7 +84,6 @@ pub fn Board.new(
   road_marks = with_closures(marks_of(valley.roads.size, lost), reports.closed_roads)
   shelter_marks =
     with_closures(marks_of(valley.places.size, lost_shelters), reports.closed_shelters)
-  bookings: Bookings = Map()
   first_plans = plans_of(valley, flood, road_marks, shelter_marks, bookings, none)
   Board {
     valley: Frozen.of(valley),

@@ -73,9 +73,9 @@ pub fn Drill.rewrite(edit self, take file: Text) {
 }
 
 // Stops the board and starts it again, with only what it would have saved.
-pub fn Drill.restart(edit self, seconds_later: Int) {
+pub fn Drill.restart(edit self, seconds_later: Int, edited_map: Str? = none) {
   saved = json.decode_saved<Saved>(json.encode(Saved.of(@app.board, @app.strays)))
-  valley = @app.board.valley
+  valley = if edited_map is some(map) { Valley.parse(map) } else { @app.board.valley.value }
   latest = Reports.parse(@file, valley, @app.local_zone)
   now = @app.now + seconds_later
   (board, strays) = saved.restore(valley, latest, now)

@@ -220,6 +220,20 @@ test "marks outlast a quit, a signal and a kill" with scenarios {
   })
 }
 
+test "a booking and a lost shelter outlast a power cut" with scenarios {
+  scenarios.run(main, autostart: false, () => {
+    write_file("map.txt", sample.two_shelters)
+    write_file("reports.txt", sample.afternoon)
+    first = start_command("{files} --at 2027-01-07T14:05", has_terminal: true)
+    expect shows(first, "Ash")
+    first.type_text("bsl")
+    wait(300ms)
+    power_loss()
+    second = start_command("{files} --at 2027-01-07T14:05", has_terminal: true)
+    expect shows(second, "Ash REBOOK 14:29 Bridge School Hall")
+  })
+}
+
 test "a second board can't use the same folder" with scenarios {
   scenarios.run(main, autostart: false, () => {
     write_sample()
@@ -275,6 +289,8 @@ test "it says why it can't start" with scenarios {
     expect refusal(files).starts_with("dryroad: can't read the map")
     write_file("map.txt", "village Ash\nvillage Ash")
     expect refusal(files) == "dryroad: line 2 of the map: the name 'Ash' is used twice"
+    write_file("map.txt", sample.two_shelters.replace("holds 200", "holds many"))
+    expect refusal(files).starts_with("dryroad: line 2 of the map: expected a whole number")
     write_file("map.txt", "village Ash")
     expect refusal(files) == "dryroad: the map has no shelter"
     write_file("map.txt", sample.map)

@@ -40,6 +40,7 @@ pub fn board_at(minute: Int, text: Str = rising) -> Board {
     Set(),
     Set(),
     Set(),
+    Map(),
     minute * 60,
   )
 }

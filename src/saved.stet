@@ -2,7 +2,7 @@
 part proofs/restart
 
 import json { Json }
-import ./board { Board, keeps_high_roads_dry }
+import ./board { Board, Bookings, are_on_map, keeps_high_roads_dry }
 import ./deadline { Deadline }
 import ./flood { Estimate, Shelved, has_news, is_fair_revision }
 import ./plans
@@ -11,12 +11,32 @@ import ./rows { Millimetres }
 import ./valley { Delay, LowPoint, Names, Road, Valley }
 
 // `lost` has only roads, since a shelter may share a road's name.
-pub data Marks { lost: List<Text> = [], cleared: List<Text> = [], lost_shelters: List<Text> = [] }
+pub data Marks {
+  lost: List<Text> = [],
+  cleared: List<Text> = [],
+  lost_shelters: List<Text> = [],
+  bookings: List<Booking> = [],
+}
 
-// None of these marks has a name that's on the map.
+pub data Booking { village: Text, shelter: Text }
+
+// Returns the village and the shelter, if the map has both.
+fn Booking.find(self, valley: Valley) -> (Size, Size)? {
+  (try valley.find_place(:village, @village), try valley.find_place(:shelter, @shelter))
+}
+
+// This is the booking of that village on that board.
+spec fn Booking.is_of(self, board: Board, village: Int) -> Bool {
+  place = board.valley.places.get(village) else return false
+  shelter = board.bookings.get(village) else return false
+  place.name == @village and board.valley.places[shelter].name == @shelter
+}
+
+// None of these marks has a name that's on the map, and no booking has both.
 pub spec fn Marks.are_strays(self, valley: Valley) -> Bool {
   (every name in @lost { valley.road_names.find(name) is none })
     and (every name in @lost_shelters { valley.place_names.find(name) is none })
+    and (every booking in @bookings { booking.find(valley) is none })
     and every name in @cleared { valley.place_names.find(name) is none }
 }
 
@@ -119,6 +139,12 @@ pub fn Saved.of(board: Board, strays: Marks) -> Saved {
       })
   }
 
+  claim every booking: Booking {
+    result.marks.bookings.has(booking)
+      == (strays.bookings.has(booking)
+        or any index in 0..board.valley.places.size { booking.is_of(board, index) })
+  }
+
   claim result.has_estimates_of(board)
 
   var saved = Saved { marks: strays }
@@ -132,6 +158,10 @@ pub fn Saved.of(board: Board, strays: Marks) -> Saved {
   for index, place in board.valley.places {
     if board.cleared.has(index) { saved.marks.cleared.push(place.name) }
     if board.shelter_marks[index] is not :unmarked { saved.marks.lost_shelters.push(place.name) }
+    if board.bookings.get(index) is some(booked) {
+      shelter = board.valley.places[booked].name
+      saved.marks.bookings.push(Booking { village: place.name, shelter })
+    }
   }
 
   saved
@@ -162,6 +192,9 @@ pub fn Saved.restore(self, valley: Valley, reports: Reports, now: Int) -> (Board
   claim are_left_over(result.1.cleared, @marks.cleared, valley.place_names)
   claim are_left_over(result.1.lost_shelters, @marks.lost_shelters, valley.place_names)
 
+  // So does every booking, whatever the shelter now holds.
+  claim are_placed(result.0.bookings, result.1.bookings, @marks.bookings, valley)
+
   // Each road goes on from the estimate that was saved for it.
   claim every index, road in valley.roads {
     any before: Estimate {
@@ -174,8 +207,17 @@ pub fn Saved.restore(self, valley: Valley, reports: Reports, now: Int) -> (Board
   (lost, stray_roads) = look_up(@marks.lost, valley.road_names)
   (cleared, stray_villages) = look_up(@marks.cleared, valley.place_names)
   (lost_shelters, stray_shelters) = look_up(@marks.lost_shelters, valley.place_names)
-  board = Board.new(valley, reports, estimates, lost, lost_shelters, cleared, now)
-  (board, Marks { lost: stray_roads, cleared: stray_villages, lost_shelters: stray_shelters })
+  (bookings, stray_bookings) = look_up_bookings(@marks.bookings, valley)
+  board = Board.new(valley, reports, estimates, lost, lost_shelters, cleared, bookings, now)
+  (
+    board,
+    Marks {
+      lost: stray_roads,
+      cleared: stray_villages,
+      lost_shelters: stray_shelters,
+      bookings: stray_bookings,
+    },
+  )
 }
 
 // Returns an estimate for each road, which is a blank one if none was saved for its site.
@@ -226,6 +268,36 @@ fn look_up(marked: [Text], names: Names) -> (Set<Size>, List<Text>) {
   }
 
   (found, strays)
+}
+
+// Returns the bookings that are on the map, and those that aren't.
+fn look_up_bookings(saved: [Booking], valley: Valley) -> (Bookings, List<Booking>) {
+  claim are_placed(result.0, result.1, saved, valley) and are_on_map(result.0, valley)
+
+  var found: Bookings = Map(), strays = List<Booking>()
+  for booking in saved {
+    if booking.find(valley) is some((village, shelter)) {
+      found[village] = shelter
+    } else {
+      strays.push(booking)
+    }
+  }
+
+  (found, strays)
+}
+
+spec fn are_placed(found: Bookings, strays: [Booking], saved: [Booking], valley: Valley) -> Bool {
+  (every village, shelter in found {
+    any booking in saved { booking.find(valley) == (village, shelter) }
+  })
+    and (every booking in strays { saved.has(booking) and booking.find(valley) is none })
+    and every booking in saved {
+      if booking.find(valley) is some((village, _)) {
+        found.has(village)
+      } else {
+        strays.has(booking)
+      }
+    }
 }
 
 spec fn is_named(position: Size, marked: [Text], names: Names) -> Bool {

@@ -75,3 +75,11 @@ test "a file from the first version still holds a closing back" {
   (after, _) = saved.restore(Valley.parse(sample.map), late, 70 * 60)
   expect after.open_until(ford) == :at(7199) and after.road_marks[ridge] is :lost
 }
+
+test "a file from before there were bookings opens, and its cleared villages are unbooked" {
+  saved =
+    json.decode_saved<Saved>(`{"marks": {"lost": ["Hall"], "cleared": ["Ash"]}, "estimates": []}`)
+  (after, _) = saved.restore(Valley.parse(sample.map), sample.read(rising), 30 * 60)
+  expect after.cleared.has(ash) and after.bookings.is_empty()
+  expect after.shelter_marks[sample.hall] is :unmarked
+}

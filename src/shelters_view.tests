@@ -87,8 +87,9 @@ fn with_ash_booked() -> Drill {
 
 test "a booking takes up room, so the others are sent further" {
   expect start().village_rows() == all_for_hall
-  drill = with_ash_booked()
+  var drill = with_ash_booked()
   expect drill.shows("Ash is booked into Hall.")
+  if each(true, false) { drill.restart(0) }
   expect drill.village_rows() == two_for_school + [ash_in_hall]
 }
 
@@ -125,7 +126,7 @@ test "a village whose shelter is closed has REBOOK, until b moves it" {
 test "a village that's too late for its shelter stays booked there, and is shown another" {
   var drill = with_ash_booked()
   drill.press_on("Elm", "b")
-  drill.wait(21 * 60)
+  drill.restart(21 * 60)
   expect drill.village_rows() == [
     "Elm NO ROOM 15:29 Lane Hall School",
     "Oak NO ROOM Hall",
@@ -173,4 +174,43 @@ test "a village that's cut off can be booked only once it's cleared" {
   expect drill.rows()[23] == "No open shelter can be reached from Ash."
   drill.press("cb")
   expect drill.village_rows()[2] == "Ash cleared Hall"
+}
+
+test "a lowered limit cancels no booking" {
+  var drill = with_ash_booked()
+  drill.restart(0, two_shelters.replace("holds 150", "holds 100"))
+  expect drill.village_rows() == two_for_school + [ash_in_hall]
+}
+
+test "a booking follows its names, wherever they are on the map and whatever their capitals" {
+  var drill = with_ash_booked()
+  drill.restart(0, "shelter Barn\n" + two_shelters.replace("Ash", "ASH").replace("Hall", "HALL"))
+  expect drill.village_rows()[2] == "ASH 0:59:59 15:04 Ford HALL HALL"
+}
+
+test "a village whose shelter has left the map is unbooked, and only a key makes that final" {
+  var drill = with_ash_booked()
+  without_hall = two_shelters.replace("shelter Hall, holds 150", "junction Hall")
+  drill.restart(0, each(without_hall, without_hall.replace("Hall", "Cross")))
+  expect drill.village_rows()[1] == "Ash 0:24:59 14:29 Bridge School"
+  warning = "Ash was booked into Hall, which isn't a shelter on the map."
+  (keys, row) = each(
+    ("", ash_in_hall),
+    ("u", "Ash 0:59:59 15:04 Ford Hall"),
+    ("b", ash_in_school),
+    ("c", "Ash cleared School"),
+  )
+  drill.press_on("Ash", keys)
+  expect drill.warnings().has(warning) == keys.is_empty()
+  drill.restart(0, two_shelters)
+  expect drill.village_rows().has(row)
+}
+
+test "a village that has left the map takes up no room, and its booking is kept" {
+  var drill = with_ash_booked()
+  drill.restart(0, two_shelters.replace("village Ash, 120 people", "junction Ash"))
+  expect drill.village_rows() == all_for_hall[1..]
+  expect drill.warnings().has("Ash was booked into Hall, but isn't a village on the map.")
+  drill.restart(0, two_shelters)
+  expect drill.village_rows() == two_for_school + [ash_in_hall]
 }

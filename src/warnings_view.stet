@@ -89,6 +89,16 @@ fn board_warnings(app: App) -> List<Text> {
     warnings.push("{name} was marked cleared, but isn't on the map.")
   }
 
+  for stray in app.strays.bookings {
+    missing = if app.board.valley.find_place(:village, stray.village) is none {
+      "but isn't a village"
+    } else {
+      "which isn't a shelter"
+    }
+
+    warnings.push("{stray.village} was booked into {stray.shelter}, {missing} on the map.")
+  }
+
   warnings
 }
 

@@ -65,6 +65,10 @@ pub fn restart(
   }
 
   claim if identical(map, before.valley) {
+    every place: Size { after.bookings.get(place) == before.bookings.get(place) }
+  }
+
+  claim if identical(map, before.valley) {
     every name: Text {
       left.lost.has(name) == strays.lost.has(name)
         and left.cleared.has(name) == strays.cleared.has(name)
