@@ -107,6 +107,16 @@ pub fn Board.heading_for(self, now: Int, village: Size) -> Size? {
   if advice.status is :on_time { advice.plan.shelter(village) } else { none }
 }
 
+// Returns how many people are heading for each place.
+pub fn Board.heading_totals(self, now: Int) -> List<Int> {
+  var totals = List.filled(@valley.places.size, 0)
+  for village, place in @valley.places {
+    if @heading_for(now, village) is some(shelter) { totals[shelter] += place.people }
+  }
+
+  totals
+}
+
 // Returns the shelter that `b` would book the village into.
 pub fn Board.next_booking(self, now: Int, village: Size) -> Size? {
   claim if result is some(shelter) { @could_take(shelter, village) }

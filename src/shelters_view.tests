@@ -7,10 +7,10 @@ test "l loses the selected shelter, even after a restart, and u brings it back" 
   var drill = start()
   drill.press("sl{down}l")
   if each(true, false) { drill.restart(0) }
-  expect drill.shelters() == ["Hall LOST 150", "School LOST 200"]
+  expect drill.shelters() == ["Hall LOST 150 0 0", "School LOST 200 0 0"]
   expect drill.village_rows() == ["Ash CUT OFF", "Elm CUT OFF", "Oak CUT OFF"]
   drill.press("{down}u")
-  expect drill.shelters() == ["Hall LOST 150", "School open 200"]
+  expect drill.shelters() == ["Hall LOST 150 0 0", "School open 200 0 330"]
   expect drill.shows("Ash 0:24:59 14:29 Bridge School")
 }
 
@@ -19,7 +19,7 @@ test "a line closes both things that share a name, and a key marks only one" {
   drill.report("now, s, closed")
   drill.press("su")
   expect drill.shows("S is closed by a line in the reports file.")
-  expect drill.shelters() == ["S REPORTED CLOSED no limit"]
+  expect drill.shelters() == ["S REPORTED CLOSED no limit 0 0"]
 
   drill.rewrite(afternoon)
   drill.press("u")
@@ -78,6 +78,7 @@ const two_for_school: List<Text> = [
 const ash_in_hall = "Ash 0:59:59 15:04 Ford Hall Hall"
 const ash_in_school = "Ash 0:24:59 14:29 Bridge School School"
 const elm_in_school = "Elm 0:19:59 14:24 Bridge School School"
+const school_is_over = "School: 210 people for 200 places."
 
 fn with_ash_booked() -> Drill {
   var drill = start()
@@ -85,12 +86,34 @@ fn with_ash_booked() -> Drill {
   drill
 }
 
+test "a shelter is warned of while more people are heading there than it holds" {
+  var drill = start()
+  expect drill.village_rows() == all_for_hall
+  expect drill.shelters() == ["Hall open 150 0 330", "School open 200 0 0"]
+  expect drill.warnings() == ["Hall: 330 people for 150 places."]
+  drill.wait(60 * 60 - 1)
+  expect drill.warnings() == ["Hall: 330 people for 150 places."]
+  drill.wait(1)
+  expect drill.warnings() == ["Hall: 210 people for 150 places."]
+  drill.restart(0, two_shelters.replace("holds 150", "holds 210"))
+  expect drill.warnings().is_empty()
+}
+
+test "a village that a run-on closure has cut off is heading nowhere" {
+  line = "2027-01-07 14:01, Ford, closed2027-01-07 14:05, G, 2.60\n"
+  var drill = Drill.new(two_shelters, afternoon + line, "2027-01-07 14:05")
+  expect drill.village_rows() == ["Ash CUT OFF"] + all_for_hall[1..]
+  expect drill.warnings()
+    == ["Hall: 210 people for 150 places.", "Report line 3: two lines seem to have run together"]
+}
+
 test "a booking takes up room, so the others are sent further" {
-  expect start().village_rows() == all_for_hall
   var drill = with_ash_booked()
   expect drill.shows("Ash is booked into Hall.")
   if each(true, false) { drill.restart(0) }
   expect drill.village_rows() == two_for_school + [ash_in_hall]
+  expect drill.shelters() == ["Hall open 150 120 0", "School open 200 0 210"]
+  expect drill.warnings() == [school_is_over]
 }
 
 test "b refuses a village with NO ROOM, and moves one that's booked to a shelter that it fills" {
@@ -117,6 +140,7 @@ test "a village whose shelter is closed has REBOOK, until b moves it" {
   expect drill.village_rows() == ["Ash REBOOK 14:29 Bridge School Hall"] + two_for_school
   expect drill.shows("Ford Hall 10 min") and drill.shows("Bridge School 30 min")
   expect drill.shows("It's booked into Hall, which is lost.")
+  expect drill.warnings() == ["Hall is lost, with 120 people booked.", school_is_over]
   drill.press_on("Ash", "b")
   expect drill.village_rows()
     == ["Oak NO ROOM 14:34 Bridge School", two_for_school[0], ash_in_school]
@@ -150,9 +174,11 @@ test "c books a village where it was heading, b says where it really went, and u
   expect drill.village_rows() == two_for_school + ["Ash cleared Hall"]
   drill.press("b")
   expect drill.village_rows() == all_for_hall[1..] + ["Ash cleared School"]
+  expect drill.warnings() == ["Hall: 210 people for 150 places."]
   drill.press_on("Ash", "u")
   expect drill.village_rows() == all_for_hall
   expect drill.rows()[23] == "Ash is not cleared. It's no longer booked."
+  expect drill.warnings() == ["Hall: 330 people for 150 places."]
 }
 
 test "c always clears, but books no village that isn't heading anywhere" {
@@ -179,6 +205,7 @@ test "a village that's cut off can be booked only once it's cleared" {
 test "a lowered limit cancels no booking" {
   var drill = with_ash_booked()
   drill.restart(0, two_shelters.replace("holds 150", "holds 100"))
+  expect drill.warnings() == ["Hall: 120 people for 100 places.", school_is_over]
   expect drill.village_rows() == two_for_school + [ash_in_hall]
 }
 

@@ -1,6 +1,7 @@
 // Whatever the volunteers should know before they trust the countdowns.
 import extra/term_ui as ui
 import ./app { App }
+import ./board { booked_totals }
 import ./deadline { is_in_time, is_no_later }
 import ./forecast
 import ./wording
@@ -81,6 +82,8 @@ fn board_warnings(app: App) -> List<Text> {
     }
   }
 
+  warnings.append(shelter_warnings(app))
+
   for name in app.strays.lost + app.strays.lost_shelters {
     warnings.push("{name} was marked lost, but isn't on the map.")
   }
@@ -101,6 +104,26 @@ fn board_warnings(app: App) -> List<Text> {
 
   warnings
 }
+
+fn shelter_warnings(app: App) -> List<Text> {
+  booked = booked_totals(app.board.valley, app.board.bookings)
+  heading = app.board.heading_totals(app.now)
+  var warnings = List<Text>()
+  for index, place in app.board.valley.places {
+    expected = booked[index] + heading[index]
+    if app.board.shelter_marks[index] is not :unmarked and booked[index] > 0 {
+      warnings.push("{place.name} is lost, with {people(booked[index])} booked.")
+    } else if place.limit is some(limit) and expected > limit {
+      places = if limit == 1 { "place" } else { "places" }
+      warnings.push("{place.name}: {people(expected)} for {limit} {places}.")
+    }
+  }
+
+  warnings
+}
+
+// The number has no commas, as on the map.
+fn people(count: Int) -> Text { "{count} {if count == 1 { "person" } else { "people" }}" }
 
 // Returns the gauges that have a road which is unused for want of a reading.
 fn awaited_gauges(app: App) -> Set<Size> {
