@@ -1,7 +1,8 @@
 #!/usr/bin/env python3
 """Runs the built program, PROGRAM, on a terminal of its own: on the example, with a reports file
-that hangs, and on a valley far larger than any volunteers would type in."""
+that hangs, and on two valleys far larger than any volunteers would type in."""
 import fcntl
+import json
 import os
 import pathlib
 import pty
@@ -15,6 +16,7 @@ import time
 
 EXAMPLE = pathlib.Path(__file__).resolve().parent.parent / "example"
 ESCAPE = re.compile(r"\x1b\[[0-?]*[ -/]*[@-~]")
+HOME = "\x1b[H"
 END = "\x1b[F"
 PATIENCE_SECONDS = 30
 
@@ -162,6 +164,47 @@ def run_large():
         board.expect("Most urgent: V3001 CUT OFF")
 
 
+def run_crowded():
+    """The most searches that 50 shelters can need: each has a booking, and is the smallest that
+    some village fits. The villages are in a grid, with a shelter at the start of each row."""
+    rows, columns = 50, 100
+    with open("map.txt", "w") as file:
+        file.write("gauge G, stale after 30 min, assume 0.1 m/h\n")
+        for row in range(rows):
+            file.write(f"shelter S{row}, holds {200 * row + 101}\n")
+            file.write(f"road Drive{row}, from V{row * columns}, to S{row}, 1 min\n")
+        for village in range(rows * columns):
+            file.write(f"village V{village}, {village + 1} people\n")
+            back = [1, columns, columns + 1] if village % columns else [columns]
+            for other in [village - step for step in back if step <= village]:
+                file.write(f"road R{village}-{other}, from V{village}, to V{other}, ")
+                file.write(f"{1 + other % 3} min, under at {6 + other % 7 / 10} m, on G, delay 0 min\n")
+
+    os.remove("reports.txt")
+    report(["2027-01-07 13:45, G, 1.90", "2027-01-07 14:00, G, 2.00"])
+    bookings = [{"village": f"V{row * columns}", "shelter": f"S{row}"} for row in range(rows)]
+    os.mkdir("crowded")
+    pathlib.Path("crowded/board.json").write_text(json.dumps({"marks": {"bookings": bookings}}))
+
+    with Board("crowded", "--at", "2027-01-07 14:05") as board:
+        board.expect("0 cut off · 5000 to leave")
+        board.press("b")
+        board.expect("is booked into S")
+        board.press("u")
+        board.expect("It's no longer booked.")
+        board.press((HOME + "c") * 10)
+        board.expect("4990 to leave")
+        board.press("sl")
+        board.expect("V0 REBOOK")
+        report(["now, Drive1, closed"])
+        board.expect("V100 REBOOK")
+        board.press("rl")
+        board.expect("Drive0 is lost.")
+        report(["2027-01-07 14:05, G, 9"])
+        board.expect("4942 cut off · 48 to leave")  # Only the 48 other drives are left.
+
+
 run_example()
 run_hung()
 run_large()
+run_crowded()
