@@ -16,7 +16,7 @@ const columns = [
 
 pub fn show(edit app: App) {
   route = app.route(app.village)
-  ui.panel("Way out of {app.village_name()}", height: :fill, () => {
+  ui.panel(title(app), height: :fill, () => {
     ui.label(
       summary(app, route),
       style: wording.urgency(app.board.leave_by(app.now, app.village), app.now),
@@ -37,6 +37,13 @@ pub fn show(edit app: App) {
       )
     }
   })
+}
+
+// The list of villages may have had to cut the shelter's name short.
+fn title(app: App) -> Text {
+  start = "Way out of {app.village_name()}"
+  shelter = app.board.bookings.get(app.village) else return start
+  "{start} (booked into {app.board.valley.places[shelter].name})"
 }
 
 fn summary(app: App, route: [Leg]) -> Text {

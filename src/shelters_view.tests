@@ -241,3 +241,12 @@ test "a village that has left the map takes up no room, and its booking is kept"
   drill.restart(0, two_shelters)
   expect drill.village_rows() == two_for_school + [ash_in_hall]
 }
+
+test "at 80 columns, a row has its route's shelter and its booking, which is in full below" {
+  var drill =
+    start(two_shelters.replace("Hall", "Memorial Hall North").replace("School", "High School"))
+  drill.press("bslv")
+  expect drill.rows().has("Village Time left Leave by Last road Shelter Booked")
+  expect drill.village_rows()[0] == "Ash REBOOK 14:29 Bridge High School Memorial Hal…"
+  expect drill.shows("Way out of Ash (booked into Memorial Hall North)")
+}

@@ -62,7 +62,11 @@ fn table_rows(app: App, villages: [Size], window: Window, has_focus: Bool) {
   shown = if app.board.bookings.is_empty() { columns.size - 1 } else { columns.size }
   ui.row(height: :fill, () => {
     ui.column(width: :fill, () => {
-      table_row(shown, Style { bold: true }, column => (columns[column].title, wording.plain))
+      table_row(shown, Style { bold: true }, column => {
+        is_narrow = column == 4 and shown == columns.size
+        (if is_narrow { "Last road" } else { columns[column].title }, wording.plain)
+      })
+
       for village in villages[window.top..window.end()] {
         style = if village == app.village { selection } else { wording.plain }
         table_row(shown, style, column => cell(app, village, column))
