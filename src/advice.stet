@@ -12,17 +12,67 @@ pub table Status | rank: Int {
 // The village's departure, route and shelter are those of `plan`.
 pub data Advice { status: Status, plan: Frozen<Plan> }
 
+pub spec fn Board.can_reach(self, village: Size, departure: Int, shelter: Size) -> Bool {
+  routes.can_reach(@plans.open.network, village, departure, shelter)
+}
+
+// A booked village may only use its own shelter, and an unbooked one any that has room.
+spec fn Board.may_use(self, village: Size, shelter: Size) -> Bool {
+  own = @bookings.get(village) else return @could_take(shelter, village)
+  shelter == own and @is_open_shelter(shelter)
+}
+
 pub fn Board.advice(self, now: Int, village: Size) -> Advice {
   require village < @valley.places.size
 
+  spec status = result.status
+  spec leave_by = result.plan.leave_by(village)
+  claim result.plan.network.links == @plans.links
+  claim result.plan.network.is_shelter.size == @valley.places.size
+  claim (status is :cut_off) == not is_in_time(now, leave_by)
+  claim (status is :cut_off) == not is_in_time(now, @plans.open.leave_by(village))
+
+  // **Nobody is sent to a lost shelter,** nor to one without room unless the board says so.
+  claim every place, is_shelter in result.plan.network.is_shelter {
+    @is_open_shelter(place) or not is_shelter
+  }
+
+  claim status is :cut_off
+    or (result.plan.shelter(village) is some(shelter) and match status {
+      :on_time => @may_use(village, shelter)
+      :rebook => @could_take(shelter, village)
+      else => @is_open_shelter(shelter)
+    })
+
+  // **No way out is overlooked.** Whatever route there is, the status and the time are as good.
+  claim every departure: Int, shelter: Size {
+    if now <= departure and @is_open_shelter(shelter) and @can_reach(village, departure, shelter) {
+      match status {
+        :on_time => is_in_time(departure, leave_by) or not @may_use(village, shelter)
+        :rebook => not @may_use(village, shelter)
+          and (is_in_time(departure, leave_by) or not @could_take(shelter, village))
+        :no_room => is_in_time(departure, leave_by)
+          and not @may_use(village, shelter)
+          and not @could_take(shelter, village)
+        :cut_off => false
+      }
+    }
+  }
+
   with_room = Goal.room_for(@valley.places[village].people)
   own = @plans.get(if @bookings.get(village) is some(shelter) { :only(shelter) } else { with_room })
+  proof routes.whoever_can_reach_is_in_time(own, @plans.open.network, village)
+  proof routes.wetter_is_never_later(own, @plans.open, village)
   if own.leave_by(village).allows(now) { return Advice { status: :on_time, plan: own } }
 
   // A booked village's own shelter is lost or out of reach by now, so its room makes no difference.
   other = @plans.get(with_room)
+  proof routes.whoever_can_reach_is_in_time(other, @plans.open.network, village)
+  proof routes.wetter_is_never_later(other, @plans.open, village)
+  proof routes.wetter_is_never_later(other, own, village)
   if other.leave_by(village).allows(now) { return Advice { status: :rebook, plan: other } }
 
+  proof routes.whoever_can_reach_is_in_time(@plans.open, @plans.open.network, village)
   can_leave = @plans.open.leave_by(village).allows(now)
   Advice { status: if can_leave { :no_room } else { :cut_off }, plan: @plans.open }
 }

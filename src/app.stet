@@ -98,6 +98,13 @@ pub fn App.route(self, village: Size) -> List<Leg> {
     result.is_empty()
   }
 
+  // It ends at the shelter that the village is counted in, and that isn't lost.
+  claim if result.last() is some(end) {
+    @board.advice(@now, village).plan.shelter(village) == end.to
+      and @board.is_open_shelter(end.to)
+      and not @reports.closed_shelters.has(end.to)
+  }
+
   // **Nobody is sent into the water.** By the readings themselves, each low road is dry from now
   // until it has been crossed, for anyone who leaves by the deadline.
   claim every departure: Int {

@@ -92,10 +92,49 @@ pub fn Board.set_booking(edit self, village: Size, shelter: Size?) {
     @bookings.get(place) == if place == village { shelter } else { (old @bookings).get(place) }
   }
 
+  // So nobody who's booked there will be turned away.
+  claim if shelter is some(chosen) and @valley.places[chosen].limit is some(limit) {
+    people_booked(@valley.places, @bookings, chosen) <= limit
+  }
+
   claim identical(self, Board { ..old self, bookings: @bookings, plans: @plans })
 
-  if shelter is some(chosen) { @bookings[village] = chosen } else { @bookings.swap_remove(village) }
+  if shelter is some(chosen) {
+    spec before = @bookings
+    @bookings[village] = chosen
+    proof a_booking_adds_its_people(@valley.places, before, @bookings, village, chosen)
+  } else {
+    @bookings.swap_remove(village)
+  }
+
   @plans = plans_of(@valley, @flood, @road_marks, @shelter_marks, @bookings, @plans)
+}
+
+proof fn a_booking_adds_its_people(
+  places: [Place],
+  before: Bookings,
+  after: Bookings,
+  village: Size,
+  shelter: Size,
+) {
+  require every place: Size { place == village or after.get(place) == before.get(place) }
+
+  claim people_booked(places, after, shelter)
+    <= people_booked(places, before, shelter) + (places.get(village)?.people else 0)
+
+  if not places.is_empty() {
+    a_booking_adds_its_people(places[..places.size - 1], before, after, village, shelter)
+  }
+}
+
+pub proof fn same_bookings_same_people(places: [Place], a: Bookings, b: Bookings) {
+  require every place: Size { a.get(place) == b.get(place) }
+
+  claim every shelter: Int {
+    people_booked(places, a, shelter) == people_booked(places, b, shelter)
+  }
+
+  if not places.is_empty() { same_bookings_same_people(places[..places.size - 1], a, b) }
 }
 
 // Only a village that's neither booked nor cleared is heading anywhere.

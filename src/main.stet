@@ -189,6 +189,9 @@ fn State.save_changes(edit self) {
 fn State.tick(edit self) {
   claim @app.save_warning is not none or @saved == Saved.of(@app.board, @app.strays)
 
+  // **Only a key changes a booking.**
+  claim identical(@app.board.bookings, (old @app).board.bookings)
+
   @catch_up()
   @app.save_warning = none
   @save_changes() catch e { @app.save_warning = "Marks aren't being saved: {e}" }

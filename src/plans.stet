@@ -71,13 +71,18 @@ pub fn Plans.new(
 
   open_shelters =
     List.filled_by(rooms.size, place => Size(place)).filter(place => rooms[place] is not :shut)
+  prove every place, room in rooms { open_shelters.has(place) == (room is not :shut) }
   open = known.get(open_shelters) else search(:any_open, links, rooms)
   var by_goal = Map<Goal, Frozen<Plan>>(), by_shelters: Searches = Map()
   by_goal[:any_open] = open
   by_shelters[open_shelters] = open
   for goal in goals {
+    invariant are_searches(by_shelters, links, rooms.size)
+    invariant every done, found in by_goal { serves(found.network, done, links, rooms) }
+
     if by_goal.has(goal) { continue }
     shelters = open_shelters.filter(place => goal.accepts(place, rooms[place]))
+    prove every place, room in rooms { shelters.has(place) == goal.accepts(place, room) }
     plan = by_shelters.get(shelters) else known.get(shelters) else search(goal, links, rooms)
     by_goal[goal] = plan
     by_shelters[shelters] = plan
@@ -106,17 +111,31 @@ pub spec fn Plans.are_no_drier_than(self, before: Plans) -> Bool {
     and every place, room in @rooms { room is :shut or before.rooms.get(place) == room }
 }
 
+// Whichever shelters a place may use, it has no longer than before.
+pub spec fn Plans.are_no_later_than(self, before: Plans) -> Bool {
+  every goal: Goal, plan: Plan, earlier: Plan {
+    if serves(plan.network, goal, @links, @rooms)
+        and serves(earlier.network, goal, before.links, before.rooms) {
+      every place in 0..min(@rooms.size, before.rooms.size) {
+        is_no_later(plan.leave_by(place), earlier.leave_by(place))
+      }
+    }
+  }
+}
+
 pub proof fn wetter_is_never_later(after: Plans, before: Plans) {
   require after.are_no_drier_than(before)
 
   claim after.are_no_later_than(before)
-}
 
-// Whichever shelters a place may use, it has no longer than before.
-pub spec fn Plans.are_no_later_than(self, before: Plans) -> Bool {
-  every goal: Goal {
-    every place in 0..@rooms.size {
-      is_no_later(@get(goal).leave_by(place), before.get(goal).leave_by(place))
+  prove every goal: Goal, plan: Plan, earlier: Plan {
+    every place in 0..after.rooms.size {
+      if serves(plan.network, goal, after.links, after.rooms)
+          and serves(earlier.network, goal, before.links, before.rooms) {
+        is_no_later(plan.leave_by(place), earlier.leave_by(place))
+      }
     }
+  } by {
+    routes.wetter_is_never_later(plan, earlier, place)
   }
 }

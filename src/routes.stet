@@ -107,6 +107,8 @@ pub fn Plan.new(take network: Network) -> Plan {
       if network.is_shelter[p] { is_queued(queue.items(), ways, p) }
     }
 
+    invariant is_heap(queue.items(), is_more_promising)
+
     if not is_shelter { continue }
     ways[place] = Way { leave_by: :unlimited, shelter: place }
     queue.push(Candidate { place, way: ways[place] }, is_more_promising)
@@ -118,6 +120,11 @@ pub fn Plan.new(take network: Network) -> Plan {
       is_settled(network, ways, p) or is_queued(queue.items(), ways, p)
     }
 
+    invariant is_heap(queue.items(), is_more_promising)
+    invariant every waiting in queue.items() {
+      every p in 0..ways.size { goes_on_as_well_as(network, ways, p, waiting.way) }
+    }
+
     if next.way != ways[next.place] { continue }  // A better way was found after this was queued.
 
     for done, road in roads_at[next.place] {
@@ -127,6 +134,9 @@ pub fn Plan.new(take network: Network) -> Plan {
         p == next.place or is_settled(network, ways, p) or is_queued(queue.items(), ways, p)
       }
 
+      invariant is_heap(queue.items(), is_more_promising)
+      invariant every waiting in queue.items() { not waiting.way.is_better_than(next.way) }
+      invariant every p in 0..ways.size { goes_on_as_well_as(network, ways, p, next.way) }
       invariant every i in 0..done {
         is_used_up(network.links[roads_at[next.place][i]], ways, next.place)
       }
@@ -211,10 +221,38 @@ pub proof fn nothing_leaves_later(plan: Plan, start: Size, departure: Int, legs:
   is_in_time_after(plan, start, departure, legs, 0)
 }
 
-// `after` is the same map as `before`, with no new shelter, and no road that stays open any longer.
+// Some route that leaves at this time gets to `end`.
+pub spec fn can_reach(network: Network, start: Int, departure: Int, end: Int) -> Bool {
+  any legs: List<Leg> {
+    is_drivable(network, start, departure, legs) and place_after(start, legs, legs.size) == end
+  }
+}
+
+pub proof fn whoever_can_reach_is_in_time(plan: Plan, roads: Network, start: Size) {
+  require start < plan.network.is_shelter.size, roads.links == plan.network.links
+
+  claim every departure: Int {
+    every end, is_shelter in plan.network.is_shelter {
+      if is_shelter and can_reach(roads, start, departure, end) {
+        is_in_time(departure, plan.leave_by(start))
+      }
+    }
+  }
+
+  prove every departure: Int {
+    every legs: List<Leg> {
+      if is_escape(plan.network, start, departure, legs) {
+        is_in_time(departure, plan.leave_by(start))
+      }
+    }
+  } by {
+    nothing_leaves_later(plan, start, departure, legs)
+  }
+}
+
+// `after` has the same places and roads as `before`, and none of its roads stays open any longer.
 pub spec fn is_no_drier(after: Network, before: Network) -> Bool {
   after.is_shelter.size == before.is_shelter.size
-    and (every place, is_shelter in after.is_shelter { before.is_shelter[place] or not is_shelter })
     and after.links.size == before.links.size
     and every road, link in after.links {
       before.links[road] == Link { ..link, open_until: before.links[road].open_until }
@@ -222,11 +260,12 @@ pub spec fn is_no_drier(after: Network, before: Network) -> Bool {
     }
 }
 
-// A place's deadline can only move later if some road's does.
+// A place's deadline can only move later if some road's does, or it's sent to a new shelter.
 pub proof fn wetter_is_never_later(after: Plan, before: Plan, place: Size) {
   require place < after.network.is_shelter.size, is_no_drier(after.network, before.network)
 
   claim is_no_later(after.leave_by(place), before.leave_by(place))
+    or (after.shelter(place) is some(end) and not before.network.is_shelter[end])
 
   is_no_later_from(after, before, place)
 }

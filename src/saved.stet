@@ -2,7 +2,7 @@
 part proofs/restart
 
 import json { Json }
-import ./board { Board, Bookings, are_on_map, keeps_high_roads_dry }
+import ./board { Board, Bookings, are_on_map, keeps_high_roads_dry, same_bookings_same_people }
 import ./deadline { Deadline }
 import ./flood { Estimate, Shelved, has_news, is_fair_revision }
 import ./plans
@@ -80,6 +80,15 @@ fn site_of(road: Road, valley: Valley) -> Site? {
   Site { road: road.name, gauge, height: low_point.height, delay: low_point.delay }
 }
 
+// It has the board's bookings and the strays, and no others.
+spec fn Saved.has_bookings_of(self, board: Board, strays: Marks) -> Bool {
+  every booking: Booking {
+    @marks.bookings.has(booking)
+      == (strays.bookings.has(booking)
+        or any index in 0..board.valley.places.size { booking.is_of(board, index) })
+  }
+}
+
 // It has each low road's estimate, and no others.
 spec fn Saved.has_estimates_of(self, board: Board) -> Bool {
   (every index, road in board.valley.roads {
@@ -139,12 +148,7 @@ pub fn Saved.of(board: Board, strays: Marks) -> Saved {
       })
   }
 
-  claim every booking: Booking {
-    result.marks.bookings.has(booking)
-      == (strays.bookings.has(booking)
-        or any index in 0..board.valley.places.size { booking.is_of(board, index) })
-  }
-
+  claim result.has_bookings_of(board, strays)
   claim result.has_estimates_of(board)
 
   var saved = Saved { marks: strays }

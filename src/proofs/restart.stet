@@ -143,6 +143,18 @@ pub fn restart(
     }
   }
 
+  prove if identical(map, before.valley) {
+    every place: Size { board.bookings.get(place) == before.bookings.get(place) }
+  } by {
+    the_bookings_come_back(before, strays, saved, board.bookings, kept.bookings)
+  }
+
+  prove if identical(map, before.valley) {
+    every place, room in board.plans.rooms { room is :shut or room == before.plans.rooms[place] }
+  } by {
+    same_bookings_same_people(map.places, board.bookings, before.bookings)
+  }
+
   prove if board.plans.are_no_drier_than(before.plans) {
     board.plans.are_no_later_than(before.plans)
   } by {
@@ -183,5 +195,33 @@ proof fn the_estimate_comes_back(
 
   prove every other, road in before.valley.roads {
     if map.road_names.find(road.name) == found { other == index }
+  }
+}
+
+proof fn the_bookings_come_back(
+  before: Board,
+  strays: Marks,
+  saved: Saved,
+  found: Bookings,
+  left: [Booking],
+) {
+  require strays.are_strays(before.valley), saved.has_bookings_of(before, strays)
+  require are_placed(found, left, saved.marks.bookings, before.valley)
+
+  claim every place: Size { found.get(place) == before.bookings.get(place) }
+
+  places = before.valley.places
+  prove every village, shelter in before.bookings {
+    booking = Booking { village: places[village].name, shelter: places[shelter].name }
+    booking.is_of(before, village)
+      and saved.marks.bookings.has(booking)
+      and booking.find(before.valley) == (village, shelter)
+  }
+
+  prove every village, _ in before.bookings { found.has(village) }
+  prove every booking in saved.marks.bookings {
+    if booking.find(before.valley) is some((village, shelter)) {
+      before.bookings.get(village) == shelter
+    }
   }
 }

@@ -47,6 +47,15 @@ spec fn is_backed(network: Network, ways: [Way], place: Int) -> Bool {
     and (way.leave_by is not :unlimited or onward.seconds < way.seconds)
 }
 
+// The place's first road leads to a way that's no worse than `bar`. The search takes the best way
+// first, so it never replaces one that another goes on by, and no route's shelter changes under it.
+spec fn goes_on_as_well_as(network: Network, ways: [Way], place: Int, bar: Way) -> Bool {
+  road = ways.get(place)?.first_road else return true
+  network.links.get(road) is some(link)
+    and ways.get(far_end(link, place)) is some(onward)
+    and not bar.is_better_than(onward)
+}
+
 // The road's far end can't leave any later by driving to this place.
 spec fn is_used_up(link: Link, ways: [Way], place: Int) -> Bool {
   0 <= place < ways.size
@@ -93,6 +102,7 @@ proof fn is_no_later_from(after: Plan, before: Plan, place: Size) {
   decreases (distance_left(after.ways[place]).0, distance_left(after.ways[place]).1)
 
   claim is_no_later(after.ways[place].leave_by, before.ways[place].leave_by)
+    or (after.ways[place].shelter is some(end) and before.network.is_shelter.get(end) == false)
 
   if after.ways[place].first_road is some(road) {
     next = far_end(after.network.links[road], place)
