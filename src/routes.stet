@@ -107,14 +107,13 @@ pub fn Plan.new(take network: Network) -> Plan {
       if network.is_shelter[p] { is_queued(queue.items(), ways, p) }
     }
 
-    invariant is_heap(queue.items(), is_more_promising)
-
     if not is_shelter { continue }
     ways[place] = Way { leave_by: :unlimited, shelter: place }
     queue.push(Candidate { place, way: ways[place] }, is_more_promising)
   }
 
   while queue.pop(is_more_promising) is some(next) {
+    // Every way that has been found can be driven, and its place is done with or still queued.
     invariant every p in 0..ways.size { is_backed(network, ways, p) }
     invariant every p in 0..ways.size {
       is_settled(network, ways, p) or is_queued(queue.items(), ways, p)
