@@ -250,3 +250,16 @@ test "at 80 columns, a row has its route's shelter and its booking, which is in 
   expect drill.village_rows()[0] == "Ash REBOOK 14:29 Bridge High School Memorial Hal…"
   expect drill.shows("Way out of Ash (booked into Memorial Hall North)")
 }
+
+test "a cleared village's route still says so if it ends at a shelter with no room" {
+  var drill = start(two_shelters.replace("130 people", "201 people"))
+  drill.press_on("Oak", "c")
+  expect drill.shows("Hill Hall 5 min") and drill.shows("No shelter within reach has room.")
+}
+
+test "a lost shelter is warned of once it has one person booked" {
+  (people, warnings): (Int, List<Text>) = each((0, []), (1, ["S is lost, with 1 person booked."]))
+  var drill = start(sample.two_villages.replace("village Ash", "village Ash, {people} people"))
+  drill.press("csl")
+  expect drill.village_rows().has("Ash cleared S") and drill.warnings() == warnings
+}
