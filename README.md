@@ -23,8 +23,9 @@ in a real flood.
 | Key | What it does |
 |-|-|
 | Up, Down, Home, End, Page Up, Page Down | Move in a list. Tab goes to the other list |
-| `v` | Villages, with the selected one's route below. `c` marks it cleared, and `u` unmarks it |
+| `v` | Villages, with the selected one's route below. `b` books it, `c` clears it, and `u` undoes both |
 | `r` | Roads, with their projected water. `l` marks one lost, and `u` unmarks it |
+| `s` | Shelters, with their limits and people. `l` marks one lost, and `u` unmarks it |
 | `g`, `w` | Gauges, and warnings such as report lines that can't be used |
 | `q` | Quit |
 
@@ -32,6 +33,33 @@ Only the keys that move in the village list scroll it. When the order changes, t
 its village, even out of sight, and the route below still names it. The next Up, Down, Page Up or
 Page Down then only selects the first village in sight. While you've scrolled past the most urgent
 village that isn't cleared, a line above the list gives its name, its time left and any STALE mark.
+
+## Shelters and bookings
+A shelter has room for a village if it isn't lost, and holds all of that village's people besides
+the other villages' bookings. A booked village gets the latest departure for its own shelter. An
+unbooked one gets the latest for any shelter with room, and counts as heading there until it's
+cleared or that time passes. Only bookings take up room. A route may pass through any shelter, even
+a lost one.
+
+With no such departure left, the first of these that applies replaces the countdown:
+
+| Word | The village can still reach | The route shown |
+|-|-|-|
+| REBOOK | a shelter with room | the latest to such a shelter |
+| NO ROOM | a shelter that isn't lost | the latest to such a shelter |
+| CUT OFF | neither | none |
+
+The Shelter column is where the route ends. Once any village is booked, a Booked column says where.
+
+- `b` books the selected village into the shelter shown, if that has room. If it's booked there
+  already, `b` moves it to the next shelter on the map that has room and that it can still reach,
+  wrapping round. When `b` changes nothing, the board says why.
+- `c` always clears, and books a village into the shelter that it was heading for, if any. If it
+  really went elsewhere, `b` then steps through the shelters with room, reachable or not.
+
+There's a warning while those booked and heading for a shelter exceed its limit, and while a lost
+shelter has people booked. A lowered limit cancels no booking. A village whose shelter has left the
+map counts as unbooked.
 
 ## The map
 Each line is one thing, in any order, and `#` begins a comment line. Roads run both ways.
@@ -55,16 +83,18 @@ Add lines to the file while the board runs. Times are local, unless they have an
     2027-01-07 14:00, Abbey Weir, 2.19
     2027-01-07 14:05, Mill Lane, closed
     2027-01-07 14:10, Fen Bank, Closed - tree down
+    2027-01-07 14:12, High School, closed - power cut
 
 A line is a closure if its third field begins with the word "closed", in any capitals, and no letter
-comes straight after that word. The rest of the line is a remark. No other word closes a
-road: a line that says `shut`, `closedown` or `not closed` is skipped, with a warning.
+comes straight after that word. The rest of the line is a remark. It closes the road or
+the shelter that it names, or both if they share the name. No other word does: a line that says
+`shut`, `closedown` or `not closed` is skipped, with a warning.
 
 End every line with a newline, or the next report runs on to it and may be lost. The board warns
 that two lines seem to have run together if a line holds a date and time, a comma, the name of a
-road or gauge, and another comma, with anything but `#` and spaces before that date. A closure or a
-comment that only lacks its newline gets no warning. Nor does a report that runs on to a bare `#`,
-or that runs on to a remark or a comment and has no date, or a mistyped time or name.
+road, shelter or gauge, and another comma, with anything but `#` and spaces before that date. A
+closure or a comment that only lacks its newline gets no warning. Nor does a report that runs on to
+a bare `#`, or that runs on to a remark or a comment and has no date, or a mistyped time or name.
 
 A reading that's dated ahead counts when its time comes. So a gauge whose clock is fast makes
 countdowns too long, and its clock must be put right when the "dated ahead" warning shows.
@@ -101,22 +131,37 @@ panic. src/river.stet has the forecast as the proofs state it.
   its own gauge isn't stale, and a fresh reading among that gauge's last five has been added,
   corrected or removed. The other is that readings which had left the file are back, and then,
   without fresh news, the closing is no later than it was before they left. If no road has either,
-  no village's deadline moves later.
+  no village's countdown gets longer. One that runs out may give way to REBOOK or NO ROOM, with a
+  later departure for another shelter.
 - A gauge is listed for the warning about earlier closings exactly when one of its roads, neither
   lost nor reported closed, closes before the forecast says, and the forecast's closing hasn't
   passed. Turning that list into warnings, and that it agrees with a new folder, is only tested.
 - That a file which is caught half written leaves no trace afterward is only tested.
 
 **Routes**
-- A village whose deadline hasn't passed is given a route to a shelter. Each low road on it is dry
-  under the forecast until it's fully crossed, for any departure from now to that deadline.
-- Given the closings and the marks, no route at all can leave after that deadline.
-- A road that's marked lost or reported closed is on no route, and no forecast reopens it.
-- Every village is listed, by its deadline, and the cleared ones come last.
+- A village is CUT OFF only if no route at all can still reach a shelter that isn't lost, given the
+  closings and the marks. Every other village is given a route, which ends at such a shelter. Each low
+  road on it is dry under the forecast until it's fully crossed, for any departure from now to the
+  village's deadline.
+- A countdown's route ends at the village's own shelter, or at one with room if it's unbooked. A
+  REBOOK's ends at another with room. A village has REBOOK or NO ROOM only if no route would give it
+  a countdown, and NO ROOM only if none reaches a shelter with room.
+- No route to a shelter of the kind that its countdown or word stands for can leave after its
+  deadline.
+- A road that's marked lost or reported closed is on no route. No forecast reopens a road or a
+  shelter that's marked so.
+- Every village is listed, by its word's rank and then by its deadline, and the cleared ones come
+  last.
+
+**Bookings**
+- A key books a village only into a shelter that isn't lost, and whose bookings are then within its
+  limit.
+- No report and no passing of time changes a booking, and nor does marking a road or a shelter.
+  Booking, clearing or unmarking a village changes no other village's.
 
 **Closures**
-- Once the reports file has been read, a road is reported closed exactly when one of its lines is a
-  closure of that road, whatever else the file holds.
+- Once the reports file has been read, a road or a shelter is reported closed exactly when one of
+  its lines is a closure of it, whatever else the file holds.
 - Each look at the file that comes back hands on all of it, or else a warning. At its next tick the
   board takes the warning, and the closures if any byte has changed. It's only tested that looks and
   ticks come every quarter of a second, that a change brings a tick at once, and that a read which
@@ -132,13 +177,14 @@ panic. src/river.stet has the forecast as the proofs state it.
 - These are about the text that's made for each cell. Drawing it is only tested.
 
 **Restarts**
-- What's written to the folder reads back as the board's marks and closings, and the board starts
-  from what that file says. If the save at a tick fails, the board gets a warning to show.
-- On the same map, a restart restores exactly the saved marks, and adds any new closures. On an
-  edited map, each mark goes to whatever has its name, or else is kept.
+- What's written to the folder reads back as the board's marks, bookings and closings, and the board
+  starts from what that file says. If the save at a tick fails, the board gets a warning to show.
+- On the same map, a restart restores exactly the saved marks and bookings, and adds any new
+  closures. On an edited map, each mark goes to whatever has its name, or else is kept. A village is
+  booked only as a saved booking says, and a booking whose names aren't both there is kept.
 - A restart puts off a road's closing only in the same two ways, as long as the road keeps its name,
-  gauge, height and delay. On the same map, if no road has either, a restart moves no village's
-  deadline later.
+  gauge, height and delay. On the same map, if no road has either, a restart makes no village's
+  countdown longer.
 - That a save comes every quarter of a second, and outlasts a kill or a power cut, is only tested.
 
 ## What's only tested
@@ -146,11 +192,15 @@ panic. src/river.stet has the forecast as the proofs state it.
   reading at a clock change. The proofs begin with those values. They also take the library's word
   for which names are the same, and for what's a letter.
 - The warning that two lines have run together.
+- Which shelter `b` picks, and that it books whenever it should. Also how ties go, the count of people
+  heading for a shelter, and the shelters' warnings. src/booking_model.tests compares the screen with
+  a plain model of bookings, on drawn maps.
 - The keys, the wording of times and the screen, with its naming of the most urgent village. Of the
   scrolling, only the arithmetic that keeps a moved selection among the rows in sight is proved.
   src/model.tests compares the screen with a plain model, through reports, corrections, half-written
   files, keys and restarts.
-- Speed. test/run.py runs the built program on 5,000 villages and 500,000 readings, and with a named
-  pipe in place of the reports file.
+- Speed. test/run.py runs the built program on 5,000 villages and 500,000 readings, on 5,000
+  villages and 50 shelters, and with a named pipe in place of the reports file. It prints how long
+  each key and report takes to show, but fails only after 30 seconds.
 
 A saved file's form and ranges are checked when it's read, and a damaged one stops the board.
