@@ -179,6 +179,9 @@ pub fn Plan.route(self, start: Size) -> List<Leg> {
   }
 
   claim if result.last() is some(end) { @shelter(start) == end.to }
+  claim every leg in result {
+    leg.road < @network.links.size and @network.links[leg.road].seconds <= leg.seconds_so_far
+  }
 
   // It never goes round in a circle.
   claim terminates
