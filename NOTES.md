@@ -1,10 +1,12 @@
 # Notes
 
 ## Open questions about the spec
-- Is "anyone booked" in a lost shelter, if its villages all count as 0 people? For now not, so on a
-  map with no numbers a lost shelter has no warning. Its name is still red in their Booked column.
-- Should a booking come back if its shelter leaves the map and later returns? For now it does, since
-  only a key may cancel it. Meanwhile the village counts as unbooked, and there's a warning.
+- What should a village show once its deadline has passed, but its departure hasn't? Rule 2 forbids
+  CUT OFF, and the board can't tell whether it has begun to gather. For now LATE replaces its
+  countdown, and it keeps its route, its shelter and its place by deadline among the countdowns.
+- Should REBOOK, NO ROOM and `b` allow for gathering? For now they go by departures alone. So a
+  booked village that's LATE isn't told of another shelter that it has time to gather for, and `b`
+  can move a village to a shelter for which it's LATE.
 
 ## Rules that must always hold
 1. If I leave by the time shown, every road on my route stays open under the forecast until I'm all
@@ -26,6 +28,10 @@
 12. No key books a village into a shelter without room for it, and only my keys make, move or cancel
     a booking. A shelter has room if it isn't lost, and holds all of the village's people besides the
     other villages' bookings.
+13. If a village starts gathering before its countdown runs out, and takes no longer than the map
+    says, its route stays open under the forecast until it's across.
+14. A map with no gathering times gives the same times, routes and order as it did before there were
+    any.
 
 ## Other rules
 - Settled by the owner: past a gauge's newest reading, the steepest recent rise carries on in a
@@ -42,6 +48,12 @@
 - Settled by the owner: a reading that's dated ahead counts when its time comes, as a fresh one.
 - Settled by the owner: a closure or a comment that only lacks its newline gets no warning.
 - Settled by the owner: times at a clock change need no offset.
+- Settled by the owner: a lost shelter is warned of if any village is booked there. If those villages
+  come to 0 people, the warning counts the villages.
+- Settled by the owner: a booking comes back when its shelter returns to the map.
+- A village's deadline is its latest departure, less its own gathering time. Passing through another
+  village takes no extra time. Its Time left and the line above its route are coloured by the
+  deadline.
 - A road is under water once the level equals its height. No route waits for a road to come back up,
   and only a fresh reading reopens a flooded one.
 - A gauge is taken to move evenly between readings, and to be level before its first one.
@@ -83,7 +95,7 @@
 - A booking is kept in the same way if its village is no longer a village on the map, or its shelter
   no longer a shelter. It takes up no room, and goes when a key books or unmarks that village.
 - Villages that are cut off rank first, then REBOOK and NO ROOM together, then the countdowns. Within
-  each, the earliest departure is first, and ties keep the map's order.
+  each, the earliest deadline is first, and ties keep the map's order.
 - A village with REBOOK or NO ROOM isn't heading anywhere, so `c` leaves its booking as it is. The
   header counts it among those to leave.
 - The shelters' warnings are in the map's order, after the gauges' and before the report lines'.
