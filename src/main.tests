@@ -301,6 +301,22 @@ test "it says why it can't start" with scenarios {
   })
 }
 
+test "a bad gathering time stops the board, and its line is named" with scenarios {
+  scenarios.run(main, autostart: false, () => {
+    write_file("reports.txt", sample.afternoon)
+    for time in ["soon", "-5 min", "2.5 min", "1000001 min"] {
+      write_file("map.txt", sample.slow_to_gather.replace("in 10 min", "in {time}"))
+      expect refusal(files).starts_with("dryroad: line 3 of the map: ")
+    }
+
+    write_file(
+      "map.txt",
+      sample.slow_to_gather.replace("shelter Hall", "shelter Hall, gathers in 5 min"),
+    )
+    expect refusal(files).starts_with("dryroad: line 1 of the map: ")
+  })
+}
+
 test "a stale reading that came while the power was off doesn't extend a countdown" with scenarios {
   scenarios.run(main, autostart: false, () => {
     write_sample()

@@ -71,3 +71,19 @@ pub const two_shelters = """
   road Hill, from Oak, to Hall, 5 min
   road Bridge, from Hall, to School, 20 min, under at 2.40 m, on G, delay 0 min
   """
+
+// In the afternoon, the Ford goes under at 15:15, the Lane at 15:45 and the Bridge at 16:00.
+pub const slow_to_gather = """
+  shelter Hall
+  shelter School
+  village Ash, gathers in 10 min
+  village Elm, 80 people, gathers in 45 min
+  village Oak, gathers in 30 min
+  village Yew
+  gauge G, stale after 30 min, assume 0.2 m/h
+  road Ford, from Ash, to Hall, 10 min, under at 2.50 m, on G, delay 0 min
+  road Lane, from Elm, to Hall, 15 min, under at 2.70 m, on G, delay 0 min
+  road Hill, from Oak, to Hall, 5 min
+  road Track, from Yew, to Elm, 5 min
+  road Bridge, from Hall, to School, 20 min, under at 2.80 m, on G, delay 0 min
+  """

@@ -7,6 +7,7 @@ const max_minutes = 1_000_000
 
 pub type Span = Int where 0 < it <= max_minutes * 60
 pub type Delay = Int where -max_minutes * 60 <= it <= max_minutes * 60
+pub type Gathering = Int where 0 <= it <= max_minutes * 60
 
 const max_people = 1_000_000
 
@@ -14,8 +15,15 @@ pub type People = Int where 0 <= it <= max_people
 
 pub type PlaceKind = village | shelter | junction
 
-// Only a village has `people`, and only a shelter may have a `limit`.
-pub data Place { name: Text, kind: PlaceKind, people: People = 0, limit: People? = none }
+// Only a village has `people`, who take `gathering` seconds to get ready to leave. Only a shelter
+// may have a `limit`.
+pub data Place {
+  name: Text,
+  kind: PlaceKind,
+  people: People = 0,
+  gathering: Gathering = 0,
+  limit: People? = none,
+}
 
 // `assumed_rise` is per hour. It's the least that the forecast uses when it has no fresh trend.
 pub data Gauge { name: Text, stale_after: Span, assumed_rise: Millimetres } where assumed_rise >= 0
@@ -118,12 +126,20 @@ fn heading(row: Row) -> (Str, Str) {
   (word, (name else "").trim())
 }
 
+const village_details = "1200 people, gathers in 15 min"
+
 fn Valley.add_place(edit self, name: Str, kind: PlaceKind, row: Row) {
-  var place = Place { name, kind }
-  if row.fields.size > 1 {
+  var place = Place { name, kind }, details = row.fields[1..]
+  if kind is :village and details.last() is some(field) and field.starts_with("gathers") {
+    place.gathering = Gathering.of(read_minutes(field, "gathers in ", row))
+      else fail row.refuse("'{field}' has to be from 0 to {max_minutes.with_commas()} min")
+    details = details[..details.size - 1]
+  }
+
+  if not details.is_empty() {
     match kind {
-      :village => place.people = read_people("", " people", row)
-      :shelter => place.limit = read_people("holds ", "", row)
+      :village => place.people = read_people(details, "", " people", village_details, row)
+      :shelter => place.limit = read_people(details, "holds ", "", "holds 1200", row)
       :junction => fail row.refuse("a name can't have a comma in it")
     }
   }
@@ -179,11 +195,11 @@ fn read_metres(field: Str, prefix: Str, unit: Str, row: Row) -> Millimetres {
     else fail row.refuse("expected something like '{prefix}1.25{unit}', not '{field}'")
 }
 
-// Reads the one field that may follow a place's name.
-fn read_people(prefix: Str, suffix: Str, row: Row) -> People {
-  found = if row.fields is [_, field] { between(field, prefix, suffix) } else { none }
+// `fields` has to be just the count. `example` shows all that may follow the place's name.
+fn read_people(fields: [Str], prefix: Str, suffix: Str, example: Str, row: Row) -> People {
+  found = if fields is [field] { between(field, prefix, suffix) } else { none }
   digits = found else fail row.refuse(
-    "a name can't have a comma in it, and only something like '{prefix}1200{suffix}' may follow it"
+    "a name can't have a comma in it, and only something like '{example}' may follow it"
   )
 
   if digits.parse_digits(10) is some(number) and number <= max_people { return number }

@@ -47,9 +47,39 @@ test "a number of people has to be whole, and from 0 to 1,000,000" {
 test "nothing else may follow the name of a village or a shelter" {
   reason = "4: a name can't have a comma in it, and only something like"
   expect refusal("village Elm, {each("Upper", "", "5", "holds 5", "1,200 people")}")
-    == "{reason} '1200 people' may follow it"
+    == "{reason} '1200 people, gathers in 15 min' may follow it"
   expect refusal("shelter Barn, {each("Upper", "holds", "5 people", "holds 1,200")}")
     == "{reason} 'holds 1200' may follow it"
+}
+
+type GatheringMinutes = Int where 0 <= it <= 1_000_000
+
+test "a village may take time to gather, with or without its people" (drawn: GatheringMinutes) {
+  minutes = each(drawn, 0, 1_000_000)
+  (count, people) = each(("", 0), ("80 people, ", 80))
+  valley = Valley.parse("village Elm, {count}gathers in {minutes} min\nshelter Hall")
+  expect valley.places[0] == Place { name: "Elm", kind: :village, people, gathering: minutes * 60 }
+}
+
+test "a gathering time has to be whole minutes, from 0 to 1,000,000" {
+  village = each("village Elm", "village Elm, 80 people")
+  unread = "gathers in {each("soon", "2.5 min", "1 h", "5", "999999999999999999 min")}"
+  expect refusal("{village}, {unread}")
+    == "4: expected something like 'gathers in 15 min', not '{unread}'"
+  outside = "gathers in {each(-5, 1_000_001)} min"
+  expect refusal("{village}, {outside}") == "4: '{outside}' has to be from 0 to 1,000,000 min"
+}
+
+test "only a village gathers, and only at the end of its line" {
+  line = each(
+    "shelter Barn, gathers in 5 min",
+    "shelter Barn, holds 5, gathers in 5 min",
+    "junction Cross, gathers in 5 min",
+    "village Elm, Upper, gathers in 5 min",
+    "village Elm, gathers in 5 min, 80 people",
+    "village Elm, gathers in 5 min, gathers in 6 min",
+  )
+  expect refusal(line).starts_with("4: a name can't have a comma in it")
 }
 
 test "a mistake in a road is refused with its line" {
