@@ -1,7 +1,8 @@
 // What each village is told: whether it can still leave, by when, and for which shelter.
 part of board
 
-// `rank` orders the list of villages.
+// It goes by departures, so a village is `on_time` even once it's late to start gathering. `rank`
+// orders the list of villages.
 pub table Status | rank: Int {
   cut_off        | 0
   rebook         | 1
@@ -81,6 +82,11 @@ pub fn Board.leave_by(self, now: Int, village: Size) -> Deadline {
   @advice(now, village).plan.leave_by(village)
 }
 
+// The village's deadline under this advice, which is the last time to start gathering.
+pub fn Board.gather_by(self, village: Size, advice: Advice) -> Deadline {
+  advice.plan.leave_by(village).moved_by(-@valley.places[village].gathering)
+}
+
 // Cleared villages come last. Ties keep the map's order.
 pub fn Board.villages_by_urgency(self, now: Int) -> List<Size> {
   claim every index, place in @valley.places { result.has(index) == (place.kind is :village) }
@@ -92,25 +98,25 @@ pub fn Board.villages_by_urgency(self, now: Int) -> List<Size> {
         or (not @cleared.has(result[i])
           and (above.status.rank < below.status.rank
             or (above.status.rank == below.status.rank
-              and is_no_later(above.plan.leave_by(result[i]), below.plan.leave_by(result[j])))))
+              and is_no_later(@gather_by(result[i], above), @gather_by(result[j], below)))))
     }
   }
 
   keys = List.filled_by(@valley.places.size, place => {
     advice = @advice(now, place)
-    (@cleared.has(place), advice.status.rank, advice.plan.leave_by(place).rank())
+    (@cleared.has(place), advice.status.rank, @gather_by(place, advice).rank())
   })
 
   @valley.places_of(:village).sorted_by(village => keys[village])
 }
 
-// The route to suggest to someone who leaves now. There's none once the deadline has passed.
+// The route to suggest to someone who leaves now. There's none after the latest departure.
 pub fn Board.route_at(self, now: Int, village: Size) -> List<Leg> {
   require village < @valley.places.size
 
   spec shown = @advice(now, village).plan
 
-  // **The route is safe,** for anyone who leaves between now and the deadline.
+  // **The route is safe,** for anyone who leaves between now and the latest departure.
   claim every departure: Int {
     if now <= departure and is_in_time(departure, shown.leave_by(village)) {
       is_escape(shown.network, village, departure, result)
@@ -130,7 +136,7 @@ pub fn Board.route_at(self, now: Int, village: Size) -> List<Leg> {
   if plan.leave_by(village).allows(now) { plan.route(village) } else { [] }
 }
 
-// Returns the leg whose closing sets the village's deadline.
+// Returns the leg whose closing sets the village's latest departure.
 pub fn Board.tightest_leg(self, now: Int, village: Size, route: [Leg]) -> Leg? {
   :at(last) = @leave_by(now, village) else return none
   route.first_where(leg => @open_until(leg.road) == :at(last + leg.seconds_so_far))

@@ -106,7 +106,7 @@ pub fn App.route(self, village: Size) -> List<Leg> {
   }
 
   // **Nobody is sent into the water.** By the readings themselves, each low road is dry from now
-  // until it has been crossed, for anyone who leaves by the deadline.
+  // until it has been crossed, for anyone who leaves by the time shown.
   claim every departure: Int {
     if @now <= departure and is_in_time(departure, @board.leave_by(@now, village)) {
       every leg in result {

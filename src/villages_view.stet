@@ -160,13 +160,14 @@ fn stale_mark(app: App, village: Size) -> Text {
 pub fn time_left(app: App, village: Size) -> (Text, Style) {
   if app.board.cleared.has(village) { return ("cleared", wording.quiet) }
   advice = app.board.advice(app.now, village)
-  leave_by = advice.plan.leave_by(village)
-  style = wording.urgency(leave_by, app.now)
+  gather_by = app.board.gather_by(village, advice)
+  style = wording.urgency(gather_by, app.now)
   match advice.status {
     :cut_off => ("CUT OFF", wording.danger)
     :rebook => ("REBOOK", wording.danger)
     :no_room => ("NO ROOM", wording.danger)
-    :on_time if leave_by is :at(last) => (wording.countdown(last - app.now), style)
+    :on_time if not gather_by.allows(app.now) => ("LATE", wording.danger)
+    :on_time if gather_by is :at(last) => (wording.countdown(last - app.now), style)
     :on_time => ("open", style)
   }
 }

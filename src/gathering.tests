@@ -1,0 +1,109 @@
+import extra/tui { Style }
+import ./drill { Drill, end }
+import ./sample { afternoon, slow_to_gather }
+
+fn start(map: Str = slow_to_gather) -> Drill { Drill.new(map, afternoon, "2027-01-07 14:05") }
+
+// The style in which the text is first drawn.
+fn Drill.style_of(self, text: Str) -> Style {
+  runs = @frame.runs().flat_map(row => row)
+  (runs.first_where(run => run.text.contains(text)) else panic("it's drawn")).style
+}
+
+const elm = "Elm 0:39:59 15:29 Lane Hall"
+const ash = "Ash 0:49:59 15:04 Ford Hall"
+const yew = "Yew 1:19:59 15:24 Lane Hall"
+const oak = "Oak open Hall"
+
+test "a countdown allows for the village's own gathering, and orders the list" {
+  expect start().village_rows() == [elm, ash, yew, oak]
+}
+
+test "equal deadlines keep the map's order, whichever village leaves first" {
+  map = slow_to_gather.replace("gathers in 45", "gathers in 35")
+  tied: List<Text> = [ash, "Elm 0:49:59 15:29 Lane Hall"]
+  expect start(map).village_rows()[..2] == tied
+  ash_line = "village Ash, gathers in 10 min\n"
+  expect start(map.replace(ash_line, "") + "\n" + ash_line).village_rows()[..2] == tied.reversed()
+}
+
+test "a reading moves the deadline with the departure" {
+  var drill = start()
+  drill.report("2027-01-07 14:05, G, 2.05")
+  expect drill.village_rows() == [
+    "Elm 0:04:59 14:54 Lane Hall",
+    "Ash 0:24:59 14:39 Ford Hall",
+    "Yew 0:44:59 14:49 Lane Hall",
+    oak,
+  ]
+}
+
+test "a booked village's deadline is for its own shelter, even after a restart" {
+  var drill = start()
+  drill.press_on("Elm", "bb")
+  if each(true, false) { drill.restart(0) }
+  expect drill.village_rows() == ["Elm 0:34:59 15:24 Bridge School School", ash, yew, oak]
+}
+
+test "villages with REBOOK go by their deadlines too" {
+  var drill = start()
+  drill.press_on("Ash", "b")
+  drill.press_on("Elm", "b")
+  drill.press("sl")
+  expect drill.village_rows() == [
+    "Elm REBOOK 15:24 Bridge School Hall",
+    "Ash REBOOK 15:04 Ford School Hall",
+    "Oak 0:59:59 15:34 Bridge School",
+    "Yew 1:14:59 15:19 Bridge School",
+  ]
+  expect drill.warnings() == ["Hall is lost, with 80 people booked."]
+}
+
+test "a closure still cuts a village off" {
+  var drill = start()
+  drill.report("2027-01-07 14:05, Ford, closed")
+  expect drill.village_rows() == ["Ash CUT OFF", elm, yew, oak]
+}
+
+test "Time left is coloured by the deadline" {
+  var drill = start()
+  expect drill.style_of("0:39:59").color == :yellow and drill.style_of("1:19:59").color == :green
+  drill.wait(25 * 60)
+  expect drill.style_of("0:14:59").color == :red and drill.style_of("0:24:59").color == :yellow
+}
+
+test "a village that's past its deadline is LATE, and keeps its route until its departure" {
+  var drill = start()
+  drill.wait(40 * 60 - 1)
+  expect drill.village_rows()[0] == "Elm 0:00:00 STALE 15:29 Lane Hall"
+  drill.wait(1)
+  expect drill.village_rows()[0] == "Elm LATE STALE 15:29 Lane Hall"
+  expect drill.style_of("LATE").color == :red and drill.shows("0 cut off · 4 to leave")
+  drill.wait(45 * 60 - 1)
+  expect drill.village_rows()[2] == "Elm LATE STALE 15:29 Lane Hall"
+  expect drill.shows("Lane Hall 15 min")
+  drill.wait(1)
+  expect drill.village_rows()[..3]
+    == ["Elm CUT OFF STALE", "Ash CUT OFF STALE", "Yew CUT OFF STALE"]
+}
+
+test "a village that's LATE is still heading for its shelter, and can be booked there" {
+  var drill = start(slow_to_gather.replace("gathers in 45", "gathers in {each(85, 1_000_000)}"))
+  expect drill.village_rows() == ["Elm LATE 15:29 Lane Hall", ash, yew, oak]
+  expect drill.shelters()[0] == "Hall open no limit 0 80"
+  drill.press_on("Elm", each("b", "c"))
+  expect drill.shelters()[0] == "Hall open no limit 80 0"
+}
+
+test "the urgent line counts down to the deadline" {
+  var map = Text(slow_to_gather)
+  for n in 1..=20 {
+    map.add("\nvillage V{n}\nroad R{n}, from V{n}, to Hall, 5 min")
+  }
+
+  var drill = start(map)
+  drill.press(end)
+  expect drill.rows().has("Most urgent: Elm 0:39:59") and drill.style_of("0:39:59").color == :yellow
+  drill.wait(40 * 60)
+  expect drill.rows().has("Most urgent: Elm LATE STALE")
+}
