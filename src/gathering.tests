@@ -10,6 +10,16 @@ fn Drill.style_of(self, text: Str) -> Style {
   (runs.first_where(run => run.text.contains(text)) else panic("it's drawn")).style
 }
 
+// What's said between the village's title and its table of roads.
+fn Drill.above_route(edit self, village: Str) -> List<Text> {
+  @press_on(village, "")
+  rows = @rows()
+  title = rows.find_where(row => row.contains("Way out of")) else panic("it's drawn")
+  heading = rows.find_where(row => row.starts_with("Take To") or row.starts_with("Road Joins"))
+    else panic("it's drawn")
+  copy rows[title + 1..heading]
+}
+
 const elm = "Elm 0:39:59 15:29 Lane Hall"
 const ash = "Ash 0:49:59 15:04 Ford Hall"
 const yew = "Yew 1:19:59 15:24 Lane Hall"
@@ -43,6 +53,8 @@ test "a booked village's deadline is for its own shelter, even after a restart" 
   drill.press_on("Elm", "bb")
   if each(true, false) { drill.restart(0) }
   expect drill.village_rows() == ["Elm 0:34:59 15:24 Bridge School School", ash, yew, oak]
+  expect drill.above_route("Elm")
+    == ["Start gathering by 14:39, and leave by 15:24 for School, 35 min away."]
 }
 
 test "villages with REBOOK go by their deadlines too" {
@@ -55,6 +67,10 @@ test "villages with REBOOK go by their deadlines too" {
     "Ash REBOOK 15:04 Ford School Hall",
     "Oak 0:59:59 15:34 Bridge School",
     "Yew 1:14:59 15:19 Bridge School",
+  ]
+  expect drill.above_route("Elm") == [
+    "Start gathering by 14:39, and leave by 15:24 for School, 35 min away.",
+    "It's booked into Hall, which is lost.",
   ]
   expect drill.warnings() == ["Hall is lost, with 80 people booked."]
 }
@@ -106,4 +122,32 @@ test "the urgent line counts down to the deadline" {
   expect drill.rows().has("Most urgent: Elm 0:39:59") and drill.style_of("0:39:59").color == :yellow
   drill.wait(40 * 60)
   expect drill.rows().has("Most urgent: Elm LATE STALE")
+}
+
+const elms_times = "Start gathering by 14:44, and leave by 15:29 for Hall, 15 min away."
+
+test "the line above a route gives both times, if there are two" {
+  var drill = start()
+  expect drill.above_route("Elm") == [elms_times]
+  expect drill.style_of("Start gathering").color == :yellow
+  expect drill.above_route("Yew") == ["Leave by 15:24 for Hall, 20 min away."]
+  expect drill.above_route("Oak") == ["No closure is forecast on the way to Hall, 5 min away."]
+}
+
+test "a long name pushes neither time nor the distance off the screen" {
+  var drill = start(slow_to_gather.replace("Hall", "Memorial Hall North"))
+  expect drill.above_route("Elm").join(" ") == elms_times.replace("Hall", "Memorial Hall North")
+}
+
+test "the route says that gathering is late, until the village is cleared or cut off" {
+  var drill = start()
+  drill.wait(40 * 60 - 1)
+  expect drill.above_route("Elm") == [elms_times]
+  drill.wait(1)
+  expect drill.above_route("Elm") == [elms_times, "The time to start gathering has passed."]
+  drill.press("c")
+  expect drill.above_route("Elm") == [elms_times]
+  drill.press("u")
+  drill.wait(45 * 60)
+  expect drill.above_route("Elm") == ["No route stays open. The last departure was 15:29."]
 }

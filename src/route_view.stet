@@ -1,7 +1,8 @@
 // The selected village's way out, road by road.
 import extra/term_ui as ui
-import extra/tui { Style }
+import extra/tui { Run, Style }
 import ./app { App }
+import ./deadline { Deadline }
 import ./roads_view
 import ./routes { Leg }
 import ./wording
@@ -16,12 +17,18 @@ const columns = [
 
 pub fn show(edit app: App) {
   route = app.route(app.village)
+  gather_by = app.board.gather_by(app.village, app.board.advice(app.now, app.village))
   ui.panel(title(app), height: :fill, () => {
-    ui.label(
-      summary(app, route),
-      style: wording.urgency(app.board.leave_by(app.now, app.village), app.now),
+    // With two times, even an ordinary shelter's name can take the sentence past 80 columns.
+    ui.styled_text(
+      [Run { text: summary(app, route, gather_by), style: wording.urgency(gather_by, app.now) }],
+      wraps: gather_by != app.board.leave_by(app.now, app.village),
     )
     if trouble(app) is some(text) { ui.label(text, style: wording.danger) }
+    if not (route.is_empty() or gather_by.allows(app.now) or app.board.cleared.has(app.village)) {
+      ui.label("The time to start gathering has passed.", style: wording.danger)
+    }
+
     if route.is_empty() {
       app.detail_row = roads_view.list("route", app, own_roads(app), app.detail_row)
     } else {
@@ -46,7 +53,7 @@ fn title(app: App) -> Text {
   "{start} (booked into {app.board.valley.places[shelter].name})"
 }
 
-fn summary(app: App, route: [Leg]) -> Text {
+fn summary(app: App, route: [Leg], gather_by: Deadline) -> Text {
   time = if app.board.leave_by(app.now, app.village) is :at(last) {
     some(wording.clock(last, app.now, app.local_zone))
   } else {
@@ -60,6 +67,11 @@ fn summary(app: App, route: [Leg]) -> Text {
 
   shelter = "{app.board.valley.places[end.to].name}, {end.seconds_so_far / 60} min away"
   departure = time else return "No closure is forecast on the way to {shelter}."
+  if app.board.valley.places[app.village].gathering > 0 and gather_by is :at(last) {
+    start = wording.clock(last, app.now, app.local_zone)
+    return "Start gathering by {start}, and leave by {departure} for {shelter}."
+  }
+
   "Leave by {departure} for {shelter}."
 }
 
