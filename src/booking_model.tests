@@ -218,9 +218,8 @@ fn compare(model: Model, edit drill: Drill) {
 
   var shelters = List<Text>(), warnings = List<Text>()
   for shelter, limit in model.world.limits {
-    booked = villages
-      .filter(village => model.bookings.get(village) == shelter)
-      .sum(village => model.people(village))
+    guests = villages.filter(village => model.bookings.get(village) == shelter)
+    booked = guests.sum(village => model.people(village))
     heading = villages
       .filter(
         village => model.is_heading(village) and model.drive(drill, village)?.shelter == shelter
@@ -240,6 +239,10 @@ fn compare(model: Model, edit drill: Drill) {
     if is_lost {
       if booked > 0 {
         warnings.push("P{shelter} is lost, with {booked} people booked.")
+      } else if not guests.is_empty() {
+        warnings.push(
+          "P{shelter} is lost, with {guests.size.with_noun("village", "villages")} booked."
+        )
       }
     } else if limit is some(tens) and booked + heading > tens * 10 {
       warnings.push("P{shelter}: {booked + heading} people for {holds} places.")

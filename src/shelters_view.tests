@@ -257,9 +257,21 @@ test "a cleared village's route still says so if it ends at a shelter with no ro
   expect drill.shows("Hill Hall 5 min") and drill.shows("No shelter within reach has room.")
 }
 
-test "a lost shelter is warned of once it has one person booked" {
-  (people, warnings): (Int, List<Text>) = each((0, []), (1, ["S is lost, with 1 person booked."]))
+test "a lost shelter's warning counts people once it has one booked" {
+  (people, guests) = each((0, "1 village"), (1, "1 person"))
   var drill = start(sample.two_villages.replace("village Ash", "village Ash, {people} people"))
   drill.press("csl")
-  expect drill.village_rows().has("Ash cleared S") and drill.warnings() == warnings
+  expect drill.village_rows().has("Ash cleared S")
+  expect drill.warnings() == ["S is lost, with {guests} booked."]
+}
+
+test "a lost shelter's warning counts villages while they come to no people" {
+  var drill = start(sample.slow_to_gather)
+  drill.press_on("Ash", "c")
+  drill.press("sl")
+  expect drill.warnings() == ["Hall is lost, with 1 village booked."]
+  drill.press("su")
+  drill.press_on("Oak", "c")
+  drill.press("sl")
+  expect drill.warnings() == ["Hall is lost, with 2 villages booked."]
 }

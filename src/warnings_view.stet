@@ -108,11 +108,16 @@ fn board_warnings(app: App) -> List<Text> {
 fn shelter_warnings(app: App) -> List<Text> {
   booked = booked_totals(app.board.valley, app.board.bookings)
   heading = app.board.heading_totals(app.now)
+  var villages_booked = Map<Size, Int>()
+  for _, shelter in app.board.bookings { villages_booked.increment(shelter) }
+
   var warnings = List<Text>()
   for index, place in app.board.valley.places {
     expected = booked[index] + heading[index]
-    if app.board.shelter_marks[index] is not :unmarked and booked[index] > 0 {
-      warnings.push("{place.name} is lost, with {people(booked[index])} booked.")
+    if app.board.shelter_marks[index] is not :unmarked
+        and villages_booked.get(index) is some(count) {
+      guests = if booked[index] > 0 { people(booked[index]) } else { villages(count) }
+      warnings.push("{place.name} is lost, with {guests} booked.")
     } else if place.limit is some(limit) and expected > limit {
       places = if limit == 1 { "place" } else { "places" }
       warnings.push("{place.name}: {people(expected)} for {limit} {places}.")
@@ -122,8 +127,9 @@ fn shelter_warnings(app: App) -> List<Text> {
   warnings
 }
 
-// The number has no commas, as on the map.
+// These numbers have no commas, as on the map.
 fn people(count: Int) -> Text { "{count} {if count == 1 { "person" } else { "people" }}" }
+fn villages(count: Int) -> Text { "{count} {if count == 1 { "village" } else { "villages" }}" }
 
 // Returns the gauges that have a road which is unused for want of a reading.
 fn awaited_gauges(app: App) -> Set<Size> {
