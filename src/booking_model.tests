@@ -1,6 +1,6 @@
-// Compares the screen with a plain model of shelters and bookings, on drawn maps. The model is
-// written from the ticket's words, and calls none of the board's code. Times are minutes from
-// 14:00.
+// Compares the screen with a plain model of shelters, bookings and gathering times, on drawn maps.
+// The model is written from the tickets' words, and calls none of the board's code. Times are
+// minutes from 14:00.
 import ./drill { Drill, down, home }
 import ./sample
 
@@ -13,11 +13,12 @@ type Shelter = Int where 0 <= it < 3
 type Village = Int where 3 <= it < 6
 type Tens = Int where 0 <= it <= 4
 type Minutes = Int where 1 <= it <= 20
+type Gathering = Int where 0 <= it <= 60
 type Quarters = Int where 1 <= it <= 6
 
 // A low road goes under so many quarters of an hour after 14:00.
 data Road { from: Spot, to: Spot, minutes: Minutes, under_at: Quarters? }
-data World { limits: [Tens?; 3], sizes: [Tens; 3], roads: [Road; 8] }
+data World { limits: [Tens?; 3], sizes: [Tens; 3], gathering: [Gathering?; 3], roads: [Road; 8] }
 
 type Step =
   | book(Village)
@@ -38,7 +39,12 @@ fn World.map(self) -> Text {
     map.add("shelter P{shelter}{if limit is some(tens) { ", holds {tens * 10}" } else { "" }}\n")
   }
 
-  for index, tens in @sizes { map.add("village P{index + 3}, {tens * 10} people\n") }
+  for index, tens in @sizes {
+    map.add("village P{index + 3}, {tens * 10} people")
+    if @gathering[index] is some(minutes) { map.add(", gathers in {minutes} min") }
+    map.add("\n")
+  }
+
   for index, road in @real_roads() {
     map.add("road R{index}, from P{road.from}, to P{road.to}, {road.minutes} min")
     if road.under_at is some(quarters) { map.add(", under at 2.{quarters} m, on G, delay 0 min") }
@@ -106,6 +112,16 @@ fn Model.verdict(self, village: Int) -> Verdict {
   Verdict { word: "CUT OFF", rank: 0, too_late, shelters: [] }
 }
 
+// The first minute at which it's too late to start gathering.
+fn Model.too_late_to_gather(self, village: Int) -> Int {
+  too_late = @verdict(village).too_late
+  if no_way < too_late < forever {
+    too_late - (@world.gathering[village - 3] else 0)
+  } else {
+    too_late
+  }
+}
+
 data Journey { shelter: Int, last_dry_road: Text }
 
 // Drives the route that the board gives, at the last moment, to check it and see where it ends.
@@ -138,8 +154,9 @@ fn Model.row(self, village: Int, shown: Journey?) -> Text {
     return "P{village} {if word.is_empty() { "open" } else { word }} P{end}{booked}"
   }
 
-  (last, left) = (too_late - 1, too_late - 1 - @now)
-  time = if word.is_empty() { "{left / 60}:{(left % 60).zero_pad(2)}:59" } else { word }
+  (last, left) = (too_late - 1, @too_late_to_gather(village) - 1 - @now)
+  countdown = if left < 0 { "LATE" } else { "{left / 60}:{(left % 60).zero_pad(2)}:59" }
+  time = if word.is_empty() { countdown } else { word }
   clock = "{14 + last / 60}:{(last % 60).zero_pad(2)}"
   "P{village} {time}{mark} {clock} {last_dry_road} P{end}{booked}"
 }
@@ -209,8 +226,7 @@ fn perform(edit model: Model, edit drill: Drill, step: Step) {
 
 fn compare(model: Model, edit drill: Drill) {
   villages = [3, 4, 5].sorted_by(village => {
-    verdict = model.verdict(village)
-    (model.cleared.has(village), verdict.rank, verdict.too_late)
+    (model.cleared.has(village), model.verdict(village).rank, model.too_late_to_gather(village))
   })
 
   expect drill.village_rows()
