@@ -7,12 +7,13 @@ shelter High School, holds 600
 shelter Beacon Hall, holds 300
 
 village Ashby, 240 people
-village Eel Marsh, 45 people
-village Fenwick, 130 people
-village Kettle End, 30 people
-village Nether Holm, 85 people
+village Eel Marsh, 45 people, gathers in 10 min
+# Fenwick has a care home.
+village Fenwick, 130 people, gathers in 60 min
+village Kettle End, 30 people, gathers in 10 min
+village Nether Holm, 85 people, gathers in 20 min
 village Sallow, 60 people
-village Thornhill, 150 people
+village Thornhill, 150 people, gathers in 30 min
 junction Gibbet Cross
 
 road Mill Lane, from Ashby, to Gibbet Cross, 9 min, under at 2.60 m, on Abbey Weir, delay 20 min

@@ -16,6 +16,7 @@ import time
 
 EXAMPLE = pathlib.Path(__file__).resolve().parent.parent / "example"
 ESCAPE = re.compile(r"\x1b\[[0-?]*[ -/]*[@-~]")
+DOWN = "\x1b[B"
 HOME = "\x1b[H"
 END = "\x1b[F"
 PATIENCE_SECONDS = 30
@@ -84,7 +85,9 @@ def run_example():
 
     with Board("drill", "--at", "2027-01-07 14:00") as board:
         board.expect("15:06 Mill Lane High School")
-        board.press("crl")
+        board.press(DOWN * 2)
+        board.expect("Start gathering by 14:14, and leave by 14:24 for High School")
+        board.press(HOME + "crl")
         board.expect("Ashby CUT OFF")
         report(["2027-01-07 14:00, Ridgeway, closed"])
         board.expect("Thornhill open High School")
@@ -174,7 +177,7 @@ def run_crowded():
             file.write(f"shelter S{row}, holds {200 * row + 101}\n")
             file.write(f"road Drive{row}, from V{row * columns}, to S{row}, 1 min\n")
         for village in range(rows * columns):
-            file.write(f"village V{village}, {village + 1} people\n")
+            file.write(f"village V{village}, {village + 1} people, gathers in {village % 90} min\n")
             back = [1, columns, columns + 1] if village % columns else [columns]
             for other in [village - step for step in back if step <= village]:
                 file.write(f"road R{village}-{other}, from V{village}, to V{other}, ")
