@@ -84,6 +84,16 @@ pub fn Board.leave_by(self, now: Int, village: Size) -> Deadline {
 
 // The village's deadline under this advice, which is the last time to start gathering.
 pub fn Board.gather_by(self, village: Size, advice: Advice) -> Deadline {
+  spec gathering = @valley.places[village].gathering
+  spec leave_by = advice.plan.leave_by(village)
+
+  // It's in time to start exactly when it would then be ready in time to leave.
+  claim every start: Int {
+    is_in_time(start, result) == is_in_time(start + gathering, leave_by)
+  }
+
+  claim if gathering == 0 or leave_by is :unlimited { result == leave_by }
+
   advice.plan.leave_by(village).moved_by(-@valley.places[village].gathering)
 }
 

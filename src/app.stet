@@ -123,6 +123,25 @@ pub fn App.route(self, village: Size) -> List<Leg> {
     }
   }
 
+  // **Nor is a village that starts gathering by its deadline,** if it takes no longer than the map
+  // says.
+  claim every start: Int, departure: Int {
+    if is_in_time(start, @board.gather_by(village, @board.advice(@now, village)))
+        and @now <= departure <= start + @board.valley.places[village].gathering {
+      every leg in result {
+        if @board.valley.roads[leg.road].low_point is some(low_point) {
+          is_dry_through(
+            @board.valley.gauges[low_point.gauge],
+            low_point,
+            @reports.readings[low_point.gauge],
+            @now,
+            departure + leg.seconds_so_far,
+          )
+        }
+      }
+    }
+  }
+
   // **Nor down a road that the reports call closed.**
   claim every leg in result { not @reports.closed_roads.has(leg.road) }
 

@@ -158,6 +158,19 @@ fn stale_mark(app: App, village: Size) -> Text {
 }
 
 pub fn time_left(app: App, village: Size) -> (Text, Style) {
+  require village < app.board.valley.places.size
+
+  // A countdown leaves time to gather. Without that time, the village is LATE and not CUT OFF.
+  claim if not app.board.cleared.has(village)
+      and app.board.advice(app.now, village).status is :on_time {
+    if app.board.leave_by(app.now, village) is :at(departure) {
+      spare = departure - app.board.valley.places[village].gathering - app.now
+      if spare < 0 { result.0 == "LATE" } else { result.0 == wording.countdown(spare) }
+    } else {
+      result.0 == "open"
+    }
+  }
+
   if app.board.cleared.has(village) { return ("cleared", wording.quiet) }
   advice = app.board.advice(app.now, village)
   gather_by = app.board.gather_by(village, advice)
