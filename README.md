@@ -17,7 +17,7 @@ in a real flood.
 │Village          Time left       Leave by  Last dry road    Shelter           │
 │Kettle End         CUT OFF STALE                                              │
 │Sallow             0:03:58       14:03     Osier Track      High School       │
-│Eel Marsh          0:24:20       14:24     The Causeway     High School       │
+│Eel Marsh          0:14:20       14:24     The Causeway     High School       │
 ```
 
 | Key | What it does |
@@ -34,11 +34,20 @@ its village, even out of sight, and the route below still names it. The next Up,
 Page Down then only selects the first village in sight. While you've scrolled past the most urgent
 village that isn't cleared, a line above the list gives its name, its time left and any STALE mark.
 
+## Time to gather
+A village's deadline is the time by which it must start gathering: its latest departure, less its
+gathering time. Time left counts down to the deadline, and the list goes by it. "Leave by" gives the
+departure, and the line above the route gives both if they differ. An open village stays open.
+
+Once the deadline has passed, LATE replaces the countdown for as long as the departure is still to
+come. The village keeps its route, but can only use it if it has begun to gather, or is quicker than
+the map says. Gathering times change no route, and no choice of shelter.
+
 ## Shelters and bookings
 A shelter has room for a village if it isn't lost, and holds all of that village's people besides
 the other villages' bookings. A booked village gets the latest departure for its own shelter. An
 unbooked one gets the latest for any shelter with room, and counts as heading there until it's
-cleared or that time passes. Only bookings take up room. A route may pass through any shelter, even
+cleared or that departure passes. Only bookings take up room. A route may pass through any shelter, even
 a lost one.
 
 With no such departure left, the first of these that applies replaces the countdown:
@@ -58,8 +67,8 @@ The Shelter column is where the route ends. Once any village is booked, a Booked
   really went elsewhere, `b` then steps through the shelters with room, reachable or not.
 
 There's a warning while those booked and heading for a shelter exceed its limit, and while a lost
-shelter has people booked. A lowered limit cancels no booking. A village whose shelter has left the
-map counts as unbooked.
+shelter has any village booked. A lowered limit cancels no booking. A village whose shelter has left
+the map counts as unbooked until the shelter returns.
 
 ## The map
 Each line is one thing, in any order, and `#` begins a comment line. Roads run both ways.
@@ -67,6 +76,8 @@ Each line is one thing, in any order, and `#` begins a comment line. Roads run b
     gauge Abbey Weir, stale after 40 min, assume 0.20 m/h
     shelter High School, holds 600
     village Ashby, 240 people
+    village Fenwick, 130 people, gathers in 60 min
+    village Kettle End, gathers in 10 min
     junction Gibbet Cross
     road School Hill, from Gibbet Cross, to High School, 8 min
     road Mill Lane, from Ashby, to Gibbet Cross, 9 min, under at 2.60 m, on Abbey Weir, delay 20 min
@@ -75,7 +86,8 @@ Mill Lane goes under 20 minutes after Abbey Weir reads 2.60 m, and School Hill n
 upstream of its gauge can have a negative delay.
 
 People and limits are whole numbers from 0 to 1000000, written without commas. A village with no
-number counts as 0, and a shelter with none has no limit.
+number counts as 0, and a shelter with none has no limit. A gathering time comes last on a village's
+line, in whole minutes from 0 to 1000000. A village with none takes 0.
 
 ## The reports
 Add lines to the file while the board runs. Times are local, unless they have an offset.
@@ -131,8 +143,8 @@ panic. src/river.stet has the forecast as the proofs state it.
   its own gauge isn't stale, and a fresh reading among that gauge's last five has been added,
   corrected or removed. The other is that readings which had left the file are back, and then,
   without fresh news, the closing is no later than it was before they left. If no road has either,
-  no village's countdown gets longer. One that runs out may give way to REBOOK or NO ROOM, with a
-  later departure for another shelter.
+  no village's countdown gets longer. One that runs out may give way to LATE, or to REBOOK or NO ROOM
+  with a later departure for another shelter.
 - A gauge is listed for the warning about earlier closings exactly when one of its roads, neither
   lost nor reported closed, closes before the forecast says, and the forecast's closing hasn't
   passed. Turning that list into warnings, and that it agrees with a new folder, is only tested.
@@ -142,16 +154,21 @@ panic. src/river.stet has the forecast as the proofs state it.
 - A village is CUT OFF only if no route at all can still reach a shelter that isn't lost, given the
   closings and the marks. Every other village is given a route, which ends at such a shelter. Each low
   road on it is dry under the forecast until it's fully crossed, for any departure from now to the
-  village's deadline.
-- A countdown's route ends at the village's own shelter, or at one with room if it's unbooked. A
-  REBOOK's ends at another with room. A village has REBOOK or NO ROOM only if no route would give it
-  a countdown, and NO ROOM only if none reaches a shelter with room.
-- No route to a shelter of the kind that its countdown or word stands for can leave after its
-  deadline.
+  village's latest.
+- So is each one for a village that starts gathering by its deadline, takes no longer than the map
+  says, and hasn't left yet. The deadline is exactly the latest departure less the gathering time,
+  so with no gathering time it's the departure.
+- While a village that isn't cleared can still leave for a shelter that it may use, its Time left is
+  "open" if the route never closes, the time to its deadline, or LATE once that has passed.
+- The route of a countdown or a LATE ends at the village's own shelter, or at one with room if it's
+  unbooked. A REBOOK's ends at another with room. A village has REBOOK or NO ROOM only if no route
+  would give it a countdown or LATE, and NO ROOM only if none reaches a shelter with room.
+- No route to a shelter of the kind that its countdown or word stands for can leave after its latest
+  departure.
 - A road that's marked lost or reported closed is on no route. No forecast reopens a road or a
   shelter that's marked so.
 - Every village is listed, by its word's rank and then by its deadline, and the cleared ones come
-  last.
+  last. LATE ranks with the countdowns.
 
 **Bookings**
 - A key books a village only into a shelter that isn't lost, and whose bookings are then within its
@@ -194,7 +211,9 @@ panic. src/river.stet has the forecast as the proofs state it.
 - The warning that two lines have run together.
 - Which shelter `b` picks, and that it books whenever it should. Also how ties go, the count of people
   heading for a shelter, and the shelters' warnings. src/booking_model.tests compares the screen with
-  a plain model of bookings, on drawn maps.
+  a plain model of bookings and gathering times, on drawn maps.
+- That gathering times change no route, and that a map with none gives the same screen as before
+  there were any. Also the colours, and the line above the route.
 - The keys, the wording of times and the screen, with its naming of the most urgent village. Of the
   scrolling, only the arithmetic that keeps a moved selection among the rows in sight is proved.
   src/model.tests compares the screen with a plain model, through reports, corrections, half-written
