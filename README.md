@@ -212,8 +212,8 @@ panic. src/river.stet has the forecast as the proofs state it.
 - Which shelter `b` picks, and that it books whenever it should. Also how ties go, the count of people
   heading for a shelter, and the shelters' warnings. src/booking_model.tests compares the screen with
   a plain model of bookings and gathering times, on drawn maps.
-- That gathering times change no route, and that a map with none gives the same screen as before
-  there were any. Also the colours, and the line above the route.
+- That gathering times change no route, and that a map with none gives the same routes and order
+  as before there were any. Also the colours, and the line above the route.
 - The keys, the wording of times and the screen, with its naming of the most urgent village. Of the
   scrolling, only the arithmetic that keeps a moved selection among the rows in sight is proved.
   src/model.tests compares the screen with a plain model, through reports, corrections, half-written
