@@ -131,44 +131,46 @@ road's gauge has the warning "earlier closings are kept until it has a fresh rea
 road is lost or reported closed, or the gauge is already warned of because its roads aren't used.
 
 ## What's proved
-These hold for any map, readings and time. They're about calls that return, so they don't rule out a
-panic. src/river.stet has the forecast as the proofs state it.
+These hold for any map, readings and time, but don't rule out a crash. They're about what the board
+works out. Showing that on the screen, and which key does what, is only tested. src/river.stet has
+the forecast as the proofs state it.
 
 **Closings**
 - The forecast's rise is the one that's described above, rounded up to a millimetre an hour.
 - Under that forecast, a low road is dry at every second from now to its closing. It's under water a
   second later, unless an earlier closing has been kept for want of fresh news. A low road with no
   reading isn't used.
-- New reports and the passing of time put off a road's closing in only two ways. One is fresh news:
-  its own gauge isn't stale, and a fresh reading among that gauge's last five has been added,
-  corrected or removed. The other is that readings which had left the file are back, and then,
-  without fresh news, the closing is no later than it was before they left. If no road has either,
-  no village's countdown gets longer. One that runs out may give way to LATE, or to REBOOK or NO ROOM
-  with a later departure for another shelter.
-- A gauge is listed for the warning about earlier closings exactly when one of its roads, neither
-  lost nor reported closed, closes before the forecast says, and the forecast's closing hasn't
-  passed. Turning that list into warnings, and that it agrees with a new folder, is only tested.
-- That a file which is caught half written leaves no trace afterward is only tested.
+- New reports and the passing of time make a road's closing later in only two ways:
+  - Fresh news: its gauge isn't stale, and a fresh reading among that gauge's last five has been
+    added, corrected or removed.
+  - Readings that had left the file are back. A higher reading with the same time counts too, even
+    if it's stale. This makes the closing no later than it was before they left.
+- If neither happens to any road, no report and no passing of time makes a countdown end later. One
+  that runs out may give way to LATE, or to REBOOK or NO ROOM with a later departure for another
+  shelter.
+- The board finds exactly the gauges whose earlier closings are kept, as described above. Warning of
+  them, and that a new folder would give the later closing, is only tested.
 
 **Routes**
 - A village is CUT OFF only if no route at all can still reach a shelter that isn't lost, given the
   closings and the marks. Every other village is given a route, which ends at such a shelter. Each low
   road on it is dry under the forecast until it's fully crossed, for any departure from now to the
   village's latest.
-- So is each one for a village that starts gathering by its deadline, takes no longer than the map
-  says, and hasn't left yet. The deadline is exactly the latest departure less the gathering time,
-  so with no gathering time it's the departure.
+- The deadline is exactly the latest departure less the gathering time. So a village that's still
+  to leave gets across dry, under the forecast, if it starts gathering by its deadline and takes no
+  longer than the map says.
 - While a village that isn't cleared can still leave for a shelter that it may use, its Time left is
   "open" if the route never closes, the time to its deadline, or LATE once that has passed.
 - The route of a countdown or a LATE ends at the village's own shelter, or at one with room if it's
   unbooked. A REBOOK's ends at another with room. A village has REBOOK or NO ROOM only if no route
   would give it a countdown or LATE, and NO ROOM only if none reaches a shelter with room.
-- No route to a shelter of the kind that its countdown or word stands for can leave after its latest
-  departure.
+- The departure is the latest there is: no route to a shelter that the village may use can leave
+  later. For REBOOK that means any shelter with room, and for NO ROOM any that isn't lost.
 - A road that's marked lost or reported closed is on no route. No forecast reopens a road or a
   shelter that's marked so.
-- Every village is listed, by its word's rank and then by its deadline, and the cleared ones come
-  last. LATE ranks with the countdowns.
+- Every village is listed, and the cleared ones come last. The rest are in groups, each in order of
+  deadline, and LATE and "open" go with the countdowns. The order of the groups is only tested:
+  CUT OFF, then REBOOK and NO ROOM together, then the countdowns.
 
 **Bookings**
 - A key books a village only into a shelter that isn't lost, and whose bookings are then within its
@@ -177,12 +179,11 @@ panic. src/river.stet has the forecast as the proofs state it.
   Booking, clearing or unmarking a village changes no other village's.
 
 **Closures**
-- Once the reports file has been read, a road or a shelter is reported closed exactly when one of
-  its lines is a closure of it, whatever else the file holds.
-- Each look at the file that comes back hands on all of it, or else a warning. At its next tick the
-  board takes the warning, and the closures if any byte has changed. It's only tested that looks and
-  ticks come every quarter of a second, that a change brings a tick at once, and that a read which
-  works gets no warning.
+- Once the reports file has been read, a road or a shelter is reported closed exactly when a line
+  there is a closure of it. A closure that has run on to the end of another line doesn't count.
+- Whenever a read of the file ends, the board's next update has the file's closures, or else a
+  warning. It's only tested that reads and updates come every quarter of a second, that a change
+  brings an update at once, and that a read which works gets no warning.
 - The code that draws the screen and takes the keys reads no file, except to save. That a read which
   hangs holds nothing up, and is warned of after five seconds, is only tested.
 
@@ -190,25 +191,30 @@ panic. src/river.stet has the forecast as the proofs state it.
 - A gauge is marked STALE, and listed for the banner, exactly when it has reported but not within
   its limit. A road is marked exactly when its gauge is.
 - A village that isn't cleared is marked exactly when its route has such a road. So if it has no
-  mark, every low road on its route has a fresh reading.
-- These are about the text that's made for each cell. Drawing it is only tested.
+  mark, every low road on its route has a fresh reading. A village that's CUT OFF goes by the last
+  route that it could have taken, if any.
 
 **Restarts**
 - What's written to the folder reads back as the board's marks, bookings and closings, and the board
-  starts from what that file says. If the save at a tick fails, the board gets a warning to show.
+  starts from what that file says. If a save fails while the board runs, it gets a warning to show.
+- The rules below need that file, board.json, to be as the board left it. If it's removed or replaced
+  while the board runs, the board doesn't notice, even on quitting, and only writes it again when
+  there's something new to save.
 - On the same map, a restart restores exactly the saved marks and bookings, and adds any new
   closures. On an edited map, each mark goes to whatever has its name, or else is kept. A village is
   booked only as a saved booking says, and a booking whose names aren't both there is kept.
-- A restart puts off a road's closing only in the same two ways, as long as the road keeps its name,
-  gauge, height and delay. On the same map, if no road has either, a restart makes no village's
-  countdown longer.
-- That a save comes every quarter of a second, and outlasts a kill or a power cut, is only tested.
+- A restart makes a road's closing later only in the two ways under Closings, as long as the road
+  keeps its name, gauge, height and delay. On the same map, if neither happens to any road, a restart
+  makes no countdown end later.
+- It's only tested that a change is saved within a quarter of a second, and then outlasts a kill or
+  a power cut.
 
 ## What's only tested
 - Reading the map's numbers and the readings' times and heights from their text, and dating a
   reading at a clock change. The proofs begin with those values. They also take the library's word
   for which names are the same, and for what's a letter.
 - The warning that two lines have run together.
+- That a reports file which is caught half written leaves no trace, once its readings are all back.
 - Which shelter `b` picks, and that it books whenever it should. Also how ties go, the count of people
   heading for a shelter, and the shelters' warnings. src/booking_model.tests compares the screen with
   a plain model of bookings and gathering times, on drawn maps.
