@@ -75,3 +75,49 @@ These follow README.md or NOTES.md, but could hurt. I saw each of them.
   from CUT OFF to 0:21:29.
 - **These have a warning, but leave a bad road in use:** a high reading that's dated ahead, a lost
   road that's renamed, and a closure in a good file that has replaced one whose read still hangs.
+
+## 7 January 2027, at e2e7454
+A second look, where the review above didn't go. Its two bugs aren't mended yet. I read the code, and
+ran the built program on a terminal. I ended it by four signals, Ctrl-C and a closed terminal, and
+made a save fail: marks were kept, or it said that they weren't. I tried keys that come early or
+with Alt, a relinked folder above the reports, other encodings and line endings, odd spaces and
+heights, a level river, late clearing, and maps edited during and between runs. With 5,000 villages,
+50 shelters and 500,000 readings, keys and closures showed within half a second, even with reports
+coming in, delays of a day, or every one of those lines bad. I saw no panic.
+
+The cases use the drill, the map and the first two reports of the review above.
+
+### Bugs
+1. **A closure is skipped if a no-break space comes before "closed".**
+   - Input: append `2027-01-07 14:05, Lane, closed`, with U+00A0 for its last space, as can come
+     from pasting a mail or a web page.
+   - Right: Lane is closed, and Elm and Yew are CUT OFF, by rule 3 in NOTES.md. The line looks just
+     like any other closure, and the same space before `Lane` is accepted.
+   - Seen: Elm is sent down Lane with 0:39:59 left. There's a warning, but it only asks for what the
+     line seems to say already: `Lane is a road, and "closed" closes it`.
+
+### For the owner to decide
+These follow README.md or NOTES.md, or neither speaks of them, but they could hurt. I saw each.
+
+- **One false low reading ends every countdown.** Append `2027-01-07 14:05, G, -9999`, as loggers
+  write for "no value", or `.29` for 2.9. Every village is "open", with no warning.
+- **"open" can turn straight into CUT OFF, with no new report.** With 2.45 at both 13:45 and 14:00,
+  every village is "open" at 14:29:58. Four seconds later the gauge is stale, Ash is CUT OFF with a
+  last departure of 14:04, and Elm is LATE. Nothing counts down to that moment.
+- **A second closure on a line is taken as a remark.** `2027-01-07 14:05, Ford, closed, Lane, closed`
+  closes only Ford. Elm is sent down Lane, with no warning.
+- **A village that's cleared after its departure is in no shelter's count.** Let Hall hold 100, give
+  Oak 90 people, and start at 15:31. Elm's 80 may have left for Hall by 15:29, but `c` books them
+  nowhere, and says only "Elm is cleared." Then `b` books Oak into Hall, with no warning.
+- **A lost shelter's mark goes quiet if its name stays on the map as something else.** Mark Hall lost.
+  Make it `junction Hall`, with a road to a new `shelter Hall Gym`, and restart. Everyone is sent to
+  Hall Gym, and "There's nothing to warn of." The mark does return with the old map.
+- **Keys that are typed before the screen appears count.** With `cd ..` typed ahead, the board opens
+  with Elm, the most urgent village, cleared and booked.
+- **A map that's edited while the board runs gets no warning.** Lower Lane to 2.10 m, and Elm keeps
+  its 40 minutes. NOTES.md says that the map is read only at the start, but README.md doesn't.
+- **An old folder's marks are used without a word.** Clear Elm, and start again in that folder a month
+  later, with new reports. Elm is at the bottom, cleared, and there's no warning.
+- **One start without a road drops its kept closing.** With 1.50 at 13:45, Ash is CUT OFF at 14:31,
+  and stays so when that's corrected to 2.00. Restart with Ford commented out, and then with it back.
+  Ash has 1:36:59, with no fresh reading.
