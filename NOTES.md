@@ -1,12 +1,7 @@
 # Notes
 
 ## Open questions about the spec
-- What should a village show once its deadline has passed, but its departure hasn't? Rule 2 forbids
-  CUT OFF, and the board can't tell whether it has begun to gather. For now LATE replaces its
-  countdown, and it keeps its route, its shelter and its place by deadline among the countdowns.
-- Should REBOOK, NO ROOM and `b` allow for gathering? For now they go by departures alone. So a
-  booked village that's LATE isn't told of another shelter that it has time to gather for, and `b`
-  can move a village to a shelter for which it's LATE.
+None.
 
 ## Rules that must always hold
 1. If I leave by the time shown, every road on my route stays open under the forecast until I'm all
@@ -22,7 +17,8 @@
    the screen, with its time left or the word that replaces it.
 8. No change in the order makes a key mark a village other than the one I selected.
 9. A closure or reading that has run on to the end of another line is never lost without a warning,
-   unless it has no date, or that line is a bare `#`.
+   unless that line is a bare `#`, or it runs on to a remark or a comment and has no date, or a
+   mistyped time or name.
 10. The countdowns keep running, and my marks are kept, whatever the reports file does.
 11. No warning changes a time or a route.
 12. No key books a village into a shelter without room for it, and only my keys make, move or cancel
@@ -51,6 +47,10 @@
 - Settled by the owner: a lost shelter is warned of if any village is booked there. If those villages
   come to 0 people, the warning counts the villages.
 - Settled by the owner: a booking comes back when its shelter returns to the map.
+- Settled by the owner: once a village's deadline has passed, but its departure hasn't, LATE replaces
+  its countdown. It keeps its route, its shelter and its place by deadline among the countdowns.
+- Settled by the owner: REBOOK, NO ROOM and `b` go by departures alone. So a booked village that's
+  LATE isn't told of another shelter that it has time to gather for, and `b` can make a village LATE.
 - A village's deadline is its latest departure, less its own gathering time. Passing through another
   village takes no extra time. Its Time left and the line above its route are coloured by the
   deadline.

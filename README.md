@@ -41,7 +41,9 @@ departure, and the line above the route gives both if they differ. An open villa
 
 Once the deadline has passed, LATE replaces the countdown for as long as the departure is still to
 come. The village keeps its route, but can only use it if it has begun to gather, or is quicker than
-the map says. Gathering times change no route, and no choice of shelter.
+the map says. Gathering times change no route, and no choice of shelter. REBOOK, NO ROOM and `b` go
+by departures alone, so `b` can make a village LATE, by moving it to a shelter that it has to leave
+sooner for.
 
 ## Shelters and bookings
 A shelter has room for a village if it isn't lost, and holds all of that village's people besides
