@@ -2,7 +2,8 @@
 import ./deadline { Deadline, is_in_time }
 import ./reports { Reading, is_in_order }
 import ./river {
-  goes_under, is_as_high, is_expected_rise, is_under_water, keeps_up, so_far, stays_dry,
+  goes_under, is_as_high, is_expected_rise, is_under_water, is_well_before, keeps_up, so_far,
+  stays_dry,
 }
 import ./valley { Gauge, LowPoint }
 
@@ -33,6 +34,14 @@ pub fn outlook(gauge: Gauge, readings: [Reading], now: Int) -> Outlook? {
     readings.last() == some(found.newest)
       and found.is_stale == (now - found.newest.at > gauge.stale_after)
       and is_expected_rise(gauge, readings, now, found.rise)
+  }
+
+  // **No flurry of readings can call a flood off.** Where the map assumes a rise, a river is only
+  // taken to be level if it was already as high well before the newest reading.
+  claim if result is some(found) and found.rise <= 0 and gauge.assumed_rise > 0 {
+    any reading in readings {
+      is_well_before(gauge, reading, found.newest) and reading.level >= found.newest.level
+    }
   }
 
   newest = try readings.last()

@@ -68,8 +68,10 @@ fn Model.projected(self, gauge: Which) -> Int {
   if levels[newest] >= 3000 { return newest - 1 }
 
   recent = times.count(time => newest - time <= limits[gauge])
-  var rise = if @is_stale(gauge) or recent == 1 { 600 } else { 0 }
-  for time in times.first_items(max(recent, 2))[1..] {
+  well_before = times.filter(time => newest - time >= min(600, limits[gauge] / 2))
+  has_trend = well_before.first() is some(time) and newest - time <= limits[gauge]
+  var rise = if @is_stale(gauge) or not has_trend { 600 } else { 0 }
+  for time in times.first_items(max(recent, 2))[1..] + well_before.first_items(1) {
     rise = max(rise, ((levels[newest] - levels[time]) * 3600).ceil_div(newest - time))
   }
 

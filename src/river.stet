@@ -65,14 +65,26 @@ pub spec fn keeps_up(rise: Int, a: Reading, b: Reading) -> Bool {
   rise * (b.at - a.at) >= (b.level - a.level) * 3600
 }
 
-// The rise counts on no fall, and is as steep as every recent one. If the gauge is stale, or has
-// only one recent reading, it's as steep as the map assumes too.
+// `a` is at least 10 minutes older than `b`, or half the gauge's limit if that's less.
+pub spec fn is_well_before(gauge: Gauge, a: Reading, b: Reading) -> Bool {
+  b.at - a.at >= 600 or 2 * (b.at - a.at) >= gauge.stale_after
+}
+
+// The rise counts on no fall, and is as steep as every recent one. Those are from the reading
+// before the newest, from any within the gauge's limit of it, and from the latest that's well
+// before it. If the gauge is stale, or has no trend, the rise is as steep as the map assumes too.
 pub spec fn is_steep_enough(gauge: Gauge, readings: [Reading], now: Int, rise: Int) -> Bool {
   newest = readings.last() else return false
-  has_trend = readings.size > 1 and newest.at - readings[readings.size - 2].at <= gauge.stale_after
+  has_trend = any reading in readings {
+    is_well_before(gauge, reading, newest) and newest.at - reading.at <= gauge.stale_after
+  }
+
   rise >= 0
     and (every i in 0..readings.size - 1 {
-      if i == readings.size - 2 or newest.at - readings[i].at <= gauge.stale_after {
+      if i == readings.size - 2
+          or newest.at - readings[i].at <= gauge.stale_after
+          or (is_well_before(gauge, readings[i], newest)
+            and not is_well_before(gauge, readings[i + 1], newest)) {
         keeps_up(rise, readings[i], newest)
       }
     })
