@@ -28,6 +28,9 @@ None.
     says, its route stays open under the forecast until it's across.
 14. A map with no gathering times gives the same times, routes and order as it did before there were
     any.
+15. The forecast's rise is never less than the rise to the newest reading from the one before it, or
+    from any within the gauge's `stale after` of it. Nor is it less than the `assume` rate, if the
+    gauge is stale or has no other reading in that time.
 
 ## Other rules
 - Settled by the owner: past a gauge's newest reading, the steepest recent rise carries on in a
@@ -57,8 +60,7 @@ None.
 - A road is under water once the level equals its height. No route waits for a road to come back up,
   and only a fresh reading reopens a flooded one.
 - A gauge is taken to move evenly between readings, and to be level before its first one.
-- A "recent" rise is one to the newest reading, from the reading before it or from any within the
-  gauge's `stale after` of it. Readings that are close together can make it steep.
+- Readings that are close together can make a recent rise steep.
 - A stale reading can bring a closing forward. It counts as ordinary history once a fresh reading
   arrives or is corrected.
 - Of two readings with one time, the higher counts. To correct a reading, edit or remove its line.

@@ -123,9 +123,17 @@ on a local disk.
 
 ## The forecast
 The water at a road is its gauge's level one delay earlier. Past the newest reading, the steepest
-recent rise carries on, and a fall is never counted on. If the gauge is stale, or has only one recent
-reading, the river rises at least at the map's `assume` rate. A low road isn't used until its gauge
-has a reading. These are estimates, with no safety margin added.
+recent rise carries on, and a fall is never counted on. A low road isn't used until its gauge has a
+reading. These are estimates, with no safety margin added.
+
+A recent rise is one to the newest reading, from any of these:
+- the reading before it
+- any reading within the gauge's `stale after` of it
+- the latest reading that's well before it, which means at least 10 minutes older, or half of
+  `stale after` if that's less
+
+The river also rises at least at the map's `assume` rate if the gauge is stale, if no reading is well
+before the newest, or if the latest such reading is more than `stale after` older than the newest.
 
 A stale reading never gives time back, even when it's corrected. So a road can close earlier than it
 would on a board that was started now in a new folder. Until that later closing has passed, the
@@ -139,6 +147,8 @@ the forecast as the proofs state it.
 
 **Closings**
 - The forecast's rise is the one that's described above, rounded up to a millimetre an hour.
+- Unless its `assume` rate is 0, a river is only taken to be level if it was already as high well
+  before its newest reading.
 - Under that forecast, a low road is dry at every second from now to its closing. It's under water a
   second later, unless an earlier closing has been kept for want of fresh news. A low road with no
   reading isn't used.

@@ -8,6 +8,7 @@ import ./river {
 import ./valley { Gauge, LowPoint }
 
 const hour = 3600
+const trend_span = 10 * 60
 
 // What a gauge says at one moment. `rise` is the millimetres per hour that are expected after the
 // newest reading.
@@ -54,20 +55,25 @@ pub fn outlook(gauge: Gauge, readings: [Reading], now: Int) -> Outlook? {
     invariant measured == 0
       or any i in index..readings.size - 1 { not keeps_up(measured - 1, readings[i], newest) }
 
-    invariant has_trend
-      == (index < readings.size - 1
-        and newest.at - readings[readings.size - 2].at <= gauge.stale_after)
+    invariant has_trend == any i in index..readings.size - 1 {
+      is_well_before(gauge, readings[i], newest) and newest.at - readings[i].at <= gauge.stale_after
+    }
 
     is_recent = newest.at - reading.at <= gauge.stale_after
-    if not is_recent and index < readings.size - 2 { break }
+    if not is_recent and can_show_trend(gauge, newest.at - readings[index + 1].at) { break }
     rise = ((newest.level - reading.level) * hour).ceil_div(newest.at - reading.at)
     measured = max(measured, rise)
-    has_trend = has_trend or is_recent
+    has_trend = has_trend or (is_recent and can_show_trend(gauge, newest.at - reading.at))
   }
 
   is_rise_assumed = (is_stale or not has_trend) and gauge.assumed_rise > measured
   rise = if is_rise_assumed { gauge.assumed_rise } else { measured }
   Outlook { newest, is_stale, rise, is_rise_assumed }
+}
+
+// Over a shorter time than this, even a river in flood may read the same twice.
+fn can_show_trend(gauge: Gauge, seconds: Int) -> Bool {
+  seconds >= min(trend_span, gauge.stale_after.ceil_div(2))
 }
 
 // Returns the water at the road now, on its gauge's scale.

@@ -25,15 +25,34 @@ test "the steepest recent rise is carried on, and a fall isn't" {
   expect rise_at(30, [(0, 1000), (15, 1300), (30, 1300)]) == 600
   expect rise_at(90, [(0, 0), (75, 1300), (90, 1300)]) == 0
   expect rise_at(15, [(0, 1300), (15, 1000)]) == 0
-  expect rise_at(7, [(0, 1000), (7, 1001)]) == 9
+  expect rise_at(14, [(0, 1000), (14, 1002)]) == 9
 }
 
 test "with no fresh trend, the river rises at least as fast as the map assumes" {
   expect rise_at(0, [(0, 1000)]) == 200
+  expect rise_at(7, [(0, 1000), (7, 1001)]) == 200
   expect rise_at(60, [(0, 1000), (60, 1000)]) == 200
   expect rise_at(60, [(0, 1000), (60, 1500)]) == 500
   expect rise_at(61, [(0, 1300), (15, 1000)]) == 200
   expect rise_at(61, [(0, 1000), (15, 1300)]) == 1200
+}
+
+test "a flurry of readings is measured from the latest one that's well before it" {
+  expect rise_at(61, [(0, 1600), (60, 2000), (61, 2000)]) == 394
+  expect rise_at(120, [(0, 0), (60, 1500), (111, 2000), (120, 2000)]) == 500
+  expect rise_at(120, [(0, 0), (60, 1500), (110, 2000), (120, 2000)]) == 0
+  expect rise_at(61, [(0, 1600), (60, 1990), (61, 2000)]) == 600
+}
+
+test "that reading only shows a trend if it's within the gauge's limit" {
+  expect rise_at(45, [(0, 1000), (44, 1000), (45, 1000)]) == 0
+  expect rise_at(46, [(0, 1000), (45, 1000), (46, 1000)]) == 200
+}
+
+test "half of an odd limit isn't rounded to a minute" {
+  gauge = Gauge { ..weir, stale_after: 5 * 60 }
+  (at, rise) = each((149, 200), (150, 0))
+  expect outlook(gauge, [Reading { at: 0, level: 0 }, Reading { at, level: 0 }], at)?.rise == rise
 }
 
 test "a road goes under its delay after the gauge reaches its height" {

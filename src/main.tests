@@ -326,7 +326,11 @@ test "a stale reading that came while the power was off doesn't extend a countdo
     write_file("reports.txt", sample.rising + "1970-01-01 00:35, Weir, 0.5\n")
 
     // At 01:05 the reading is still just fresh.
-    (time, row) = each(("01:05", "Birch open"), ("01:06", "Birch 0:08:59 STALE 01:14 Mill Lane"))
+    (time, row) = each(
+      ("01:05", "Birch 19:04:59 Thu 20:09 Causeway"),
+      ("01:06", "Birch 0:08:59 STALE 01:14 Mill Lane"),
+    )
+
     expect shows(start_at(time), row)
   })
 }
