@@ -35,3 +35,31 @@ test "readings show a level river only if they're far enough apart" {
   ]
   expect start([(far_enough, "2.00"), ("14:00", "2.00")], map).village_rows() == all_open
 }
+
+test "a false low reading counts, and is warned of until it's corrected" {
+  (typed, shown) = each((".29", "0.29"), ("-9999", "-9999.00"))
+  var drill = start([("13:45", "1.90"), ("14:00", "2.00")])
+  drill.report("2027-01-07 14:05, G, {typed}")
+  warning = "G fell from 2.00 m to {shown} m at 14:05. Check both readings."
+  expect drill.village_rows() == all_open and drill.warnings() == [warning]
+  expect drill.shows("1 WARNING: {warning}")
+
+  drill.rewrite(drill.file.replace(typed, "2.9"))
+  expect drill.village_rows() == ["Elm CUT OFF", "Ash CUT OFF", "Yew CUT OFF", "Oak open Hall"]
+  expect drill.warnings().is_empty()
+}
+
+fn level_after(first: Str) -> Drill {
+  level = ["13:15", "13:30", "13:40", "13:50", "14:00"].map(time => (time, "2.00"))
+  start([("13:00", first)] + level)
+}
+
+test "a fall of a metre is warned of while it's among the last five readings" {
+  var drill = level_after("3.00")
+  expect drill.warnings() == ["G fell from 3.00 m to 2.00 m at 13:15. Check both readings."]
+  drill.report("2027-01-07 14:05, G, 2.00")
+  expect drill.warnings().is_empty()
+
+  drill = level_after(each("2.99", "2.999"))
+  expect drill.warnings().is_empty()
+}
