@@ -1,5 +1,6 @@
 // Readings that make a rising river look level, as the screen shows them.
 import ./drill { Drill }
+import ./rows { metres }
 import ./sample { slow_to_gather }
 
 // Each reading is a time of day and a height on G.
@@ -62,4 +63,47 @@ test "a fall of a metre is warned of while it's among the last five readings" {
 
   drill = level_after(each("2.99", "2.999"))
   expect drill.warnings().is_empty()
+}
+
+type Step = Int where -999 <= it <= 999
+type Steps = List<Step> where it.size <= 7
+type Drop = Int where 1000 <= it <= 9_000_000
+
+// The river moves by less than a metre a minute, apart from the one drop at 14:05.
+test "whatever is around a drop, it's warned of from its time until five more readings have come" (
+  before: Steps,
+  drop: Drop,
+  after: Steps,
+) {
+  var levels: List<Int> = [2000]
+  for change in before.map(step => Int(step)) + [-drop] + after.map(step => Int(step)) {
+    levels.push(levels[levels.size - 1] + change)
+  }
+
+  var lines = List<Text>()
+  for index, level in levels {
+    minute = 14 * 60 + 4 - before.size + index
+    lines.push("2027-01-07 {minute / 60}:{(minute % 60).zero_pad(2)}, G, {metres(level)}\n")
+  }
+
+  if each(true, false) { lines.reverse() }
+  (from, to) = (metres(levels[before.size]), metres(levels[before.size + 1]))
+  warning = "G fell from {from} m to {to} m at 14:05. Check both readings."
+  var drill = Drill.new(slow_to_gather, lines.join(""), "2027-01-07 14:04")
+  for minutes_since in -1..7 {
+    is_due = 0 <= min(minutes_since, after.size) < 5
+    expect drill.warnings() == if is_due { [warning] } else { [] }
+    drill.wait(60)
+  }
+}
+
+test "only the latest fall is given, before the gauge's other warnings" {
+  var drill = start([])
+  drill.app.is_drill = false
+  drill.rewrite(start([("13:00", "4"), ("13:10", "2"), ("13:20", "1"), ("14:30", "-5")]).file)
+  expect drill.warnings() == [
+    "G fell from 2.00 m to 1.00 m at 13:20. Check both readings.",
+    "G's roads aren't used until it has a fresh reading.",
+    "G has a reading dated ahead (14:30), which isn't used yet.",
+  ]
 }

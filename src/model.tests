@@ -124,13 +124,28 @@ fn Model.row(self, village: Which) -> Text {
   // These rivers rise by at least 0.2 m/h or not at all, so a countdown is only hours long.
   left = last - @now
   countdown = "{left / 3600}:{(left / 60 % 60).zero_pad(2)}:{(left % 60).zero_pad(2)}"
-  clock = "{(last / 3600).zero_pad(2)}:{(last / 60 % 60).zero_pad(2)}"
-  "{name} {countdown}{mark} {clock} R{gauge} Hall"
+  "{name} {countdown}{mark} {clock(last)} R{gauge} Hall"
 }
+
+fn Model.fall_warning(self, gauge: Which) -> Text? {
+  (levels, times) = (@rivers[gauge].levels, @times(gauge))
+  for back in 0..min(5, times.size - 1) {
+    (from, to) = (levels[times[back + 1]], levels[times[back]])
+    if from - to < 1000 { continue }
+    fall = "from {metres(from)} m to {metres(to)} m at {clock(times[back])}"
+    return "G{gauge} fell {fall}. Check both readings."
+  }
+
+  none
+}
+
+fn metres(level: Int) -> Text { "{level / 1000}.{level / 100 % 10}0" }
+fn clock(time: Int) -> Text { "{(time / 3600).zero_pad(2)}:{(time / 60 % 60).zero_pad(2)}" }
 
 fn Model.warnings(self, file: Str) -> List<Text> {
   var warnings = List<Text>()
   for gauge in 0..2 {
+    if @fall_warning(gauge) is some(warning) { warnings.push(warning) }
     projected = @projected(gauge)
     if not @lost.has(gauge) and @rivers[gauge].last_dry < projected and @now <= projected {
       warnings.push("G{gauge}: earlier closings are kept until it has a fresh reading.")
