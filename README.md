@@ -135,6 +135,11 @@ A recent rise is one to the newest reading, from any of these:
 The river also rises at least at the map's `assume` rate if the gauge is stale, if no reading is well
 before the newest, or if the latest such reading is more than `stale after` older than the newest.
 
+A false low reading counts like any other, and can make every village "open". So while any of a
+gauge's last five readings taken by now is 1 m or more below the one before it in time, that gauge's
+first warning gives the latest such fall: "G fell from 2.00 m to 0.29 m at 14:05. Check both
+readings." A smaller fall gets no warning, and nor does a gauge's first reading, however low.
+
 A stale reading never gives time back, even when it's corrected. So a road can close earlier than it
 would on a board that was started now in a new folder. Until that later closing has passed, the
 road's gauge has the warning "earlier closings are kept until it has a fresh reading", unless the
@@ -225,7 +230,7 @@ the forecast as the proofs state it.
 - Reading the map's numbers and the readings' times and heights from their text, and dating a
   reading at a clock change. The proofs begin with those values. They also take the library's word
   for which names are the same, and for what's a letter.
-- The warning that two lines have run together.
+- The warnings that two lines have run together, and that a gauge has fallen by 1 m or more.
 - That a reports file which is caught half written leaves no trace, once its readings are all back.
 - Which shelter `b` picks, and that it books whenever it should. Also how ties go, the count of people
   heading for a shelter, and the shelters' warnings. src/booking_model.tests compares the screen with

@@ -4,7 +4,13 @@ import ./app { App }
 import ./board { booked_totals }
 import ./deadline { is_in_time, is_no_later }
 import ./forecast
+import ./reports { Reading }
+import ./rows { metres }
 import ./wording
+
+// A fall of this many millimetres is warned of, while it's among this many of the last readings.
+const suspect_fall = 1000
+const readings_checked = 5
 
 // These stay above the villages, whichever pane is open.
 pub fn banners(app: App) {
@@ -67,6 +73,12 @@ fn board_warnings(app: App) -> List<Text> {
   for index, gauge in app.board.valley.gauges {
     readings = app.reports.readings[index]
     taken = forecast.taken_by(readings, app.now).size
+    if latest_suspect_fall(readings[..taken]) is some((before, after)) {
+      fall = "from {metres(before.level)} m to {metres(after.level)} m"
+      time = wording.clock(after.at, app.now, app.local_zone)
+      warnings.push("{gauge.name} fell {fall} at {time}. Check both readings.")
+    }
+
     if taken == 0 {
       warnings.push("{gauge.name} has no reading, so its roads aren't used.")
     } else if awaited.has(index) {
@@ -103,6 +115,17 @@ fn board_warnings(app: App) -> List<Text> {
   }
 
   warnings
+}
+
+// Returns the readings before and after the fall.
+fn latest_suspect_fall(readings: [Reading]) -> (Reading, Reading)? {
+  latest = readings.last_items(readings_checked + 1)
+  for index in reverse 1..latest.size {
+    (before, after) = (latest[index - 1], latest[index])
+    if before.level - after.level >= suspect_fall { return (before, after) }
+  }
+
+  none
 }
 
 fn shelter_warnings(app: App) -> List<Text> {

@@ -116,8 +116,13 @@ test "one warning says so whenever a new folder would keep a road open for longe
       :restart => drill.restart(0)
     }
 
-    warnings = drill.warnings()
+    var warnings = drill.warnings()
     (board, now) = (drill.app.board, drill.app.now)
+    last_six = copy drill.app.reports.readings[0].filter(reading => reading.at <= now).last_items(6)
+    if any i in 1..last_six.size { last_six[i].level <= last_six[i - 1].level - 1000 } {
+      expect warnings.remove(0).starts_with("Weir fell from")
+    }
+
     afresh = sample.board_at(now / 60, drill.file)
     is_held_back = [sample.ford, sample.mill_lane, sample.causeway].any(
       road => board.road_marks[road] is :unmarked
