@@ -1,0 +1,46 @@
+// What a report line closes, as the screen shows it.
+import ./drill { Drill }
+import ./sample { afternoon, slow_to_gather }
+
+fn after_report(line: Str, map: Str = slow_to_gather) -> Drill {
+  var drill = Drill.new(map, afternoon, "2027-01-07 14:05")
+  drill.report(line)
+  drill
+}
+
+const only_oak_open: List<Text> = ["Ash CUT OFF", "Elm CUT OFF", "Yew CUT OFF", "Oak open Hall"]
+
+test "a closure's remark can close other roads and shelters" {
+  var drill =
+    after_report("2027-01-07 14:05, Ford, closed, lane, Closed - tree down, School, closed")
+  expect drill.village_rows() == only_oak_open and drill.warnings().is_empty()
+  expect drill.shelters()[1].starts_with("School REPORTED CLOSED")
+}
+
+test "it closes nothing without a whole name, followed by the word" {
+  drill =
+    after_report("2027-01-07 14:05, Ford, closed, Lane, not closed, use Hill, closed to lorries")
+  expect drill.app.reports.closed_roads == Set.of([0]) and drill.shows("Elm 0:39:59")
+}
+
+test "a comment or a skipped line closes nothing" {
+  (start, warning_count) = each(
+    ("# 2027-01-07 14:05, Ford, closed", 0),
+    ("2027-01-07 14:05, Ford, shut", 1),
+    ("2027-01-07 14:05, Fjord, closed", 1),
+    ("2027-01-07 14:05, G, 2.05", 1),
+  )
+
+  var drill = after_report("{start}, Lane, closed, Hall, closed")
+  expect drill.village_rows() == after_report("").village_rows()
+  expect drill.warnings().size == warning_count
+}
+
+test "a closure counts when it runs on to another, which keeps any warning" {
+  var drill = after_report("2027-01-07 14:02, Ford, closed07/01/2027 14:04, Lane, closed")
+  expect drill.village_rows() == only_oak_open and drill.warnings().is_empty()
+
+  drill = after_report("2027-01-07 14:02, Ford, closed2027-01-07 14:04, Lane, closed")
+  expect drill.village_rows() == only_oak_open
+  expect drill.warnings() == ["Report line 3: two lines seem to have run together"]
+}
