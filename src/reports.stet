@@ -33,24 +33,42 @@ pub spec fn Reports.has_closures_of(self, text: Str, valley: Valley) -> Bool {
 }
 
 spec fn closes_road(line: Str, valley: Valley, road: Size) -> Bool {
-  is_closure(line)
-    and line.parts(',')[1].trim().utf8() is some(name)
-    and valley.road_names.find(name) == road
+  fields = line.parts(',')
+  is_closure(line, valley) and any index, field in fields {
+    is_called_closed(fields, index) and road_named(field, valley) == road
+  }
 }
 
 spec fn closes_shelter(line: Str, valley: Valley, place: Size) -> Bool {
-  is_closure(line)
-    and line.parts(',')[1].trim().utf8() is some(name)
-    and valley.place_names.find(name) == place
-    and valley.places.get(place)?.kind is some(:shelter)
+  fields = line.parts(',')
+  is_closure(line, valley) and any index, field in fields {
+    is_called_closed(fields, index) and shelter_named(field, valley) == place
+  }
 }
 
-// README.md's rule: the line isn't a comment, and its third field begins with the word "closed".
-spec fn is_closure(line: Str) -> Bool {
+// README.md's rule: the line isn't a comment, its second field names a road or a shelter, and its
+// third begins with the word "closed".
+spec fn is_closure(line: Str, valley: Valley) -> Bool {
   fields = line.parts(',')
   not line.trim_start().starts_with("#")
-    and fields.size >= 3
-    and begins_with_closed(fields[2].trim())
+    and is_called_closed(fields, 1)
+    and (road_named(fields[1], valley) is not none or shelter_named(fields[1], valley) is not none)
+}
+
+// This is the second field, or a whole field of the remark, and the next begins with the word.
+spec fn is_called_closed(fields: [List<u8>], index: Int) -> Bool {
+  (index == 1 or index >= 3)
+    and index + 1 < fields.size
+    and begins_with_closed(fields[index + 1].trim())
+}
+
+spec fn road_named(field: [u8], valley: Valley) -> Size? {
+  valley.road_names.find(try field.trim().utf8())
+}
+
+spec fn shelter_named(field: [u8], valley: Valley) -> Size? {
+  place = try valley.place_names.find(try field.trim().utf8())
+  if valley.places.get(place)?.kind is some(:shelter) { place } else { none }
 }
 
 spec fn begins_with_closed(field: [u8]) -> Bool {
@@ -67,8 +85,8 @@ type Report = closure(road: Size?, shelter: Size?) | reading(gauge: Size, Readin
 pub fn Reports.parse(text: Str, valley: Valley, local_zone: Zone) -> Reports {
   claim result.readings.size == valley.gauges.size
 
-  // **A line that calls a road or a shelter closed closes it,** whatever else is in the file.
-  // Nothing else does.
+  // **A line that calls a road or a shelter closed closes it,** wherever on the line it's named,
+  // and whatever else is in the file. Nothing else does.
   claim result.has_closures_of(text, valley)
 
   sheet = Sheet(text)
