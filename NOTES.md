@@ -1,15 +1,16 @@
 # Notes
 
 ## Open questions about the spec
-None.
+- Should `14:05, Fjord, closed, Lane, closed` close Lane, if Fjord isn't on the map? For now it's a
+  skipped line, so it closes nothing, and its warning names Fjord.
 
 ## Rules that must always hold
 1. If I leave by the time shown, every road on my route stays open under the forecast until I'm all
    the way across it, and the route ends at the shelter named, which isn't lost.
 2. The time shown is the latest there is, for the shelters that the village may use. No village is
    called CUT OFF, or left without a route, while it can reach a shelter that isn't lost.
-3. Nobody is sent down a road that's marked lost, or that a report line calls closed, whatever the
-   forecast says and whatever remark follows the word.
+3. Nobody is sent down a road, or to a shelter, that's marked lost or that a report line closes,
+   wherever on the line it's named, whatever the forecast says and whatever remark follows the word.
 4. A stale reading never makes a countdown longer, and the screen says when one rests on it.
 5. The most urgent village that isn't cleared is at the top.
 6. What we've marked or booked is still so after a restart.

@@ -98,11 +98,17 @@ Add lines to the file while the board runs. Times are local, unless they have an
     2027-01-07 14:05, Mill Lane, closed
     2027-01-07 14:10, Fen Bank, Closed - tree down
     2027-01-07 14:12, High School, closed - power cut
+    2027-01-07 14:15, Ridgeway, closed, Osier Track, closed
 
 A line is a closure if its third field begins with the word "closed", in any capitals, and no letter
 comes straight after that word. The rest of the line is a remark. It closes the road or
 the shelter that it names, or both if they share the name. No other word does: a line that says
-`shut`, `closedown` or `not closed` is skipped, with a warning.
+`shut`, `closedown` or `not closed` is skipped, with a warning. So is one whose second field names
+no road or shelter.
+
+A whole field of the remark that names a road or a shelter closes it too, if the next field begins
+with "closed" in the same way. That holds even if the line has run together. Anything else in a remark
+is ignored, including a mistyped name. A comment or a skipped line closes nothing.
 
 End every line with a newline, or the next report runs on to it and may be lost. The board warns
 that two lines seem to have run together if a line holds a date and time, a comma, the name of a
@@ -197,7 +203,8 @@ the forecast as the proofs state it.
 
 **Closures**
 - Once the reports file has been read, a road or a shelter is reported closed exactly when a line
-  there is a closure of it. A closure that has run on to the end of another line doesn't count.
+  there is a closure of it, by its second field or in its remark. One that has run on to a comment or
+  a skipped line doesn't count.
 - Whenever a read of the file ends, the board's next update has the file's closures, or else a
   warning. It's only tested that reads and updates come every quarter of a second, that a change
   brings an update at once, and that a read which works gets no warning.

@@ -44,3 +44,9 @@ test "a closure counts when it runs on to another, which keeps any warning" {
   expect drill.village_rows() == only_oak_open
   expect drill.warnings() == ["Report line 3: two lines seem to have run together"]
 }
+
+test "a name in place of the time, or one that holds the first word, isn't in the remark" {
+  map = slow_to_gather.replace("road Lane", "road Closed Lane")
+  expect after_report("Hill, Closed Lane, closed", map).app.reports.closed_roads == Set.of([1])
+  expect after_report("now, Ford, Closed Lane, closed", map).app.reports.closed_roads == Set.of([0])
+}

@@ -25,49 +25,49 @@ pub type Reports {
 pub spec fn Reports.has_closures_of(self, text: Str, valley: Valley) -> Bool {
   lines = text.trim_prefix("\u{feff}").lines()
   (every road: Size {
-    @closed_roads.has(road) == any line in lines { closes_road(line, valley, road) }
+    @closed_roads.has(road) == any line in lines { closes_road(fields_of(line), valley, road) }
   })
     and every place: Size {
-      @closed_shelters.has(place) == any line in lines { closes_shelter(line, valley, place) }
+      @closed_shelters.has(place)
+        == any line in lines { closes_shelter(fields_of(line), valley, place) }
     }
 }
 
-spec fn closes_road(line: Str, valley: Valley, road: Size) -> Bool {
-  fields = line.parts(',')
-  is_closure(line, valley) and any index, field in fields {
+// A comment has no fields.
+spec fn fields_of(line: Str) -> [[u8]] {
+  if line.trim_start().starts_with("#") { [] } else { line.parts(',').map(part => part.trim()) }
+}
+
+spec fn closes_road(fields: [[u8]], valley: Valley, road: Size) -> Bool {
+  is_closure(fields, valley) and any index, field in fields {
     is_called_closed(fields, index) and road_named(field, valley) == road
   }
 }
 
-spec fn closes_shelter(line: Str, valley: Valley, place: Size) -> Bool {
-  fields = line.parts(',')
-  is_closure(line, valley) and any index, field in fields {
+spec fn closes_shelter(fields: [[u8]], valley: Valley, place: Size) -> Bool {
+  is_closure(fields, valley) and any index, field in fields {
     is_called_closed(fields, index) and shelter_named(field, valley) == place
   }
 }
 
-// README.md's rule: the line isn't a comment, its second field names a road or a shelter, and its
-// third begins with the word "closed".
-spec fn is_closure(line: Str, valley: Valley) -> Bool {
-  fields = line.parts(',')
-  not line.trim_start().starts_with("#")
-    and is_called_closed(fields, 1)
+// README.md's rule: the second field names a road or a shelter, and the third begins with the word
+// "closed".
+spec fn is_closure(fields: [[u8]], valley: Valley) -> Bool {
+  is_called_closed(fields, 1)
     and (road_named(fields[1], valley) is not none or shelter_named(fields[1], valley) is not none)
 }
 
 // This is the second field, or a whole field of the remark, and the next begins with the word.
-spec fn is_called_closed(fields: [List<u8>], index: Int) -> Bool {
-  (index == 1 or index >= 3)
-    and index + 1 < fields.size
-    and begins_with_closed(fields[index + 1].trim())
+spec fn is_called_closed(fields: [[u8]], index: Int) -> Bool {
+  (index == 1 or index >= 3) and index + 1 < fields.size and begins_with_closed(fields[index + 1])
 }
 
 spec fn road_named(field: [u8], valley: Valley) -> Size? {
-  valley.road_names.find(try field.trim().utf8())
+  valley.road_names.find(try field.utf8())
 }
 
 spec fn shelter_named(field: [u8], valley: Valley) -> Size? {
-  place = try valley.place_names.find(try field.trim().utf8())
+  place = try valley.place_names.find(try field.utf8())
   if valley.places.get(place)?.kind is some(:shelter) { place } else { none }
 }
 
@@ -79,7 +79,15 @@ spec fn begins_with_closed(field: [u8]) -> Bool {
 
 // What one line says. If a clock change leaves a reading's time in doubt, the reading has the
 // earlier moment, and `or_at` is the later one.
-type Report = closure(road: Size?, shelter: Size?) | reading(gauge: Size, Reading, or_at: Int?)
+type Report =
+  | closure(roads: Set<Size>, shelters: Set<Size>)
+  | reading(gauge: Size, Reading, or_at: Int?)
+
+spec fn Report.is_closure_of(self, fields: [[u8]], valley: Valley) -> Bool {
+  :closure(roads, shelters) = self else return false
+  (every road: Size { roads.has(road) == closes_road(fields, valley, road) })
+    and every place: Size { shelters.has(place) == closes_shelter(fields, valley, place) }
+}
 
 // A bad line is set aside, so that it can't hold up the lines around it.
 pub fn Reports.parse(text: Str, valley: Valley, local_zone: Zone) -> Reports {
@@ -94,25 +102,27 @@ pub fn Reports.parse(text: Str, valley: Valley, local_zone: Zone) -> Reports {
   var closed_roads = Set<Size>(), closed_shelters = Set<Size>(), bad_lines = List<BadLine>()
   for index in 0..sheet.lines.size {
     invariant every road: Size {
-      closed_roads.has(road) == any i in 0..index { closes_road(sheet.lines[i], valley, road) }
+      closed_roads.has(road)
+        == any i in 0..index { closes_road(fields_of(sheet.lines[i]), valley, road) }
     }
 
     invariant every place: Size {
       closed_shelters.has(place)
-        == any i in 0..index { closes_shelter(sheet.lines[i], valley, place) }
+        == any i in 0..index { closes_shelter(fields_of(sheet.lines[i]), valley, place) }
     }
 
     var warning: BadLine? = none
     if sheet.row(index) is some(row) {
+      prove fields_of(sheet.lines[index]) == row.fields
       report: Report? = read_report(row, valley, local_zone) catch bad {
         warning = misworded_closure(row, valley) else bad
         none
       }
 
       match report {
-        some(:closure(road, shelter)) => {
-          if road is some(closed) { closed_roads.add(closed) }
-          if shelter is some(closed) { closed_shelters.add(closed) }
+        some(:closure(roads, shelters)) => {
+          closed_roads.add_all(roads)
+          closed_shelters.add_all(shelters)
         }
         some(:reading(gauge, reading, or_at)) => {
           at = cautious_time(reading, or_at, readings[gauge])
@@ -157,11 +167,17 @@ fn put_in_order(edit readings: List<Reading>) {
 }
 
 fn read_report(row: Row, valley: Valley, local_zone: Zone) -> Report {
+  claim if is_closure(row.fields, valley) {
+    succeeds and result.is_closure_of(row.fields, valley)
+  } else {
+    fails or result is :reading(_, _, _)
+  }
+
   // A closure counts at once, even if its time is mistyped or a remark follows it.
   if row.fields is [_, name, said, ..] and says_closed(said) {
     (road, shelter) = (valley.road_names.find(name), valley.find_place(:shelter, name))
     if road is none and shelter is none { fail row.refuse("there's no road called '{name}'") }
-    return :closure(road, shelter)
+    return read_closure(row.fields, valley)
   }
 
   // Half of "12.5" is a much lower river.
@@ -175,6 +191,34 @@ fn read_report(row: Row, valley: Valley, local_zone: Zone) -> Report {
   level =
     rows.parse_metres(height) else fail row.refuse("expected a height like '2.35', not '{height}'")
   :reading(gauge, Reading { at: at.seconds(), level }, or_at?.seconds())
+}
+
+fn read_closure(fields: [Str], valley: Valley) -> Report {
+  proved require is_closure(fields, valley)
+
+  claim result.is_closure_of(fields, valley)
+
+  var roads = Set<Size>(), shelters = Set<Size>()
+  for index in 1..fields.size - 1 {
+    invariant every road: Size {
+      roads.has(road) == any i in 1..index {
+        is_called_closed(fields, i) and road_named(fields[i], valley) == road
+      }
+    }
+
+    invariant every place: Size {
+      shelters.has(place) == any i in 1..index {
+        is_called_closed(fields, i) and shelter_named(fields[i], valley) == place
+      }
+    }
+
+    // The remark begins partway through the third field, so that's never a name.
+    if index == 2 or not says_closed(fields[index + 1]) { continue }
+    if valley.road_names.find(fields[index]) is some(road) { roads.add(road) }
+    if valley.find_place(:shelter, fields[index]) is some(shelter) { shelters.add(shelter) }
+  }
+
+  :closure(roads, shelters)
 }
 
 fn says_closed(field: Str) -> Bool {

@@ -11,7 +11,7 @@ test "a closure that runs on to another is warned of until they're parted" {
   expect drill.shows("Ash CUT OFF") and drill.warnings().is_empty()
 
   drill.report("2027-01-07 14:05, Lane, closed")
-  expect drill.village_rows() == ["Ash CUT OFF", "Elm open S"]
+  expect drill.village_rows() == ["Ash CUT OFF", "Elm CUT OFF"]
   expect drill.warnings() == [run_together]
 
   drill.rewrite("{first}\n2027-01-07 14:05, Lane, closed\n")
