@@ -50,3 +50,17 @@ test "a name in place of the time, or one that holds the first word, isn't in th
   expect after_report("Hill, Closed Lane, closed", map).app.reports.closed_roads == Set.of([1])
   expect after_report("now, Ford, Closed Lane, closed", map).app.reports.closed_roads == Set.of([0])
 }
+
+fn pasted(text: Str) -> Text { text.replace(" ", "\u{a0}") }
+
+test "a closure that's pasted with no-break spaces counts, whichever the map has" {
+  map = slow_to_gather.replace("Lane", each("Mill Lane", "Mill\u{a0}Lane"))
+  var drill = after_report(pasted("2027-01-07 14:05, Mill Lane, closed"), map)
+  expect drill.village_rows()[..2] == ["Elm CUT OFF", "Yew CUT OFF"]
+  expect drill.warnings().is_empty()
+}
+
+test "so does a reading" {
+  var drill = after_report(pasted("2027-01-07 14:05, G, 2.05"))
+  expect drill.shows("Elm 0:04:59") and drill.warnings().is_empty()
+}
