@@ -302,3 +302,78 @@ test "a report is found at the end of a very long line" {
   start = each("1", "1970 ", "1970-01-01 00:05[", "1970-01-01 00:05,").repeat(50_000)
   expect read("{start}1970-01-01 00:05, Ford, x\n").bad_lines == [run_together]
 }
+
+const spaced_map = """
+  village Ash
+  shelter Old Town Hall
+  gauge Top Weir, stale after 45 min, assume 0.2 m/h
+  road Mill Lane, from Ash, to Old Town Hall, 5 min
+  """
+
+table Piece | text: Str {
+  closure   | "1970-01-01 00:01 , mill lane , closed "
+  second    | ", Old Town Hall ,  Closed for now"
+  reading   | "1970-01-01 01:02 +01:00 , Top Weir , 2.02 "
+  misworded | "now, Old Town Hall, shut"
+  bad_road  | "now, Mill Road , closed"
+  bad_gauge | "1970-01-01 00:03, Low Weir , 2"
+  bad_time  | "just now , Top Weir, 2"
+  bad_level | "1970-01-01 00:03, Top Weir, 2 m "
+  comment   | "# "
+  indent    | " \t "
+}
+
+type Pieces = List<Piece> where it.size <= 3
+type Lines = List<Pieces> where it.size <= 4
+
+// The pattern says which spaces become no-break ones, and repeats.
+fn with_no_breaks(text: Str, pattern: [Bool]) -> Text {
+  var changed = ""
+  for index, part in text.split(' ').list() {
+    if index > 0 {
+      changed.add(if pattern[index % pattern.size] { "\u{a0}" } else { " " })
+    }
+
+    changed.add(part)
+  }
+
+  changed
+}
+
+test "a file says the same whichever of its spaces are no-break ones, and whichever of the map's" (
+  lines: Lines,
+  in_file: [Bool; 7],
+  in_names: [Bool; 2],
+) {
+  text = lines.map(pieces => pieces.map(piece => piece.text).join("") + "\n").join("")
+  expected = Reports.parse(text, Valley.parse(spaced_map), Zone.new_utc())
+
+  var pasted_map = Text(spaced_map)
+  for name in ["Old Town Hall", "Top Weir", "Mill Lane"] {
+    pasted_map = pasted_map.replace(name, with_no_breaks(name, in_names))
+  }
+
+  pasted = with_no_breaks(text, each(in_file, [true; 7]))
+  reports = Reports.parse(pasted, Valley.parse(pasted_map), Zone.new_utc())
+  expect reports.readings == expected.readings
+    and reports.closed_roads == expected.closed_roads
+    and reports.closed_shelters == expected.closed_shelters
+
+  // A warning spells a shelter's name as the map does.
+  hall = with_no_breaks("Old Town Hall", in_names)
+  expect reports.bad_lines == expected.bad_lines.map(bad => BadLine {
+    ..bad,
+    reason: bad.reason.replace("Old Town Hall is", "{hall} is"),
+  })
+}
+
+test "names that differ only in their kind of space are each still found" {
+  var names: List<Str> = ["A B C", "A\u{a0}B C", "A B\u{a0}C"]
+  names.rotate_left(each(0..3))
+  valley = Valley.parse(map + names.map(name => "\nroad {name}, from Ash, to Hall, 5 min").join(""))
+  for typed in names + ["A\u{a0}B\u{a0}C"] {
+    closed = Reports.parse("now,\u{a0}{typed},\u{a0}closed", valley, Zone.new_utc()).closed_roads
+    meant = if names.has(typed) { typed } else { "A B C" }
+    expect closed.map(road => valley.roads[road].name) == [meant]
+  }
+}
