@@ -93,7 +93,9 @@
   it can't be read.
 - Names ignore capitals and can't contain commas. Heights are within 10,000 m, to the millimetre,
   and the map's times are whole minutes, up to 1,000,000.
-- The map is read only at the start. A mark whose name has left it is kept, with a warning. Changing
+- The map can have two names that differ only in their kind of space. A report then means the one that
+  it spells exactly, or else the one with ordinary spaces, or else the first.
+ at the start. A mark whose name has left it is kept, with a warning. Changing
   a road's name, height, gauge or delay drops its saved estimate, but a change of capitals doesn't.
 - A booking is kept in the same way if its village is no longer a village on the map, or its shelter
   no longer a shelter. It takes up no room, and goes when a key books or unmarks that village.

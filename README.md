@@ -110,6 +110,9 @@ A whole field of the remark that names a road or a shelter closes it too, if the
 with "closed" in the same way. That holds even if the line has run together. Anything else in a remark
 is ignored, including a mistyped name. A comment or a skipped line closes nothing.
 
+A no-break space (U+00A0), as in a pasted line, counts as an ordinary one anywhere in a report line.
+A name matches the map's whichever of the two kinds of space either has.
+
 End every line with a newline, or the next report runs on to it and may be lost. The board warns
 that two lines seem to have run together if a line holds a date and time, a comma, the name of a
 road, shelter or gauge, and another comma, with anything but `#` and spaces before that date. A
@@ -237,6 +240,7 @@ the forecast as the proofs state it.
 - Reading the map's numbers and the readings' times and heights from their text, and dating a
   reading at a clock change. The proofs begin with those values. They also take the library's word
   for which names are the same, and for what's a letter.
+- That a no-break space counts as an ordinary one in a report's time, height or name.
 - The warnings that two lines have run together, and that a gauge has fallen by 1 m or more.
 - That a reports file which is caught half written leaves no trace, once its readings are all back.
 - Which shelter `b` picks, and that it books whenever it should. Also how ties go, the count of people

@@ -1,7 +1,7 @@
 // Reads the file in which gauge readings and closures arrive.
 import unicode
 import zone { Zone }
-import ./rows { BadLine, Millimetres, Row, Sheet }
+import ./rows { BadLine, Millimetres, Row, Sheet, with_plain_spaces }
 import ./valley { Valley }
 
 pub data Reading { at: Int, level: Millimetres }
@@ -35,8 +35,13 @@ pub spec fn Reports.has_closures_of(self, text: Str, valley: Valley) -> Bool {
 
 // A comment has no fields.
 spec fn fields_of(line: Str) -> [[u8]] {
-  if line.trim_start().starts_with("#") { [] } else { line.parts(',').map(part => part.trim()) }
+  fields = line.parts(',').map(part => part.trim())
+  is_comment = line.trim_start().starts_with("#") or plain(fields[0]).starts_with("#")
+  if is_comment { [] } else { fields }
 }
+
+// A no-break space counts as an ordinary one.
+spec fn plain(field: [u8]) -> [u8] { field.replace("\u{a0}", " ").trim() }
 
 spec fn closes_road(fields: [[u8]], valley: Valley, road: Size) -> Bool {
   is_closure(fields, valley) and any index, field in fields {
@@ -59,15 +64,17 @@ spec fn is_closure(fields: [[u8]], valley: Valley) -> Bool {
 
 // This is the second field, or a whole field of the remark, and the next begins with the word.
 spec fn is_called_closed(fields: [[u8]], index: Int) -> Bool {
-  (index == 1 or index >= 3) and index + 1 < fields.size and begins_with_closed(fields[index + 1])
+  (index == 1 or index >= 3)
+    and index + 1 < fields.size
+    and begins_with_closed(plain(fields[index + 1]))
 }
 
 spec fn road_named(field: [u8], valley: Valley) -> Size? {
-  valley.road_names.find(try field.utf8())
+  valley.road_names.find_reported(try field.utf8())
 }
 
 spec fn shelter_named(field: [u8], valley: Valley) -> Size? {
-  place = try valley.place_names.find(try field.utf8())
+  place = try valley.place_names.find_reported(try field.utf8())
   if valley.places.get(place)?.kind is some(:shelter) { place } else { none }
 }
 
@@ -112,7 +119,7 @@ pub fn Reports.parse(text: Str, valley: Valley, local_zone: Zone) -> Reports {
     }
 
     var warning: BadLine? = none
-    if sheet.row(index) is some(row) {
+    if sheet.row(index) is some(row) and not begins_comment(row.fields[0]) {
       prove fields_of(sheet.lines[index]) == row.fields
       report: Report? = read_report(row, valley, local_zone) catch bad {
         warning = misworded_closure(row, valley) else bad
@@ -175,8 +182,11 @@ fn read_report(row: Row, valley: Valley, local_zone: Zone) -> Report {
 
   // A closure counts at once, even if its time is mistyped or a remark follows it.
   if row.fields is [_, name, said, ..] and says_closed(said) {
-    (road, shelter) = (valley.road_names.find(name), valley.find_place(:shelter, name))
-    if road is none and shelter is none { fail row.refuse("there's no road called '{name}'") }
+    (road, shelter) = (valley.road_names.find_reported(name), find_shelter(name, valley))
+    if road is none and shelter is none {
+      fail row.refuse("there's no road called '{with_plain_spaces(name)}'")
+    }
+
     return read_closure(row.fields, valley)
   }
 
@@ -185,11 +195,16 @@ fn read_report(row: Row, valley: Valley, local_zone: Zone) -> Report {
 
   [time, name, height] =
     row.fields else fail row.refuse("expected 'TIME, GAUGE, METRES' or 'TIME, ROAD, closed'")
-  gauge = valley.gauge_names.find(name) else fail row.refuse("there's no gauge called '{name}'")
+  gauge = valley.gauge_names.find_reported(name)
+    else fail row.refuse("there's no gauge called '{with_plain_spaces(name)}'")
+
+  // Each field is tried as it stands first, since copying them all would slow a long file down.
   (at, or_at) = parse_moments(time, local_zone)
-    else fail row.refuse("expected a time like '2027-01-07 14:05', not '{time}'")
-  level =
-    rows.parse_metres(height) else fail row.refuse("expected a height like '2.35', not '{height}'")
+    else parse_moments(with_plain_spaces(time), local_zone)
+    else fail row.refuse("expected a time like '2027-01-07 14:05', not '{with_plain_spaces(time)}'")
+  level = rows.parse_metres(height)
+    else rows.parse_metres(with_plain_spaces(height))
+    else fail row.refuse("expected a height like '2.35', not '{with_plain_spaces(height)}'")
   :reading(gauge, Reading { at: at.seconds(), level }, or_at?.seconds())
 }
 
@@ -214,31 +229,44 @@ fn read_closure(fields: [Str], valley: Valley) -> Report {
 
     // The remark begins partway through the third field, so that's never a name.
     if index == 2 or not says_closed(fields[index + 1]) { continue }
-    if valley.road_names.find(fields[index]) is some(road) { roads.add(road) }
-    if valley.find_place(:shelter, fields[index]) is some(shelter) { shelters.add(shelter) }
+    if valley.road_names.find_reported(fields[index]) is some(road) { roads.add(road) }
+    if find_shelter(fields[index], valley) is some(shelter) { shelters.add(shelter) }
   }
 
   :closure(roads, shelters)
 }
 
-fn says_closed(field: Str) -> Bool {
-  claim result == begins_with_closed(field)
+fn find_shelter(name: Str, valley: Valley) -> Size? {
+  place = try valley.place_names.find_reported(name)
+  if valley.places[place].kind is :shelter { place } else { none }
+}
 
-  word = field.first_bytes("closed".size)
+// A Sheet doesn't know a comment that has no-break spaces before it.
+fn begins_comment(field: Str) -> Bool {
+  claim result == plain(field).starts_with("#")
+
+  field.has('#') and with_plain_spaces(field).starts_with("#")
+}
+
+fn says_closed(field: Str) -> Bool {
+  claim result == begins_with_closed(plain(field))
+
+  said = with_plain_spaces(field)
+  word = said.first_bytes("closed".size)
   if not word.equals_no_case_ascii("closed") { return false }
-  next = field[word.size..].chars.first() else return true
+  next = said[word.size..].chars.first() else return true
   not unicode.is_letter(next)
 }
 
 // A skipped line that names a road or a shelter, and no gauge, was probably meant to close it.
 fn misworded_closure(row: Row, valley: Valley) -> BadLine? {
   [_, name, _, ..] = row.fields else return none
-  if valley.gauge_names.find(name) is not none { return none }
-  if valley.road_names.find(name) is some(road) {
+  if valley.gauge_names.find_reported(name) is not none { return none }
+  if valley.road_names.find_reported(name) is some(road) {
     return row.refuse("{valley.roads[road].name} is a road, and \"closed\" closes it")
   }
 
-  shelter = valley.places[try valley.find_place(:shelter, name)]
+  shelter = valley.places[try find_shelter(name, valley)]
   row.refuse("{shelter.name} is a shelter, and \"closed\" closes it")
 }
 
@@ -248,14 +276,15 @@ const margin = ascii_set("# \t\r\x0c")
 // Whether "TIME, NAME," comes after the line's start, as when a report is appended to a line that
 // has no newline.
 fn has_run_together(line: Str, valley: Valley, local_zone: Zone) -> Bool {
-  fields = line.trim_chars(margin).split(',').list()
+  fields = line.split(',').list()
   for index in 0..fields.size - 2 {
     name = fields[index + 1]
-    is_known = valley.road_names.find(name) is not none
-      or valley.gauge_names.find(name) is not none
-      or valley.find_place(:shelter, name) is not none
+    is_known = valley.road_names.find_reported(name) is not none
+      or valley.gauge_names.find_reported(name) is not none
+      or find_shelter(name, valley) is not none
     if not is_known { continue }
-    start = find_time_at_end(fields[index].trim_end(), local_zone) else continue
+    before = with_plain_spaces(fields[index])
+    start = find_time_at_end(before.trim_start_chars(margin), local_zone) else continue
     if index > 0 or start > 0 { return true }
   }
 

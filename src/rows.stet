@@ -54,6 +54,9 @@ pub fn Sheet.each_row<E>(self, handle: fn(Row) fails E) {
   }
 }
 
+// Returns the field as it would be if its no-break spaces were ordinary ones.
+pub fn with_plain_spaces(field: Str) -> Text { field.replace("\u{a0}", " ").trim() }
+
 pub fn parse_metres(text: Str) -> Millimetres? { Millimetres.of((try Metres.read(text)).units) }
 
 // Shows centimetres, and millimetres if there are any.

@@ -1,6 +1,6 @@
 // The volunteers' map, and the reader of its file. README.md describes the format.
 import unicode
-import ./rows { BadLine, Millimetres, Row, Sheet }
+import ./rows { BadLine, Millimetres, Row, Sheet, with_plain_spaces }
 
 // About two years, which is only there to keep sums of times far from overflowing.
 const max_minutes = 1_000_000
@@ -34,10 +34,18 @@ pub data LowPoint { gauge: Size, height: Millimetres, delay: Delay }
 pub data Road { name: Text, from: Size, to: Size, seconds: Span, low_point: LowPoint? }
   where from != to
 
-// Finds things by name, whatever the capitals.
-pub type Names { positions: Map<Text, Size> = Map() }
+// Finds things by name, whatever the capitals. `by_plain_spaces` has each name with ordinary spaces
+// in place of any no-break ones.
+pub type Names { positions: Map<Text, Size> = Map(), by_plain_spaces: Map<Text, Size> = Map() }
 
 pub fn Names.find(self, name: Str) -> Size? { @positions.get(unicode.name_key(name)) }
+
+// A report may have either kind of space where the map has the other. If that's all that two names
+// differ by, it means the one that it spells exactly.
+pub fn Names.find_reported(self, name: Str) -> Size? {
+  if name.is_ascii() { return @by_plain_spaces.get(unicode.name_key(name)) }  // It's quicker.
+  @find(name) else @by_plain_spaces.get(unicode.name_key(with_plain_spaces(name)))
+}
 
 // There's one name for each position below `count`.
 spec fn Names.has_positions(self, count: Int) -> Bool {
@@ -48,7 +56,12 @@ spec fn Names.has_positions(self, count: Int) -> Bool {
 fn Names.add(edit self, name: Str, row: Row) {
   if name.is_empty() { fail row.refuse("a name is missing") }
   if @find(name) is not none { fail row.refuse("the name '{name}' is used twice") }
-  @positions[unicode.name_key(name)] = @positions.size
+  (key, plain_key) = (unicode.name_key(name), unicode.name_key(with_plain_spaces(name)))
+  if key == plain_key or not @by_plain_spaces.has(plain_key) {
+    @by_plain_spaces[plain_key] = @positions.size
+  }
+
+  @positions[key] = @positions.size
 }
 
 pub type Valley {
