@@ -1,8 +1,8 @@
 // These tests run the real main on a simulated machine, so waiting takes no time.
 import extra/tui
 import server/scenarios {
-  HostProcess, becomes_true, power_loss, read_file, remove_file, set_disk_fault, run_command,
-  start_command, wait, write_file,
+  HostProcess, becomes_true, main_host, power_loss, read_file, remove_file, set_disk_fault,
+  run_command, start_command, wait, write_file,
 }
 import ./sample
 
@@ -231,6 +231,71 @@ test "a booking and a lost shelter outlast a power cut" with scenarios {
     power_loss()
     second = start_command("{files} --at 2027-01-07T14:05", has_terminal: true)
     expect shows(second, "Ash REBOOK 14:29 Bridge School Hall")
+  })
+}
+
+const saved_file = "marks/board.json"
+const not_saved = "1 WARNING: Marks aren't being saved"
+
+fn start_slow_to_gather() -> HostProcess {
+  write_file("map.txt", sample.slow_to_gather)
+  write_file("reports.txt", sample.afternoon)
+  board = start_command("{files} --at 2027-01-07T14:05", has_terminal: true)
+  wait(1s)
+  board
+}
+
+fn has_both_marks(board: HostProcess) -> Bool {
+  shows(board, "Elm cleared Hall") and shows(board, "Ash CUT OFF")
+}
+
+fn rename(from: Path, to: Path) {
+  main_host().run_function(() => io.rename(from, to) catch e { panic("{e}") })
+}
+
+test "marks outlast the loss of their file, or an older copy of it" with scenarios {
+  scenarios.run(main, autostart: false, () => {
+    board = start_slow_to_gather()
+    older = read_file(saved_file) else panic("the closings have been saved")
+    board.type_text("crl")
+    wait(1s)
+    if each(true, false) { remove_file(saved_file) } else { write_file(saved_file, older) }
+    match each("quit", "term", "kill") {
+      "quit" => {
+        board.type_text("q")
+        expect board.wait_for_exit(1s) == 0
+      }
+      "term" => board.signal(:term)
+      else => {
+        wait(5s)
+        board.signal(:kill)
+      }
+    }
+
+    _ = board.wait_for_exit(1s)
+    expect has_both_marks(start_slow_to_gather())
+  })
+}
+
+test "a folder that's renamed is a failed save, until it has its name back" with scenarios {
+  scenarios.run(main, autostart: false, () => {
+    board = start_slow_to_gather()
+    board.type_text("crl")
+    wait(1s)
+    rename("marks", "moved")
+    wait(5s)
+    expect screen(board).contains(not_saved)
+    if each(true, false) {
+      board.type_text("q")
+      expect board.wait_for_exit(1s) == 1
+      return
+    }
+
+    rename("moved", "marks")
+    wait(5s)
+    expect not screen(board).contains("WARNING")
+    power_loss()
+    expect has_both_marks(start_slow_to_gather())
   })
 }
 
