@@ -1,4 +1,5 @@
 // These tests run the real main on a simulated machine, so waiting takes no time.
+import file_details
 import extra/tui
 import server/scenarios {
   HostProcess, becomes_true, main_host, power_loss, read_file, remove_file, set_disk_fault,
@@ -296,6 +297,126 @@ test "a folder that's renamed is a failed save, until it has its name back" with
     expect not screen(board).contains("WARNING")
     power_loss()
     expect has_both_marks(start_slow_to_gather())
+  })
+}
+
+type Meddling = delete | older_copy | empty | unseen_edit | move_folder | new_folder
+type Pause = Int where 0 <= it <= 1500
+type Meddlings = List<(Bool, Pause, Meddling)> where it.size <= 4
+
+// Changes a name in the saved file, and leaves the file its size and its time.
+fn edit_unseen() {
+  text = read_file(saved_file) else return
+  main_host().run_function(() => {
+    {
+      file = io.open_to_write("marks/board.json")
+      modified = file.stat().modified
+      file.write_at(0, text.replace("Elm", "Oak"))
+      file_details.set_times("marks/board.json", modified, modified)
+    } catch e {
+      panic("{e}")
+    }
+  })
+}
+
+test "whatever is done to the folder, the marks are kept, or the board says that they aren't" (
+  meddlings: Meddlings,
+  is_killed: Bool,
+) with scenarios {
+  set_time_limit(120s)
+  scenarios.run(main, autostart: false, () => {
+    board = start_slow_to_gather()
+    older = read_file(saved_file) else panic("the closings have been saved")
+    board.type_text("cr")
+    wait(1s)
+
+    var is_ford_lost = false, has_folder = true
+    for index, (is_key_pressed, pause, meddling) in meddlings {
+      if is_key_pressed {
+        is_ford_lost = not is_ford_lost
+        board.type_text(if is_ford_lost { "l" } else { "u" })
+      }
+
+      wait(1ms * pause)
+      match meddling {
+        :delete => remove_file(saved_file)
+        :older_copy => write_file(saved_file, older)
+        :empty => write_file(saved_file, "")
+        :unseen_edit => edit_unseen()
+        :move_folder | :new_folder => {
+          if has_folder { rename("marks", "./moved{index}") }
+          if meddling is :new_folder { write_file("marks/other", "") }
+        }
+      }
+
+      has_folder = main_host().edit_disk(disk => disk.is_folder("marks"))
+    }
+
+    if is_killed {
+      wait(5s)
+      expect screen(board).contains(not_saved) == not has_folder
+      board.signal(:kill)
+      _ = board.wait_for_exit(1s)
+    } else {
+      board.type_text("q")
+      expect board.wait_for_exit(1s) == if has_folder { 0 } else { 1 }
+    }
+
+    if not has_folder { return }
+    restarted = screen(start_slow_to_gather())
+    expect restarted.contains("Elm cleared Hall")
+    expect restarted.contains("Ash CUT OFF") == is_ford_lost
+  })
+}
+
+test "a board leaves a new folder of the same name to the board that's using it" with scenarios {
+  scenarios.run(main, autostart: false, () => {
+    first = start_slow_to_gather()
+    rename("marks", "moved")
+    second = start_slow_to_gather()
+    first.type_text("crl")
+    second.type_text("sl")
+    for _ in 0..20 {
+      wait(300ms)
+      expect read_file(saved_file) is some(text)
+        and text.contains("Hall")
+        and not text.contains("Elm")
+    }
+
+    expect screen(first).contains(not_saved) and not screen(second).contains("WARNING")
+    second.type_text("q")
+    expect second.wait_for_exit(1s) == 0
+
+    wait(5s)
+    expect not screen(first).contains("WARNING")
+    expect refusal(files) == "dryroad: another board is using that folder"
+  })
+}
+
+test "the countdown runs on while a folder with nothing new to save hangs" with scenarios {
+  scenarios.run(main, autostart: false, () => {
+    board = start_slow_to_gather()
+    set_disk_fault(:stalled("marks"), optional: true)
+    wait(9s)
+    expect shows(board, "Elm 0:39:48")
+    set_disk_fault(:ok)
+  })
+}
+
+test "a file that's as the board left it isn't written again" with scenarios {
+  scenarios.run(main, autostart: false, () => {
+    var board = start_slow_to_gather()
+    if each(true, false) {
+      power_loss()
+      board = start_command("{files} --at 2027-01-07T14:05", has_terminal: true)
+    }
+
+    set_disk_fault(:full, optional: true)
+    wait(5s)
+    expect not screen(board).contains("WARNING")
+    board.type_text("q")
+    expect board.wait_for_exit(1s) == 0
+    set_disk_fault(:ok)
   })
 }
 
