@@ -13,7 +13,8 @@
    wherever on the line it's named, whatever the forecast says and whatever remark follows the word.
 4. A stale reading never makes a countdown longer, and the screen says when one rests on it.
 5. The most urgent village that isn't cleared is at the top.
-6. What we've marked or booked is still so after a restart.
+6. What we've marked or booked is there after quitting and restarting, or the board has said that it
+   wasn't saved.
 7. On a terminal of 80 by 24 or larger, the most urgent village that isn't cleared is always named on
    the screen, with its time left or the word that replaces it.
 8. No change in the order makes a key mark a village other than the one I selected.
@@ -115,3 +116,6 @@
   as they would if those that the village may not use were junctions.
 - With 5,000 villages and 50 shelters, a key or a report shows within a second.
 - Marks are saved within about a quarter of a second, and on the way out.
+- If the saved file has gone, been changed or can't be read, it's saved again within five seconds. A
+  running board doesn't make its folder again. It uses a new one of the same name, but while another
+  board is using that, it's a failed save.

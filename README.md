@@ -127,8 +127,16 @@ lines. An offset, as in `2027-10-31 01:30+01:00`, isn't needed, but it removes t
 
 If the file stops answering, as on a share that hangs, the board carries on from the reports that it
 has, and warns after five seconds. It waits for that one read, so if it never comes back, restart
-the board. Starting up does wait for the file, and saving waits for the folder, so keep the folder
-on a local disk.
+the board. Starting up does wait for the file.
+
+## The saved marks
+The board keeps its marks in board.json, in the folder. It looks at that file every second, and on the
+way out, and saves them again if it has gone or been changed. So stop the board before you put another
+copy there.
+
+If a save fails, as when the folder has gone, the board warns that "Marks aren't being saved", and
+keeps trying until one works. Quitting before then is a failure, with a message. Saving and quitting
+wait for the folder, so keep it on a local disk.
 
 ## The forecast
 The water at a road is its gauge's level one delay earlier. Past the newest reading, the steepest
@@ -224,9 +232,8 @@ the forecast as the proofs state it.
 **Restarts**
 - What's written to the folder reads back as the board's marks, bookings and closings, and the board
   starts from what that file says. If a save fails while the board runs, it gets a warning to show.
-- The rules below need that file, board.json, to be as the board left it. If it's removed or replaced
-  while the board runs, the board doesn't notice, even on quitting, and only writes it again when
-  there's something new to save.
+- The board only quits without a failure if it has just saved, or has nothing new to save and has just
+  seen that the file is unchanged. The rules below need the file to stay so until the restart.
 - On the same map, a restart restores exactly the saved marks and bookings, and adds any new
   closures. On an edited map, each mark goes to whatever has its name, or else is kept. A village is
   booked only as a saved booking says, and a booking whose names aren't both there is kept.
@@ -234,7 +241,7 @@ the forecast as the proofs state it.
   keeps its name, gauge, height and delay. On the same map, if neither happens to any road, a restart
   makes no countdown end later.
 - It's only tested that a change is saved within a quarter of a second, and then outlasts a kill or
-  a power cut.
+  a power cut. So is reading the file back, and saving again when it changes under a running board.
 
 ## What's only tested
 - Reading the map's numbers and the readings' times and heights from their text, and dating a

@@ -12,6 +12,7 @@ import zone { Zone }
 import extra/term_ui as ui
 import ./app { App }
 import ./feed { Feed }
+import ./marks_folder { Contents, Custody }
 import ./reader { Inbox }
 import ./reports
 import ./rows { BadLine }
@@ -39,8 +40,17 @@ const tick = 250ms
 
 const screen_options = ui.Options { uses_mouse: false, redraw_on: reader.changed }
 
-// `saved` is what the file at `save_path` holds. After a failed save, that isn't known.
-type State { app: App, feed: Feed, offset: Duration, save_path: Path, saved: Saved? }
+// `saved` is what the file at `save_path` holds. That isn't known after a failed save, or once the
+// file differs from `contents`, which is how the board found it at the start or last wrote it.
+type State {
+  app: App,
+  feed: Feed,
+  offset: Duration,
+  folder: Path,
+  save_path: Path,
+  saved: Saved?,
+  contents: Contents,
+}
 
 // Nothing but `save_changes` writes a file.
 claim never uses files except [files.read, lock_folder, State.save_changes]
@@ -77,11 +87,11 @@ spec fn is_file_of(bytes: [u8], saved: Saved) -> Bool {
   is_utf8(json.unmarked(bytes)) and json.means_as_saved(json.unmarked(bytes), saved)
 }
 
-fn read_saved(path: Path) -> Saved {
+fn read_saved(path: Path) -> (Saved, Contents) {
   // It returns what the file says, and starts afresh only if there's no file.
   claim every io.read(from, _) returned bytes {
     from == path and every saved: Saved {
-      if is_file_of(bytes, saved) { succeeds and result == saved }
+      if is_file_of(bytes, saved) { succeeds and result.0 == saved }
     }
   }
 
@@ -90,13 +100,15 @@ fn read_saved(path: Path) -> Saved {
   }
 
   bytes = io.read(path) catch e {
-    if e.reason is :missing { return Saved {} }
+    if e.reason is :missing { return (Saved {}, :no_file) }
     fail Failure { message: "can't read the marks: {e}" }
   }
 
-  json.decode_saved<Saved>(bytes) catch e {
+  saved = json.decode_saved<Saved>(bytes) catch e {
     fail Failure { message: "the folder's board.json is damaged: {e}" }
   }
+
+  (saved, :bytes(Frozen.of(bytes)))
 }
 
 // Returns how far the board's clock is ahead of the computer's.
@@ -116,7 +128,7 @@ fn State.load(options: Options) -> (State, io.Lock) {
 
   // The board starts from what was saved.
   claim if succeeds {
-    any read_saved(path) returned saved {
+    any read_saved(path) returned (saved, _) {
       path == result.0.save_path
         and result.0.saved == saved
         and any Saved.restore(from, _, _, _) returned restored {
@@ -133,15 +145,16 @@ fn State.load(options: Options) -> (State, io.Lock) {
     fail Failure { message: "can't read the reports: {e}" }
   }
 
-  lock = lock_folder(options.folder.path())
-  save_path: Path = "{options.folder.path()}/board.json"
-  saved = read_saved(save_path)
+  folder = options.folder.path()
+  lock = lock_folder(folder)
+  save_path: Path = "{folder}/board.json"
+  (saved, contents) = read_saved(save_path)
 
   now = (Clock.now() + offset).seconds()
   (board, strays) = saved.restore(valley, first_reports, now)
   var app = App.new(board, first_reports, local_zone, now, strays)
   app.is_drill = options.at is not none
-  (State { app, feed, offset, save_path, saved }, lock)
+  (State { app, feed, offset, folder, save_path, saved, contents }, lock)
 }
 
 // While the file can't be read, the board carries on with what it had, which in time goes stale.
@@ -178,11 +191,40 @@ fn State.save_changes(edit self) {
     @saved is none
   }
 
+  // The file is later compared with just what was written.
+  claim if succeeds and old @saved != @saved {
+    any io.save(_, written, _) returned _ { @contents is :bytes(kept) and kept == written }
+  } else {
+    @contents == old @contents
+  }
+
   current = Saved.of(@app.board, @app.strays)
   if @saved == some(current) { return }
   @saved = none
-  io.save(@save_path, json.pretty(json.encode(current)))
-  @saved = current
+  marks_folder.renew_lock(@folder)
+  text = json.pretty(json.encode(current))
+  io.save(@save_path, text)
+  (@saved, @contents) = (current, :bytes(Frozen.of(text.into_bytes())))
+}
+
+// If the file was found just before one of the board's own saves, that only costs another.
+fn State.doubt_if_changed(edit self, found: Contents) {
+  if found != @contents { @saved = none }
+}
+
+fn State.save_on_exit(edit self) {
+  // **The board doesn't take it on trust that its marks are saved.** It has just written them, or
+  // seen that the file which held them is as it was.
+  claim if succeeds {
+    @saved == Saved.of(@app.board, @app.strays)
+      and (io.save returned _
+        or (old @saved == @saved and any marks_folder.look(path) returned found {
+          path == @save_path and found == old @contents
+        }))
+  }
+
+  @doubt_if_changed(marks_folder.look(@save_path))
+  @save_changes()
 }
 
 // The river won't wait for a full disk, so the board carries on, and tries again at the next tick.
@@ -193,15 +235,21 @@ fn State.tick(edit self) {
   claim identical(@app.board.bookings, (old @app).board.bookings)
 
   @catch_up()
+  if Custody.take_found() is some(found) { @doubt_if_changed(found) }
   @app.save_warning = none
   @save_changes() catch e { @app.save_warning = "Marks aren't being saved: {e}" }
 }
 
-// Shows the board until it's stopped, with the reader beside it.
+// Shows the board until it's stopped, with the reader and the watcher of its saved file beside it.
 fn State.run_screen(edit self) -> ui.Ending {
-  path = @feed.path
+  (reports_path, save_path) = (@feed.path, @save_path)
   with Inbox = reader.Tray.new(@feed.seen) {
-    tasks.cancel_when(() => ui.run(edit self, screen_options, show), () => reader.follow(path))
+    tasks.cancel_when(
+      () => ui.run(edit self, screen_options, show),
+      () => {
+        _ = tasks.all(() => reader.follow(reports_path), () => marks_folder.watch(save_path))
+      },
+    )
   }
 }
 
@@ -217,23 +265,26 @@ fn show(edit state: State, edit provider: ui.ViewProvider) {
 }
 
 fn run(options: Options) -> ui.Ending {
-  claim after terminal.full_screen returned _ { State.save_changes called }
+  claim after terminal.full_screen returned _ { State.save_on_exit called }
+  claim if succeeds { State.save_on_exit returned _ }
 
-  (loaded, _lock) = State.load(options)
+  (loaded, lock) = State.load(options)
   var state = loaded
-  (ending, received) = terminal.full_screen(time_to_stop, screen => with ScreenIo = screen.io() {
-    state.run_screen()
-  }) catch e {
-    fail Failure { message: "can't use the terminal: {e}" }
-  }
+  with Custody = marks_folder.Held.new(lock) {
+    (ending, received) = terminal.full_screen(time_to_stop, screen => with ScreenIo = screen.io() {
+      state.run_screen()
+    }) catch e {
+      fail Failure { message: "can't use the terminal: {e}" }
+    }
 
-  // If a signal stopped the program, it exits by that signal once main has returned.
-  if received is some(signal) { Signals.exit_with_signal(signal) }
-  state.save_changes() catch e {
-    fail Failure { message: "the last marks weren't saved: {e}" }
-  }
+    // If a signal stopped the program, it exits by that signal once main has returned.
+    if received is some(signal) { Signals.exit_with_signal(signal) }
+    state.save_on_exit() catch e {
+      fail Failure { message: "the last marks weren't saved: {e}" }
+    }
 
-  ending
+    ending
+  }
 }
 
 fn main() -> u8 {

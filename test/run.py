@@ -1,6 +1,7 @@
 #!/usr/bin/env python3
 """Runs the built program, PROGRAM, on a terminal of its own: on the example, with a reports file
-that hangs, and on two valleys far larger than any volunteers would type in."""
+that hangs, with a folder that's meddled with, and on two valleys far larger than any volunteers
+would type in."""
 import fcntl
 import json
 import os
@@ -132,6 +133,30 @@ def run_hung():
         board.expect("There's nothing to warn of.")
 
 
+def run_meddled():
+    for name in ["map.txt", "reports.txt"]:
+        shutil.copyfile(EXAMPLE / name, name)
+
+    with Board("meddled", "--at", "2027-01-07 14:00") as board:
+        board.expect("15:06 Mill Lane High School")
+        board.press("cw")
+        board.expect("Kettle End cleared")
+        os.rename("meddled", "moved")
+        board.expect("Marks aren't being saved")
+        os.rename("moved", "meddled")
+        board.expect("There's nothing to warn of.")
+
+        os.mkfifo("pipe")
+        os.replace("pipe", "meddled/board.json")
+        board.expect("Marks aren't being saved")
+        os.remove("meddled/board.json")
+        board.expect("There's nothing to warn of.")
+        os.remove("meddled/board.json")
+
+    with Board("meddled", "--at", "2027-01-07 14:00") as board:
+        board.expect("Kettle End cleared")
+
+
 def run_large():
     """The villages are in a line, with three low roads between each two, so routes are thousands
     of roads long. Each gauge has reported every minute for over three days, by the real clock."""
@@ -209,5 +234,6 @@ def run_crowded():
 
 run_example()
 run_hung()
+run_meddled()
 run_large()
 run_crowded()
