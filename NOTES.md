@@ -3,6 +3,9 @@
 ## Open questions about the spec
 - Should `14:05, Fjord, closed, Lane, closed` close Lane, if Fjord isn't on the map? For now it's a
   skipped line, so it closes nothing, and its warning names Fjord.
+- Should the reading that's well before the newest give time back when it arrives or returns, if it
+  isn't among the gauge's last five? That needs five readings within 10 minutes. For now it doesn't,
+  so the `assume` rate holds until the next fresh reading, with the warning that closings are kept.
 
 ## Rules that must always hold
 1. If I leave by the time shown, every road on my route stays open under the forecast until I'm all

@@ -250,6 +250,8 @@ the forecast as the proofs state it.
 - That a no-break space counts as an ordinary one in a report's time, height or name.
 - The warnings that two lines have run together, and that a gauge has fallen by 1 m or more.
 - That a reports file which is caught half written leaves no trace, once its readings are all back.
+  But if the half has a gauge's last five readings and lacks an earlier one, a closing that this brings
+  forward is kept until the next fresh reading.
 - Which shelter `b` picks, and that it books whenever it should. Also how ties go, the count of people
   heading for a shelter, and the shelters' warnings. src/booking_model.tests compares the screen with
   a plain model of bookings and gathering times, on drawn maps.

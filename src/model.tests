@@ -92,6 +92,27 @@ fn Model.revise(edit self) {
   }
 }
 
+// A half-written file leaves no trace, unless it has a gauge's last five readings. It's then as if
+// earlier ones had been removed, which can bring a closing forward.
+fn Model.glimpse(edit self, file: Str) {
+  for gauge in 0..2 {
+    var levels = Map<Int, Int>()
+    for time, _ in @rivers[gauge].levels {
+      for level in 15..=32 {
+        if file.contains(line_of(gauge, time, level) + "\n") { levels[time] = level * 100 }
+      }
+    }
+
+    if not @rivers[gauge].seen.all(((time, level)) => levels.get(time) == level) { continue }
+    partial = Model { now: @now, rivers: List.filled(2, River { levels }) }
+    @rivers[gauge].last_dry = min(@rivers[gauge].last_dry, partial.projected(gauge))
+  }
+}
+
+fn line_of(gauge: Which, time: Int, level: Decimetres) -> Text {
+  "{Moment.from_seconds(time)}, G{gauge}, {level / 10}.{level % 10}"
+}
+
 // Village n has its own road n, and can reach the other's over R2. Returns its latest departure,
 // and the gauge on that route.
 fn Model.way_out(self, village: Which) -> (Int, Which)? {
@@ -164,7 +185,7 @@ fn Model.warnings(self, file: Str) -> List<Text> {
 fn add_reading(edit model: Model, edit drill: Drill, gauge: Which, time: Int, level: Decimetres) {
   edit kept = model.rivers[gauge].levels.get_or_insert(time, 0)
   kept = max(kept, level * 100)
-  drill.report("{Moment.from_seconds(time)}, G{gauge}, {level / 10}.{level % 10}")
+  drill.report(line_of(gauge, time, level))
 }
 
 // Gives an earlier reading another level, or removes it. The gauge's oldest reading always stays.
@@ -200,10 +221,10 @@ fn perform(edit model: Model, edit drill: Drill, step: Step) {
       add_reading(edit model, edit drill, gauge, model.now + ahead * 60, level)
     :correction(gauge, back, level) => correct(edit model, edit drill, gauge, back, level)
     :caught_rewriting(first, second, is_restarted) => {
-      // The model never sees this, so it must leave no trace.
       whole = drill.file
       for percent in [first, second] {
         drill.rewrite(whole.first_bytes(whole.size * percent / 100))
+        model.glimpse(drill.file)
       }
 
       if is_restarted { drill.restart(0) }
@@ -239,6 +260,15 @@ fn perform(edit model: Model, edit drill: Drill, step: Step) {
 }
 
 test "the screen agrees with a plain model, through reports, keys and restarts" (steps: Steps) {
+  compare(steps)
+}
+
+test "so it does when a half-written file has a flurry, but not the trend behind it" {
+  flurry = [1, 2, 3, 4, 15].map(age => Step.late_reading(0, age, 20))
+  compare(flurry + [Step.caught_rewriting(each(0, 95), 95, each(true, false))])
+}
+
+fn compare(steps: [Step]) {
   var model = Model {}, drill = Drill.new(map, first_reports, "1970-01-01 02:00")
   model.revise()
   for step in steps {

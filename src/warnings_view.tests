@@ -82,6 +82,18 @@ test "the warning goes once the later closing has passed too" {
   expect drill.warnings().is_empty()
 }
 
+test "losing the trend behind a flurry, even briefly, gives the assumed rise until fresh news" {
+  flurry = [0, 1, 2, 3, 4].map(minute => "2027-01-07 14:0{minute}, G, 2.00\n").join("")
+  whole = flurry + "2027-01-07 13:50, G, 2.00\n"
+  var drill = drill_at("14:05", whole)
+  expect drill.shows("Ash open")
+  drill.rewrite(flurry)
+  drill.rewrite(whole)
+  expect drill.shows("Ash 2:18:59") and drill.warnings() == [kept]
+  drill.report("2027-01-07 14:05, G, 2.00")
+  expect drill.shows("Ash open") and drill.warnings().is_empty()
+}
+
 test "a gauge whose roads aren't used has only that warning" {
   var drill = drill_at("14:40", "")
   drill.rewrite(afternoon)
