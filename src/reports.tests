@@ -79,7 +79,8 @@ test "only a letter makes it another word" {
 test "whatever else is said of a road, the warning says how to close it" (said: Text) {
   start = each("", "shut", "closedx", "shut, closed", "2.35")
   field = (start + said.replace("\n", " ")).trim()
-  if start.is_empty() and field.lower_ascii().starts_with("closed") { return }
+  spaced = field.replace("\u{a0}", " ").trim()
+  if start.is_empty() and spaced.lower_ascii().starts_with("closed") { return }
   line = "1970-01-01 00:01, ford, {field}"
   reports = read(line + each("", "\n"))
   expect reports.closed_roads.is_empty() and reports.readings[0].is_empty()
@@ -275,7 +276,8 @@ test "whatever a report runs on to, it has one warning, unless it's indented or 
 ) {
   start = starts.map(part => part.text).join("") + each("", more).replace("\n", " ")
   reports = read(start + report.line() + each("\n", "\r\n", "\n# more\n"))
-  if start.trim_prefix("\u{feff}").chars.all(c => c is '#' | ' ' | '\t' | '\r' | '\x0c') {
+  if start.trim_prefix("\u{feff}").chars
+      .all(c => c is '#' | ' ' | '\u{a0}' | '\t' | '\r' | '\x0c') {
     expect reports.bad_lines.is_empty() and report.is_in(reports) == not start.has('#')
   } else {
     expect reports.bad_lines == [run_together] and reports.readings[0].is_empty()
@@ -301,6 +303,12 @@ test "a line hasn't run together without a time, a name from the map and both co
 test "a report is found at the end of a very long line" {
   start = each("1", "1970 ", "1970-01-01 00:05[", "1970-01-01 00:05,").repeat(50_000)
   expect read("{start}1970-01-01 00:05, Ford, x\n").bad_lines == [run_together]
+}
+
+test "a no-break space may indent a report, or come before the word" {
+  reports = read("\u{a0}1970-01-01 00:05,weir,2.6\n1970-01-01 00:01, ford, \u{a0}closed")
+  expect reports.readings == [[Reading { at: 300, level: 2600 }]]
+  expect reports.closed_roads.has(0) and reports.bad_lines.is_empty()
 }
 
 const spaced_map = """
