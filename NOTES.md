@@ -1,124 +1,106 @@
 # Notes
 
-## Open questions about the spec
-- Should `14:05, Fjord, closed, Lane, closed` close Lane, if Fjord isn't on the map? For now it's a
-  skipped line, so it closes nothing, and its warning names Fjord.
-- Should the reading that's well before the newest give time back when it arrives or returns, if it
-  isn't among the gauge's last five? That needs five readings within 10 minutes. For now it doesn't,
-  so the `assume` rate holds until the next fresh reading, with the warning that closings are kept.
-
 ## Rules that must always hold
 1. If I leave by the time shown, every road on my route stays open under the forecast until I'm all
-   the way across it, and the route ends at the shelter named, which isn't lost.
+   the way across it, and the route ends at the shelter named, which isn't lost. The same goes if my
+   village starts gathering before its countdown runs out, and takes no longer than the map says.
 2. The time shown is the latest there is, for the shelters that the village may use. No village is
    called CUT OFF, or left without a route, while it can reach a shelter that isn't lost.
 3. Nobody is sent down a road, or to a shelter, that's marked lost or that a report line closes,
    wherever on the line it's named, whatever the forecast says and whatever remark follows the word.
 4. A stale reading never makes a countdown longer, and the screen says when one rests on it.
-5. The most urgent village that isn't cleared is at the top.
+5. The most urgent village that isn't cleared is at the top of the list. On a terminal of 80 by 24 or
+   larger, it's always named on the screen, with its time left or the word that replaces it.
 6. What we've marked or booked is there after quitting and restarting, or the board has said that it
    wasn't saved.
-7. On a terminal of 80 by 24 or larger, the most urgent village that isn't cleared is always named on
-   the screen, with its time left or the word that replaces it.
-8. No change in the order makes a key mark a village other than the one I selected.
-9. A closure or reading that has run on to the end of another line is never lost without a warning,
+7. No change in the order makes a key mark a village other than the one I selected.
+8. A closure or reading that has run on to the end of another line is never lost without a warning,
    unless that line is a bare `#`, or it runs on to a remark or a comment and has no date, or a
    mistyped time or name.
-10. The countdowns keep running, and my marks are kept, whatever the reports file does.
-11. No warning changes a time or a route.
-12. No key books a village into a shelter without room for it, and only my keys make, move or cancel
+9. The countdowns keep running, and my marks are kept, whatever the reports file does.
+10. No warning changes a time or a route.
+11. No key books a village into a shelter without room for it, and only my keys make, move or cancel
     a booking. A shelter has room if it isn't lost, and holds all of the village's people besides the
     other villages' bookings.
-13. If a village starts gathering before its countdown runs out, and takes no longer than the map
-    says, its route stays open under the forecast until it's across.
-14. A map with no gathering times gives the same times, routes and order as it did before there were
-    any.
-15. The forecast's rise is never less than the rise to the newest reading from the one before it, or
+12. The forecast's rise is never less than the rise to the newest reading from the one before it, or
     from any within the gauge's `stale after` of it. Nor is it less than the `assume` rate, if the
     gauge is stale or has no other reading in that time.
 
 ## Other rules
-- Settled by the owner: past a gauge's newest reading, the steepest recent rise carries on in a
-  straight line, and a fall isn't counted on.
-- Settled by the owner: the map gives each gauge its staleness limit and its assumed rise. A stale
-  gauge keeps its countdowns running, and doesn't close its roads at once.
-- Settled by the owner: no safety margin is added to a departure. Volunteers who want one can put it
-  in their travel times.
-- Settled by the owner: correcting a stale reading or an `assume` rate gives no time back until the
-  gauge's next fresh reading, and there's no key for it. The gauge has one warning that says so,
-  however many of its roads are held back.
-- Settled by the owner: estimates come back with their readings, even for a stale gauge. That's no
-  extension under rule 4, since no countdown ends up longer than it was.
-- Settled by the owner: a reading that's dated ahead counts when its time comes, as a fresh one.
-- Settled by the owner: a closure or a comment that only lacks its newline gets no warning.
-- Settled by the owner: times at a clock change need no offset.
-- Settled by the owner: a lost shelter is warned of if any village is booked there. If those villages
-  come to 0 people, the warning counts the villages.
-- Settled by the owner: a booking comes back when its shelter returns to the map.
-- Settled by the owner: once a village's deadline has passed, but its departure hasn't, LATE replaces
-  its countdown. It keeps its route, its shelter and its place by deadline among the countdowns.
-- Settled by the owner: REBOOK, NO ROOM and `b` go by departures alone. So a booked village that's
-  LATE isn't told of another shelter that it has time to gather for, and `b` can make a village LATE.
-- A village's deadline is its latest departure, less its own gathering time. Passing through another
-  village takes no extra time. Its Time left and the line above its route are coloured by the
-  deadline.
+
+### The map
+- The map is read only at the start. A mark whose name has left it is kept, with a warning. Changing
+  a road's name, height, gauge or delay drops its saved estimate, but a change of capitals doesn't.
+- A booking is kept in the same way if its village is no longer a village on the map, or its shelter
+  no longer a shelter. It takes up no room, and goes when a key books or unmarks that village.
+- Names ignore capitals and can't contain commas.
+- Heights are within 10,000 m, to the millimetre, and the map's times are whole minutes, up to
+  1,000,000.
+- The map can have two names that differ only in their kind of space. A report then means the one that
+  it spells exactly, or else the one with ordinary spaces, or else the first.
+
+### Readings and the forecast
 - A road is under water once the level equals its height. No route waits for a road to come back up,
   and only a fresh reading reopens a flooded one.
-- A gauge is taken to move evenly between readings, and to be level before its first one.
-- Readings that are close together can make a recent rise steep.
+- A gauge is taken to be level before its first reading, to move evenly between readings, and to
+  rise in a straight line after the newest. Readings that are close together can make that steep.
+- A stale gauge keeps its countdowns running, and doesn't close its roads at once.
 - A stale reading can bring a closing forward. It counts as ordinary history once a fresh reading
   arrives or is corrected.
 - Of two readings with one time, the higher counts. To correct a reading, edit or remove its line.
-  If it's stale by then, or isn't among its gauge's last five, that can bring a closing forward at
-  once, but puts none off until the next fresh reading.
-- If a running board finds a gauge with no reading, and then only with stale ones that it hadn't
-  had, its roads stay unused, with a warning, until there's a fresh one.
+- Correcting an `assume` rate, or a reading that's stale or isn't among its gauge's last five, can
+  bring a closing forward at once. It gives no time back until the gauge's next fresh reading, and
+  there's no key for it. Nor does an older reading outside the last five give time back by arriving
+  or returning. The gauge has one warning that says so, however many of its roads are held back.
 - While readings are out of the file, the board goes by those that are left. It goes back to its
   earlier estimates when the last five all return, none of them lower, unless a newer reading has
-  come first. Otherwise, any fresh readings that return count as new ones.
-- A reading that's dated ahead waits for its time, with a warning unless it's a drill. So does one
-  whose line has no newline yet, which is always warned of.
+  come first. That holds even for a stale gauge, and keeps rule 4, since no countdown ends up longer
+  than it was. Otherwise, any fresh readings that return count as new ones.
+- If a running board finds a gauge with no reading, and then only with stale ones that it hadn't
+  had, its roads stay unused, with a warning, until there's a fresh one.
+- A reading that's dated ahead is warned of unless it's a drill, and is fresh when its time comes.
+- A reading whose line has no newline yet waits for it, and is always warned of.
 - A local time that a clock change leaves in doubt is taken as the earlier one. But a reading takes
   the later one if its gauge's newest reading between the two, on a line above it, is lower.
+
+### Closures and bad lines
 - A closure counts at once, whatever its time, even in a drill. To reopen the road or shelter,
-  remove the line and then press `u` on it. The letters that can't follow "closed" are those of any
-  script.
-- `l` and `u` mark only the road or the shelter that's selected, even if the two share a name.
+  remove the line and then press `u` on it.
+- The letters that can't follow "closed" are those of any script.
+- A line whose second field isn't on the map closes nothing, whatever its remark says. So
+  `14:05, Fjord, closed, Lane, closed` leaves Lane in use, and its warning names Fjord.
 - If a line names a road or a shelter and no gauge, and says anything but "closed", its warning says
   which it is and that "closed" closes it, even before the line has its newline. If a gauge has that
   name too, the line is warned of as a bad reading.
 - A line that has run together gets that warning in place of any other, and otherwise counts as it
   would have: a closure at its start still closes. Tabs before its date count as spaces.
-- A bad report line is skipped with a warning. A bad map, a missing reports file, damaged marks or a
-  folder that another board is using stops the board from starting. Later trouble with reading or
-  saving is a warning, and the board carries on.
-- While a read of the reports file hangs, gauges go stale, keys work, and `q` quits within two
-  seconds. From five seconds on, that it isn't answering is the first warning, in place of any that
-  it can't be read.
-- Names ignore capitals and can't contain commas. Heights are within 10,000 m, to the millimetre,
-  and the map's times are whole minutes, up to 1,000,000.
-- The map can have two names that differ only in their kind of space. A report then means the one that
-  it spells exactly, or else the one with ordinary spaces, or else the first.
- at the start. A mark whose name has left it is kept, with a warning. Changing
-  a road's name, height, gauge or delay drops its saved estimate, but a change of capitals doesn't.
-- A booking is kept in the same way if its village is no longer a village on the map, or its shelter
-  no longer a shelter. It takes up no room, and goes when a key books or unmarks that village.
-- Villages that are cut off rank first, then REBOOK and NO ROOM together, then the countdowns. Within
-  each, the earliest deadline is first, and ties keep the map's order.
-- A village with REBOOK or NO ROOM isn't heading anywhere, so `c` leaves its booking as it is. The
-  header counts it among those to leave.
-- The shelters' warnings are in the map's order, after the gauges' and before the report lines'.
-- A village list that's scrolled to its end shows earlier rows when it gains room, as when the
-  terminal grows or a warning goes. When it loses room, it keeps its first row.
-- A name that's too long for its place on the screen is cut short, and the time beside it isn't.
-- A village that isn't cleared is marked STALE if its route uses a stale gauge's road, even once
-  it's too late to take that route. If marks or missing readings leave it no route at any time, it
-  has no STALE mark.
+
+### Routes and shelters
+- Passing through another village takes no extra time.
 - Of the routes that never close, the quickest is shown. Otherwise it's one with the latest
   departure, which may not be the quickest for someone who leaves earlier. Ties between shelters go
   as they would if those that the village may not use were junctions.
-- With 5,000 villages and 50 shelters, a key or a report shows within a second.
-- Marks are saved within about a quarter of a second, and on the way out.
+- A booked village that's LATE isn't told of another shelter that it has time to gather for.
+- A village with REBOOK or NO ROOM isn't heading anywhere, so `c` leaves its booking as it is. The
+  header counts it among those to leave.
+- `l` and `u` mark only the road or the shelter that's selected, even if the two share a name.
+
+### The screen
+- Villages that are equally urgent keep the map's order.
+- A village's Time left and the line above its route are coloured by its deadline.
+- If marks or missing readings leave a village no route at any time, it has no STALE mark.
+- The shelters' warnings are in the map's order, after the gauges' and before the report lines'. If
+  the villages booked into a lost shelter come to 0 people, its warning counts the villages.
+- A village list that's scrolled to its end shows earlier rows when it gains room, as when the
+  terminal grows or a warning goes. When it loses room, it keeps its first row.
+- A name that's too long for its place on the screen is cut short, and the time beside it isn't.
+
+### Files
+- A bad map, a missing reports file, damaged marks or a folder that another board is using stops the
+  board from starting. Later trouble with reading or saving is a warning, and the board carries on.
+- While a read of the reports file hangs, gauges go stale, keys work, and `q` quits within two
+  seconds. From five seconds on, that it isn't answering is the first warning, in place of any that
+  it can't be read.
 - If the saved file has gone, been changed or can't be read, it's saved again within five seconds. A
   running board doesn't make its folder again. It uses a new one of the same name, but while another
   board is using that, it's a failed save.
