@@ -536,6 +536,23 @@ test "correcting an assumed rise gives no time back, and a warning says why" wit
   })
 }
 
+test "an edit to the map has no warning, and counts only after a restart" with scenarios {
+  scenarios.run(main, autostart: false, () => {
+    first = start_slow_to_gather()
+    write_file("map.txt", sample.slow_to_gather.replace("2.70 m", "2.10 m"))
+    first.type_text("w")
+    wait(5s)
+    expect shows(first, "Elm 0:39:52 15:29 Lane") and shows(first, "There's nothing to warn of.")
+    first.type_text("q")
+    expect first.wait_for_exit(1s) == 0
+
+    second = start_command("{files} --at 2027-01-07T14:05", has_terminal: true)
+    expect shows(second, "Ash 0:49:59")
+    expect shows(second, "Elm CUT OFF") and shows(second, "Yew CUT OFF")
+    expect not screen(second).contains("WARNING")
+  })
+}
+
 test "whatever fails during a save, a restart has all the old marks or all the new" with scenarios {
   set_time_limit(120s)
   scenarios.run(main, autostart: false, () => {
