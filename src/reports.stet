@@ -1,7 +1,7 @@
 // Reads the file in which gauge readings and closures arrive.
 import unicode
 import zone { Zone }
-import ./rows { BadLine, Millimetres, Row, Sheet, with_plain_spaces }
+import ./rows { BadLine, Millimetres, Row, Sheet, begins_comment, with_plain_spaces }
 import ./valley { Valley }
 
 pub data Reading { at: Int, level: Millimetres }
@@ -33,11 +33,11 @@ pub spec fn Reports.has_closures_of(self, text: Str, valley: Valley) -> Bool {
     }
 }
 
+spec fn fields_of(line: Str) -> [[u8]] { unless_comment(line.parts(',').map(part => part.trim())) }
+
 // A comment has no fields.
-spec fn fields_of(line: Str) -> [[u8]] {
-  fields = line.parts(',').map(part => part.trim())
-  is_comment = line.trim_start().starts_with("#") or plain(fields[0]).starts_with("#")
-  if is_comment { [] } else { fields }
+spec fn unless_comment(fields: [[u8]]) -> [[u8]] {
+  if fields.first() is some(first) and plain(first).starts_with("#") { [] } else { fields }
 }
 
 // A no-break space counts as an ordinary one.
@@ -89,6 +89,8 @@ spec fn begins_with_closed(field: [u8]) -> Bool {
 type Report =
   | closure(roads: Set<Size>, shelters: Set<Size>)
   | reading(gauge: Size, Reading, or_at: Int?)
+  | comment
+  | unusable(reason: Text)
 
 spec fn Report.is_closure_of(self, fields: [[u8]], valley: Valley) -> Bool {
   :closure(roads, shelters) = self else return false
@@ -118,33 +120,24 @@ pub fn Reports.parse(text: Str, valley: Valley, local_zone: Zone) -> Reports {
         == any i in 0..index { closes_shelter(fields_of(sheet.lines[i]), valley, place) }
     }
 
-    var warning: BadLine? = none
-    if sheet.row(index) is some(row) and not begins_comment(row.fields[0]) {
-      prove fields_of(sheet.lines[index]) == row.fields
-      report: Report? = read_report(row, valley, local_zone) catch bad {
-        warning = misworded_closure(row, valley) else bad
-        none
-      }
-
-      match report {
-        some(:closure(roads, shelters)) => {
-          closed_roads.add_all(roads)
-          closed_shelters.add_all(shelters)
-        }
-        some(:reading(gauge, reading, or_at)) => {
-          at = cautious_time(reading, or_at, readings[gauge])
-          readings[gauge].push(Reading { ..reading, at })
-          continue  // A reading that can be used has no room for another report.
-        }
-        none => {}
-      }
+    row = sheet.row(index) else continue
+    report = read_report(row, valley, local_zone)
+    prove fields_of(sheet.lines[index]) == unless_comment(row.fields)
+    if warning_for(row, report, valley, local_zone) is some(reason) {
+      bad_lines.push(BadLine { line_number: row.line_number, reason })
     }
 
-    if has_run_together(sheet.lines[index], valley, local_zone) {
-      warning = BadLine { line_number: index + 1, reason: "two lines seem to have run together" }
+    match report {
+      :closure(roads, shelters) => {
+        closed_roads.add_all(roads)
+        closed_shelters.add_all(shelters)
+      }
+      :reading(gauge, reading, or_at) => {
+        at = cautious_time(reading, or_at, readings[gauge])
+        readings[gauge].push(Reading { ..reading, at })
+      }
+      :comment | :unusable(_) => {}
     }
-
-    if warning is some(bad) { bad_lines.push(bad) }
   }
 
   for edit of_gauge in readings { put_in_order(edit of_gauge) }
@@ -174,37 +167,42 @@ fn put_in_order(edit readings: List<Reading>) {
 }
 
 fn read_report(row: Row, valley: Valley, local_zone: Zone) -> Report {
-  claim if is_closure(row.fields, valley) {
-    succeeds and result.is_closure_of(row.fields, valley)
+  spec said = unless_comment(row.fields)
+  claim if is_closure(said, valley) {
+    result.is_closure_of(said, valley)
   } else {
-    fails or result is :reading(_, _, _)
+    result is not :closure(_, _)
   }
+
+  if begins_comment(with_plain_spaces(row.fields[0])) { return :comment }
 
   // A closure counts at once, even if its time is mistyped or a remark follows it.
   if row.fields is [_, name, said, ..] and says_closed(said) {
     (road, shelter) = (valley.road_names.find_reported(name), find_shelter(name, valley))
     if road is none and shelter is none {
-      fail row.refuse("there's no road called '{with_plain_spaces(name)}'")
+      return :unusable("there's no road called '{with_plain_spaces(name)}'")
     }
 
     return read_closure(row.fields, valley)
   }
 
   // Half of "12.5" is a much lower river.
-  if not row.is_finished { fail row.refuse("waiting for the newline that ends it") }
+  if not row.is_finished { return :unusable("waiting for the newline that ends it") }
 
   [time, name, height] =
-    row.fields else fail row.refuse("expected 'TIME, GAUGE, METRES' or 'TIME, ROAD, closed'")
+    row.fields else return :unusable("expected 'TIME, GAUGE, METRES' or 'TIME, ROAD, closed'")
   gauge = valley.gauge_names.find_reported(name)
-    else fail row.refuse("there's no gauge called '{with_plain_spaces(name)}'")
+    else return :unusable("there's no gauge called '{with_plain_spaces(name)}'")
 
   // Each field is tried as it stands first, since copying them all would slow a long file down.
   (at, or_at) = parse_moments(time, local_zone)
     else parse_moments(with_plain_spaces(time), local_zone)
-    else fail row.refuse("expected a time like '2027-01-07 14:05', not '{with_plain_spaces(time)}'")
+    else return :unusable(
+      "expected a time like '2027-01-07 14:05', not '{with_plain_spaces(time)}'"
+    )
   level = rows.parse_metres(height)
     else rows.parse_metres(with_plain_spaces(height))
-    else fail row.refuse("expected a height like '2.35', not '{with_plain_spaces(height)}'")
+    else return :unusable("expected a height like '2.35', not '{with_plain_spaces(height)}'")
   :reading(gauge, Reading { at: at.seconds(), level }, or_at?.seconds())
 }
 
@@ -241,13 +239,6 @@ fn find_shelter(name: Str, valley: Valley) -> Size? {
   if valley.places[place].kind is :shelter { place } else { none }
 }
 
-// A Sheet doesn't know a comment that has no-break spaces before it.
-fn begins_comment(field: Str) -> Bool {
-  claim result == plain(field).starts_with("#")
-
-  field.has('#') and with_plain_spaces(field).starts_with("#")
-}
-
 fn says_closed(field: Str) -> Bool {
   claim result == begins_with_closed(plain(field))
 
@@ -258,16 +249,27 @@ fn says_closed(field: Str) -> Bool {
   not unicode.is_letter(next)
 }
 
+// A line has one warning at most, which is the first of these that applies.
+fn warning_for(row: Row, report: Report, valley: Valley, local_zone: Zone) -> Text? {
+  if report is :reading(_, _, _) { return none }  // It has no room for another report.
+  if has_run_together(row.fields, valley, local_zone) {
+    return "two lines seem to have run together"
+  }
+
+  :unusable(reason) = report else return none
+  misworded_closure(row, valley) else reason
+}
+
 // A skipped line that names a road or a shelter, and no gauge, was probably meant to close it.
-fn misworded_closure(row: Row, valley: Valley) -> BadLine? {
+fn misworded_closure(row: Row, valley: Valley) -> Text? {
   [_, name, _, ..] = row.fields else return none
   if valley.gauge_names.find_reported(name) is not none { return none }
   if valley.road_names.find_reported(name) is some(road) {
-    return row.refuse("{valley.roads[road].name} is a road, and \"closed\" closes it")
+    return "{valley.roads[road].name} is a road, and \"closed\" closes it"
   }
 
   shelter = valley.places[try find_shelter(name, valley)]
-  row.refuse("{shelter.name} is a shelter, and \"closed\" closes it")
+  "{shelter.name} is a shelter, and \"closed\" closes it"
 }
 
 // These may come before a report that's only indented or commented out.
@@ -275,8 +277,7 @@ const margin = ascii_set("# \t\r\x0c")
 
 // Whether "TIME, NAME," comes after the line's start, as when a report is appended to a line that
 // has no newline.
-fn has_run_together(line: Str, valley: Valley, local_zone: Zone) -> Bool {
-  fields = line.split(',').list()
+fn has_run_together(fields: [Str], valley: Valley, local_zone: Zone) -> Bool {
   for index in 0..fields.size - 2 {
     name = fields[index + 1]
     is_known = valley.road_names.find_reported(name) is not none

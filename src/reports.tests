@@ -85,7 +85,7 @@ test "whatever else is said of a road, the warning says how to close it" (said: 
   reports = read(line + each("", "\n"))
   expect reports.closed_roads.is_empty() and reports.readings[0].is_empty()
   misworded = BadLine { line_number: 1, reason: `Ford is a road, and "closed" closes it` }
-  holds_a_report = has_run_together(line, Valley.parse(map), Zone.new_utc())
+  holds_a_report = has_run_together(line.split(',').list(), Valley.parse(map), Zone.new_utc())
   expect reports.bad_lines == [if holds_a_report { run_together } else { misworded }]
 }
 

@@ -18,23 +18,20 @@ pub fn Sheet.new(text: Str) -> Sheet {
   Sheet { lines: text.trim_prefix("\u{feff}").lines(), ends_with_newline: text.ends_with("\n") }
 }
 
-// A blank line or a comment is no row. A row is finished if a newline follows it.
+// A blank line is no row. A row is finished if a newline follows it.
 pub fn Sheet.row(self, index: Size) -> Row? {
   require index < @lines.size
 
   spec parts = @lines[index].parts(',')
-  spec is_comment = @lines[index].trim_start().starts_with("#")
   claim if result is some(row) {
-    not is_comment
-      and row.fields.size == parts.size
-      and every i, field in row.fields { field == parts[i].trim() }
+    row.fields.size == parts.size and every i, field in row.fields { field == parts[i].trim() }
   } else {
-    is_comment or parts.size == 1
+    parts.size == 1
   }
 
   line = @lines[index]
   proof a_comma_is_not_blank(line)
-  if line.is_blank() or line.trim_start().starts_with("#") { return none }
+  if line.is_blank() { return none }
   Row {
     line_number: index + 1,
     fields: line.split(',').map(field => field.trim()),
@@ -48,9 +45,12 @@ proof fn a_comma_is_not_blank(line: Str) {
   if line.bytes.find(',') is some(at) { utf8_chars_cut(line, at) }
 }
 
+pub fn begins_comment(first_field: Str) -> Bool { first_field.starts_with("#") }
+
+// It skips the comments.
 pub fn Sheet.each_row<E>(self, handle: fn(Row) fails E) {
   for index in 0..@lines.size {
-    if @row(index) is some(row) { handle(row) }
+    if @row(index) is some(row) and not begins_comment(row.fields[0]) { handle(row) }
   }
 }
 
