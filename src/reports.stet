@@ -1,7 +1,8 @@
 // Reads the file in which gauge readings and closures arrive.
 import unicode
 import zone { Zone }
-import ./rows { BadLine, Millimetres, Row, Sheet, begins_comment, with_plain_spaces }
+import ./report_line { Field, Line, plain }
+import ./rows { BadLine, Millimetres, Sheet, begins_comment }
 import ./valley { Valley }
 
 pub data Reading { at: Int, level: Millimetres }
@@ -39,9 +40,6 @@ spec fn fields_of(line: Str) -> [[u8]] { unless_comment(line.parts(',').map(part
 spec fn unless_comment(fields: [[u8]]) -> [[u8]] {
   if fields.first() is some(first) and plain(first).starts_with("#") { [] } else { fields }
 }
-
-// A no-break space counts as an ordinary one.
-spec fn plain(field: [u8]) -> [u8] { field.replace("\u{a0}", " ").trim() }
 
 spec fn closes_road(fields: [[u8]], valley: Valley, road: Size) -> Bool {
   is_closure(fields, valley) and any index, field in fields {
@@ -120,11 +118,11 @@ pub fn Reports.parse(text: Str, valley: Valley, local_zone: Zone) -> Reports {
         == any i in 0..index { closes_shelter(fields_of(sheet.lines[i]), valley, place) }
     }
 
-    row = sheet.row(index) else continue
-    report = read_report(row, valley, local_zone)
-    prove fields_of(sheet.lines[index]) == unless_comment(row.fields)
-    if warning_for(row, report, valley, local_zone) is some(reason) {
-      bad_lines.push(BadLine { line_number: row.line_number, reason })
+    line = Line.of(sheet, index) else continue
+    report = read_report(line, valley, local_zone)
+    prove fields_of(sheet.lines[index]) == unless_comment(line.as_typed())
+    if warning_for(line, report, valley, local_zone) is some(reason) {
+      bad_lines.push(BadLine { line_number: index + 1, reason })
     }
 
     match report {
@@ -166,83 +164,85 @@ fn put_in_order(edit readings: List<Reading>) {
   readings.dedup_by(reading => reading.at)
 }
 
-fn read_report(row: Row, valley: Valley, local_zone: Zone) -> Report {
-  spec said = unless_comment(row.fields)
-  claim if is_closure(said, valley) {
-    result.is_closure_of(said, valley)
+fn read_report(line: Line, valley: Valley, local_zone: Zone) -> Report {
+  spec fields = unless_comment(line.as_typed())
+  claim if is_closure(fields, valley) {
+    result.is_closure_of(fields, valley)
   } else {
     result is not :closure(_, _)
   }
 
-  if begins_comment(with_plain_spaces(row.fields[0])) { return :comment }
+  if begins_comment(line.fields[0].text()) { return :comment }
 
   // A closure counts at once, even if its time is mistyped or a remark follows it.
-  if row.fields is [_, name, said, ..] and says_closed(said) {
-    (road, shelter) = (valley.road_names.find_reported(name), find_shelter(name, valley))
+  if line.fields is [_, name, said, ..] and says_closed(said) {
+    (road, shelter) = (valley.road_names.find_reported(name.typed), find_shelter(name, valley))
     if road is none and shelter is none {
-      return :unusable("there's no road called '{with_plain_spaces(name)}'")
+      return :unusable("there's no road called '{name.text()}'")
     }
 
-    return read_closure(row.fields, valley)
+    return read_closure(line, valley)
   }
 
+  read_reading(line, valley, local_zone)
+}
+
+fn read_reading(line: Line, valley: Valley, local_zone: Zone) -> Report {
+  claim result is not :closure(_, _)
+
   // Half of "12.5" is a much lower river.
-  if not row.is_finished { return :unusable("waiting for the newline that ends it") }
+  if not line.is_finished { return :unusable("waiting for the newline that ends it") }
 
   [time, name, height] =
-    row.fields else return :unusable("expected 'TIME, GAUGE, METRES' or 'TIME, ROAD, closed'")
-  gauge = valley.gauge_names.find_reported(name)
-    else return :unusable("there's no gauge called '{with_plain_spaces(name)}'")
-
-  // Each field is tried as it stands first, since copying them all would slow a long file down.
-  (at, or_at) = parse_moments(time, local_zone)
-    else parse_moments(with_plain_spaces(time), local_zone)
-    else return :unusable(
-      "expected a time like '2027-01-07 14:05', not '{with_plain_spaces(time)}'"
-    )
-  level = rows.parse_metres(height)
-    else rows.parse_metres(with_plain_spaces(height))
-    else return :unusable("expected a height like '2.35', not '{with_plain_spaces(height)}'")
+    line.fields else return :unusable("expected 'TIME, GAUGE, METRES' or 'TIME, ROAD, closed'")
+  gauge = valley.gauge_names.find_reported(name.typed)
+    else return :unusable("there's no gauge called '{name.text()}'")
+  (at, or_at) = parse_moments(time.text(), local_zone)
+    else return :unusable("expected a time like '2027-01-07 14:05', not '{time.text()}'")
+  level = rows.parse_metres(height.text())
+    else return :unusable("expected a height like '2.35', not '{height.text()}'")
   :reading(gauge, Reading { at: at.seconds(), level }, or_at?.seconds())
 }
 
-fn read_closure(fields: [Str], valley: Valley) -> Report {
-  proved require is_closure(fields, valley)
+fn read_closure(line: Line, valley: Valley) -> Report {
+  spec typed = line.as_typed()
+  proved require is_closure(typed, valley)
 
-  claim result.is_closure_of(fields, valley)
+  claim result.is_closure_of(typed, valley)
 
+  fields = line.fields
   var roads = Set<Size>(), shelters = Set<Size>()
   for index in 1..fields.size - 1 {
     invariant every road: Size {
       roads.has(road) == any i in 1..index {
-        is_called_closed(fields, i) and road_named(fields[i], valley) == road
+        is_called_closed(typed, i) and road_named(typed[i], valley) == road
       }
     }
 
     invariant every place: Size {
       shelters.has(place) == any i in 1..index {
-        is_called_closed(fields, i) and shelter_named(fields[i], valley) == place
+        is_called_closed(typed, i) and shelter_named(typed[i], valley) == place
       }
     }
 
     // The remark begins partway through the third field, so that's never a name.
     if index == 2 or not says_closed(fields[index + 1]) { continue }
-    if valley.road_names.find_reported(fields[index]) is some(road) { roads.add(road) }
+    if valley.road_names.find_reported(fields[index].typed) is some(road) { roads.add(road) }
     if find_shelter(fields[index], valley) is some(shelter) { shelters.add(shelter) }
   }
 
   :closure(roads, shelters)
 }
 
-fn find_shelter(name: Str, valley: Valley) -> Size? {
-  place = try valley.place_names.find_reported(name)
+fn find_shelter(name: Field, valley: Valley) -> Size? {
+  place = try valley.place_names.find_reported(name.typed)
   if valley.places[place].kind is :shelter { place } else { none }
 }
 
-fn says_closed(field: Str) -> Bool {
-  claim result == begins_with_closed(plain(field))
+fn says_closed(field: Field) -> Bool {
+  claim result == begins_with_closed(plain(field.typed))
 
-  said = with_plain_spaces(field)
+  said = field.text()
   word = said.first_bytes("closed".size)
   if not word.equals_no_case_ascii("closed") { return false }
   next = said[word.size..].chars.first() else return true
@@ -250,21 +250,19 @@ fn says_closed(field: Str) -> Bool {
 }
 
 // A line has one warning at most, which is the first of these that applies.
-fn warning_for(row: Row, report: Report, valley: Valley, local_zone: Zone) -> Text? {
+fn warning_for(line: Line, report: Report, valley: Valley, local_zone: Zone) -> Text? {
   if report is :reading(_, _, _) { return none }  // It has no room for another report.
-  if has_run_together(row.fields, valley, local_zone) {
-    return "two lines seem to have run together"
-  }
+  if has_run_together(line, valley, local_zone) { return "two lines seem to have run together" }
 
   :unusable(reason) = report else return none
-  misworded_closure(row, valley) else reason
+  misworded_closure(line, valley) else reason
 }
 
 // A skipped line that names a road or a shelter, and no gauge, was probably meant to close it.
-fn misworded_closure(row: Row, valley: Valley) -> Text? {
-  [_, name, _, ..] = row.fields else return none
-  if valley.gauge_names.find_reported(name) is not none { return none }
-  if valley.road_names.find_reported(name) is some(road) {
+fn misworded_closure(line: Line, valley: Valley) -> Text? {
+  [_, name, _, ..] = line.fields else return none
+  if valley.gauge_names.find_reported(name.typed) is not none { return none }
+  if valley.road_names.find_reported(name.typed) is some(road) {
     return "{valley.roads[road].name} is a road, and \"closed\" closes it"
   }
 
@@ -277,14 +275,15 @@ const margin = ascii_set("# \t\r\x0c")
 
 // Whether "TIME, NAME," comes after the line's start, as when a report is appended to a line that
 // has no newline.
-fn has_run_together(fields: [Str], valley: Valley, local_zone: Zone) -> Bool {
+fn has_run_together(line: Line, valley: Valley, local_zone: Zone) -> Bool {
+  fields = line.fields
   for index in 0..fields.size - 2 {
     name = fields[index + 1]
-    is_known = valley.road_names.find_reported(name) is not none
-      or valley.gauge_names.find_reported(name) is not none
+    is_known = valley.road_names.find_reported(name.typed) is not none
+      or valley.gauge_names.find_reported(name.typed) is not none
       or find_shelter(name, valley) is not none
     if not is_known { continue }
-    before = with_plain_spaces(fields[index])
+    before = fields[index].text()
     start = find_time_at_end(before.trim_start_chars(margin), local_zone) else continue
     if index > 0 or start > 0 { return true }
   }

@@ -85,7 +85,8 @@ test "whatever else is said of a road, the warning says how to close it" (said: 
   reports = read(line + each("", "\n"))
   expect reports.closed_roads.is_empty() and reports.readings[0].is_empty()
   misworded = BadLine { line_number: 1, reason: `Ford is a road, and "closed" closes it` }
-  holds_a_report = has_run_together(line.split(',').list(), Valley.parse(map), Zone.new_utc())
+  split = Line.of(Sheet(line), 0) else panic("it isn't blank")
+  holds_a_report = has_run_together(split, Valley.parse(map), Zone.new_utc())
   expect reports.bad_lines == [if holds_a_report { run_together } else { misworded }]
 }
 
@@ -309,6 +310,12 @@ test "a no-break space may indent a report, or come before the word" {
   reports = read("\u{a0}1970-01-01 00:05,weir,2.6\n1970-01-01 00:01, ford, \u{a0}closed")
   expect reports.readings == [[Reading { at: 300, level: 2600 }]]
   expect reports.closed_roads.has(0) and reports.bad_lines.is_empty()
+}
+
+test "a no-break space may indent a comment in the reports, though not on the map" {
+  comment = "\u{a0}# now, Ford, closed\n"
+  expect read(comment).closed_roads.is_empty() and read(comment).bad_lines.is_empty()
+  expect Valley.parse(comment + map) fails BadLine { line_number: 1, .. }
 }
 
 const spaced_map = """

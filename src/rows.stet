@@ -8,7 +8,7 @@ type Metres = Decimal(3)
 // A line that can't be used, and why.
 pub data BadLine { line_number: Int, reason: Text }
 
-pub data Row { line_number: Int, fields: List<Str>, is_finished: Bool }
+pub data Row { line_number: Int, fields: List<Str> }
 
 pub fn Row.refuse(self, reason: Str) -> BadLine { BadLine { line_number: @line_number, reason } }
 
@@ -18,7 +18,7 @@ pub fn Sheet.new(text: Str) -> Sheet {
   Sheet { lines: text.trim_prefix("\u{feff}").lines(), ends_with_newline: text.ends_with("\n") }
 }
 
-// A blank line is no row. A row is finished if a newline follows it.
+// A blank line is no row.
 pub fn Sheet.row(self, index: Size) -> Row? {
   require index < @lines.size
 
@@ -32,14 +32,10 @@ pub fn Sheet.row(self, index: Size) -> Row? {
   line = @lines[index]
   proof a_comma_is_not_blank(line)
   if line.is_blank() { return none }
-  Row {
-    line_number: index + 1,
-    fields: line.split(',').map(field => field.trim()),
-    is_finished: index + 1 < @lines.size or @ends_with_newline,
-  }
+  Row { line_number: index + 1, fields: line.split(',').map(field => field.trim()) }
 }
 
-proof fn a_comma_is_not_blank(line: Str) {
+pub proof fn a_comma_is_not_blank(line: Str) {
   claim line.parts(',').size == 1 or not line.is_blank()
 
   if line.bytes.find(',') is some(at) { utf8_chars_cut(line, at) }
