@@ -24,6 +24,8 @@ pub type Reports {
   claim every gauge in 0..@readings.size { is_in_order(@readings[gauge]) }
 
 pub spec fn Reports.has_closures_of(self, text: Str, valley: Valley) -> Bool {
+  opaque  // Callers only pass this on, and looking inside it slows their proofs down.
+
   lines = text.trim_prefix("\u{feff}").lines()
   (every road: Size {
     @closed_roads.has(road) == any line in lines { closes_road(fields_of(line), valley, road) }
