@@ -35,13 +35,24 @@ pub fn Drill.new(map: Str, file: Str, start: Str) -> Drill {
   drill
 }
 
-fn Drill.draw(edit self) {
+// Shows the board as it is in a real flood.
+pub fn Drill.make_real(edit self) {
+  @app.is_drill = false
+  @draw()
+}
+
+pub fn Drill.draw(edit self) {
   @frame = @session.render((edit provider) => with ui.View = edit provider { view.show(edit @app) })
 }
 
 pub fn Drill.press(edit self, keys: Str) {
   @session.send_keys(keys)
   @draw()
+}
+
+pub fn Drill.after(take self, keys: Str) -> Drill {
+  @press(keys)
+  self
 }
 
 // Selects a village that's among the first in the list, and presses these keys.
@@ -101,12 +112,21 @@ pub fn Drill.village_rows(self) -> List<Text> {
   rows[heading + 1..border].filter(row => not row.is_empty())
 }
 
+// Returns the lower pane's top border, which has its title, and the rows that fit in it.
+fn Drill.lower_pane(self) -> (Text, List<Text>) {
+  rows = @rows()
+  top = rows.find_last_where(row => row.starts_with("╭")) else panic("it's drawn")
+  (rows[top], rows[top + 1..rows.size - 2].filter(row => not row.is_empty()))
+}
+
+pub fn Drill.lower_rows(self) -> List<Text> { @lower_pane().1 }
+
 // Opens a pane, and returns the rows that fit in it.
 fn Drill.pane_rows(edit self, key: Str, title: Str) -> List<Text> {
   @press(key)
-  rows = @rows()
-  top = rows.find_last_where(row => row.contains(" {title} ")) else panic("it's drawn")
-  rows[top + 1..rows.size - 2].filter(row => not row.is_empty())
+  (border, rows) = @lower_pane()
+  expect border.contains(" {title} ")
+  rows
 }
 
 pub fn Drill.warnings(edit self) -> List<Text> {

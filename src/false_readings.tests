@@ -99,7 +99,7 @@ test "whatever is around a drop, it's warned of from its time until five more re
 
 test "only the latest fall is given, before the gauge's other warnings" {
   var drill = start([])
-  drill.app.is_drill = false
+  drill.make_real()
   drill.rewrite(start([("13:00", "4"), ("13:10", "2"), ("13:20", "1"), ("14:30", "-5")]).file)
   expect drill.warnings() == [
     "G fell from 2.00 m to 1.00 m at 13:20. Check both readings.",

@@ -51,6 +51,16 @@ test "Ctrl-C isn't a success" with scenarios {
   })
 }
 
+test "keys that are typed before the screen appears count" with scenarios {
+  scenarios.run(main, autostart: false, () => {
+    write_sample()
+    board = start_at("00:30")
+    expect not screen(board).contains("Birch")
+    board.type_text("crl")
+    expect shows(board, "Birch cleared") and shows(board, "Ford is lost.")
+  })
+}
+
 test "reports count as they arrive, once their lines are finished" with scenarios {
   scenarios.run(main, autostart: false, () => {
     write_sample()

@@ -1,81 +1,50 @@
-// A Session runs the view with no terminal.
-import zone { Zone }
-import ./reports { Reports }
-import ./saved { Marks, Saved }
-import ./valley { Valley }
-import ./drill { Drill }
-import ./sample { board_at, read, rising }
+import ./drill { Drill, down, end }
+import ./sample { rising }
 
-const down = "\x1b[B"
-
-fn app_at(minute: Int, file: Str = rising) -> App {
-  App.new(board_at(minute, file), read(file), Zone.new_utc(), minute * 60)
-}
-
-fn render(edit session: ui.Session, edit app: App) -> tui.Frame {
-  session.render((edit provider) => with ui.View = edit provider { show(edit app) })
-}
-
-// Returns the screen's rows after these keys, without borders or extra spaces.
-fn rows_after(keys: Str, take app: App) -> List<Text> {
-  var session = ui.Session.new((80, 24))
-  session.send_keys(keys)
-  render(edit session, edit app)
-    .text()
-    .lines()
-    .map(line => line.replace("│", " ").words().list().join(" "))
-}
-
-fn village_rows(keys: Str, take app: App) -> List<Text> {
-  rows = rows_after(keys, app)
-  top = rows.find_where(row => row.starts_with("Village Time left")) else panic("there's a heading")
-  copy rows[top + 1..top + 4]
+// The sample valley in a real flood, at this many minutes past midnight.
+fn flood_at(minute: Int, file: Str = rising) -> Drill {
+  var flood = Drill.new(sample.map, file, "{Moment.from_seconds(minute * 60)}")
+  flood.make_real()
+  flood
 }
 
 test "each village has its countdown, its last dry road and its shelter" {
-  expect rows_after("", app_at(30))[0]
+  expect flood_at(30).rows()[0]
     == "LAST DRY ROAD 0 cut off · 3 to leave · 0 cleared Thu 1 Jan 00:30:00"
-  expect village_rows("", app_at(30))
+  expect flood_at(30).village_rows()
     == ["Birch 0:44:59 01:14 Mill Lane Hall", "Ash 1:19:59 01:49 Ford Hall", "Crag open Hall"]
 }
 
 test "a countdown that rests on a stale gauge is marked, and runs out into CUT OFF" {
-  var app = app_at(30)
-  app.advance(75 * 60 - 1)
-  expect village_rows("", app)[0] == "Birch 0:00:00 STALE 01:14 Mill Lane Hall"
-  app.advance(75 * 60)
-  expect village_rows("", app)
+  var flood = flood_at(30)
+  flood.wait(45 * 60 - 1)
+  expect flood.village_rows()[0] == "Birch 0:00:00 STALE 01:14 Mill Lane Hall"
+  flood.wait(1)
+  expect flood.village_rows()
     == ["Birch CUT OFF STALE", "Ash 0:34:59 STALE 01:49 Ford Hall", "Crag open Hall"]
-  expect rows_after("", app)[0].contains("1 cut off · 2 to leave")
+  expect flood.rows()[0].contains("1 cut off · 2 to leave")
 }
 
 test "c clears one village however long it's held, and u brings it back" {
-  expect village_rows("ccc", app_at(30))
+  expect flood_at(30).after("ccc").village_rows()
     == ["Ash 1:19:59 01:49 Ford Hall", "Crag open Hall", "Birch cleared Hall"]
-  expect rows_after("{down}c", app_at(30))[23] == "Ash is cleared. It's booked into Hall."
-  expect village_rows("cu", app_at(30)) == village_rows("", app_at(30))
-}
-
-fn lower_rows(keys: Str, take app: App) -> List<Text> {
-  rows = rows_after(keys, app)
-  top = rows.find_last_where(row => row.starts_with("╭") or row.starts_with("┌"))
-    else panic("there's a panel")
-  rows[top + 1..22].filter(row => not row.is_empty())
+  expect flood_at(30).after("{down}c").rows()[23] == "Ash is cleared. It's booked into Hall."
+  expect flood_at(30).after("cu").village_rows() == flood_at(30).village_rows()
 }
 
 test "the selected village's route is listed road by road" {
-  expect lower_rows("", app_at(30)) == [
+  expect flood_at(30).lower_rows() == [
     "Leave by 01:14 for Hall, 15 min away.",
     "Take To So far Road",
     "Mill Lane Ash 5 min under in 0:49:59",
     "Ford Hall 15 min under in 1:29:59",
   ]
-  expect lower_rows("{down}{down}", app_at(30))[0]
+  expect flood_at(30).after("{down}{down}").lower_rows()[0]
     == "No closure is forecast on the way to Hall, 50 min away."
 }
 
 test "a village that's cut off is offered no route, and its own roads are listed" {
-  expect lower_rows("", app_at(85)) == [
+  expect flood_at(85).lower_rows() == [
     "No route stays open. The last departure was 01:14.",
     "Road Joins State Water / limit",
     "Mill Lane Birch – Ash UNDER WATER STALE 2.08 / 2.00 m",
@@ -84,24 +53,24 @@ test "a village that's cut off is offered no route, and its own roads are listed
 }
 
 test "each road has its state and its projected water" {
-  expect lower_rows("rl", app_at(30, rising + "00:20, Causeway, closed"))[1..] == [
+  expect flood_at(30, rising + "00:20, Causeway, closed").after("rl").lower_rows()[1..] == [
     "Ford Ash – Hall LOST 1.50 / 3.00 m",
     "Mill Lane Birch – Ash under in 0:49:59 1.16 / 2.00 m",
     "Causeway Birch – Hall REPORTED CLOSED 1.50 / 2.50 m",
     "Ridge Crag – Hall never floods",
   ]
-  expect lower_rows("r", app_at(30, ""))[1] == "Ford Ash – Hall NO READING"
+  expect flood_at(30, "").after("r").lower_rows()[1] == "Ford Ash – Hall NO READING"
 }
 
 test "l loses the selected road, which reorders the villages, and u brings it back" {
   to_ridge = "r" + down.repeat(3)
-  expect village_rows("{to_ridge}l", app_at(30))[0] == "Crag CUT OFF"
-  expect village_rows("{to_ridge}lu", app_at(30)) == village_rows("", app_at(30))
-  expect village_rows("rcvl", app_at(30)) == village_rows("", app_at(30))
+  expect flood_at(30).after("{to_ridge}l").village_rows()[0] == "Crag CUT OFF"
+  expect flood_at(30).after("{to_ridge}lu").village_rows() == flood_at(30).village_rows()
+  expect flood_at(30).after("rcvl").village_rows() == flood_at(30).village_rows()
 }
 
 test "u doesn't reopen a road that's reported closed" {
-  rows = rows_after("ru", app_at(30, rising + "00:20, Ford, closed"))
+  rows = flood_at(30, rising + "00:20, Ford, closed").after("ru").rows()
   expect rows[23] == "Ford is closed by a line in the reports file."
 }
 
@@ -188,26 +157,26 @@ test "emptying the file for a moment doesn't let a stale reading extend a countd
 }
 
 test "a gauge shows its age, and a stale one is named above the villages" {
-  expect lower_rows("g", app_at(40))[1] == "Weir ▁█ 1.50 m 10 min +1.00 m/h"
-  expect not rows_after("g", app_at(60)).any(row => row.contains("STALE"))
+  expect flood_at(40).after("g").lower_rows()[1] == "Weir ▁█ 1.50 m 10 min +1.00 m/h"
+  expect not flood_at(60).after("g").rows().any(row => row.contains("STALE"))
 
-  stale = app_at(61, "1970-01-01 00:00, Weir, 1\n")
-  expect lower_rows("g", stale)[1] == "Weir ▁ 1.00 m 61 min STALE +0.10 m/h assumed"
-  expect rows_after(each("v", "r", "g", "w"), stale)[1] == "STALE: Weir (61 min old)"
+  stale = flood_at(61, "1970-01-01 00:00, Weir, 1\n")
+  expect stale.after("g").lower_rows()[1] == "Weir ▁ 1.00 m 61 min STALE +0.10 m/h assumed"
+  expect stale.after(each("v", "r", "g", "w")).rows()[1] == "STALE: Weir (61 min old)"
 }
 
 test "bad lines and missing or early readings are warned of" {
-  var app = app_at(30, "oops\n1970-01-01 01:00, Weir, 1\n01:00, Fjord, closed")
-  expect rows_after("", app)[1] == "4 WARNINGS: Weir has no reading, so its roads aren't used."
-  expect lower_rows("w", app)[1..] == [
+  var flood = flood_at(30, "oops\n1970-01-01 01:00, Weir, 1\n01:00, Fjord, closed")
+  expect flood.rows()[1] == "4 WARNINGS: Weir has no reading, so its roads aren't used."
+  expect flood.warnings()[1..] == [
     "Weir has a reading dated ahead (01:00), which isn't used yet.",
     "Report line 3: there's no road called 'Fjord'",
     "Report line 1: expected 'TIME, GAUGE, METRES' or 'TIME, ROAD, closed'",
   ]
 
-  app.is_drill = true
-  expect lower_rows("w", app).size == 3 and rows_after("", app)[0].contains("DRILL")
-  expect lower_rows("w", app_at(30)) == ["There's nothing to warn of."]
+  flood.app.is_drill = true
+  expect flood.warnings().size == 3 and flood.rows()[0].contains("DRILL")
+  expect flood_at(30).after("w").lower_rows() == ["There's nothing to warn of."]
 }
 
 test "a gauge whose first reading arrives stale is still warned of" {
@@ -231,29 +200,31 @@ test "a road is unused for want of a reading exactly when a warning says so" (fi
 }
 
 test "a saved mark that's not on the map is warned of" {
-  strays = Marks { lost: ["Old Road"], cleared: ["Elm"] }
-  app = App.new(board_at(30), read(rising), Zone.new_utc(), 30 * 60, strays)
-  expect rows_after("", app)[1] == "2 WARNINGS: Old Road was marked lost, but isn't on the map."
-  expect lower_rows("w", app)[1] == "Elm was marked cleared, but isn't on the map."
+  earlier_map = sample.map + "\nvillage Elm\nroad Old Road, from Elm, to Hall, 5 min"
+  var drill = Drill.new(earlier_map, rising, "1970-01-01 00:30")
+  drill.press("r{end}l")
+  drill.press_on("Elm", "c")
+  drill.restart(0, sample.map)
+  expect drill.rows()[1] == "2 WARNINGS: Old Road was marked lost, but isn't on the map."
+  expect drill.warnings()[1] == "Elm was marked cleared, but isn't on the map."
 }
 
 test "a gauge may be silent, steady or hours old" {
   steady = "1970-01-01 00:00, Weir, 1\n1970-01-01 00:30, Weir, 1\n"
-  expect lower_rows("g", app_at(30, ""))[1] == "Weir NO READING"
-  expect lower_rows("g", app_at(30, steady))[1] == "Weir ▁▁ 1.00 m 0 min not rising"
-  expect rows_after("", app_at(210, steady))[1] == "STALE: Weir (3 h old)"
+  expect flood_at(30, "").after("g").lower_rows()[1] == "Weir NO READING"
+  expect flood_at(30, steady).after("g").lower_rows()[1] == "Weir ▁▁ 1.00 m 0 min not rising"
+  expect flood_at(210, steady).rows()[1] == "STALE: Weir (3 h old)"
 }
 
 test "a map with no roads or gauges can be browsed" {
-  bare = Valley.parse("village Ash\nshelter Hall")
-  empty = Reports.parse("", bare, Zone.new_utc())
-  app = App.new(Saved {}.restore(bare, empty, 0).0, empty, Zone.new_utc(), 0)
-  expect village_rows("rlu{down}g{down}w{down}v", app)[0] == "Ash CUT OFF"
-  expect lower_rows("", app)[0] == "No open road leads to a shelter."
+  var drill = Drill.new("village Ash\nshelter Hall", "", "1970-01-01 00:00")
+  expect drill.lower_rows()[0] == "No open road leads to a shelter."
+  drill.press("rlu{down}g{down}w{down}v")
+  expect drill.village_rows() == ["Ash CUT OFF"]
 }
 
 test "a report can't send commands to the terminal" {
-  rows = rows_after("w", app_at(30, rising + "now, \x1b[2J, closed"))
+  rows = flood_at(30, rising + "now, \x1b[2J, closed").after("w").rows()
   expect rows[1].contains("no road called") and not rows.any(row => row.contains("\x1b"))
 }
 
@@ -267,21 +238,20 @@ test "the help fits on one line of 80 columns, and names every other pane" {
 }
 
 test "a notice takes the place of the help for a few seconds" {
-  var app = app_at(30), session = ui.Session.new((80, 24))
-  session.send_keys("c")
-  expect not render(edit session, edit app).text().contains("quit")
-  session.advance(notice_time)
-  expect render(edit session, edit app).text().contains("quit")
+  var flood = flood_at(30).after("c")
+  expect not flood.shows("quit")
+  flood.session.advance(notice_time)
+  flood.draw()
+  expect flood.shows("quit")
 }
 
 test "whatever keys are pressed, no closed road is suggested" (choices: List<u8>) {
-  var app = app_at(30, rising + "00:20, Causeway, closed"), session = ui.Session.new((80, 24))
-  _ = render(edit session, edit app)
+  var flood = flood_at(30, rising + "00:20, Causeway, closed")
   for choice in choices.first_items(40) {
-    events = session.active_events()
-    session.send_event(events[choice % events.size])
-    app.advance(app.now + choice)
-    _ = render(edit session, edit app)
+    events = flood.session.active_events()
+    flood.session.send_event(events[choice % events.size])
+    flood.wait(choice)
+    app = flood.app
     for leg in app.board.route_at(app.now, app.village) {
       expect leg.road != sample.causeway and app.board.road_marks[leg.road] is :unmarked
     }
@@ -289,7 +259,9 @@ test "whatever keys are pressed, no closed road is suggested" (choices: List<u8>
 }
 
 test "a screen of any size can be drawn" (columns: u8, rows: u8) {
-  var app = app_at(70), session = ui.Session.new((Int(columns), Int(rows)))
-  app.pane = each(Pane.all)
-  expect render(edit session, edit app).text().lines().size <= max(Int(rows), 1)
+  var flood = flood_at(70)
+  flood.session = ui.Session.new((Int(columns), Int(rows)))
+  flood.app.pane = each(Pane.all)
+  flood.draw()
+  expect flood.rows().size <= max(Int(rows), 1)
 }
