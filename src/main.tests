@@ -8,14 +8,36 @@ import server/scenarios {
 import ./sample
 
 const files = "map.txt reports.txt marks"
+const half_past_midnight = "1970-01-01T00:30"
+const five_past_two = "2027-01-07T14:05"
 
-fn write_sample() {
-  write_file("map.txt", sample.map)
-  write_file("reports.txt", sample.rising)
+fn write_files(map: Str, reports: Str) {
+  write_file("map.txt", map)
+  write_file("reports.txt", reports)
 }
 
-fn start_at(time: Str) -> HostProcess {
-  start_command("{files} --at 1970-01-01T{time}", has_terminal: true)
+// Starts a drill on the files as they are, and doesn't wait for its screen.
+fn start_at(time: Str) -> HostProcess { start_command("{files} --at {time}", has_terminal: true) }
+
+fn quit(board: HostProcess) {
+  board.type_text("q")
+  expect board.wait_for_exit(1s) == 0
+}
+
+type Stop = quit | term | kill
+
+// A board that's killed can't save on its way out, so it's first given `time_to_save`.
+fn stop(board: HostProcess, how: Stop, time_to_save: Duration) {
+  match how {
+    :quit => return quit(board)
+    :term => board.signal(:term)
+    :kill => {
+      wait(time_to_save)
+      board.signal(:kill)
+    }
+  }
+
+  _ = board.wait_for_exit(1s)
 }
 
 // Returns the screen's text, with single spaces.
@@ -31,20 +53,19 @@ fn shows(board: HostProcess, text: Str) -> Bool {
 
 test "the countdown runs by itself, and q quits" with scenarios {
   scenarios.run(main, autostart: false, () => {
-    write_sample()
-    board = start_at("00:30")
+    write_files(sample.map, sample.rising)
+    board = start_at(half_past_midnight)
     expect shows(board, "Birch 0:44:59")
     wait(10s)
     expect shows(board, "Birch 0:44:48")
-    board.type_text("q")
-    expect board.wait_for_exit(1s) == 0
+    quit(board)
   })
 }
 
 test "Ctrl-C isn't a success" with scenarios {
   scenarios.run(main, autostart: false, () => {
-    write_sample()
-    board = start_at("00:30")
+    write_files(sample.map, sample.rising)
+    board = start_at(half_past_midnight)
     expect shows(board, "Birch")
     board.type_text("\x03")
     expect board.wait_for_exit(1s) == 130
@@ -53,8 +74,8 @@ test "Ctrl-C isn't a success" with scenarios {
 
 test "keys that are typed before the screen appears count" with scenarios {
   scenarios.run(main, autostart: false, () => {
-    write_sample()
-    board = start_at("00:30")
+    write_files(sample.map, sample.rising)
+    board = start_at(half_past_midnight)
     expect not screen(board).contains("Birch")
     board.type_text("crl")
     expect shows(board, "Birch cleared") and shows(board, "Ford is lost.")
@@ -63,8 +84,8 @@ test "keys that are typed before the screen appears count" with scenarios {
 
 test "reports count as they arrive, once their lines are finished" with scenarios {
   scenarios.run(main, autostart: false, () => {
-    write_sample()
-    board = start_at("00:45")
+    write_files(sample.map, sample.rising)
+    board = start_at("1970-01-01T00:45")
     expect shows(board, "01:14 Mill Lane")
 
     write_file("reports.txt", sample.rising + "1970-01-01 00:45, Weir, 1")
@@ -80,8 +101,8 @@ test "reports count as they arrive, once their lines are finished" with scenario
 
 test "the board carries on while the reports file is away" with scenarios {
   scenarios.run(main, autostart: false, () => {
-    write_sample()
-    board = start_at("00:59:55")
+    write_files(sample.map, sample.rising)
+    board = start_at("1970-01-01T00:59:55")
     expect shows(board, "01:14 Mill Lane")
     remove_file("reports.txt")
     expect shows(board, "Can't read the reports")
@@ -95,17 +116,11 @@ test "the board carries on while the reports file is away" with scenarios {
 
 const no_answer = "1 WARNING: The reports file isn't answering."
 
-fn start_two_villages() -> HostProcess {
-  write_file("map.txt", sample.two_villages)
-  write_file("reports.txt", sample.afternoon)
-  board = start_command("{files} --at 2027-01-07T14:05", has_terminal: true)
-  expect shows(board, "Ash 0:59:59")
-  board
-}
-
 test "a closure is shown at the next look at the file, with no wait for a tick" with scenarios {
   scenarios.run(main, autostart: false, () => {
-    board = start_two_villages()
+    write_files(sample.two_villages, sample.afternoon)
+    board = start_at(five_past_two)
+    expect shows(board, "Ash 0:59:59")
     wait(50ms * each(0..5))
     write_file("reports.txt", sample.afternoon + "2027-01-07 14:05, Lane, closed\n")
     wait(300ms)
@@ -115,7 +130,9 @@ test "a closure is shown at the next look at the file, with no wait for a tick" 
 
 test "the clock, the keys and the marks carry on while the reports file hangs" with scenarios {
   scenarios.run(main, autostart: false, () => {
-    board = start_two_villages()
+    write_files(sample.two_villages, sample.afternoon)
+    board = start_at(five_past_two)
+    expect shows(board, "Ash 0:59:59")
     set_disk_fault(:stalled("reports.txt"))
     wait(4500ms)
     expect not screen(board).contains("WARNING")
@@ -126,27 +143,17 @@ test "the clock, the keys and the marks carry on while the reports file hangs" w
 
     board.type_text("c")
     expect shows(board, "Ash cleared")
-    match each("quit", "term", "kill") {
-      "quit" => {
-        board.type_text("q")
-        expect board.wait_for_exit(2s) == 0
-      }
-      "term" => board.signal(:term)
-      else => {
-        wait(1s)
-        board.signal(:kill)
-      }
-    }
-
-    _ = board.wait_for_exit(2s)
+    stop(board, each(Stop.all), time_to_save: 1s)
     set_disk_fault(:ok)
-    expect shows(start_command("{files} --at 2027-01-07T14:06", has_terminal: true), "Ash cleared")
+    expect shows(start_at("2027-01-07T14:06"), "Ash cleared")
   })
 }
 
 test "when a read that hung comes back, its warning goes and its reports count" with scenarios {
   scenarios.run(main, autostart: false, () => {
-    board = start_two_villages()
+    write_files(sample.two_villages, sample.afternoon)
+    board = start_at(five_past_two)
+    expect shows(board, "Ash 0:59:59")
     set_disk_fault(:stalled("reports.txt"))
     wait(6s)
     expect screen(board).contains(no_answer)
@@ -158,8 +165,8 @@ test "when a read that hung comes back, its warning goes and its reports count" 
 
 test "a gauge goes stale while the reports file hangs" with scenarios {
   scenarios.run(main, autostart: false, () => {
-    write_sample()
-    board = start_at("00:59:55")
+    write_files(sample.map, sample.rising)
+    board = start_at("1970-01-01T00:59:55")
     expect shows(board, "01:14 Mill Lane")
     set_disk_fault(:stalled("reports.txt"))
     wait(6s)
@@ -176,7 +183,9 @@ test "whatever the reports file does, the countdown runs and each mark is saved"
     with scenarios {
   set_time_limit(120s)
   scenarios.run(main, autostart: false, () => {
-    board = start_two_villages()
+    write_files(sample.two_villages, sample.afternoon)
+    board = start_at(five_past_two)
+    expect shows(board, "Ash 0:59:59")
     board.type_text("\x1b[B")
     var elapsed = 0, hung_for = 0, is_cleared = false
     for (state, seconds) in spells {
@@ -209,23 +218,14 @@ test "whatever the reports file does, the countdown runs and each mark is saved"
 
 test "marks outlast a quit, a signal and a kill" with scenarios {
   scenarios.run(main, autostart: false, () => {
-    write_sample()
-    first = start_at("00:30")
+    write_files(sample.map, sample.rising)
+    first = start_at(half_past_midnight)
     expect shows(first, "Birch")
     first.type_text("crl")
     expect shows(first, "Ford is lost.")
-    match each("quit", "term", "kill") {
-      "quit" => first.type_text("q")
-      "term" => first.signal(:term)
-      else => {
-        wait(1s)
-        first.signal(:kill)
-      }
-    }
-
-    _ = first.wait_for_exit(1s)
+    stop(first, each(Stop.all), time_to_save: 1s)
     power_loss()
-    second = start_at("00:31")
+    second = start_at("1970-01-01T00:31")
     second.type_text("r")
     expect shows(second, "Birch cleared") and shows(second, "Ford Ash – Hall LOST")
   })
@@ -233,28 +233,19 @@ test "marks outlast a quit, a signal and a kill" with scenarios {
 
 test "a booking and a lost shelter outlast a power cut" with scenarios {
   scenarios.run(main, autostart: false, () => {
-    write_file("map.txt", sample.two_shelters)
-    write_file("reports.txt", sample.afternoon)
-    first = start_command("{files} --at 2027-01-07T14:05", has_terminal: true)
+    write_files(sample.two_shelters, sample.afternoon)
+    first = start_at(five_past_two)
     expect shows(first, "Ash")
     first.type_text("bsl")
     wait(300ms)
     power_loss()
-    second = start_command("{files} --at 2027-01-07T14:05", has_terminal: true)
+    second = start_at(five_past_two)
     expect shows(second, "Ash REBOOK 14:29 Bridge School Hall")
   })
 }
 
 const saved_file = "marks/board.json"
 const not_saved = "1 WARNING: Marks aren't being saved"
-
-fn start_slow_to_gather() -> HostProcess {
-  write_file("map.txt", sample.slow_to_gather)
-  write_file("reports.txt", sample.afternoon)
-  board = start_command("{files} --at 2027-01-07T14:05", has_terminal: true)
-  wait(1s)
-  board
-}
 
 fn has_both_marks(board: HostProcess) -> Bool {
   shows(board, "Elm cleared Hall") and shows(board, "Ash CUT OFF")
@@ -266,31 +257,23 @@ fn rename(from: Path, to: Path) {
 
 test "marks outlast the loss of their file, or an older copy of it" with scenarios {
   scenarios.run(main, autostart: false, () => {
-    board = start_slow_to_gather()
+    write_files(sample.slow_to_gather, sample.afternoon)
+    board = start_at(five_past_two)
+    wait(1s)
     older = read_file(saved_file) else panic("the closings have been saved")
     board.type_text("crl")
     wait(1s)
     if each(true, false) { remove_file(saved_file) } else { write_file(saved_file, older) }
-    match each("quit", "term", "kill") {
-      "quit" => {
-        board.type_text("q")
-        expect board.wait_for_exit(1s) == 0
-      }
-      "term" => board.signal(:term)
-      else => {
-        wait(5s)
-        board.signal(:kill)
-      }
-    }
-
-    _ = board.wait_for_exit(1s)
-    expect has_both_marks(start_slow_to_gather())
+    stop(board, each(Stop.all), time_to_save: 5s)
+    expect has_both_marks(start_at(five_past_two))
   })
 }
 
 test "a folder that's renamed is a failed save, until it has its name back" with scenarios {
   scenarios.run(main, autostart: false, () => {
-    board = start_slow_to_gather()
+    write_files(sample.slow_to_gather, sample.afternoon)
+    board = start_at(five_past_two)
+    wait(1s)
     board.type_text("crl")
     wait(1s)
     rename("marks", "moved")
@@ -306,7 +289,7 @@ test "a folder that's renamed is a failed save, until it has its name back" with
     wait(5s)
     expect not screen(board).contains("WARNING")
     power_loss()
-    expect has_both_marks(start_slow_to_gather())
+    expect has_both_marks(start_at(five_past_two))
   })
 }
 
@@ -335,7 +318,9 @@ test "whatever is done to the folder, the marks are kept, or the board says that
 ) with scenarios {
   set_time_limit(120s)
   scenarios.run(main, autostart: false, () => {
-    board = start_slow_to_gather()
+    write_files(sample.slow_to_gather, sample.afternoon)
+    board = start_at(five_past_two)
+    wait(1s)
     older = read_file(saved_file) else panic("the closings have been saved")
     board.type_text("cr")
     wait(1s)
@@ -373,17 +358,21 @@ test "whatever is done to the folder, the marks are kept, or the board says that
     }
 
     if not has_folder { return }
-    restarted = screen(start_slow_to_gather())
-    expect restarted.contains("Elm cleared Hall")
-    expect restarted.contains("Ash CUT OFF") == is_ford_lost
+    restarted = start_at(five_past_two)
+    wait(1s)
+    expect screen(restarted).contains("Elm cleared Hall")
+    expect screen(restarted).contains("Ash CUT OFF") == is_ford_lost
   })
 }
 
 test "a board leaves a new folder of the same name to the board that's using it" with scenarios {
   scenarios.run(main, autostart: false, () => {
-    first = start_slow_to_gather()
+    write_files(sample.slow_to_gather, sample.afternoon)
+    first = start_at(five_past_two)
+    wait(1s)
     rename("marks", "moved")
-    second = start_slow_to_gather()
+    second = start_at(five_past_two)
+    wait(1s)
     first.type_text("crl")
     second.type_text("sl")
     for _ in 0..20 {
@@ -394,8 +383,7 @@ test "a board leaves a new folder of the same name to the board that's using it"
     }
 
     expect screen(first).contains(not_saved) and not screen(second).contains("WARNING")
-    second.type_text("q")
-    expect second.wait_for_exit(1s) == 0
+    quit(second)
 
     wait(5s)
     expect not screen(first).contains("WARNING")
@@ -405,7 +393,9 @@ test "a board leaves a new folder of the same name to the board that's using it"
 
 test "the countdown runs on while a folder with nothing new to save hangs" with scenarios {
   scenarios.run(main, autostart: false, () => {
-    board = start_slow_to_gather()
+    write_files(sample.slow_to_gather, sample.afternoon)
+    board = start_at(five_past_two)
+    wait(1s)
     set_disk_fault(:stalled("marks"), optional: true)
     wait(9s)
     expect shows(board, "Elm 0:39:48")
@@ -415,33 +405,34 @@ test "the countdown runs on while a folder with nothing new to save hangs" with 
 
 test "a file that's as the board left it isn't written again" with scenarios {
   scenarios.run(main, autostart: false, () => {
-    var board = start_slow_to_gather()
+    write_files(sample.slow_to_gather, sample.afternoon)
+    var board = start_at(five_past_two)
+    wait(1s)
     if each(true, false) {
       power_loss()
-      board = start_command("{files} --at 2027-01-07T14:05", has_terminal: true)
+      board = start_at(five_past_two)
     }
 
     set_disk_fault(:full, optional: true)
     wait(5s)
     expect not screen(board).contains("WARNING")
-    board.type_text("q")
-    expect board.wait_for_exit(1s) == 0
+    quit(board)
     set_disk_fault(:ok)
   })
 }
 
 test "a second board can't use the same folder" with scenarios {
   scenarios.run(main, autostart: false, () => {
-    write_sample()
-    expect shows(start_at("00:30"), "Birch")
+    write_files(sample.map, sample.rising)
+    expect shows(start_at(half_past_midnight), "Birch")
     expect refusal(files) == "dryroad: another board is using that folder"
   })
 }
 
 test "a full disk is warned of, and the marks are saved once there's room" with scenarios {
   scenarios.run(main, autostart: false, () => {
-    write_sample()
-    board = start_at("00:30")
+    write_files(sample.map, sample.rising)
+    board = start_at(half_past_midnight)
     expect shows(board, "Birch")
     set_disk_fault(:full)
     board.type_text("c")
@@ -455,8 +446,8 @@ test "a full disk is warned of, and the marks are saved once there's room" with 
 
 test "quitting with marks that can't be saved is a failure" with scenarios {
   scenarios.run(main, autostart: false, () => {
-    write_sample()
-    board = start_at("00:30")
+    write_files(sample.map, sample.rising)
+    board = start_at(half_past_midnight)
     expect shows(board, "Birch")
     set_disk_fault(:full)
     board.type_text("cq")
@@ -467,7 +458,7 @@ test "quitting with marks that can't be saved is a failure" with scenarios {
 
 test "damaged marks are left alone" with scenarios {
   scenarios.run(main, autostart: false, () => {
-    write_sample()
+    write_files(sample.map, sample.rising)
     write_file("marks/board.json", "shopping list")
     expect refusal(files).starts_with("dryroad: the folder's board.json is damaged")
     expect read_file("marks/board.json") == "shopping list"
@@ -480,7 +471,7 @@ fn refusal(arguments: Str) -> Text {
   ended.stderr.trim()
 }
 
-test "it says why it can't start" with scenarios {
+test "a board that can't start says why" with scenarios {
   scenarios.run(main, autostart: false, () => {
     expect refusal(files).starts_with("dryroad: can't read the map")
     write_file("map.txt", "village Ash\nvillage Ash")
@@ -491,7 +482,7 @@ test "it says why it can't start" with scenarios {
     expect refusal(files) == "dryroad: the map has no shelter"
     write_file("map.txt", sample.map)
     expect refusal(files).starts_with("dryroad: can't read the reports")
-    write_sample()
+    write_files(sample.map, sample.rising)
     expect refusal("{files} --at noon") == "dryroad: --at takes a time like '2027-01-07 14:00'"
     expect refusal(files).starts_with("dryroad: can't use the terminal")
   })
@@ -515,8 +506,8 @@ test "a bad gathering time stops the board, and its line is named" with scenario
 
 test "a stale reading that came while the power was off doesn't extend a countdown" with scenarios {
   scenarios.run(main, autostart: false, () => {
-    write_sample()
-    expect shows(start_at("00:30"), "Birch 0:44:59")
+    write_files(sample.map, sample.rising)
+    expect shows(start_at(half_past_midnight), "Birch 0:44:59")
     wait(300ms)
     power_loss()
     write_file("reports.txt", sample.rising + "1970-01-01 00:35, Weir, 0.5\n")
@@ -527,36 +518,35 @@ test "a stale reading that came while the power was off doesn't extend a countdo
       ("01:06", "Birch 0:08:59 STALE 01:14 Mill Lane"),
     )
 
-    expect shows(start_at(time), row)
+    expect shows(start_at("1970-01-01T{time}"), row)
   })
 }
 
 test "correcting an assumed rise gives no time back, and a warning says why" with scenarios {
   scenarios.run(main, autostart: false, () => {
-    write_file("map.txt", sample.two_villages.replace("0.2 m/h", "2 m/h"))
-    write_file("reports.txt", sample.afternoon)
-    first = start_command("{files} --at 2027-01-07T14:40", has_terminal: true)
+    write_files(sample.two_villages.replace("0.2 m/h", "2 m/h"), sample.afternoon)
+    first = start_at("2027-01-07T14:40")
     expect shows(first, "Ash CUT OFF STALE") and not screen(first).contains("WARNING")
-    first.type_text("q")
-    expect first.wait_for_exit(1s) == 0
+    quit(first)
 
     write_file("map.txt", sample.two_villages)
-    second = start_command("{files} --at 2027-01-07T14:40", has_terminal: true)
+    second = start_at("2027-01-07T14:40")
     expect shows(second, "Ash CUT OFF STALE") and shows(second, "G: earlier closings are kept")
   })
 }
 
 test "an edit to the map has no warning, and counts only after a restart" with scenarios {
   scenarios.run(main, autostart: false, () => {
-    first = start_slow_to_gather()
+    write_files(sample.slow_to_gather, sample.afternoon)
+    first = start_at(five_past_two)
+    wait(1s)
     write_file("map.txt", sample.slow_to_gather.replace("2.70 m", "2.10 m"))
     first.type_text("w")
     wait(5s)
     expect shows(first, "Elm 0:39:52 15:29 Lane") and shows(first, "There's nothing to warn of.")
-    first.type_text("q")
-    expect first.wait_for_exit(1s) == 0
+    quit(first)
 
-    second = start_command("{files} --at 2027-01-07T14:05", has_terminal: true)
+    second = start_at(five_past_two)
     expect shows(second, "Ash 0:49:59")
     expect shows(second, "Elm CUT OFF") and shows(second, "Yew CUT OFF")
     expect not screen(second).contains("WARNING")
@@ -566,8 +556,8 @@ test "an edit to the map has no warning, and counts only after a restart" with s
 test "whatever fails during a save, a restart has all the old marks or all the new" with scenarios {
   set_time_limit(120s)
   scenarios.run(main, autostart: false, () => {
-    write_sample()
-    first = start_at("00:30")
+    write_files(sample.map, sample.rising)
+    first = start_at(half_past_midnight)
     expect shows(first, "Birch")
     first.type_text("c")
     wait(300ms)
@@ -578,7 +568,7 @@ test "whatever fails during a save, a restart has all the old marks or all the n
     })
 
     power_loss()
-    second = start_at("00:31")
+    second = start_at("1970-01-01T00:31")
     second.type_text("r")
     expect shows(second, "Ford Ash – Hall")
     is_new = screen(second).contains("Ford Ash – Hall LOST")
@@ -588,8 +578,8 @@ test "whatever fails during a save, a restart has all the old marks or all the n
 
 test "a closure that's read while the disk is full still closes its road" with scenarios {
   scenarios.run(main, autostart: false, () => {
-    write_sample()
-    board = start_at("00:30")
+    write_files(sample.map, sample.rising)
+    board = start_at(half_past_midnight)
     expect shows(board, "Crag open")
     write_file("reports.txt", sample.rising + "now, Ridge, closed")
     set_disk_fault(:full)
@@ -601,7 +591,7 @@ test "a closure that's read while the disk is full still closes its road" with s
 test "a folder or marks that can't be used stop the board, and aren't taken for none"
     with scenarios {
   scenarios.run(main, autostart: false, () => {
-    write_sample()
+    write_files(sample.map, sample.rising)
     write_file("marks/board.json/stuck", "")
     expect refusal(files).starts_with("dryroad: can't read the marks")
     write_file("taken", "")
