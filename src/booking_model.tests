@@ -1,8 +1,7 @@
 // Compares the screen with a plain model of shelters, bookings and gathering times, on drawn maps.
 // The model is written from the tickets' words, and calls none of the board's code. Times are
 // minutes from 14:00.
-import ./drill { Drill, down, home }
-import ./sample
+import ./drill { Drill, afternoon_drill, down, home }
 
 const forever = 1 << 40
 const no_way = -forever
@@ -273,7 +272,7 @@ test "the screen agrees with a plain model of bookings" (
   first: Village,
   steps: Steps,
 ) {
-  var model = Model { world }, drill = Drill.new(world.map(), sample.afternoon, "2027-01-07 14:05")
+  var model = Model { world }, drill = afternoon_drill(world.map())
   compare(model, edit drill)
   for step in [Step.book(first)] + steps {
     perform(edit model, edit drill, step)

@@ -1,9 +1,9 @@
 // What a report line closes, as the screen shows it.
-import ./drill { Drill }
+import ./drill { Drill, afternoon_drill }
 import ./sample { afternoon, slow_to_gather }
 
 fn after_report(line: Str, map: Str = slow_to_gather) -> Drill {
-  var drill = Drill.new(map, afternoon, "2027-01-07 14:05")
+  var drill = afternoon_drill(map)
   drill.report(line)
   drill
 }

@@ -5,6 +5,7 @@ import extra/term_ui as ui
 import extra/tui
 import ./app { App }
 import ./reports { Reports }
+import ./sample
 import ./saved { Saved }
 import ./valley { Valley }
 import ./view
@@ -33,6 +34,11 @@ pub fn Drill.new(map: Str, file: Str, start: Str) -> Drill {
   drill.app.is_drill = true
   drill.draw()
   drill
+}
+
+// Most drills start five minutes after the afternoon's last reading.
+pub fn afternoon_drill(map: Str, file: Str = sample.afternoon) -> Drill {
+  Drill.new(map, file, "2027-01-07 14:05")
 }
 
 // Shows the board as it is in a real flood.

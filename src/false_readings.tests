@@ -1,12 +1,12 @@
 // Readings that make a rising river look level, as the screen shows them.
-import ./drill { Drill }
+import ./drill { Drill, afternoon_drill }
 import ./rows { metres }
 import ./sample { slow_to_gather }
 
 // Each reading is a time of day and a height on G.
 fn start(readings: [(Str, Str)], map: Str = slow_to_gather) -> Drill {
   file = readings.map(((time, height)) => "2027-01-07 {time}, G, {height}\n").join("")
-  Drill.new(map, file, "2027-01-07 14:05")
+  afternoon_drill(map, file)
 }
 
 const all_open: List<Text> = ["Ash open Hall", "Elm open Hall", "Oak open Hall", "Yew open Hall"]

@@ -1,8 +1,6 @@
 import extra/tui { Style }
-import ./drill { Drill, end }
+import ./drill { Drill, afternoon_drill, end }
 import ./sample { afternoon, slow_to_gather }
-
-fn start(map: Str = slow_to_gather) -> Drill { Drill.new(map, afternoon, "2027-01-07 14:05") }
 
 // The style in which the text is first drawn.
 fn Drill.style_of(self, text: Str) -> Style {
@@ -26,19 +24,20 @@ const yew = "Yew 1:19:59 15:24 Lane Hall"
 const oak = "Oak open Hall"
 
 test "a countdown allows for the village's own gathering, and orders the list" {
-  expect start().village_rows() == [elm, ash, yew, oak]
+  expect afternoon_drill(slow_to_gather).village_rows() == [elm, ash, yew, oak]
 }
 
 test "equal deadlines keep the map's order, whichever village leaves first" {
   map = slow_to_gather.replace("gathers in 45", "gathers in 35")
   tied: List<Text> = [ash, "Elm 0:49:59 15:29 Lane Hall"]
-  expect start(map).village_rows()[..2] == tied
+  expect afternoon_drill(map).village_rows()[..2] == tied
   ash_line = "village Ash, gathers in 10 min\n"
-  expect start(map.replace(ash_line, "") + "\n" + ash_line).village_rows()[..2] == tied.reversed()
+  expect afternoon_drill(map.replace(ash_line, "") + "\n" + ash_line).village_rows()[..2]
+    == tied.reversed()
 }
 
 test "a reading moves the deadline with the departure" {
-  var drill = start()
+  var drill = afternoon_drill(slow_to_gather)
   drill.report("2027-01-07 14:05, G, 2.05")
   expect drill.village_rows() == [
     "Elm 0:04:59 14:54 Lane Hall",
@@ -49,7 +48,7 @@ test "a reading moves the deadline with the departure" {
 }
 
 test "a booked village's deadline is for its own shelter, even after a restart" {
-  var drill = start()
+  var drill = afternoon_drill(slow_to_gather)
   drill.press_on("Elm", "bb")
   if each(true, false) { drill.restart(0) }
   expect drill.village_rows() == ["Elm 0:34:59 15:24 Bridge School School", ash, yew, oak]
@@ -58,7 +57,7 @@ test "a booked village's deadline is for its own shelter, even after a restart" 
 }
 
 test "villages with REBOOK go by their deadlines too" {
-  var drill = start()
+  var drill = afternoon_drill(slow_to_gather)
   drill.press_on("Ash", "b")
   drill.press_on("Elm", "b")
   drill.press("sl")
@@ -76,20 +75,20 @@ test "villages with REBOOK go by their deadlines too" {
 }
 
 test "a closure still cuts a village off" {
-  var drill = start()
+  var drill = afternoon_drill(slow_to_gather)
   drill.report("2027-01-07 14:05, Ford, closed")
   expect drill.village_rows() == ["Ash CUT OFF", elm, yew, oak]
 }
 
 test "Time left is coloured by the deadline" {
-  var drill = start()
+  var drill = afternoon_drill(slow_to_gather)
   expect drill.style_of("0:39:59").color == :yellow and drill.style_of("1:19:59").color == :green
   drill.wait(25 * 60)
   expect drill.style_of("0:14:59").color == :red and drill.style_of("0:24:59").color == :yellow
 }
 
 test "a village that's past its deadline is LATE, and keeps its route until its departure" {
-  var drill = start()
+  var drill = afternoon_drill(slow_to_gather)
   drill.wait(40 * 60 - 1)
   expect drill.village_rows()[0] == "Elm 0:00:00 STALE 15:29 Lane Hall"
   drill.wait(1)
@@ -104,7 +103,8 @@ test "a village that's past its deadline is LATE, and keeps its route until its 
 }
 
 test "a village that's LATE is still heading for its shelter, and can be booked there" {
-  var drill = start(slow_to_gather.replace("gathers in 45", "gathers in {each(85, 1_000_000)}"))
+  var drill =
+    afternoon_drill(slow_to_gather.replace("gathers in 45", "gathers in {each(85, 1_000_000)}"))
   expect drill.village_rows() == ["Elm LATE 15:29 Lane Hall", ash, yew, oak]
   expect drill.shelters()[0] == "Hall open no limit 0 80"
   drill.press_on("Elm", each("b", "c"))
@@ -117,7 +117,7 @@ test "the urgent line counts down to the deadline" {
     map.add("\nvillage V{n}\nroad R{n}, from V{n}, to Hall, 5 min")
   }
 
-  var drill = start(map)
+  var drill = afternoon_drill(map)
   drill.press(end)
   expect drill.rows().has("Most urgent: Elm 0:39:59") and drill.style_of("0:39:59").color == :yellow
   drill.wait(40 * 60)
@@ -127,7 +127,7 @@ test "the urgent line counts down to the deadline" {
 const elms_times = "Start gathering by 14:44, and leave by 15:29 for Hall, 15 min away."
 
 test "the line above a route gives both times, if there are two" {
-  var drill = start()
+  var drill = afternoon_drill(slow_to_gather)
   expect drill.above_route("Elm") == [elms_times]
   expect drill.style_of("Start gathering").color == :yellow
   expect drill.above_route("Yew") == ["Leave by 15:24 for Hall, 20 min away."]
@@ -135,12 +135,12 @@ test "the line above a route gives both times, if there are two" {
 }
 
 test "a long name pushes neither time nor the distance off the screen" {
-  var drill = start(slow_to_gather.replace("Hall", "Memorial Hall North"))
+  var drill = afternoon_drill(slow_to_gather.replace("Hall", "Memorial Hall North"))
   expect drill.above_route("Elm").join(" ") == elms_times.replace("Hall", "Memorial Hall North")
 }
 
 test "the route says that gathering is late, until the village is cleared or cut off" {
-  var drill = start()
+  var drill = afternoon_drill(slow_to_gather)
   drill.wait(40 * 60 - 1)
   expect drill.above_route("Elm") == [elms_times]
   drill.wait(1)

@@ -1,13 +1,10 @@
 // What the board does where it could mislead a volunteer. README.md has to warn of each of these.
-import ./drill { Drill }
+import ./drill { afternoon_drill }
 import ./sample { afternoon, slow_to_gather }
 
-fn start(map: Str = slow_to_gather, file: Str = afternoon) -> Drill {
-  Drill.new(map, file, "2027-01-07 14:05")
-}
-
 test "open turns straight into CUT OFF when a level gauge goes stale" {
-  var drill = start(file: "2027-01-07 13:45, G, 2.45\n2027-01-07 14:00, G, 2.45\n")
+  var drill =
+    afternoon_drill(slow_to_gather, "2027-01-07 13:45, G, 2.45\n2027-01-07 14:00, G, 2.45\n")
   drill.wait(25 * 60)
   expect drill.village_rows()
     == ["Ash open Hall", "Elm open Hall", "Oak open Hall", "Yew open Hall"]
@@ -24,7 +21,7 @@ test "open turns straight into CUT OFF when a level gauge goes stale" {
 }
 
 test "a high reading that's misdated into the past changes no countdown, and has no warning" {
-  var drill = start()
+  var drill = afternoon_drill(slow_to_gather)
   drill.report("2026-01-07 14:05, G, 2.80")
   expect drill.shows("Elm 0:39:59") and drill.warnings().is_empty()
 
@@ -36,7 +33,7 @@ test "a high reading that's misdated into the past changes no countdown, and has
 test "a new reports file forgets a crest that's on its way" {
   map = slow_to_gather.replace("2.50 m, on G, delay 0", "2.50 m, on G, delay 60")
   crest = "2027-01-07 13:00, G, 2.40\n2027-01-07 13:15, G, 2.90\n2027-01-07 14:00, G, 2.00\n"
-  var drill = start(map, crest)
+  var drill = afternoon_drill(map, crest)
   expect drill.shows("Ash CUT OFF") and drill.warnings().is_empty()
 
   drill.rewrite("2027-01-07 14:05, G, 1.95\n")
@@ -44,7 +41,7 @@ test "a new reports file forgets a crest that's on its way" {
 }
 
 test "b can make a village LATE, and another b gives its countdown back" {
-  var drill = start(slow_to_gather.replace("gathers in 45", "gathers in 82"))
+  var drill = afternoon_drill(slow_to_gather.replace("gathers in 45", "gathers in 82"))
   for (keys, row) in [
     ("", "Elm 0:02:59 15:29 Lane Hall"),
     ("b", "Elm 0:02:59 15:29 Lane Hall Hall"),
@@ -57,7 +54,7 @@ test "b can make a village LATE, and another b gives its countdown back" {
 }
 
 test "a lost shelter's mark goes quiet while its name is a junction's" {
-  var drill = start()
+  var drill = afternoon_drill(slow_to_gather)
   drill.press("sl")
   drill.restart(0, slow_to_gather.replace("shelter Hall", "junction Hall"))
   expect drill.shelters() == ["School open no limit 0 80"]

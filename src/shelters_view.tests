@@ -1,10 +1,8 @@
-import ./drill { Drill, down }
+import ./drill { Drill, afternoon_drill, down }
 import ./sample { afternoon, two_shelters }
 
-fn start(map: Str = two_shelters) -> Drill { Drill.new(map, afternoon, "2027-01-07 14:05") }
-
 test "l loses the selected shelter, even after a restart, and u brings it back" {
-  var drill = start()
+  var drill = afternoon_drill(two_shelters)
   drill.press("sl{down}l")
   if each(true, false) { drill.restart(0) }
   expect drill.shelters() == ["Hall LOST 150 0 0", "School LOST 200 0 0"]
@@ -15,7 +13,7 @@ test "l loses the selected shelter, even after a restart, and u brings it back" 
 }
 
 test "a line closes both things that share a name, and a key marks only one" {
-  var drill = start(sample.two_villages.replace("Ford", "S"))
+  var drill = afternoon_drill(sample.two_villages.replace("Ford", "S"))
   drill.report("now, s, closed")
   drill.press("su")
   expect drill.shows("S is closed by a line in the reports file.")
@@ -27,7 +25,7 @@ test "a line closes both things that share a name, and a key marks only one" {
 }
 
 test "a village is sent past a shelter that's too small, and has NO ROOM once it's too late" {
-  var drill = start(two_shelters.replace("holds 150", "holds 120"))
+  var drill = afternoon_drill(two_shelters.replace("holds 150", "holds 120"))
   expect drill.village_rows()[..2]
     == ["Oak 0:29:59 14:34 Bridge School", "Ash 0:59:59 15:04 Ford Hall"]
   drill.wait(30 * 60)
@@ -36,8 +34,9 @@ test "a village is sent past a shelter that's too small, and has NO ROOM once it
 }
 
 test "NO ROOM ranks by its departure, below CUT OFF and above a countdown that ends sooner" {
-  var drill =
-    start(two_shelters.replace("80 people", "800 people").replace("130 people", "201 people"))
+  var drill = afternoon_drill(
+    two_shelters.replace("80 people", "800 people").replace("130 people", "201 people")
+  )
   drill.wait(30 * 60)
   no_room: List<Text> = ["Elm NO ROOM STALE 15:29 Lane Hall", "Oak NO ROOM Hall"]
   expect drill.village_rows() == no_room + ["Ash 0:29:59 STALE 15:04 Ford Hall"]
@@ -61,7 +60,7 @@ test "a tie goes to the quickest route that never closes, or else the way on tha
     road Long Lane, from Elm, to Far, 40 min
     road Short Lane, from Elm, to Near, 30 min
     """
-  expect start(map).village_rows() == ["Ash 0:59:59 15:04 Ford Far", "Elm open Near"]
+  expect afternoon_drill(map).village_rows() == ["Ash 0:59:59 15:04 Ford Far", "Elm open Near"]
 }
 
 const all_for_hall: List<Text> = [
@@ -81,13 +80,13 @@ const elm_in_school = "Elm 0:19:59 14:24 Bridge School School"
 const school_is_over = "School: 210 people for 200 places."
 
 fn with_ash_booked() -> Drill {
-  var drill = start()
+  var drill = afternoon_drill(two_shelters)
   drill.press_on("Ash", "b")
   drill
 }
 
 test "a shelter is warned of while more people are heading there than it holds" {
-  var drill = start()
+  var drill = afternoon_drill(two_shelters)
   expect drill.village_rows() == all_for_hall
   expect drill.shelters() == ["Hall open 150 0 330", "School open 200 0 0"]
   expect drill.warnings() == ["Hall: 330 people for 150 places."]
@@ -101,7 +100,7 @@ test "a shelter is warned of while more people are heading there than it holds" 
 
 test "a village that a run-on closure has cut off is heading nowhere" {
   line = "2027-01-07 14:01, Ford, closed2027-01-07 14:05, G, 2.60\n"
-  var drill = Drill.new(two_shelters, afternoon + line, "2027-01-07 14:05")
+  var drill = afternoon_drill(two_shelters, afternoon + line)
   expect drill.village_rows() == ["Ash CUT OFF"] + all_for_hall[1..]
   expect drill.warnings()
     == ["Hall: 210 people for 150 places.", "Report line 3: two lines seem to have run together"]
@@ -169,7 +168,7 @@ test "a village that's too late for its shelter stays booked there, and is shown
 }
 
 test "c books a village where it was heading, b says where it really went, and u undoes both" {
-  var drill = start()
+  var drill = afternoon_drill(two_shelters)
   drill.press_on("Ash", "c")
   expect drill.village_rows() == two_for_school + ["Ash cleared Hall"]
   drill.press("b")
@@ -194,7 +193,7 @@ test "c always clears, but books no village that isn't heading anywhere" {
 }
 
 test "a village that's cut off can be booked only once it's cleared" {
-  var drill = start()
+  var drill = afternoon_drill(two_shelters)
   drill.press("rlvb")
   expect drill.village_rows()[0] == "Ash CUT OFF"
   expect drill.rows()[23] == "No open shelter can be reached from Ash."
@@ -243,8 +242,9 @@ test "a village that has left the map takes up no room, and its booking is kept"
 }
 
 test "at 80 columns, a row has its route's shelter and its booking, which is in full below" {
-  var drill =
-    start(two_shelters.replace("Hall", "Memorial Hall North").replace("School", "High School"))
+  var drill = afternoon_drill(
+    two_shelters.replace("Hall", "Memorial Hall North").replace("School", "High School")
+  )
   drill.press("bslv")
   expect drill.rows().has("Village Time left Leave by Last road Shelter Booked")
   expect drill.village_rows()[0] == "Ash REBOOK 14:29 Bridge High School Memorial Hal…"
@@ -252,21 +252,22 @@ test "at 80 columns, a row has its route's shelter and its booking, which is in 
 }
 
 test "a cleared village's route still says so if it ends at a shelter with no room" {
-  var drill = start(two_shelters.replace("130 people", "201 people"))
+  var drill = afternoon_drill(two_shelters.replace("130 people", "201 people"))
   drill.press_on("Oak", "c")
   expect drill.shows("Hill Hall 5 min") and drill.shows("No shelter within reach has room.")
 }
 
 test "a lost shelter's warning counts people once it has one booked" {
   (people, guests) = each((0, "1 village"), (1, "1 person"))
-  var drill = start(sample.two_villages.replace("village Ash", "village Ash, {people} people"))
+  var drill =
+    afternoon_drill(sample.two_villages.replace("village Ash", "village Ash, {people} people"))
   drill.press("csl")
   expect drill.village_rows().has("Ash cleared S")
   expect drill.warnings() == ["S is lost, with {guests} booked."]
 }
 
 test "a lost shelter's warning counts villages while they come to no people" {
-  var drill = start(sample.slow_to_gather)
+  var drill = afternoon_drill(sample.slow_to_gather)
   drill.press_on("Ash", "c")
   drill.press("sl")
   expect drill.warnings() == ["Hall is lost, with 1 village booked."]

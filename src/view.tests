@@ -1,4 +1,4 @@
-import ./drill { Drill, down, end }
+import ./drill { Drill, afternoon_drill, down, end }
 import ./sample { rising }
 
 // The sample valley in a real flood, at this many minutes past midnight.
@@ -75,7 +75,7 @@ test "u doesn't reopen a road that's reported closed" {
 }
 
 test "a route passes through a shelter that's reported closed, and ends at another" {
-  var drill = Drill.new(sample.two_shelters, sample.afternoon, "2027-01-07 14:05")
+  var drill = afternoon_drill(sample.two_shelters)
   drill.report("2027-01-07 14:05, Hall, closed")
   expect drill.shows("Elm 0:19:59 14:24 Bridge School") and drill.shows("Ford Hall 10 min")
 }

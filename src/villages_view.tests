@@ -1,4 +1,4 @@
-import ./drill { Drill, down, end, home, page_down, page_up, up }
+import ./drill { Drill, afternoon_drill, down, end, home, page_down, page_up, up }
 import ./rows
 
 // V1 is the most urgent, and the only one whose road is on gauge H. Nine fit on the screen.
@@ -16,7 +16,7 @@ fn twenty_villages() -> Drill {
     )
   }
 
-  Drill.new(map, file, "2027-01-07 14:05")
+  afternoon_drill(map, file)
 }
 
 fn first_word(row: Str) -> Str { row.cut(' ').0 }
@@ -125,7 +125,7 @@ test "there's no urgent line once all are cleared, or once the whole list fits" 
 test "a long name leaves room for the time on the urgent line" {
   var map = Text("shelter S\nvillage {"Llanfair".repeat(12)}\n")
   for n in 1..=20 { map.add("village V{n}\n") }
-  var drill = Drill.new(map, "", "2027-01-07 14:05")
+  var drill = afternoon_drill(map, "")
   drill.press(end)
   line = drill.urgent_line() else panic("the list is scrolled")
   expect line.starts_with("LlanfairLlanfair") and line.ends_with("… CUT OFF")
