@@ -87,3 +87,7 @@ pub const slow_to_gather = """
   road Track, from Yew, to Elm, 5 min
   road Bridge, from Hall, to School, 20 min, under at 2.80 m, on G, delay 0 min
   """
+
+// The example in README.md, whose drill begins at 14:00.
+pub const example_map: Str = embed "../example/map.txt"
+pub const example_reports: Str = embed "../example/reports.txt"

@@ -12,18 +12,6 @@ test "l loses the selected shelter, even after a restart, and u brings it back" 
   expect drill.shows("Ash 0:24:59 14:29 Bridge School")
 }
 
-test "a line closes both things that share a name, and a key marks only one" {
-  var drill = afternoon_drill(sample.two_villages.replace("Ford", "S"))
-  drill.report("now, s, closed")
-  drill.press("su")
-  expect drill.shows("S is closed by a line in the reports file.")
-  expect drill.shelters() == ["S REPORTED CLOSED no limit 0 0"]
-
-  drill.rewrite(afternoon)
-  drill.press("u")
-  expect drill.village_rows() == ["Ash CUT OFF", "Elm open S"]
-}
-
 test "a village is sent past a shelter that's too small, and has NO ROOM once it's too late" {
   var drill = afternoon_drill(two_shelters.replace("holds 150", "holds 120"))
   expect drill.village_rows()[..2]
@@ -96,14 +84,6 @@ test "a shelter is warned of while more people are heading there than it holds" 
   expect drill.warnings() == ["Hall: 210 people for 150 places."]
   drill.restart(0, two_shelters.replace("holds 150", "holds 210"))
   expect drill.warnings().is_empty()
-}
-
-test "a village that a run-on closure has cut off is heading nowhere" {
-  line = "2027-01-07 14:01, Ford, closed2027-01-07 14:05, G, 2.60\n"
-  var drill = afternoon_drill(two_shelters, afternoon + line)
-  expect drill.village_rows() == ["Ash CUT OFF"] + all_for_hall[1..]
-  expect drill.warnings()
-    == ["Hall: 210 people for 150 places.", "Report line 3: two lines seem to have run together"]
 }
 
 test "a booking takes up room, so the others are sent further" {

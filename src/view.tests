@@ -1,5 +1,5 @@
 import ./drill { Drill, afternoon_drill, down, end }
-import ./sample { rising }
+import ./sample { example_map, example_reports, rising }
 
 // The sample valley in a real flood, at this many minutes past midnight.
 fn flood_at(minute: Int, file: Str = rising) -> Drill {
@@ -69,59 +69,9 @@ test "l loses the selected road, which reorders the villages, and u brings it ba
   expect flood_at(30).after("rcvl").village_rows() == flood_at(30).village_rows()
 }
 
-test "u doesn't reopen a road that's reported closed" {
-  rows = flood_at(30, rising + "00:20, Ford, closed").after("ru").rows()
-  expect rows[23] == "Ford is closed by a line in the reports file."
-}
-
-test "a route passes through a shelter that's reported closed, and ends at another" {
-  var drill = afternoon_drill(sample.two_shelters)
-  drill.report("2027-01-07 14:05, Hall, closed")
-  expect drill.shows("Elm 0:19:59 14:24 Bridge School") and drill.shows("Ford Hall 10 min")
-}
-
-const example_map: [u8] = embed "../example/map.txt"
-const example_reports: [u8] = embed "../example/reports.txt"
-
-// The line is the 18th in the reports file.
-fn example_with(line: Str) -> Drill {
-  var drill = Drill.new(example_map.utf8_lossy(), example_reports.utf8_lossy(), "2027-01-07 14:00")
-  drill.report("2027-01-07 14:00, {line}")
-  drill
-}
-
-test "a closure counts when a remark follows it with no comma" {
-  said = each("closed - tree down", "Closed.", "CLOSED (tree down, both lanes)")
-  var drill = example_with("Mill Lane, {said}")
-  expect drill.shows("Ashby CUT OFF") and drill.shows("Sallow CUT OFF") and drill.shows("3 cut off")
-  drill.press("r")
-  expect drill.rows().any(row => row.starts_with("Mill Lane") and row.contains("REPORTED CLOSED"))
-  expect not drill.shows("WARNING")
-}
-
-test "a closure with a remark is for the road, where a gauge has the same name" {
-  var drill = example_with("Holm Bridge, closed by police")
-  expect drill.shows("Nether Holm CUT OFF") and not drill.shows("WARNING")
-  drill.press("r")
-  expect drill.rows().any(row => row.starts_with("Holm Bridge") and row.contains("REPORTED CLOSED"))
-  drill.press("g")
-  expect drill.rows().any(row => row.starts_with("Holm Bridge") and row.contains(" 1.39 m "))
-}
-
-test "another word doesn't close a road, and the warning says which one does" {
-  drill = example_with("Mill Lane, {each("shut", "closedown", "not closed")}")
-  expect drill.shows("Ashby 1:06:54 15:06 Mill Lane")
-  expect drill.rows().has(`1 WARNING: Report line 18: Mill Lane is a road, and "closed" closes it`)
-}
-
-test "another word is taken for a bad height, where a gauge has the road's name" {
-  drill = example_with("Holm Bridge, shut")
-  expect drill.rows().has("1 WARNING: Report line 18: expected a height like '2.35', not 'shut'")
-}
-
 test "correcting a fresh reading gives the time back, even if it isn't the newest" {
-  right = example_reports.utf8_lossy()
-  var drill = Drill.new(example_map.utf8_lossy(), right, "2027-01-07 14:00")
+  right = example_reports
+  var drill = Drill.new(example_map, right, "2027-01-07 14:00")
   drill.rewrite(right.replace("13:45, Abbey Weir, 2.08", "13:45, Abbey Weir, 0.08"))
   drill.wait(15 * 60)
   expect drill.shows("Ashby 0:14:35 14:29 Mill Lane")

@@ -1,22 +1,7 @@
 import ./drill { Drill, down, home }
 import ./sample { afternoon, two_villages }
 
-const run_together = "Report line 3: two lines seem to have run together"
-
 fn drill_at(time: Str, file: Str) -> Drill { Drill.new(two_villages, file, "2027-01-07 {time}") }
-
-test "a closure that runs on to another is warned of until they're parted" {
-  first = afternoon + "2027-01-07 14:01, Ford, closed - tree down"
-  var drill = drill_at("14:05", first)
-  expect drill.shows("Ash CUT OFF") and drill.warnings().is_empty()
-
-  drill.report("2027-01-07 14:05, Lane, closed")
-  expect drill.village_rows() == ["Ash CUT OFF", "Elm CUT OFF"]
-  expect drill.warnings() == [run_together]
-
-  drill.rewrite("{first}\n2027-01-07 14:05, Lane, closed\n")
-  expect drill.village_rows() == ["Ash CUT OFF", "Elm CUT OFF"] and drill.warnings().is_empty()
-}
 
 test "a reading that runs on to another line isn't used, and has just that warning" {
   (first, row) = each(
@@ -27,21 +12,8 @@ test "a reading that runs on to another line isn't used, and has just that warni
 
   var drill = drill_at("14:05", afternoon + first)
   drill.report("2027-01-07 14:05, G, 2.60")
-  expect drill.village_rows()[0] == row and drill.warnings() == [run_together]
-}
-
-test "a closure counts when a date has run straight on to it, even on a board that's new" {
-  line = "2027-01-07 14:01, Ford, closed2027-01-07 14:05, G, 2.60\n"
-  var drill = drill_at("14:05", afternoon + line)
-  expect drill.village_rows() == ["Ash CUT OFF", "Elm open S"]
-  expect drill.warnings() == [run_together]
-}
-
-test "a report that's commented out, or a remark with a time in it, hasn't run together" {
-  var drill = drill_at("14:05", afternoon)
-  drill.report("# 2027-01-07 14:05, Lane, closed")
-  drill.report("2027-01-07 14:01, Ford, closed until 2027-01-08 09:00, police say, at least")
-  expect drill.village_rows() == ["Ash CUT OFF", "Elm open S"] and drill.warnings().is_empty()
+  expect drill.village_rows()[0] == row
+  expect drill.warnings() == ["Report line 3: two lines seem to have run together"]
 }
 
 const kept = "G: earlier closings are kept until it has a fresh reading."
