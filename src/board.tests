@@ -32,7 +32,7 @@ test "a reported closure beats the forecast and the keys, and outlasts its line"
   expect board.plans.open.leave_by(crag) == :unlimited
 }
 
-test "so does a shelter's" {
+test "a shelter's reported closure beats the keys, and outlasts its line" {
   var board = board_at(30, rising + "1970-01-01 00:10, Hall, closed\n")
   board.set_shelter_lost(sample.hall, each(true, false))
   expect board.plans.open.leave_by(crag) == :impossible

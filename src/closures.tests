@@ -19,7 +19,7 @@ test "a closure's remark can close other roads and shelters" {
   expect drill.shelters()[1].starts_with("School REPORTED CLOSED")
 }
 
-test "it closes nothing without a whole name, followed by the word" {
+test "a remark closes nothing without a whole name, followed by the word" {
   drill =
     after_report("2027-01-07 14:05, Ford, closed, Lane, not closed, use Hill, closed to lorries")
   expect drill.app.reports.closed_roads == Set.of([0]) and drill.shows("Elm 0:39:59")
@@ -92,13 +92,13 @@ test "a closure with a remark is for the road, where a gauge has the same name" 
   expect drill.rows().any(row => row.starts_with("Holm Bridge") and row.contains(" 1.39 m "))
 }
 
-test "another word doesn't close a road, and the warning says which one does" {
+test "no word but closed closes a road, and the warning says so" {
   drill = example_with("Mill Lane, {each("shut", "closedown", "not closed")}")
   expect drill.shows("Ashby 1:06:54 15:06 Mill Lane")
   expect drill.rows().has(`1 WARNING: Report line 18: Mill Lane is a road, and "closed" closes it`)
 }
 
-test "another word is taken for a bad height, where a gauge has the road's name" {
+test "a misworded closure is taken for a bad height, where a gauge has the road's name" {
   drill = example_with("Holm Bridge, shut")
   expect drill.rows().has("1 WARNING: Report line 18: expected a height like '2.35', not 'shut'")
 }
@@ -157,7 +157,7 @@ test "a closure that's pasted with no-break spaces counts, whichever the map has
   expect drill.warnings().is_empty()
 }
 
-test "so does a reading" {
+test "a reading that's pasted with no-break spaces counts" {
   var drill = after_report(pasted("2027-01-07 14:05, G, 2.05"))
   expect drill.shows("Elm 0:04:59") and drill.warnings().is_empty()
 }

@@ -44,7 +44,7 @@ test "a flurry of readings is measured from the latest one that's well before it
   expect rise_at(61, [(0, 1600), (60, 1990), (61, 2000)]) == 600
 }
 
-test "that reading only shows a trend if it's within the gauge's limit" {
+test "the reading well before a flurry only shows a trend if it's within the gauge's limit" {
   expect rise_at(45, [(0, 1000), (44, 1000), (45, 1000)]) == 0
   expect rise_at(46, [(0, 1000), (45, 1000), (46, 1000)]) == 200
 }

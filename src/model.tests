@@ -263,7 +263,7 @@ test "the screen agrees with a plain model, through reports, keys and restarts" 
   compare(steps)
 }
 
-test "so it does when a half-written file has a flurry, but not the trend behind it" {
+test "the screen agrees with the model when a half-written file has a flurry, but not its trend" {
   flurry = [1, 2, 3, 4, 15].map(age => Step.late_reading(0, age, 20))
   compare(flurry + [Step.caught_rewriting(each(0, 95), 95, each(true, false))])
 }

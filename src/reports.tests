@@ -65,7 +65,7 @@ test "nobody is sent down a road that's called closed, whatever follows the word
   }
 }
 
-test "only a letter makes it another word" {
+test "only a letter straight after closed makes it another word" {
   for code in 0..128 {
     next = Char(u8(code))
     is_same_word = next is 'a'..='z' | 'A'..='Z'
@@ -146,7 +146,7 @@ test "a surge just after the clocks go back is the newest reading" {
   expect readings.last() == Reading { at: utc_seconds("2027-10-31 01:00"), level: 3200 }
 }
 
-test "so is one from a gauge whose clock hasn't gone forward" {
+test "a surge from a gauge whose clock hasn't gone forward is the newest reading" {
   readings = read_in_london("2027-03-28 00:45, Weir, 1\n2027-03-28 01:00, Weir, 3.2\n")
   expect readings.last() == Reading { at: utc_seconds("2027-03-28 01:00"), level: 3200 }
 }

@@ -45,7 +45,7 @@ test "a restart doesn't let a stale reading extend a countdown" {
   expect after.plans.open.leave_by(birch).is_before(board_at(70, late).plans.open.leave_by(birch))
 }
 
-test "nor does a restart after a name's capitals are changed on the map" {
+test "changing a name's capitals on the map doesn't let a stale reading extend a countdown" {
   late = rising + "1970-01-01 00:35, Weir, 0.5\n"
   name = each("Ford", "Weir")
   (after, _) = reopen(board_at(30), sample.map.replace(name, name.upper_ascii()), late, 70)

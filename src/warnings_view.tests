@@ -46,7 +46,7 @@ test "a closing that's kept is warned of unless its road is lost or closed" {
   expect drill.warnings().is_empty()
 }
 
-test "the warning goes once the later closing has passed too" {
+test "the warning of a kept closing goes once the later closing has passed too" {
   var drill = drill_at("15:14:59", afternoon.replace("2.00", "20.0"))
   drill.rewrite(afternoon)
   expect drill.warnings() == [kept]
