@@ -5,46 +5,52 @@ import ./app { App }
 import ./forecast { Outlook }
 import ./reports { Reading }
 import ./rows
+import ./table_view
 import ./wording
 
 const bars = "▁▂▃▄▅▆▇█"
 const history_size = 10
 
-const columns = [
-  ui.TableColumn { title: "Gauge" },
-  ui.TableColumn { title: "Readings", width: :fixed(history_size) },
-  ui.TableColumn { title: "Level", width: :fixed(9), align: :right },
-  ui.TableColumn { title: "Age", width: :fixed(10), align: :right },
-  ui.TableColumn { title: "", width: :fixed(5) },
-  ui.TableColumn { title: "Forecast", width: :fixed(19) },
-]
+table Column | layout: ui.TableColumn {
+  gauge      | ui.TableColumn { title: "Gauge" }
+  history    | ui.TableColumn { title: "Readings", width: :fixed(history_size) }
+  level      | ui.TableColumn { title: "Level", width: :fixed(9), align: :right }
+  age        | ui.TableColumn { title: "Age", width: :fixed(10), align: :right }
+  stale_mark | ui.TableColumn { title: "", width: :fixed(5) }
+  trend      | ui.TableColumn { title: "Forecast", width: :fixed(19) }
+}
+
+const columns = Column.all.map(column => (column, column.layout))
 
 pub fn show(edit app: App) {
   count = app.board.valley.gauges.size
   ui.panel("Gauges", height: :fill, () => {
-    app.detail_row = ui.table_list("gauges", columns, count, app.detail_row, (row, column) => {
-      (text, style) = cell(app, row, column)
-      ui.label(text, style: style, align: columns[column].align)
+    app.detail_row = table_view.list("gauges", columns, count, app.detail_row, (row, column) => {
+      cell(app, row, column)
     })
   })
 }
 
-fn cell(app: App, gauge: Size, column: Size) -> (Text, Style) {
-  claim if column == 4 {
+fn cell(app: App, gauge: Size, column: Column) -> (Text, Style) {
+  claim if column is :stale_mark {
     result.0 == if app.is_gauge_stale(gauge) { "STALE" } else { "" }
   }
 
-  if column == 0 { return (app.board.valley.gauges[gauge].name, wording.plain) }
-  outlook = app.board.flood.outlooks[gauge]
-    else return (if column == 1 { "NO READING" } else { "" }, wording.danger)
-  style = if outlook.is_stale { wording.stale } else { wording.plain }
-  match column {
-    1 => (history(forecast.taken_by(app.reports.readings[gauge], app.now)), Style { color: :cyan })
-    2 => ("{rows.metres(outlook.newest.level)} m", style)
-    3 => (wording.age(app.now - outlook.newest.at), style)
-    4 => (if outlook.is_stale { "STALE" } else { "" }, style)
-    else => (trend(outlook), style)
+  match (column, app.board.flood.outlooks[gauge]) {
+    (:gauge, _) => (app.board.valley.gauges[gauge].name, wording.plain)
+    (:history, none) => ("NO READING", wording.danger)
+    (_, none) => ("", wording.danger)
+    (:history, _) =>
+      (history(forecast.taken_by(app.reports.readings[gauge], app.now)), Style { color: :cyan })
+    (:level, some(outlook)) => ("{rows.metres(outlook.newest.level)} m", style_of(outlook))
+    (:age, some(outlook)) => (wording.age(app.now - outlook.newest.at), style_of(outlook))
+    (:stale_mark, some(outlook)) => (if outlook.is_stale { "STALE" } else { "" }, style_of(outlook))
+    (:trend, some(outlook)) => (trend(outlook), style_of(outlook))
   }
+}
+
+fn style_of(outlook: Outlook) -> Style {
+  if outlook.is_stale { wording.stale } else { wording.plain }
 }
 
 fn trend(outlook: Outlook) -> Text {

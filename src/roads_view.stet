@@ -4,15 +4,18 @@ import extra/tui { Style }
 import ./app { App }
 import ./forecast
 import ./rows
+import ./table_view
 import ./wording
 
-const columns = [
-  ui.TableColumn { title: "Road", width: :weighted(3) },
-  ui.TableColumn { title: "Joins", width: :weighted(4) },
-  ui.TableColumn { title: "State", width: :fixed(17) },
-  ui.TableColumn { title: "", width: :fixed(5) },
-  ui.TableColumn { title: "Water / limit", width: :fixed(17), align: :right },
-]
+table Column | layout: ui.TableColumn {
+  road       | ui.TableColumn { title: "Road", width: :weighted(3) }
+  joins      | ui.TableColumn { title: "Joins", width: :weighted(4) }
+  state      | ui.TableColumn { title: "State", width: :fixed(17) }
+  stale_mark | ui.TableColumn { title: "", width: :fixed(5) }
+  water      | ui.TableColumn { title: "Water / limit", width: :fixed(17), align: :right }
+}
+
+const columns = Column.all.map(column => (column, column.layout))
 
 pub fn show(edit app: App) {
   ui.panel("Roads", height: :fill, () => {
@@ -25,25 +28,24 @@ pub fn show(edit app: App) {
 
 // Returns the selected row.
 pub fn list(name: Str, app: App, roads: [Size], selected: Size) -> Size {
-  ui.table_list(name, columns, roads.size, selected, (row, column) => {
-    (text, style) = cell(app, roads[row], column)
-    ui.label(text, style: style, align: columns[column].align)
+  table_view.list(name, columns, roads.size, selected, (row, column) => {
+    cell(app, roads[row], column)
   })
 }
 
-fn cell(app: App, index: Size, column: Size) -> (Text, Style) {
-  claim if column == 3 {
+fn cell(app: App, index: Size, column: Column) -> (Text, Style) {
+  claim if column is :stale_mark {
     result.0 == if app.is_road_stale(index) { "STALE" } else { "" }
   }
 
   places = app.board.valley.places
   road = app.board.valley.roads[index]
   match column {
-    0 => (road.name, wording.plain)
-    1 => ("{places[road.from].name} – {places[road.to].name}", wording.quiet)
-    2 => state(app, index)
-    3 => stale_mark(app, index)
-    else => (water(app, index), wording.plain)
+    :road => (road.name, wording.plain)
+    :joins => ("{places[road.from].name} – {places[road.to].name}", wording.quiet)
+    :state => state(app, index)
+    :stale_mark => stale_mark(app, index)
+    :water => (water(app, index), wording.plain)
   }
 }
 

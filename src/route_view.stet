@@ -5,15 +5,18 @@ import ./app { App }
 import ./deadline { Deadline }
 import ./roads_view
 import ./routes { Leg }
+import ./table_view
 import ./wording
 
-const columns = [
-  ui.TableColumn { title: "Take" },
-  ui.TableColumn { title: "To" },
-  ui.TableColumn { title: "So far", width: :fixed(9), align: :right },
-  ui.TableColumn { title: "Road", width: :fixed(17) },
-  ui.TableColumn { title: "", width: :fixed(5) },
-]
+table Column | layout: ui.TableColumn {
+  road       | ui.TableColumn { title: "Take" }
+  to         | ui.TableColumn { title: "To" }
+  so_far     | ui.TableColumn { title: "So far", width: :fixed(9), align: :right }
+  state      | ui.TableColumn { title: "Road", width: :fixed(17) }
+  stale_mark | ui.TableColumn { title: "", width: :fixed(5) }
+}
+
+const columns = Column.all.map(column => (column, column.layout))
 
 pub fn show(edit app: App) {
   route = app.route(app.village)
@@ -32,15 +35,12 @@ pub fn show(edit app: App) {
     if route.is_empty() {
       app.detail_row = roads_view.list("route", app, own_roads(app), app.detail_row)
     } else {
-      app.detail_row = ui.table_list(
+      app.detail_row = table_view.list(
         "route",
         columns,
         route.size,
         app.detail_row,
-        (row, column) => {
-          (text, style) = cell(app, route[row], column)
-          ui.label(text, style: style, align: columns[column].align)
-        },
+        (row, column) => { cell(app, route[row], column) },
       )
     }
   })
@@ -85,17 +85,17 @@ fn trouble(app: App) -> Text? {
   "It's booked into {app.board.valley.places[own].name}, which is {reason}."
 }
 
-fn cell(app: App, leg: Leg, column: Size) -> (Text, Style) {
-  claim if column == 4 {
+fn cell(app: App, leg: Leg, column: Column) -> (Text, Style) {
+  claim if column is :stale_mark {
     result.0 == if app.is_road_stale(leg.road) { "STALE" } else { "" }
   }
 
   match column {
-    0 => (app.board.valley.roads[leg.road].name, wording.plain)
-    1 => (app.board.valley.places[leg.to].name, wording.plain)
-    2 => ("{leg.seconds_so_far / 60} min", wording.plain)
-    3 => roads_view.state(app, leg.road)
-    else => roads_view.stale_mark(app, leg.road)
+    :road => (app.board.valley.roads[leg.road].name, wording.plain)
+    :to => (app.board.valley.places[leg.to].name, wording.plain)
+    :so_far => ("{leg.seconds_so_far / 60} min", wording.plain)
+    :state => roads_view.state(app, leg.road)
+    :stale_mark => roads_view.stale_mark(app, leg.road)
   }
 }
 

@@ -3,30 +3,30 @@ import extra/term_ui as ui
 import extra/tui { Style }
 import ./app { App }
 import ./board { booked_totals }
+import ./table_view
 import ./wording
 
-const columns = [
-  ui.TableColumn { title: "Shelter" },
-  ui.TableColumn { title: "State", width: :fixed(15) },
-  ui.TableColumn { title: "Holds", width: :fixed(8), align: :right },
-  ui.TableColumn { title: "Booked", width: :fixed(10), align: :right },
-  ui.TableColumn { title: "Heading there", width: :fixed(14), align: :right },
-]
+table Column | layout: ui.TableColumn {
+  shelter    | ui.TableColumn { title: "Shelter" }
+  state      | ui.TableColumn { title: "State", width: :fixed(15) }
+  holds      | ui.TableColumn { title: "Holds", width: :fixed(8), align: :right }
+  booked     | ui.TableColumn { title: "Booked", width: :fixed(10), align: :right }
+  heading    | ui.TableColumn { title: "Heading there", width: :fixed(14), align: :right }
+}
+
+const columns = Column.all.map(column => (column, column.layout))
 
 pub fn show(edit app: App) {
   shelters = app.board.valley.places_of(:shelter)
   booked = booked_totals(app.board.valley, app.board.bookings)
   heading = app.board.heading_totals(app.now)
   ui.panel("Shelters", height: :fill, () => {
-    app.shelter_row = ui.table_list(
+    app.shelter_row = table_view.list(
       "shelters",
       columns,
       shelters.size,
       app.shelter_row,
-      (row, column) => {
-        (text, style) = cell(app, booked, heading, shelters[row], column)
-        ui.label(text, style: style, align: columns[column].align)
-      },
+      (row, column) => { cell(app, booked, heading, shelters[row], column) },
     )
 
     selected = shelters[app.shelter_row]
@@ -35,17 +35,17 @@ pub fn show(edit app: App) {
   })
 }
 
-fn cell(app: App, booked: [Int], heading: [Int], shelter: Size, column: Size) -> (Text, Style) {
+fn cell(app: App, booked: [Int], heading: [Int], shelter: Size, column: Column) -> (Text, Style) {
   place = app.board.valley.places[shelter]
   match column {
-    0 => (place.name, wording.plain)
-    1 => match app.board.shelter_marks[shelter] {
+    :shelter => (place.name, wording.plain)
+    :state => match app.board.shelter_marks[shelter] {
       :unmarked => ("open", wording.plain)
       :lost => ("LOST", wording.danger)
       :reported => ("REPORTED CLOSED", wording.danger)
     }
-    2 => (if place.limit is some(limit) { "{limit}" } else { "no limit" }, wording.plain)
-    3 => ("{booked[shelter]}", wording.plain)
-    else => ("{heading[shelter]}", wording.plain)
+    :holds => (if place.limit is some(limit) { "{limit}" } else { "no limit" }, wording.plain)
+    :booked => ("{booked[shelter]}", wording.plain)
+    :heading => ("{heading[shelter]}", wording.plain)
   }
 }

@@ -6,15 +6,15 @@ import ./river { has_fresh_reading }
 import ./window { Move, Window }
 import ./wording
 
-const columns = [
-  ui.TableColumn { title: "Village" },
-  ui.TableColumn { title: "Time left", width: :fixed(9), align: :right },
-  ui.TableColumn { title: "", width: :fixed(5) },
-  ui.TableColumn { title: "Leave by", width: :fixed(9) },
-  ui.TableColumn { title: "Last dry road" },
-  ui.TableColumn { title: "Shelter" },
-  ui.TableColumn { title: "Booked" },
-]
+table Column | layout: ui.TableColumn {
+  village    | ui.TableColumn { title: "Village" }
+  time_left  | ui.TableColumn { title: "Time left", width: :fixed(9), align: :right }
+  stale_mark | ui.TableColumn { title: "", width: :fixed(5) }
+  leave_by   | ui.TableColumn { title: "Leave by", width: :fixed(9) }
+  last_road  | ui.TableColumn { title: "Last dry road" }
+  shelter    | ui.TableColumn { title: "Shelter" }
+  booked     | ui.TableColumn { title: "Booked" }
+}
 
 // This isn't a `ui.table_list`, which would scroll to wherever the selected village had moved.
 pub fn show(edit app: App, villages: [Size]) {
@@ -58,13 +58,14 @@ fn urgent_line(app: App, village: Size, width: Size) {
 fn table_rows(app: App, villages: [Size], window: Window, has_focus: Bool) {
   selection = if has_focus { ui.theme().selection } else { ui.theme().inactive_selection }
 
-  // Until a village is booked, the last column's room goes to the names.
-  shown = if app.board.bookings.is_empty() { columns.size - 1 } else { columns.size }
+  // Until a village is booked, that column's room goes to the names.
+  has_bookings = not app.board.bookings.is_empty()
+  shown = Column.all.filter(column => has_bookings or column is not :booked)
   ui.row(height: :fill, () => {
     ui.column(width: :fill, () => {
       table_row(shown, Style { bold: true }, column => {
-        is_narrow = column == 4 and shown == columns.size
-        (if is_narrow { "Last road" } else { columns[column].title }, wording.plain)
+        is_narrow = column is :last_road and has_bookings
+        (if is_narrow { "Last road" } else { column.layout.title }, wording.plain)
       })
 
       for village in villages[window.top..window.end()] {
@@ -77,11 +78,11 @@ fn table_rows(app: App, villages: [Size], window: Window, has_focus: Bool) {
   })
 }
 
-fn table_row(column_count: Size, row_style: Style, content: fn(Size) -> (Text, Style)) {
+fn table_row(columns: [Column], row_style: Style, content: fn(Column) -> (Text, Style)) {
   ui.row(gap: 1, style: row_style, () => {
-    for index, column in columns[..column_count] {
-      (text, style) = content(index)
-      ui.label(text, style: style, align: column.align, width: column.width)
+    for column in columns {
+      (text, style) = content(column)
+      ui.label(text, style: style, align: column.layout.align, width: column.layout.width)
     }
   })
 }
@@ -97,30 +98,38 @@ fn scrollbar(window: Window) {
   })
 }
 
-fn cell(app: App, village: Size, column: Size) -> (Text, Style) {
-  claim if column == 2 { result.0 == stale_mark(app, village) }
+fn cell(app: App, village: Size, column: Column) -> (Text, Style) {
+  claim if column is :stale_mark { result.0 == stale_mark(app, village) }
 
   board = app.board
+  blank = (Text(""), wording.plain)
   is_cleared = board.cleared.has(village)
   route = if is_cleared { [] } else { app.route(village) }
-  leave_by = board.leave_by(app.now, village)
   match column {
-    0 => (
+    :village => (
       board.valley.places[village].name,
       if is_cleared { wording.quiet } else { Style { bold: true } },
     )
-    1 => time_left(app, village)
-    2 => (stale_mark(app, village), wording.stale)
-    6 if board.bookings.get(village) is some(shelter) => (
-      board.valley.places[shelter].name,
-      if board.shelter_marks[shelter] is :unmarked { wording.plain } else { wording.danger },
-    )
-    _ if route.is_empty() => ("", wording.plain)
-    3 if leave_by is :at(last) => (wording.clock(last, app.now, app.local_zone), wording.plain)
-    4 if board.tightest_leg(app.now, village, route) is some(leg) =>
+    :time_left => time_left(app, village)
+    :stale_mark => (stale_mark(app, village), wording.stale)
+    :leave_by => {
+      if route.is_empty() { return blank }
+      :at(last) = board.leave_by(app.now, village) else return blank
+      (wording.clock(last, app.now, app.local_zone), wording.plain)
+    }
+    :last_road => {
+      leg = board.tightest_leg(app.now, village, route) else return blank
       (board.valley.roads[leg.road].name, wording.plain)
-    5 => (board.valley.places[route[route.size - 1].to].name, wording.plain)
-    else => ("", wording.plain)
+    }
+    :shelter => {
+      end = route.last() else return blank
+      (board.valley.places[end.to].name, wording.plain)
+    }
+    :booked => {
+      shelter = board.bookings.get(village) else return blank
+      is_open = board.shelter_marks[shelter] is :unmarked
+      (board.valley.places[shelter].name, if is_open { wording.plain } else { wording.danger })
+    }
   }
 }
 
