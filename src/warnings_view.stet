@@ -6,6 +6,7 @@ import ./deadline { is_in_time, is_no_later }
 import ./forecast
 import ./reports { Reading }
 import ./rows { metres }
+import ./saved { Booking }
 import ./wording
 
 // A fall of this many millimetres is warned of, while it's among this many of the last readings.
@@ -64,57 +65,73 @@ fn warning(app: App, warnings: [Text], row: Size) -> Text {
   "Report line {bad.line_number}: {bad.reason}"
 }
 
+// The order matters, since the banner shows only the first.
 fn board_warnings(app: App) -> List<Text> {
-  var warnings = List<Text>()
-  if app.read_warning is some(text) { warnings.push(text) }
-  if app.save_warning is some(text) { warnings.push(text) }
+  file_warnings(app) + gauge_warnings(app) + shelter_warnings(app) + stray_warnings(app)
+}
 
+fn those_given(warnings: [Text?]) -> List<Text> { warnings.filter_map(given => given) }
+
+fn file_warnings(app: App) -> List<Text> { those_given([app.read_warning, app.save_warning]) }
+
+fn gauge_warnings(app: App) -> List<Text> {
   (awaited, held_back) = (awaited_gauges(app), held_back_gauges(app))
-  for index, gauge in app.board.valley.gauges {
-    readings = app.reports.readings[index]
-    taken = forecast.taken_by(readings, app.now).size
-    if latest_suspect_fall(readings[..taken]) is some((before, after)) {
-      fall = "from {metres(before.level)} m to {metres(after.level)} m"
-      time = wording.clock(after.at, app.now, app.local_zone)
-      warnings.push("{gauge.name} fell {fall} at {time}. Check both readings.")
-    }
-
-    if taken == 0 {
-      warnings.push("{gauge.name} has no reading, so its roads aren't used.")
-    } else if awaited.has(index) {
-      warnings.push("{gauge.name}'s roads aren't used until it has a fresh reading.")
-    } else if held_back.has(index) {
-      warnings.push("{gauge.name}: earlier closings are kept until it has a fresh reading.")
-    }
-
-    // In a drill, the readings that are still to come are the script.
-    if readings.get(taken) is some(next) and not app.is_drill {
-      time = wording.clock(next.at, app.now, app.local_zone)
-      warnings.push("{gauge.name} has a reading dated ahead ({time}), which isn't used yet.")
-    }
-  }
-
-  warnings.append(shelter_warnings(app))
-
-  for name in app.strays.lost + app.strays.lost_shelters {
-    warnings.push("{name} was marked lost, but isn't on the map.")
-  }
-
-  for name in app.strays.cleared {
-    warnings.push("{name} was marked cleared, but isn't on the map.")
-  }
-
-  for stray in app.strays.bookings {
-    missing = if app.board.valley.find_place(:village, stray.village) is none {
-      "but isn't a village"
-    } else {
-      "which isn't a shelter"
-    }
-
-    warnings.push("{stray.village} was booked into {stray.shelter}, {missing} on the map.")
+  var warnings = List<Text>()
+  for gauge in 0..app.board.valley.gauges.size {
+    warnings += those_given([
+      fall_warning(app, gauge),
+      roads_warning(app, gauge, is_awaited: awaited.has(gauge), is_held_back: held_back.has(gauge)),
+      dated_ahead_warning(app, gauge),
+    ])
   }
 
   warnings
+}
+
+fn fall_warning(app: App, gauge: Size) -> Text? {
+  (before, after) = try latest_suspect_fall(forecast.taken_by(app.reports.readings[gauge], app.now))
+  fall = "from {metres(before.level)} m to {metres(after.level)} m"
+  time = wording.clock(after.at, app.now, app.local_zone)
+  "{app.board.valley.gauges[gauge].name} fell {fall} at {time}. Check both readings."
+}
+
+// Says why the gauge's roads aren't used, or close earlier than its readings say.
+fn roads_warning(app: App, gauge: Size, is_awaited: Bool, is_held_back: Bool) -> Text? {
+  name = app.board.valley.gauges[gauge].name
+  if forecast.taken_by(app.reports.readings[gauge], app.now).is_empty() {
+    return "{name} has no reading, so its roads aren't used."
+  }
+
+  if is_awaited {
+    return "{name}'s roads aren't used until it has a fresh reading."
+  }
+
+  if is_held_back {
+    return "{name}: earlier closings are kept until it has a fresh reading."
+  }
+
+  none
+}
+
+fn dated_ahead_warning(app: App, gauge: Size) -> Text? {
+  if app.is_drill { return none }  // The readings that are still to come are its script.
+  readings = app.reports.readings[gauge]
+  next = try readings.get(forecast.taken_by(readings, app.now).size)
+  time = wording.clock(next.at, app.now, app.local_zone)
+  "{app.board.valley.gauges[gauge].name} has a reading dated ahead ({time}), which isn't used yet."
+}
+
+fn stray_warnings(app: App) -> List<Text> {
+  lost = app.strays.lost + app.strays.lost_shelters
+  lost.map(name => "{name} was marked lost, but isn't on the map.")
+    + app.strays.cleared.map(name => "{name} was marked cleared, but isn't on the map.")
+    + app.strays.bookings.map(stray => stray_booking_warning(app, stray))
+}
+
+fn stray_booking_warning(app: App, stray: Booking) -> Text {
+  has_village = app.board.valley.find_place(:village, stray.village) is not none
+  missing = if has_village { "which isn't a shelter" } else { "but isn't a village" }
+  "{stray.village} was booked into {stray.shelter}, {missing} on the map."
 }
 
 // Returns the readings before and after the fall.

@@ -1,7 +1,23 @@
-import ./drill { Drill, down, home }
+import ./drill { Drill, afternoon_drill, down, home }
 import ./sample { afternoon, two_villages }
 
 fn drill_at(time: Str, file: Str) -> Drill { Drill.new(two_villages, file, "2027-01-07 {time}") }
+
+test "warnings are of the files, then gauges, shelters, stray marks and report lines" {
+  var drill = afternoon_drill(sample.two_shelters, afternoon + "now, Fjord, closed\n")
+  drill.press("rl")
+  silent_gauge = "\ngauge H, stale after 30 min, assume 0.2 m/h"
+  drill.restart(0, sample.two_shelters.replace("Ford", "Wade") + silent_gauge)
+  (drill.app.read_warning, drill.app.save_warning) = ("Can't read.", "Can't save.")
+  expect drill.warnings() == [
+    "Can't read.",
+    "Can't save.",
+    "H has no reading, so its roads aren't used.",
+    "Hall: 330 people for 150 places.",
+    "Ford was marked lost, but isn't on the map.",
+    "Report line 3: there's no road called 'Fjord'",
+  ]
+}
 
 test "a reading that runs on to another line isn't used, and has just that warning" {
   (first, row) = each(
