@@ -1,7 +1,7 @@
 // The state of the interface, and what the user can do to it. There are no ports here, so the
 // caller says what time it is.
 import zone { Zone }
-import ./board { Board }
+import ./board { Board, Target }
 import ./deadline { is_in_time }
 import ./flood { is_fair_revision }
 import ./reports { Reports }
@@ -224,21 +224,16 @@ fn App.why_not_booked(self) -> Text {
   "No {shelter} within reach has room for {name}."
 }
 
-pub fn App.mark_road(edit self, is_lost: Bool) {
-  road = @board.valley.roads.get(@road) else return
-  @board.set_lost(@road, is_lost)
-  @notice = match @board.road_marks[@road] {
-    :unmarked => "{road.name} follows the forecast."
-    :lost => "{road.name} is lost."
-    :reported => "{road.name} is closed by a line in the reports file."
+pub fn App.mark_lost(edit self, target: Target, is_lost: Bool) {
+  if not target.is_on(@board.valley) { return }  // A map may have no road to select.
+  @board.set_lost(target, is_lost)
+  (name, when_unmarked) = match target {
+    :road(road) => (@board.valley.roads[road].name, "follows the forecast")
+    :shelter(place) => (@board.valley.places[place].name, "is open")
   }
-}
 
-pub fn App.mark_shelter(edit self, shelter: Size, is_lost: Bool) {
-  @board.set_shelter_lost(shelter, is_lost)
-  name = @board.valley.places[shelter].name
-  @notice = match @board.shelter_marks[shelter] {
-    :unmarked => "{name} is open."
+  @notice = match @board.mark_of(target) {
+    :unmarked => "{name} {when_unmarked}."
     :lost => "{name} is lost."
     :reported => "{name} is closed by a line in the reports file."
   }

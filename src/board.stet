@@ -12,6 +12,16 @@ import ./valley { Place, Valley }
 // `lost`.
 pub type Mark = unmarked | lost | reported
 
+// What a Mark is on. A shelter is given by its place.
+pub type Target = road(Size) | shelter(Size)
+
+pub fn Target.is_on(self, valley: Valley) -> Bool {
+  match self {
+    :road(road) => road < valley.roads.size
+    :shelter(place) => place < valley.places.size
+  }
+}
+
 pub type Board {
   pub readonly valley: Frozen<Valley>,
   pub readonly flood: Flood,
@@ -139,34 +149,41 @@ pub fn Board.update(edit self, reports: Reports, now: Int) {
   }
 }
 
-// A reported closure can't be taken back here, since it would return at the next update.
-pub fn Board.set_lost(edit self, road: Size, is_lost: Bool) {
-  require road < @valley.roads.size
-
-  claim (@road_marks[road] is not :unmarked) == (is_lost or (old @road_marks)[road] is :reported)
-  claim (@road_marks[road] is :reported) == ((old @road_marks)[road] is :reported)
-  claim every other, mark in @road_marks { other == road or mark == (old @road_marks)[other] }
-  claim identical(self, Board { ..old self, road_marks: @road_marks, plans: @plans })
-
-  if @road_marks[road] is :reported { return }
-  @road_marks[road] = if is_lost { :lost } else { :unmarked }
-  @plans = plans_of(@valley, @flood, @road_marks, @shelter_marks, @bookings, @plans)
+pub fn Board.mark_of(self, target: Target) -> Mark {
+  match target {
+    :road(road) => @road_marks[road]
+    :shelter(place) => @shelter_marks[place]
+  }
 }
 
-pub fn Board.set_shelter_lost(edit self, shelter: Size, is_lost: Bool) {
-  require shelter < @valley.places.size
+// A reported closure can't be taken back here, since it would return at the next update.
+pub fn Board.set_lost(edit self, target: Target, is_lost: Bool) {
+  require target.is_on(@valley)
 
-  spec was_reported = (old @shelter_marks)[shelter] is :reported
-  claim (@shelter_marks[shelter] is not :unmarked) == (is_lost or was_reported)
-  claim (@shelter_marks[shelter] is :reported) == was_reported
-  claim every other, mark in @shelter_marks {
-    other == shelter or mark == (old @shelter_marks)[other]
+  spec was_reported = (old self).mark_of(target) is :reported
+  claim (@mark_of(target) is not :unmarked) == (is_lost or was_reported)
+  claim (@mark_of(target) is :reported) == was_reported
+
+  // Nothing else is marked or unmarked.
+  claim every road, mark in @road_marks { target == :road(road) or mark == (old @road_marks)[road] }
+  claim every place, mark in @shelter_marks {
+    target == :shelter(place) or mark == (old @shelter_marks)[place]
   }
 
-  claim identical(self, Board { ..old self, shelter_marks: @shelter_marks, plans: @plans })
+  claim identical(self, Board {
+    ..old self,
+    road_marks: @road_marks,
+    shelter_marks: @shelter_marks,
+    plans: @plans,
+  })
 
-  if @shelter_marks[shelter] is :reported { return }
-  @shelter_marks[shelter] = if is_lost { :lost } else { :unmarked }
+  if @mark_of(target) is :reported { return }
+  mark: Mark = if is_lost { :lost } else { :unmarked }
+  match target {
+    :road(road) => @road_marks[road] = mark
+    :shelter(place) => @shelter_marks[place] = mark
+  }
+
   @plans = plans_of(@valley, @flood, @road_marks, @shelter_marks, @bookings, @plans)
 }
 

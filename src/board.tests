@@ -14,38 +14,38 @@ test "readings become departures and routes" {
 
 test "a lost road is planned around until it's unmarked" {
   var board = board_at(30)
-  board.set_lost(mill_lane, true)
+  board.set_lost(:road(mill_lane), true)
   board.update(read(rising), 31 * 60)
   expect board.roads_from(birch) == [causeway]
     and board.plans.open.leave_by(birch) == :at(65 * 60 - 1)
-  board.set_lost(mill_lane, false)
+  board.set_lost(:road(mill_lane), false)
   expect board.roads_from(birch) == [mill_lane, ford]
 }
 
 test "a reported closure beats the forecast and the keys, and outlasts its line" {
   var board = board_at(30, rising + "1970-01-01 00:10, Ridge, closed\n")
-  board.set_lost(ridge, each(true, false))
+  board.set_lost(:road(ridge), each(true, false))
   expect board.plans.open.leave_by(crag) == :impossible and board.road_marks[ridge] is :reported
   board.update(read(rising), 31 * 60)
   expect board.plans.open.leave_by(crag) == :impossible
-  board.set_lost(ridge, false)
+  board.set_lost(:road(ridge), false)
   expect board.plans.open.leave_by(crag) == :unlimited
 }
 
 test "a shelter's reported closure beats the keys, and outlasts its line" {
   var board = board_at(30, rising + "1970-01-01 00:10, Hall, closed\n")
-  board.set_shelter_lost(sample.hall, each(true, false))
+  board.set_lost(:shelter(sample.hall), each(true, false))
   expect board.plans.open.leave_by(crag) == :impossible
   board.update(read(rising), 31 * 60)
   expect board.plans.open.leave_by(crag) == :impossible
-  board.set_shelter_lost(sample.hall, false)
+  board.set_lost(:shelter(sample.hall), false)
   expect board.plans.open.leave_by(crag) == :unlimited
 }
 
 test "the most urgent village is first, and a cleared one last" {
   var board = board_at(30)
   expect board.villages_by_urgency(30 * 60) == [birch, ash, crag]
-  board.set_lost(ridge, true)
+  board.set_lost(:road(ridge), true)
   expect board.villages_by_urgency(30 * 60) == [crag, birch, ash]
   board.set_cleared(crag, true)
   expect board.villages_by_urgency(30 * 60) == [birch, ash, crag]

@@ -21,8 +21,8 @@ pub fn show(edit app: App) {
   ui.panel("Roads", height: :fill, () => {
     app.road =
       list("roads", app, List.filled_by(app.board.valley.roads.size, road => road), app.road)
-    if ui.is_pressed(:char('l'), help: "lost") { app.mark_road(true) }
-    if ui.is_pressed(:char('u'), help: "unmark") { app.mark_road(false) }
+    if ui.is_pressed(:char('l'), help: "lost") { app.mark_lost(:road(app.road), true) }
+    if ui.is_pressed(:char('u'), help: "unmark") { app.mark_lost(:road(app.road), false) }
   })
 }
 

@@ -9,7 +9,7 @@ fn reopen(board: Board, map: Str, file: Str, minute: Int) -> (Board, Marks) {
 
 test "marks and reported closures come back, wherever their names now are on the map" {
   var board = board_at(30, rising + "00:20, Ridge, closed")
-  board.set_lost(causeway, true)
+  board.set_lost(:road(causeway), true)
   board.set_cleared(ash, true)
   longer = "village Elm\nroad Elm Row, from Elm, to Hall, 5 min\n" + sample.map
   (after, strays) = reopen(board, longer, rising, 30)
@@ -19,7 +19,7 @@ test "marks and reported closures come back, wherever their names now are on the
 
 test "a mark whose name has left the map is kept" {
   var board = board_at(30)
-  board.set_lost(ridge, true)
+  board.set_lost(:road(ridge), true)
   board.set_cleared(ash, true)
   (after, strays) =
     reopen(board, sample.map.replace("Ridge", "Top").replace("Ash", "Elm"), rising, 30)
@@ -29,7 +29,7 @@ test "a mark whose name has left the map is kept" {
 
 test "a lost shelter comes back, and isn't taken for a road of its name" {
   var board = board_at(30)
-  board.set_shelter_lost(sample.hall, true)
+  board.set_lost(:shelter(sample.hall), true)
   (after, _) = reopen(board, sample.map.replace("Ridge", "Hall"), rising, 30)
   expect after.shelter_marks[sample.hall] is :lost and after.road_marks[ridge] is :unmarked
 

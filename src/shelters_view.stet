@@ -30,8 +30,8 @@ pub fn show(edit app: App) {
     )
 
     selected = shelters[app.shelter_row]
-    if ui.is_pressed(:char('l'), help: "lost") { app.mark_shelter(selected, true) }
-    if ui.is_pressed(:char('u'), help: "unmark") { app.mark_shelter(selected, false) }
+    if ui.is_pressed(:char('l'), help: "lost") { app.mark_lost(:shelter(selected), true) }
+    if ui.is_pressed(:char('u'), help: "unmark") { app.mark_lost(:shelter(selected), false) }
   })
 }
 
