@@ -59,49 +59,57 @@ spec fn are_links_of(links: [Link], valley: Valley, estimates: [Estimate], marks
     }
 }
 
-// `estimates`, `lost`, `lost_shelters`, `cleared` and `bookings` are what an earlier run left.
-pub fn Board.new(
-  take valley: Valley,
-  reports: Reports,
-  estimates: [Estimate],
-  lost: Set<Size>,
-  lost_shelters: Set<Size>,
-  take cleared: Set<Size>,
-  take bookings: Bookings,
-  now: Int,
-) -> Board {
-  proved require keeps_high_roads_dry(valley, estimates) and are_on_map(bookings, valley)
+// What an earlier run left, by position on this map.
+pub data CarriedOver {
+  estimates: List<Estimate>,
+  lost_roads: Set<Size> = Set(),
+  lost_shelters: Set<Size> = Set(),
+  cleared: Set<Size> = Set(),
+  bookings: Bookings = Map(),
+}
+
+pub fn Board.new(take valley: Valley, reports: Reports, earlier: CarriedOver, now: Int) -> Board {
+  proved require keeps_high_roads_dry(valley, earlier.estimates)
+    and are_on_map(earlier.bookings, valley)
 
   claim result.road_marks.size == valley.roads.size
   claim every road, mark in result.road_marks {
-    (mark is not :unmarked) == (lost.has(road) or reports.closed_roads.has(road))
+    (mark is not :unmarked) == (earlier.lost_roads.has(road) or reports.closed_roads.has(road))
       and (mark is :reported) == reports.closed_roads.has(road)
   }
 
   claim every place, mark in result.shelter_marks {
-    (mark is not :unmarked) == (lost_shelters.has(place) or reports.closed_shelters.has(place))
+    (mark is not :unmarked)
+        == (earlier.lost_shelters.has(place) or reports.closed_shelters.has(place))
       and (mark is :reported) == reports.closed_shelters.has(place)
   }
 
-  claim identical(result.valley, valley) and identical(result.cleared, old cleared)
-  claim identical(result.bookings, old bookings)
+  claim identical(result.valley, valley) and identical(result.cleared, earlier.cleared)
+  claim identical(result.bookings, earlier.bookings)
   claim result.flood.follows(now, valley, reports)
   claim every index, road in valley.roads {
-    is_fair_revision(now, valley, reports, road, estimates[index], result.flood.estimates[index])
+    is_fair_revision(
+      now,
+      valley,
+      reports,
+      road,
+      earlier.estimates[index],
+      result.flood.estimates[index],
+    )
   }
 
-  flood = Flood.at(now, valley, reports, estimates)
-  road_marks = with_closures(marks_of(valley.roads.size, lost), reports.closed_roads)
+  flood = Flood.at(now, valley, reports, earlier.estimates)
+  road_marks = with_closures(marks_of(valley.roads.size, earlier.lost_roads), reports.closed_roads)
   shelter_marks =
-    with_closures(marks_of(valley.places.size, lost_shelters), reports.closed_shelters)
-  first_plans = plans_of(valley, flood, road_marks, shelter_marks, bookings, none)
+    with_closures(marks_of(valley.places.size, earlier.lost_shelters), reports.closed_shelters)
+  first_plans = plans_of(valley, flood, road_marks, shelter_marks, earlier.bookings, none)
   Board {
     valley: Frozen.of(valley),
     flood,
     road_marks,
     shelter_marks,
-    cleared,
-    bookings,
+    cleared: earlier.cleared,
+    bookings: earlier.bookings,
     plans: first_plans,
   }
 }

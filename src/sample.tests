@@ -1,6 +1,6 @@
 // A small valley that several modules' tests share. Its flood is on 1 January 1970, in UTC.
 import zone { Zone }
-import ./board { Board }
+import ./board { Board, CarriedOver }
 import ./flood { Estimate }
 import ./reports { Reports }
 import ./valley { Valley }
@@ -33,16 +33,8 @@ pub const rising = "1970-01-01 00:00, Weir, 1\n1970-01-01 00:30, Weir, 1.5\n"
 pub fn read(text: Str) -> Reports { Reports.parse(text, Valley.parse(map), Zone.new_utc()) }
 
 pub fn board_at(minute: Int, text: Str = rising) -> Board {
-  Board.new(
-    Valley.parse(map),
-    read(text),
-    List.filled(4, Estimate {}),
-    Set(),
-    Set(),
-    Set(),
-    Map(),
-    minute * 60,
-  )
+  blank = CarriedOver { estimates: List.filled(4, Estimate {}) }
+  Board.new(Valley.parse(map), read(text), blank, minute * 60)
 }
 
 // A still smaller valley, for drills on 7 January 2027.

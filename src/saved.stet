@@ -2,7 +2,9 @@
 part proofs/restart
 
 import json { Json }
-import ./board { Board, Bookings, are_on_map, keeps_high_roads_dry, same_bookings_same_people }
+import ./board {
+  Board, Bookings, CarriedOver, are_on_map, keeps_high_roads_dry, same_bookings_same_people,
+}
 import ./deadline { Deadline }
 import ./flood { Estimate, Shelved, has_news, is_fair_revision }
 import ./plans
@@ -10,13 +12,15 @@ import ./reports { Reading, Reports }
 import ./rows { Millimetres }
 import ./valley { Delay, LowPoint, Names, Road, Valley }
 
-// `lost` has only roads, since a shelter may share a road's name.
+// Roads and shelters are listed apart, since one of each may share a name.
 pub data Marks {
-  lost: List<Text> = [],
+  lost_roads: List<Text> = [],
   cleared: List<Text> = [],
   lost_shelters: List<Text> = [],
   bookings: List<Booking> = [],
 }
+
+pub Marks is Json { lost_roads as "lost" }
 
 pub data Booking { village: Text, shelter: Text }
 
@@ -34,7 +38,7 @@ spec fn Booking.is_of(self, board: Board, village: Int) -> Bool {
 
 // None of these marks has a name that's on the map, and no booking has both.
 pub spec fn Marks.are_strays(self, valley: Valley) -> Bool {
-  (every name in @lost { valley.road_names.find(name) is none })
+  (every name in @lost_roads { valley.road_names.find(name) is none })
     and (every name in @lost_shelters { valley.place_names.find(name) is none })
     and (every booking in @bookings { booking.find(valley) is none })
     and every name in @cleared { valley.place_names.find(name) is none }
@@ -128,8 +132,8 @@ fn Site.find(self, valley: Valley) -> Size? {
 pub fn Saved.of(board: Board, strays: Marks) -> Saved {
   // Every mark is saved, and nothing else is.
   claim every name: Text {
-    result.marks.lost.has(name)
-      == (strays.lost.has(name) or any index, road in board.valley.roads {
+    result.marks.lost_roads.has(name)
+      == (strays.lost_roads.has(name) or any index, road in board.valley.roads {
         road.name == name and board.road_marks[index] is not :unmarked
       })
   }
@@ -153,7 +157,7 @@ pub fn Saved.of(board: Board, strays: Marks) -> Saved {
 
   var saved = Saved { marks: strays }
   for index, road in board.valley.roads {
-    if board.road_marks[index] is not :unmarked { saved.marks.lost.push(road.name) }
+    if board.road_marks[index] is not :unmarked { saved.marks.lost_roads.push(road.name) }
     site = site_of(road, board.valley) else continue
     Estimate { dry_until, basis, shelved } = board.flood.estimates[index]
     saved.estimates.push(SavedEstimate { site, dry_until, basis, shelved })
@@ -179,7 +183,7 @@ pub fn Saved.restore(self, valley: Valley, reports: Reports, now: Int) -> (Board
   claim every road, mark in result.0.road_marks {
     (mark is :reported) == reports.closed_roads.has(road)
       and (mark is not :unmarked)
-        == (mark is :reported or is_named(road, @marks.lost, valley.road_names))
+        == (mark is :reported or is_named(road, @marks.lost_roads, valley.road_names))
   }
 
   claim every place, mark in result.0.shelter_marks {
@@ -192,7 +196,7 @@ pub fn Saved.restore(self, valley: Valley, reports: Reports, now: Int) -> (Board
     result.0.cleared.has(place) == is_named(place, @marks.cleared, valley.place_names)
   }
 
-  claim are_left_over(result.1.lost, @marks.lost, valley.road_names)
+  claim are_left_over(result.1.lost_roads, @marks.lost_roads, valley.road_names)
   claim are_left_over(result.1.cleared, @marks.cleared, valley.place_names)
   claim are_left_over(result.1.lost_shelters, @marks.lost_shelters, valley.place_names)
 
@@ -208,15 +212,15 @@ pub fn Saved.restore(self, valley: Valley, reports: Reports, now: Int) -> (Board
   }
 
   estimates = @estimates_on(valley)
-  (lost, stray_roads) = look_up(@marks.lost, valley.road_names)
+  (lost_roads, stray_roads) = look_up(@marks.lost_roads, valley.road_names)
   (cleared, stray_villages) = look_up(@marks.cleared, valley.place_names)
   (lost_shelters, stray_shelters) = look_up(@marks.lost_shelters, valley.place_names)
   (bookings, stray_bookings) = look_up_bookings(@marks.bookings, valley)
-  board = Board.new(valley, reports, estimates, lost, lost_shelters, cleared, bookings, now)
+  earlier = CarriedOver { estimates, lost_roads, lost_shelters, cleared, bookings }
   (
-    board,
+    Board.new(valley, reports, earlier, now),
     Marks {
-      lost: stray_roads,
+      lost_roads: stray_roads,
       cleared: stray_villages,
       lost_shelters: stray_shelters,
       bookings: stray_bookings,

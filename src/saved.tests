@@ -23,7 +23,7 @@ test "a mark whose name has left the map is kept" {
   board.set_cleared(ash, true)
   (after, strays) =
     reopen(board, sample.map.replace("Ridge", "Top").replace("Ash", "Elm"), rising, 30)
-  expect strays == Marks { lost: ["Ridge"], cleared: ["Ash"] }
+  expect strays == Marks { lost_roads: ["Ridge"], cleared: ["Ash"] }
   expect Saved.of(after, strays).marks == strays
 }
 
@@ -82,4 +82,9 @@ test "a file from before there were bookings opens, and its cleared villages are
   (after, _) = saved.restore(Valley.parse(sample.map), sample.read(rising), 30 * 60)
   expect after.cleared.has(ash) and after.bookings.is_empty()
   expect after.shelter_marks[sample.hall] is :unmarked
+}
+
+test "the file lists the lost roads under the name lost" {
+  expect json.encode(Saved { marks: Marks { lost_roads: ["Ford"] } })
+    == `{"marks":{"lost":["Ford"],"cleared":[],"lost_shelters":[],"bookings":[]},"estimates":[]}`
 }

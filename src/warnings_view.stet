@@ -122,7 +122,7 @@ fn dated_ahead_warning(app: App, gauge: Size) -> Text? {
 }
 
 fn stray_warnings(app: App) -> List<Text> {
-  lost = app.strays.lost + app.strays.lost_shelters
+  lost = app.strays.lost_roads + app.strays.lost_shelters
   lost.map(name => "{name} was marked lost, but isn't on the map.")
     + app.strays.cleared.map(name => "{name} was marked cleared, but isn't on the map.")
     + app.strays.bookings.map(stray => stray_booking_warning(app, stray))

@@ -20,7 +20,7 @@ pub fn restart(
       if map.road_names.find(road.name) is some(found) {
         after.road_marks[found] is not :unmarked
       } else {
-        left.lost.has(road.name)
+        left.lost_roads.has(road.name)
       }
     }
   }
@@ -70,7 +70,7 @@ pub fn restart(
 
   claim if identical(map, before.valley) {
     every name: Text {
-      left.lost.has(name) == strays.lost.has(name)
+      left.lost_roads.has(name) == strays.lost_roads.has(name)
         and left.cleared.has(name) == strays.cleared.has(name)
         and left.lost_shelters.has(name) == strays.lost_shelters.has(name)
     }
@@ -101,11 +101,11 @@ pub fn restart(
 
   saved = Saved.of(before, strays)
   prove every index, road in before.valley.roads {
-    if before.road_marks[index] is not :unmarked { saved.marks.lost.has(road.name) }
+    if before.road_marks[index] is not :unmarked { saved.marks.lost_roads.has(road.name) }
   }
 
   prove every index in 0..before.valley.roads.size {
-    is_named(index, saved.marks.lost, before.valley.road_names)
+    is_named(index, saved.marks.lost_roads, before.valley.road_names)
       == (before.road_marks[index] is not :unmarked)
   }
 
