@@ -1,13 +1,13 @@
 // What each village is told: whether it can still leave, by when, and for which shelter.
 part of board
 
-// It goes by departures, so a village is `on_time` even once it's late to start gathering. `rank`
-// orders the list of villages.
+// `in_reach` means that the village can still leave for a shelter that it may use, even if it's
+// LATE to start gathering. `rank` orders the list of villages.
 pub table Status | rank: Int {
   cut_off        | 0
   rebook         | 1
   no_room        | 1
-  on_time        | 2
+  in_reach       | 2
 }
 
 // The village's departure, route and shelter are those of `plan`.
@@ -40,7 +40,7 @@ pub fn Board.advice(self, now: Int, village: Size) -> Advice {
 
   claim status is :cut_off
     or (result.plan.shelter(village) is some(shelter) and match status {
-      :on_time => @may_use(village, shelter)
+      :in_reach => @may_use(village, shelter)
       :rebook => @could_take(shelter, village)
       else => @is_open_shelter(shelter)
     })
@@ -49,7 +49,7 @@ pub fn Board.advice(self, now: Int, village: Size) -> Advice {
   claim every departure: Int, shelter: Size {
     if now <= departure and @is_open_shelter(shelter) and @can_reach(village, departure, shelter) {
       match status {
-        :on_time => is_in_time(departure, leave_by) or not @may_use(village, shelter)
+        :in_reach => is_in_time(departure, leave_by) or not @may_use(village, shelter)
         :rebook => not @may_use(village, shelter)
           and (is_in_time(departure, leave_by) or not @could_take(shelter, village))
         :no_room => is_in_time(departure, leave_by)
@@ -64,7 +64,7 @@ pub fn Board.advice(self, now: Int, village: Size) -> Advice {
   own = @plans.get(if @bookings.get(village) is some(shelter) { :only(shelter) } else { with_room })
   proof routes.whoever_can_reach_is_in_time(own, @plans.open.network, village)
   proof routes.wetter_is_never_later(own, @plans.open, village)
-  if own.leave_by(village).allows(now) { return Advice { status: :on_time, plan: own } }
+  if own.leave_by(village).allows(now) { return Advice { status: :in_reach, plan: own } }
 
   // A booked village's own shelter is lost or out of reach by now, so its room makes no difference.
   other = @plans.get(with_room)

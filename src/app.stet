@@ -88,6 +88,21 @@ pub fn App.advance(edit self, now: Int, take latest: Reports? = none) {
   @board.update(@reports, now)
 }
 
+// By the readings themselves, each low road is dry from now until it has been crossed.
+spec fn App.is_crossed_dry(self, route: [Leg], departure: Int) -> Bool {
+  every leg in route {
+    if @board.valley.roads[leg.road].low_point is some(low_point) {
+      is_dry_through(
+        @board.valley.gauges[low_point.gauge],
+        low_point,
+        @reports.readings[low_point.gauge],
+        @now,
+        departure + leg.seconds_so_far,
+      )
+    }
+  }
+}
+
 // The route that's on the screen.
 pub fn App.route(self, village: Size) -> List<Leg> {
   require village < @board.valley.places.size
@@ -105,21 +120,10 @@ pub fn App.route(self, village: Size) -> List<Leg> {
       and not @reports.closed_shelters.has(end.to)
   }
 
-  // **Nobody is sent into the water.** By the readings themselves, each low road is dry from now
-  // until it has been crossed, for anyone who leaves by the time shown.
+  // **Nobody is sent into the water,** if they leave by the time shown.
   claim every departure: Int {
     if @now <= departure and is_in_time(departure, @board.leave_by(@now, village)) {
-      every leg in result {
-        if @board.valley.roads[leg.road].low_point is some(low_point) {
-          is_dry_through(
-            @board.valley.gauges[low_point.gauge],
-            low_point,
-            @reports.readings[low_point.gauge],
-            @now,
-            departure + leg.seconds_so_far,
-          )
-        }
-      }
+      @is_crossed_dry(result, departure)
     }
   }
 
@@ -128,17 +132,7 @@ pub fn App.route(self, village: Size) -> List<Leg> {
   claim every start: Int, departure: Int {
     if is_in_time(start, @board.gather_by(village, @board.advice(@now, village)))
         and @now <= departure <= start + @board.valley.places[village].gathering {
-      every leg in result {
-        if @board.valley.roads[leg.road].low_point is some(low_point) {
-          is_dry_through(
-            @board.valley.gauges[low_point.gauge],
-            low_point,
-            @reports.readings[low_point.gauge],
-            @now,
-            departure + leg.seconds_so_far,
-          )
-        }
-      }
+      @is_crossed_dry(result, departure)
     }
   }
 

@@ -143,7 +143,7 @@ pub fn Board.heading_for(self, now: Int, village: Size) -> Size? {
 
   if @bookings.has(village) or @cleared.has(village) { return none }
   advice = @advice(now, village)
-  if advice.status is :on_time { advice.plan.shelter(village) } else { none }
+  if advice.status is :in_reach { advice.plan.shelter(village) } else { none }
 }
 
 // Returns how many people are heading for each place.
@@ -164,9 +164,9 @@ pub fn Board.next_booking(self, now: Int, village: Size) -> Size? {
   advice = @advice(now, village)
   match advice.status {
     :cut_off | :no_room => none
-    :on_time if @bookings.has(village) => @others_with_room(village)
+    :in_reach if @bookings.has(village) => @others_with_room(village)
       .first_where(shelter => @plans.get(:only(shelter)).leave_by(village).allows(now))
-    :on_time | :rebook => advice.plan.shelter(village)
+    :in_reach | :rebook => advice.plan.shelter(village)
   }
 }
 

@@ -78,7 +78,7 @@ fn summary(app: App, route: [Leg], gather_by: Deadline) -> Text {
 // Says what's behind a REBOOK or a NO ROOM.
 fn trouble(app: App) -> Text? {
   status = app.board.advice(app.now, app.village).status
-  if status is :on_time | :cut_off { return none }
+  if status is :in_reach | :cut_off { return none }
   if status is :no_room { return "No shelter within reach has room." }
   own = app.board.bookings.get(app.village) else panic("only a booked village has REBOOK")
   reason = if app.board.shelter_marks[own] is :unmarked { "out of reach" } else { "lost" }

@@ -171,7 +171,7 @@ pub fn time_left(app: App, village: Size) -> (Text, Style) {
 
   // A countdown leaves time to gather. Without that time, the village is LATE and not CUT OFF.
   claim if not app.board.cleared.has(village)
-      and app.board.advice(app.now, village).status is :on_time {
+      and app.board.advice(app.now, village).status is :in_reach {
     if app.board.leave_by(app.now, village) is :at(departure) {
       spare = departure - app.board.valley.places[village].gathering - app.now
       if spare < 0 { result.0 == "LATE" } else { result.0 == wording.countdown(spare) }
@@ -188,8 +188,8 @@ pub fn time_left(app: App, village: Size) -> (Text, Style) {
     :cut_off => ("CUT OFF", wording.danger)
     :rebook => ("REBOOK", wording.danger)
     :no_room => ("NO ROOM", wording.danger)
-    :on_time if not gather_by.allows(app.now) => ("LATE", wording.danger)
-    :on_time if gather_by is :at(last) => (wording.countdown(last - app.now), style)
-    :on_time => ("open", style)
+    :in_reach if not gather_by.allows(app.now) => ("LATE", wording.danger)
+    :in_reach if gather_by is :at(last) => (wording.countdown(last - app.now), style)
+    :in_reach => ("open", style)
   }
 }
