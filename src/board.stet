@@ -114,6 +114,36 @@ pub fn Board.new(take valley: Valley, reports: Reports, earlier: CarriedOver, no
   }
 }
 
+// All that can put the plans out of date.
+type Change =
+  | news(Flood, road_marks: List<Mark>, shelter_marks: List<Mark>)
+  | mark(Target, Mark)
+  | booking(village: Size, shelter: Size?)
+
+spec fn Change.fits(self, valley: Valley) -> Bool {
+  match self {
+    :news(flood, _, _) => keeps_high_roads_dry(valley, flood.estimates)
+    :booking(village, some(shelter)) => is_on_map(village, shelter, valley)
+    :booking(_, none) | :mark(_, _) => true
+  }
+}
+
+// It makes the change itself, since a Board with old plans can't be passed to any function.
+fn Board.apply(edit self, take change: Change) {
+  proved require change.fits(@valley)
+
+  match take change {
+    :news(flood, roads, shelters) =>
+      (@flood, @road_marks, @shelter_marks) = (flood, roads, shelters)
+    :mark(:road(road), mark) => @road_marks[road] = mark
+    :mark(:shelter(place), mark) => @shelter_marks[place] = mark
+    :booking(village, some(shelter)) => @bookings[village] = shelter
+    :booking(village, none) => _ = @bookings.swap_remove(village)
+  }
+
+  @plans = plans_of(@valley, @flood, @road_marks, @shelter_marks, @bookings, @plans)
+}
+
 pub fn Board.update(edit self, reports: Reports, now: Int) {
   claim identical(@valley, old @valley) and identical(@cleared, old @cleared)
   claim identical(@bookings, old @bookings)
@@ -148,10 +178,13 @@ pub fn Board.update(edit self, reports: Reports, now: Int) {
   }) or @plans.are_no_later_than(old @plans)
 
   spec before = @plans
-  @flood = Flood.at(now, @valley, reports, @flood.estimates)
-  @road_marks = with_closures(@road_marks, reports.closed_roads)
-  @shelter_marks = with_closures(@shelter_marks, reports.closed_shelters)
-  @plans = plans_of(@valley, @flood, @road_marks, @shelter_marks, @bookings, @plans)
+  @apply(
+    :news(
+      Flood.at(now, @valley, reports, @flood.estimates),
+      with_closures(@road_marks, reports.closed_roads),
+      with_closures(@shelter_marks, reports.closed_shelters),
+    )
+  )
   prove if @plans.are_no_drier_than(before) { @plans.are_no_later_than(before) } by {
     plans.wetter_is_never_later(@plans, before)
   }
@@ -186,13 +219,7 @@ pub fn Board.set_lost(edit self, target: Target, is_lost: Bool) {
   })
 
   if @mark_of(target) is :reported { return }
-  mark: Mark = if is_lost { :lost } else { :unmarked }
-  match target {
-    :road(road) => @road_marks[road] = mark
-    :shelter(place) => @shelter_marks[place] = mark
-  }
-
-  @plans = plans_of(@valley, @flood, @road_marks, @shelter_marks, @bookings, @plans)
+  @apply(:mark(target, if is_lost { :lost } else { :unmarked }))
 }
 
 pub fn Board.set_cleared(edit self, village: Size, is_cleared: Bool) {

@@ -5,10 +5,12 @@ part of board
 pub type Bookings = Map<Size, Size>
 
 pub spec fn are_on_map(bookings: Bookings, valley: Valley) -> Bool {
-  every village, shelter in bookings {
-    valley.places.get(village)?.kind is some(:village)
-      and valley.places.get(shelter)?.kind is some(:shelter)
-  }
+  every village, shelter in bookings { is_on_map(village, shelter, valley) }
+}
+
+spec fn is_on_map(village: Size, shelter: Size, valley: Valley) -> Bool {
+  valley.places.get(village)?.kind is some(:village)
+    and valley.places.get(shelter)?.kind is some(:shelter)
 }
 
 // The people of these places who are booked into the shelter.
@@ -99,15 +101,11 @@ pub fn Board.set_booking(edit self, village: Size, shelter: Size?) {
 
   claim identical(self, Board { ..old self, bookings: @bookings, plans: @plans })
 
+  spec before = @bookings
+  @apply(:booking(village, shelter))
   if shelter is some(chosen) {
-    spec before = @bookings
-    @bookings[village] = chosen
     proof a_booking_adds_its_people(@valley.places, before, @bookings, village, chosen)
-  } else {
-    @bookings.swap_remove(village)
   }
-
-  @plans = plans_of(@valley, @flood, @road_marks, @shelter_marks, @bookings, @plans)
 }
 
 proof fn a_booking_adds_its_people(
