@@ -47,7 +47,7 @@
 - A stale gauge keeps its countdowns running, and doesn't close its roads at once.
 - A stale reading can bring a closing forward. It counts as ordinary history once a fresh reading
   arrives or is corrected.
-- Of two readings with one time, the higher counts. To correct a reading, edit or remove its line.
+- Of two readings with one time, the higher counts.
 - Correcting an `assume` rate, or a reading that's stale or isn't among its gauge's last five, can
   bring a closing forward at once. It gives no time back until the gauge's next fresh reading, and
   there's no key for it. Nor does an older reading outside the last five give time back by arriving
@@ -64,8 +64,6 @@
   the later one if its gauge's newest reading between the two, on a line above it, is lower.
 
 ### Closures and bad lines
-- A closure counts at once, whatever its time, even in a drill. To reopen the road or shelter,
-  remove the line and then press `u` on it.
 - The letters that can't follow "closed" are those of any script.
 - A line whose second field isn't on the map closes nothing, whatever its remark says. So
   `14:05, Fjord, closed, Lane, closed` leaves Lane in use, and its warning names Fjord.
@@ -94,6 +92,7 @@
 - A village list that's scrolled to its end shows earlier rows when it gains room, as when the
   terminal grows or a warning goes. When it loses room, it keeps its first row.
 - A name that's too long for its place on the screen is cut short, and the time beside it isn't.
+- With 5,000 villages and 50 shelters, a key or a report shows within a second.
 
 ### Files
 - A bad map, a missing reports file, damaged marks or a folder that another board is using stops the

@@ -69,6 +69,22 @@ test "l loses the selected road, which reorders the villages, and u brings it ba
   expect flood_at(30).after("rcvl").village_rows() == flood_at(30).village_rows()
 }
 
+test "the example runs as README.md shows" {
+  var drill = Drill.new(example_map, example_reports, "2027-01-07 14:00")
+  expect drill.rows()[..2] == [
+    "LAST DRY ROAD 1 cut off · 6 to leave · 0 cleared DRILL Thu 7 Jan 14:00:00",
+    "STALE: Sallow Brook (45 min old)",
+  ]
+  expect drill.village_rows()[..3] == [
+    "Kettle End CUT OFF STALE",
+    "Sallow 0:03:59 14:03 Osier Track High School",
+    "Eel Marsh 0:14:21 14:24 The Causeway High School",
+  ]
+  drill.press("rl")
+  expect drill.shows("Mill Lane is lost.") and drill.shows("Ashby CUT OFF")
+  expect drill.after("u").shows("Ashby 1:06:54")
+}
+
 test "correcting a fresh reading gives the time back, even if it isn't the newest" {
   right = example_reports
   var drill = Drill.new(example_map, right, "2027-01-07 14:00")
