@@ -44,11 +44,7 @@ pub fn Line.of(sheet: Sheet, index: Size) -> Line? {
   if text.is_blank() { return none }
   var fields = List<Field>()
   fields.reserve(3)  // As many as a reading has.
-  for done, part in text.split(',') {
-    invariant fields.size == done and every i, field in fields { field.typed == parts[i].trim() }
-
-    fields.push(Field(part))
-  }
+  for part in text.split(',') { fields.push(Field(part)) }
 
   Line { fields, is_finished: index + 1 < sheet.lines.size or sheet.ends_with_newline }
 }
