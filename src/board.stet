@@ -191,6 +191,10 @@ pub fn Board.update(edit self, reports: Reports, now: Int) {
 }
 
 pub fn Board.mark_of(self, target: Target) -> Mark {
+  // The claims on `set_lost` rest on these.
+  claim if target is :road(road) { result == @road_marks[road] }
+  claim if target is :shelter(place) { result == @shelter_marks[place] }
+
   match target {
     :road(road) => @road_marks[road]
     :shelter(place) => @shelter_marks[place]

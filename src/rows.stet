@@ -18,20 +18,23 @@ pub fn Sheet.new(text: Str) -> Sheet {
   Sheet { lines: text.trim_prefix("\u{feff}").lines(), ends_with_newline: text.ends_with("\n") }
 }
 
-// A blank line is no row.
+// A blank line or a comment is no row.
 pub fn Sheet.row(self, index: Size) -> Row? {
   require index < @lines.size
 
   spec parts = @lines[index].parts(',')
+  spec is_comment = @lines[index].trim_start().starts_with("#")
   claim if result is some(row) {
-    row.fields.size == parts.size and every i, field in row.fields { field == parts[i].trim() }
+    not is_comment
+      and row.fields.size == parts.size
+      and every i, field in row.fields { field == parts[i].trim() }
   } else {
-    parts.size == 1
+    is_comment or parts.size == 1
   }
 
   line = @lines[index]
   proof a_comma_is_not_blank(line)
-  if line.is_blank() { return none }
+  if line.is_blank() or begins_comment(line) { return none }
   Row { line_number: index + 1, fields: line.split(',').map(field => field.trim()) }
 }
 
@@ -41,12 +44,11 @@ pub proof fn a_comma_is_not_blank(line: Str) {
   if line.bytes.find(',') is some(at) { utf8_chars_cut(line, at) }
 }
 
-pub fn begins_comment(first_field: Str) -> Bool { first_field.starts_with("#") }
+pub fn begins_comment(text: Str) -> Bool { text.trim_start().starts_with("#") }
 
-// It skips the comments.
 pub fn Sheet.each_row<E>(self, handle: fn(Row) fails E) {
   for index in 0..@lines.size {
-    if @row(index) is some(row) and not begins_comment(row.fields[0]) { handle(row) }
+    if @row(index) is some(row) { handle(row) }
   }
 }
 
