@@ -189,15 +189,17 @@ A false low reading counts like any other. While any of a gauge's last five read
 1 m or more below the one before it in time, that gauge's first warning gives the latest such fall:
 "G fell from 2.00 m to 0.29 m at 14:05. Check both readings."
 
-A stale reading never gives time back, even when it's corrected. So a road can close earlier than it
-would on a board that was started now in a new folder. Until that later closing has passed, the
-road's gauge has the warning "earlier closings are kept until it has a fresh reading", unless the
-road is lost or reported closed, or the gauge is already warned of because its roads aren't used.
+A stale reading gives no time back, even when it's corrected, unless it's taken for one that has
+returned to the file. So a road can close earlier than it would on a board that was started now in a
+new folder. Until that later closing has passed, the road's gauge has the warning "earlier closings
+are kept until it has a fresh reading", unless the road is lost or reported closed, or the gauge is
+already warned of because its roads aren't used.
 
 ### Time to gather
 A village's deadline is the time by which it must start gathering: its latest departure, less its
 gathering time. Time left counts down to the deadline, and the list goes by it. "Leave by" gives the
-departure, and the line above the route gives both if they differ. An open village stays open.
+departure, and the line above the route gives both if they differ. A village whose route never closes
+is "open", however long it takes to gather.
 
 Once the deadline has passed, LATE replaces the countdown for as long as the departure is still to
 come. The village keeps its route, but can only use it if it has begun to gather, or is quicker than
